@@ -1,0 +1,118 @@
+// The ground is a grid of hollows, numbered row by row. Every other row is shifted by half a step,
+// which makes the 45° screen of a newspaper photograph.
+import ./drop { Drop }
+import ./figure { Figure }
+import ./vector { Vector, xy }
+
+pub const width = 1120
+pub const height = 600
+const column_step = 8
+const row_step = 4
+const columns = width / column_step
+const rows = height / row_step
+pub const hollow_count = columns * rows
+
+// The most rain that a hollow holds. Any more soaks away.
+pub const capacity = 255
+
+// From this much rain on, a dot runs into neighbors of its own size.
+pub const lake_level = 116
+
+pub type Hollow = Int where 0 <= it < hollow_count
+
+fn x_of(hollow: Hollow) -> i16 {
+  i16(hollow % columns * column_step + hollow / columns % 2 * (column_step / 2) + 2)
+}
+
+fn y_of(hollow: Hollow) -> i16 { i16(hollow / columns * row_step + 2) }
+
+pub fn center_of(hollow: Hollow) -> Vector { xy(F64(x_of(hollow)), F64(y_of(hollow))) }
+
+spec fn is_within(hollow: Hollow, x: Int, y: Int, reach: Int) -> Bool {
+  x - reach < x_of(hollow) < x + reach and y - reach < y_of(hollow) < y + reach
+}
+
+// Lists, in order, every hollow that's within `reach` of (x, y) both across and down. It may
+// include a few that are just beyond.
+pub fn hollows_around(x: i16, y: i16, reach: u8) -> List<Hollow> {
+  claim every later in 0..result.size {
+    every earlier in 0..later { result[earlier] < result[later] }
+  }
+
+  claim every hollow in 0..hollow_count {
+    if is_within(hollow, x, y, reach) { result.has(hollow) }
+  }
+
+  (top, bottom) = (max(Int(y) - reach, 0) / row_step, min((Int(y) + reach) / row_step + 1, rows))
+  left = max(Int(x) - reach, 0) / column_step
+  right = min((Int(x) + reach) / column_step + 1, columns)
+  var found = List<Hollow>()
+  for row in top..bottom {
+    invariant every hollow in 0..hollow_count {
+      if hollow < row * columns and is_within(hollow, x, y, reach) { found.has(hollow) }
+    }
+
+    for column in left..right {
+      invariant every hollow in 0..hollow_count {
+        if hollow < row * columns + column and is_within(hollow, x, y, reach) { found.has(hollow) }
+      }
+
+      found.push(row * columns + column)
+    }
+  }
+
+  found
+}
+
+pub fn share_of(drop: Drop, hollow: Hollow) -> Int { drop.share_at(x_of(hollow), y_of(hollow)) }
+
+pub fn is_sheltered(hollow: Hollow, figures: [Figure]) -> Bool {
+  center = center_of(hollow)
+  figures.any(figure => figure.covers(center))
+}
+
+// `levels` has the rain that each hollow holds.
+pub type Ground { pub readonly levels: List<u8> }
+  claim @levels.size == hollow_count
+
+pub fn Ground.new() -> Ground {
+  claim every level in result.levels { level == 0 }
+
+  Ground { levels: List.filled(hollow_count, u8(0)) }
+}
+
+pub spec fn level_after(level: u8, hollow: Hollow, drop: Drop, figures: [Figure]) -> Int {
+  if is_sheltered(hollow, figures) { level } else { min(share_of(drop, hollow) + level, capacity) }
+}
+
+// Lands a drop, wherever the figures aren't in its way.
+pub fn Ground.catch_drop(edit self, drop: Drop, figures: [Figure]) {
+  claim every hollow in 0..hollow_count {
+    @levels[hollow] == level_after(old @levels[hollow], hollow, drop, figures)
+  }
+
+  nearby = hollows_around(drop.x, drop.y, drop.spread)
+  for done, hollow in nearby {
+    invariant @levels.size == hollow_count
+    invariant every other in 0..hollow_count {
+      if nearby[..done].has(other) {
+        @levels[other] == level_after(old @levels[other], other, drop, figures)
+      } else {
+        @levels[other] == old @levels[other]
+      }
+    }
+
+    share = share_of(drop, hollow)
+    if share > 0 and not is_sheltered(hollow, figures) {
+      @levels[hollow] = u8(min(share + @levels[hollow], capacity))
+    }
+  }
+}
+
+pub fn Ground.is_dry(self) -> Bool { @levels.all(level => level == 0) }
+
+pub fn Ground.is_lake_at(self, point: Vector) -> Bool {
+  x = point.x.floor().to_int(low: 0, high: width - 1) else return false
+  y = point.y.floor().to_int(low: 0, high: height - 1) else return false
+  @levels[y / row_step * columns + x / column_step] >= lake_level
+}

@@ -1,0 +1,47 @@
+import ./figure { Part }
+
+fn drop_at(x: i16, y: i16, spread: u8 = 10, weight: u8 = 100) -> Drop {
+  Drop { x, y, spread, weight, born: 0, lands: 0, stroke: 0 }
+}
+
+fn disc(center: Vector, radius: F64) -> Figure {
+  Figure(center, [Part { corners: [center], radius, finish: :metal }])
+}
+
+// This is the hollow at (82, 42).
+const middle = 10 * 140 + 10
+
+test "a drop is deepest in its middle" {
+  var ground = Ground()
+  ground.catch_drop(drop_at(82, 42), [])
+  expect ground.levels[middle] == 100
+  expect ground.levels.filter(level => level > 0) == [36, 68, 68, 36, 100, 36, 68, 68, 36]
+}
+
+test "rain builds up into a lake, and stops at the brim" {
+  var ground = Ground()
+  ground.catch_drop(drop_at(82, 42), [])
+  expect not ground.is_lake_at(xy(82, 42))
+  ground.catch_drop(drop_at(82, 42), [])
+  expect ground.levels[middle] == 200 and ground.is_lake_at(xy(82, 42))
+  ground.catch_drop(drop_at(82, 42), [])
+  expect ground.levels[middle] == 255
+}
+
+test "a figure blocks only the part of a drop that it covers" {
+  var ground = Ground()
+  ground.catch_drop(drop_at(82, 42), [disc(xy(82, 42), 6)])
+  expect ground.levels.filter(level => level > 0) == [36, 36, 36, 36]
+}
+
+test "a drop at the edge doesn't wrap round to the other side" {
+  (x, y) = (i16(each(-5, 0, 1119, 1125)), i16(each(-5, 300, 605)))
+  var ground = Ground()
+  ground.catch_drop(drop_at(x, y, spread: 30), [])
+  expect not ground.is_dry()
+  for hollow, level in ground.levels {
+    if level > 0 {
+      expect center_of(hollow).distance_to(xy(F64(x), F64(y))) < 30.0
+    }
+  }
+}

@@ -1,0 +1,112 @@
+// The brush. A cloud turns a stroke into drops.
+import math
+import random
+import ./drop { Drop, ticks_per_second }
+import ./vector { Vector, xy }
+
+// Lighter drops hang for longer, which makes drizzle the best decoy.
+pub table Rain | label: Str | weight: u8 | hang_seconds: Int {
+  drizzle      | "Drizzle"  | 8          | 7
+  shower       | "Shower"   | 28         | 5
+  downpour     | "Downpour" | 72         | 4
+}
+
+pub const smallest_radius = 10
+pub const largest_radius = 130
+pub type Radius = Int where smallest_radius <= it <= largest_radius
+
+pub data Brush { rain: Rain, radius: Radius }
+
+// A small cloud has small drops, so that it can draw a fine line.
+fn Brush.spread(self) -> u8 { u8(7 + @radius / 5) }
+
+fn Brush.spacing(self) -> F64 { F64(@spread()) * 0.7 }
+
+// A cloud that stays in one place adds another coat of rain in this many ticks.
+const ticks_per_coat = 100.0
+
+const golden_angle = 137.507764
+const silver_ratio = 2.41421356
+
+// One stroke. Drops that were scattered at random would give blotches, so a cloud lays a lattice
+// over the ground, and lets go of a drop at each point that it comes to.
+pub type Cloud {
+  pub readonly brush: Brush,
+  stroke: Int,
+  rng: random.Rng,
+  lattice_origin: Vector,
+  position: Vector? = none,
+  drips: Int = 0,
+  drips_owed: F64 = 0.0,
+}
+
+pub fn Cloud.new(brush: Brush, tick: Int, seed: Int) -> Cloud {
+  var rng = random.new(seed)
+  lattice_origin = xy(rng.float(), rng.float()) * brush.spacing()
+  Cloud { brush, stroke: tick, rng, lattice_origin }
+}
+
+// Moves in a straight line, and rains on all that it wasn't over already.
+pub fn Cloud.move_to(edit self, to: Vector, tick: Int) -> List<Drop> {
+  previous = replace(edit @position, to)
+  from = previous else to
+  radius = F64(@brush.radius)
+  var drops = List<Drop>()
+  for point in @lattice_around(from, to) {
+    was_over = previous is not none and point.distance_to(from) <= radius
+    if point.distance_to_segment(from, to) <= radius and not was_over {
+      drops.push(@release(point, tick))
+    }
+  }
+
+  drops
+}
+
+// Rains for one tick where it is. The drops spiral like a sunflower's seeds, to fall evenly.
+pub fn Cloud.linger(edit self, tick: Int) -> List<Drop> {
+  center = @position else return []
+  radius = F64(@brush.radius)
+  @drips_owed += math.pi * (radius / @brush.spacing()).powi(2) / ticks_per_coat
+  var drops = List<Drop>()
+  while @drips_owed >= 1.0 {
+    distance = radius * (F64(@drips) * silver_ratio).floor_mod(1.0).sqrt()
+    drops.push(@release(center + xy(distance, 0).rotated(F64(@drips) * golden_angle), tick))
+    @drips += 1
+    @drips_owed -= 1.0
+  }
+
+  drops
+}
+
+fn Cloud.lattice_around(self, from: Vector, to: Vector) -> List<Vector> {
+  var points = List<Vector>()
+  (left, right) = @lattice_span(from.x, to.x)
+  (top, bottom) = @lattice_span(from.y, to.y)
+  for row in top..=bottom {
+    for column in left..=right {
+      points.push(@lattice_origin + xy(F64(column), F64(row)) * @brush.spacing())
+    }
+  }
+
+  points
+}
+
+// The first and last lines of the lattice that the cloud can touch between two coordinates.
+fn Cloud.lattice_span(self, from: F64, to: F64) -> (Int, Int) {
+  (radius, spacing) = (F64(@brush.radius), @brush.spacing())
+  first = ((min(from, to) - radius) / spacing).floor()
+  last = ((max(from, to) + radius) / spacing).floor()
+  (first.to_int_clamped(), last.to_int_clamped())
+}
+
+fn Cloud.release(edit self, point: Vector, tick: Int) -> Drop {
+  Drop {
+    x: i16(point.x.round().to_int_clamped()),
+    y: i16(point.y.round().to_int_clamped()),
+    spread: @brush.spread(),
+    weight: @brush.rain.weight,
+    born: tick,
+    lands: tick + @brush.rain.hang_seconds * ticks_per_second + @rng.below(ticks_per_second / 2),
+    stroke: @stroke,
+  }
+}

@@ -1,0 +1,50 @@
+import ./ground { Ground, center_of }
+
+// Draws from (100, 300) to (700, 300), and gives the levels along the middle of that stroke.
+fn shading(brush: Brush, moves: Int) -> List<Int> {
+  var cloud = Cloud(brush, 0, 1), ground = Ground()
+  for move in 0..=moves {
+    for drop in cloud.move_to(xy(100.0 + 600.0 * F64(move) / F64(moves), 300), 0) {
+      ground.catch_drop(drop, [])
+    }
+  }
+
+  var levels = List<Int>()
+  for hollow, level in ground.levels {
+    if center_of(hollow).distance_to_segment(xy(100, 300), xy(700, 300)) < 3.0 {
+      levels.push(level)
+    }
+  }
+
+  levels
+}
+
+test "a stroke shades evenly, whatever the cloud's size" {
+  levels = shading(Brush { rain: :shower, radius: each(20, 70, 130) }, 40)
+  expect levels.size > 50 and levels.all(level => 75 <= level <= 100)
+}
+
+test "the smallest cloud draws an unbroken line" {
+  expect shading(Brush { rain: :drizzle, radius: 10 }, 3).all(level => level > 0)
+}
+
+test "one quick flick leaves the same coat as many small moves" {
+  brush = Brush { rain: :shower, radius: 50 }
+  expect shading(brush, 1) == shading(brush, 200)
+}
+
+test "a cloud that's held still adds a coat in a hundred ticks, and only under itself" {
+  var cloud = Cloud(Brush { rain: :shower, radius: 100 }, 0, 1)
+  first_coat = cloud.move_to(xy(300, 300), 0)
+  var drips = List<Drop>()
+  for tick in 0..100 { drips.append(cloud.linger(tick)) }
+  expect (drips.size - first_coat.size).abs() <= 4
+  expect drips.all(drop => drop.spot().distance_to(xy(300, 300)) <= 101.0)
+}
+
+test "every drop hangs for several seconds" {
+  (rain, ticks) = each((Rain.drizzle, 420), (Rain.shower, 300), (Rain.downpour, 240))
+  var cloud = Cloud(Brush { rain, radius: 60 }, 1000, 1)
+  drops = cloud.move_to(xy(300, 300), 1000)
+  expect drops.size > 0 and drops.all(drop => ticks <= drop.lands - 1000 < ticks + 30)
+}

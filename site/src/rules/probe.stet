@@ -1,0 +1,248 @@
+// One probe, and the round that it makes. It spots rain, gallops over, skids, falls, lies there,
+// gets up, measures the puddle and trots home.
+import random { Rng }
+import ./anatomy { Stance, figure_of, hip_height }
+import ./cast { Character, repertoire }
+import ./drop { Drop }
+import ./figure { Figure }
+import ./forecast { in_view, is_near, next_landing }
+import ./pose { Fall, Pose }
+import ./vector { Vector, xy }
+
+// No drop that lands further than this from a probe's hips can splash any part of it.
+pub const splash_range = 160.0
+
+// A probe that's only passing by is knocked flat by rain that's this close.
+const overhead_range = 55.0
+
+const tumble_ticks = 32
+const sprawl_ticks = 60
+const rise_ticks = 30
+const measure_ticks = 75
+
+// A fall begins this long before the first drop, so that it's over just in time.
+const warning_ticks = tumble_ticks + 14
+
+const trot_speed = 3.2
+
+pub type Cause = skid | looking_up
+
+pub data Mishap { fall: Fall, cause: Cause, tick: Int }
+
+pub type Activity =
+  | watching
+  | startled(goal: Vector)
+  | galloping(goal: Vector)
+  | skidding(goal: Vector)
+  | gawking
+  | tumbling(fall: Fall, from: Pose)
+  | kicking(fall: Fall)
+  | playing_dead(fall: Fall)
+  | rising
+  | measuring
+  | going_home
+
+// `age` is the number of ticks that it has spent on its activity.
+pub data Probe {
+  character: Character,
+  stance: Stance,
+  velocity: Vector = Vector {},
+  activity: Activity = :watching,
+  age: Int = 0,
+  falls: Int = 0,
+  last_mishap: Mishap? = none,
+}
+
+pub fn Probe.new(character: Character) -> Probe {
+  Probe {
+    character,
+    stance: Stance { hips: post_of(character), facing: :right, pose: pose.standing() },
+  }
+}
+
+// Between showers the probes line up on the horizon, where they hide none of the picture.
+fn post_of(character: Character) -> Vector {
+  xy(200.0 + 180.0 * F64(Int(character)), -hip_height - 1.0)
+}
+
+pub fn Probe.figure(self) -> Figure { figure_of(@character, @stance) }
+
+pub fn Probe.is_down(self) -> Bool { @activity is :kicking(_) | :playing_dead(_) }
+
+pub fn Probe.is_free(self) -> Bool { @activity is :watching | :going_home }
+
+// Whether it's back at its post, and has had time to straighten up.
+pub fn Probe.is_at_ease(self) -> Bool { @activity == :watching and @age > rise_ticks }
+
+// The spot that it has, or is making for.
+pub fn Probe.claimed_spot(self) -> Vector? {
+  match @activity {
+    :startled(goal) | :galloping(goal) | :skidding(goal) => goal
+    :watching | :going_home => none
+    else => @stance.hips
+  }
+}
+
+pub fn Probe.begin(edit self, activity: Activity) {
+  @activity = activity
+  @age = 0
+}
+
+pub fn Probe.fall_over(edit self, mishap: Mishap) {
+  @falls += 1
+  @last_mishap = mishap
+  @begin(:tumbling(mishap.fall, @stance.pose))
+}
+
+// Takes any fall from its repertoire.
+pub fn Probe.topple(edit self, cause: Cause, tick: Int, edit rng: Rng) {
+  fall = rng.choice(repertoire(@character)) else panic("every probe knows some falls")
+  @fall_over(Mishap { fall, cause, tick })
+}
+
+// Acts for one tick.
+pub fn Probe.step(edit self, sky: [Drop], tick: Int, edit rng: Rng) {
+  // Silhouettes are crisp because a fallen probe doesn't stir while rain lands around it.
+  claim if is_being_rained_on(old self, sky, tick) {
+    identical(@stance, old @stance) and @is_down()
+  }
+
+  @age += 1
+  match copy @activity {
+    :kicking(fall) => @kick(fall, sky, tick)
+    :playing_dead(fall) => if @ticks_to_rain(sky, tick, splash_range) is none {
+      @begin(:kicking(fall))
+    }
+    :tumbling(fall, from) => @tumble(fall, from)
+    :watching => @ease_into(pose.standing())
+    :startled(goal) => @startle(goal)
+    :galloping(goal) => @gallop(goal)
+    :skidding(_) => @skid(tick, edit rng)
+    :gawking => @gawk(sky, tick)
+    :rising => @rise()
+    :measuring => @measure()
+    :going_home => @go_home()
+  }
+
+  if @is_about_to_get_wet(sky, tick) { @topple(:looking_up, tick, edit rng) }
+}
+
+pub spec fn is_being_rained_on(probe: Probe, sky: [Drop], tick: Int) -> Bool {
+  probe.is_down() and any drop in sky {
+    drop.lands <= tick and is_near(drop, probe.stance.hips, splash_range)
+  }
+}
+
+fn Probe.ticks_to_rain(self, sky: [Drop], tick: Int, range: F64) -> Int? {
+  (try next_landing(sky, @stance.hips, range)) - tick
+}
+
+fn Probe.is_about_to_get_wet(self, sky: [Drop], tick: Int) -> Bool {
+  range = match @activity {
+    :skidding(_) | :gawking => splash_range
+    :startled(_) | :galloping(_) | :rising | :measuring | :going_home => overhead_range
+    :watching | :tumbling(_, _) | :kicking(_) | :playing_dead(_) => return false
+  }
+
+  @ticks_to_rain(sky, tick, range) is some(ticks) and ticks <= warning_ticks
+}
+
+fn Probe.startle(edit self, goal: Vector) {
+  @face(goal)
+  @ease_into(pose.startled().flailing(@age, 10))
+  if @age >= @character.reaction { @begin(:galloping(goal)) }
+}
+
+fn Probe.gallop(edit self, goal: Vector) {
+  wanted = (goal - @stance.hips).with_length(@character.speed)
+  @velocity += (wanted - @velocity) * 0.09
+  @face(goal)
+  @coast()
+  @ease_into(pose.galloping(@age))
+  stopping_distance = @velocity.length().powi(2) / (2.0 * @character.grip)
+  if @stance.hips.distance_to(goal) <= stopping_distance + 10.0 { @begin(:skidding(goal)) }
+}
+
+fn Probe.skid(edit self, tick: Int, edit rng: Rng) {
+  @velocity = @velocity.with_length(max(@velocity.length() - @character.grip, 0.0))
+  @coast()
+  @ease_into(pose.skidding(@age))
+  if @velocity.length() > 1.5 { return }
+  if rng.chance(0.35) { @topple(:skid, tick, edit rng) } else { @begin(:gawking) }
+}
+
+fn Probe.gawk(edit self, sky: [Drop], tick: Int) {
+  @velocity *= 0.8
+  @coast()
+  @ease_into(pose.gawking(@age))
+  if @ticks_to_rain(sky, tick, splash_range) is none { @begin(:measuring) }
+}
+
+// It starts slowly and lands hard, with a hop in between.
+fn Probe.tumble(edit self, fall: Fall, from: Pose) {
+  progress = F64(@age) / F64(tumble_ticks)
+  @velocity *= 0.91
+  @coast()
+  @stance.hips.y += 9.0 * (progress - 0.5)
+  @stance.pose =
+    from.toward(pose.sprawl(fall), progress * progress).flailing(@age * 2, 40.0 * (1.0 - progress))
+  if @age >= tumble_ticks {
+    @velocity = Vector {}
+    @begin(:kicking(fall))
+  }
+}
+
+// It kicks until the rain is upon it, and then freezes in mid-kick.
+fn Probe.kick(edit self, fall: Fall, sky: [Drop], tick: Int) {
+  wait = @ticks_to_rain(sky, tick, splash_range)
+  if wait is some(ticks) and ticks <= 6 {
+    @begin(:playing_dead(fall))
+  } else if wait is none and @age >= sprawl_ticks {
+    // After a cartwheel, it gets up the short way round.
+    @stance.pose.tilt = (@stance.pose.tilt + 180.0).floor_mod(360.0) - 180.0
+    @begin(:rising)
+  } else {
+    @ease_into(pose.sprawl(fall).flailing(@age, 20))
+  }
+}
+
+fn Probe.rise(edit self) {
+  @stance.pose = @stance.pose.toward(pose.standing().flailing(@age, 40), 0.11)
+  if @age >= rise_ticks { @begin(:measuring) }
+}
+
+fn Probe.measure(edit self) {
+  @ease_into(pose.measuring(@age))
+  if @age >= measure_ticks { @begin(:going_home) }
+}
+
+fn Probe.go_home(edit self) {
+  post = post_of(@character)
+  if @stance.hips.distance_to(post) <= trot_speed {
+    @stance.hips = post
+    @velocity = Vector {}
+    @begin(:watching)
+    return
+  }
+
+  @velocity = (post - @stance.hips).with_length(trot_speed)
+  @face(post)
+  @coast()
+  @ease_into(pose.trotting(@age))
+}
+
+fn Probe.face(edit self, point: Vector) {
+  ahead = point.x - @stance.hips.x
+  if ahead.abs() > 10.0 {
+    @stance.facing = if ahead > 0.0 { :right } else { :left }
+  }
+}
+
+// Moves for a tick, but not past the horizon or out of the picture.
+fn Probe.coast(edit self) {
+  next = @stance.hips + @velocity
+  limit = in_view(next)
+  @stance.hips = xy(limit.x, next.y.clamp(post_of(@character).y, limit.y))
+}
+
+fn Probe.ease_into(edit self, goal: Pose) { @stance.pose = @stance.pose.toward(goal, 0.4) }

@@ -1,0 +1,41 @@
+import random
+
+fn rain_at(x: i16, y: i16, lands: Int) -> List<Drop> {
+  [Drop { x, y, spread: 20, weight: 30, born: 0, lands, stroke: 0 }]
+}
+
+// Sends a probe after one drop, and gives its state at each tick.
+fn errand(character: Character, sky: [Drop], seed: Int) -> List<Probe> {
+  var probe = Probe(character), rng = random.new(seed)
+  probe.begin(:startled(sky[0].spot()))
+  List.filled_by(1000, tick => {
+    probe.step(sky.filter(drop => drop.lands >= tick), tick, edit rng)
+    probe
+  })
+}
+
+test "a probe is flat under the rain as it lands, and then measures it and goes home" (seed: u8) {
+  for character in Character.all {
+    states = errand(character, rain_at(560, 350, 300), seed)
+    expect states[300].activity is :playing_dead(_)
+    expect states[300].stance.hips.distance_to(xy(560, 350)) < 40.0
+    expect states[300..].any(probe => probe.activity == :measuring)
+    expect states[999].is_at_ease() and states[999].falls == 1
+    expect states[999].stance.hips == Probe(character).stance.hips
+  }
+}
+
+test "a probe that comes too late still goes home" (seed: u8) {
+  states = errand(:huggins, rain_at(1050, 550, 30), seed)
+  expect not states[30].is_down() and states[999].is_at_ease()
+}
+
+test "the widest splash from outside the splash range can't touch a fallen probe" {
+  widest_splash = 33.0
+  for character in Character.all {
+    for fall in Fall.all {
+      stance = Stance { hips: xy(0, 0), facing: :right, pose: pose.sprawl(fall) }
+      expect figure_of(character, stance).reach + widest_splash < splash_range
+    }
+  }
+}

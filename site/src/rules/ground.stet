@@ -109,6 +109,26 @@ pub fn Ground.catch_drop(edit self, drop: Drop, figures: [Figure]) {
   }
 }
 
+pub fn Ground.catch_drops(edit self, drops: [Drop], figures: [Figure]) {
+  claim every hollow in 0..hollow_count {
+    @levels[hollow] == level_after_all(old @levels[hollow], hollow, drops, figures)
+  }
+
+  for done, drop in drops {
+    invariant every hollow in 0..hollow_count {
+      @levels[hollow] == level_after_all(old @levels[hollow], hollow, drops[..done], figures)
+    }
+
+    @catch_drop(drop, figures)
+  }
+}
+
+// A hollow under a figure gets nothing, and any other gets its share of every drop, up to its brim.
+pub spec fn level_after_all(level: u8, hollow: Hollow, drops: [Drop], figures: [Figure]) -> Int {
+  if is_sheltered(hollow, figures) { return level }
+  min(drops.sum(drop => share_of(drop, hollow)) + level, capacity)
+}
+
 pub fn Ground.is_dry(self) -> Bool { @levels.all(level => level == 0) }
 
 pub fn Ground.is_lake_at(self, point: Vector) -> Bool {

@@ -31,7 +31,7 @@ pub data Mishap { fall: Fall, cause: Cause, tick: Int }
 
 pub type Activity =
   | watching
-  | startled(goal: Vector)
+  | startled
   | galloping(goal: Vector)
   | skidding(goal: Vector)
   | gawking
@@ -71,14 +71,18 @@ pub fn Probe.is_down(self) -> Bool { @activity is :kicking(_) | :playing_dead(_)
 
 pub fn Probe.is_free(self) -> Bool { @activity is :watching | :going_home }
 
+pub fn Probe.is_ready_to_run(self) -> Bool {
+  @activity == :startled and @age >= @character.reaction
+}
+
 // Whether it's back at its post, and has had time to straighten up.
 pub fn Probe.is_at_ease(self) -> Bool { @activity == :watching and @age > rise_ticks }
 
 // The spot that it has, or is making for.
 pub fn Probe.claimed_spot(self) -> Vector? {
   match @activity {
-    :startled(goal) | :galloping(goal) | :skidding(goal) => goal
-    :watching | :going_home => none
+    :galloping(goal) | :skidding(goal) => goal
+    :watching | :startled | :going_home => none
     else => @stance.hips
   }
 }
@@ -86,6 +90,12 @@ pub fn Probe.claimed_spot(self) -> Vector? {
 pub fn Probe.begin(edit self, activity: Activity) {
   @activity = activity
   @age = 0
+}
+
+// There's no goal if what startled it has gone already.
+pub fn Probe.set_off(edit self, goal: Vector?) {
+  @velocity = Vector {}
+  @begin(if goal is some(spot) { :galloping(spot) } else { :going_home })
 }
 
 pub fn Probe.fall_over(edit self, mishap: Mishap) {
@@ -115,7 +125,7 @@ pub fn Probe.step(edit self, sky: [Drop], tick: Int, edit rng: Rng) {
     }
     :tumbling(fall, from) => @tumble(fall, from)
     :watching => @ease_into(pose.standing())
-    :startled(goal) => @startle(goal)
+    :startled => @ease_into(pose.startled().flailing(@age, 10))
     :galloping(goal) => @gallop(goal)
     :skidding(_) => @skid(tick, edit rng)
     :gawking => @gawk(sky, tick)
@@ -140,17 +150,11 @@ fn Probe.ticks_to_rain(self, sky: [Drop], tick: Int, range: F64) -> Int? {
 fn Probe.is_about_to_get_wet(self, sky: [Drop], tick: Int) -> Bool {
   range = match @activity {
     :skidding(_) | :gawking => splash_range
-    :startled(_) | :galloping(_) | :rising | :measuring | :going_home => overhead_range
+    :startled | :galloping(_) | :rising | :measuring | :going_home => overhead_range
     :watching | :tumbling(_, _) | :kicking(_) | :playing_dead(_) => return false
   }
 
   @ticks_to_rain(sky, tick, range) is some(ticks) and ticks <= warning_ticks
-}
-
-fn Probe.startle(edit self, goal: Vector) {
-  @face(goal)
-  @ease_into(pose.startled().flailing(@age, 10))
-  if @age >= @character.reaction { @begin(:galloping(goal)) }
 }
 
 fn Probe.gallop(edit self, goal: Vector) {

@@ -7,7 +7,7 @@ fn rain_at(x: i16, y: i16, lands: Int) -> List<Drop> {
 // Sends a probe after one drop, and gives its state at each tick.
 fn errand(character: Character, sky: [Drop], seed: Int) -> List<Probe> {
   var probe = Probe(character), rng = random.new(seed)
-  probe.begin(:startled(sky[0].spot()))
+  probe.set_off(sky[0].spot())
   List.filled_by(1000, tick => {
     probe.step(sky.filter(drop => drop.lands >= tick), tick, edit rng)
     probe

@@ -1,0 +1,21 @@
+// Helpers that several files' tests share.
+import ./cloud { Brush, Cloud, Radius, Rain }
+import ./crew { Crew }
+import ./drop { Drop }
+import ./ground { Ground }
+import ./vector { Vector }
+import ./world { World }
+
+pub fn dry_world(seed: Int) -> World { World { ground: Ground(), crew: Crew(seed) } }
+
+// The drops of a straight stroke that's drawn in an instant.
+pub fn stroke(rain: Rain, radius: Radius, from: Vector, to: Vector, tick: Int) -> List<Drop> {
+  var cloud = Cloud(Brush { rain, radius }, tick, 1)
+  var drops = cloud.move_to(from, tick)
+  drops.append(cloud.move_to(to, tick))
+  drops
+}
+
+pub fn run_for(edit world: World, ticks: Int) {
+  for _ in 0..ticks { world.step() }
+}

@@ -1,0 +1,50 @@
+// Everything that Undo restores is in one value, which only time and the artist's deeds change.
+import ./crew { Crew }
+import ./drop { Drop }
+import ./ground { Ground, hollow_count, level_after_all }
+
+// Something that the artist does.
+pub type Deed = rain(List<Drop>) | dry_out
+
+pub data World { tick: Int = 0, ground: Ground, sky: List<Drop> = [], crew: Crew }
+
+pub fn World.apply(edit self, deed: Deed) {
+  match deed {
+    :rain(drops) => @sky.extend(drops)
+    :dry_out => {
+      @ground = Ground()
+      @sky.clear()
+    }
+  }
+}
+
+// Lets one tick pass. The probes move first, so the pose that blocks a drop is the one that's
+// shown.
+pub fn World.step(edit self) {
+  spec due = (old @sky).filter(drop => drop.lands <= old @tick + 1)
+  claim @tick == old @tick + 1
+
+  // A drop hangs until its time, and then it's gone.
+  claim @sky == (old @sky).filter(drop => drop.lands > @tick)
+
+  // A hollow under a probe gets nothing, and any other gets all that's due, up to its brim.
+  claim every hollow in 0..hollow_count {
+    @ground.levels[hollow]
+      == level_after_all(old @ground.levels[hollow], hollow, due, @crew.figures())
+  }
+
+  // Neither time nor a probe ever takes away what has been drawn.
+  claim every hollow in 0..hollow_count { @ground.levels[hollow] >= old @ground.levels[hollow] }
+
+  @tick += 1
+  @crew.step(@sky, @tick)
+  landing = @sky.filter(drop => drop.lands <= @tick)
+  if landing.is_empty() { return }
+  @sky.retain(drop => drop.lands > @tick)
+  @ground.catch_drops(landing, @crew.figures())
+}
+
+// Whether nothing more will happen until the artist does something.
+pub fn World.is_at_rest(self) -> Bool {
+  @sky.is_empty() and @crew.probes.all(probe => probe.is_at_ease())
+}

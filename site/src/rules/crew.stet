@@ -7,17 +7,19 @@ import ./forecast { best_spot }
 import ./probe { Probe }
 
 // The crew carries its own luck, so the same rain always brings the same accident.
-pub type Crew { pub readonly probes: List<Probe>, rng: random.Rng }
+pub type Crew { pub readonly probes: List<Probe>, seed: Int }
+pub Crew is Equal
 
 pub fn Crew.new(seed: Int) -> Crew {
-  Crew { probes: Character.all.map(character => Probe(character)), rng: random.new(seed) }
+  Crew { probes: Character.all.map(character => Probe(character)), seed }
 }
 
 pub fn Crew.figures(self) -> List<Figure> { @probes.map(probe => probe.figure()) }
 
 pub fn Crew.step(edit self, sky: [Drop], tick: Int) {
   @send_after_rain(sky, tick)
-  for edit probe in @probes { probe.step(sky, tick, edit @rng) }
+  var rng = random.stream(@seed, tick)
+  for edit probe in @probes { probe.step(sky, tick, edit rng) }
 }
 
 // A probe chooses its spot as it sets off, by when more of the stroke has been drawn.

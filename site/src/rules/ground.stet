@@ -75,6 +75,8 @@ pub fn is_sheltered(hollow: Hollow, figures: [Figure]) -> Bool {
 pub type Ground { pub readonly levels: List<u8> }
   claim @levels.size == hollow_count
 
+pub Ground is Equal
+
 pub fn Ground.new() -> Ground {
   claim every level in result.levels { level == 0 }
 

@@ -1,0 +1,105 @@
+// The world, and the strokes that led to it.
+import ./world { Deed, World }
+
+// A film has at most about this many frames, so a longer accident plays faster.
+const film_frames = 200
+
+// One stroke, or any other step that can be undone. Each deed has the tick at which it was done.
+type Take { before: World, deeds: List<(Int, Deed)> = [] }
+
+type Undone { stroke: Take, after: World }
+
+pub type History { pub readonly world: World, takes: List<Take> = [], undone: List<Undone> = [] }
+
+pub fn History.new(take world: World) -> History { History { world } }
+
+pub fn History.can_undo(self) -> Bool { not @takes.is_empty() }
+
+pub fn History.can_redo(self) -> Bool { not @undone.is_empty() }
+
+// Whether each of the first `count` strokes began from the same world in both.
+spec fn have_same_starts(a: [Take], b: [Take], count: Int) -> Bool {
+  count <= a.size
+    and count <= b.size
+    and every i in 0..count { identical(a[i].before, b[i].before) }
+}
+
+// Starts a step that Undo can take back.
+pub fn History.begin(edit self) {
+  claim @takes.size == old @takes.size + 1 and have_same_starts(@takes, old @takes, old @takes.size)
+  claim identical(@takes[@takes.size - 1].before, old @world) and identical(@world, old @world)
+  claim not @can_redo()
+
+  @takes.push(Take { before: @world })
+  @undone.clear()
+}
+
+// Does something as part of the latest step.
+pub fn History.act(edit self, take deed: Deed) {
+  require @can_undo()
+  claim @takes.size == old @takes.size and have_same_starts(@takes, old @takes, @takes.size)
+
+  @world.apply(deed)
+  @takes[@takes.size - 1].deeds.push((@world.tick, deed))
+}
+
+// The clock stops while the world is at rest, so a long pause adds nothing to a film.
+pub fn History.step(edit self) {
+  claim identical(@takes, old @takes) and identical(@undone, old @undone)
+
+  if not @world.is_at_rest() { @world.step() }
+}
+
+// Puts every puddle, drop and probe back as it was when the latest step began.
+pub fn History.undo(edit self) {
+  require @can_undo()
+  claim identical(@world, (old @takes)[old @takes.size - 1].before)
+  claim identical(@takes[..], (old @takes)[..old @takes.size - 1])
+
+  stroke = @takes.remove(@takes.size - 1)
+  after = replace(edit @world, stroke.before)
+  @undone.push(Undone { stroke, after })
+}
+
+pub fn History.redo(edit self) {
+  require @can_redo()
+
+  Undone { stroke, after } = @undone.remove(@undone.size - 1)
+  @takes.push(stroke)
+  @world = after
+}
+
+fn undone_and_redone(take history: History) -> History {
+  require history.can_undo()
+  claim identical(result, old history)
+
+  history.undo()
+  history.redo()
+  history
+}
+
+// Stills of the latest step, from its start until now. They aren't stored, since the world has no
+// luck but its own, and so the same deeds bring about the same accident again.
+pub fn History.film(self) -> List<World> {
+  stroke = @takes.last() else return []
+  stride = max((@world.tick - stroke.before.tick).ceil_div(film_frames), 2)
+  var world = stroke.before, frames: List<World> = [stroke.before], done = 0
+  loop {
+    while stroke.deeds.get(done) is some((tick, deed)) and tick == world.tick {
+      world.apply(deed)
+      done += 1
+    }
+
+    if world.tick >= @world.tick { break }
+
+    // The walk home under a clear sky is the dull part, so it goes by twice as fast.
+    if world.tick % (if world.sky.is_empty() { stride * 2 } else { stride }) == 0 {
+      frames.push(world)
+    }
+
+    world.step()
+  }
+
+  frames.push(world)
+  frames
+}

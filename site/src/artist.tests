@@ -1,0 +1,37 @@
+// Helpers for page tests. Their coordinates are the ground's, which is 1120 by 600.
+import test_tabs { BrowserTab, css, open_blank_tab }
+
+pub fn canvas() -> Text { css("#stage") }
+
+// The frame rate is low to keep the tests quick. The world takes the same ticks at any rate.
+pub fn open_studio() -> BrowserTab {
+  tab = open_blank_tab()
+  tab.visit("/")
+  tab.set_frame_rate(4)
+  tab
+}
+
+pub fn on_screen(tab: BrowserTab, x: F64, y: F64) -> (F64, F64) {
+  scale = tab.bounding_box(canvas()).width / 1120.0
+  (x * scale, (y + 184.0) * scale)
+}
+
+pub fn move_to(tab: BrowserTab, x: F64, y: F64) {
+  (across, down) = on_screen(tab, x, y)
+  tab.point_at(canvas(), across, down)
+}
+
+pub fn dab(tab: BrowserTab, x: F64, y: F64) { sweep(tab, x, x, y) }
+
+pub fn sweep(tab: BrowserTab, from_x: F64, to_x: F64, y: F64) {
+  move_to(tab, from_x, y)
+  tab.pointer_down()
+  move_to(tab, to_x, y)
+  tab.pointer_up()
+}
+
+// There's a hollow wherever x and y are both 2 more than a multiple of 8.
+pub fn is_inked(tab: BrowserTab, x: F64, y: F64) -> Bool {
+  (across, down) = on_screen(tab, x, y)
+  tab.color_at(canvas(), across, down).r < 40
+}

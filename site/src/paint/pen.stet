@@ -1,0 +1,37 @@
+// What all of the painting shares. Everything is painted in the ground's units, with the origin at
+// the left end of the horizon.
+import browser
+import math { tau }
+import ../rules/vector { Vector }
+
+pub type Pen = CanvasRenderingContext2D
+
+pub const ink = "#17110d"
+pub const paper = "#f6efdf"
+pub const serif = "Georgia, 'Times New Roman', serif"
+
+// A pen for a new canvas that isn't on the page.
+pub fn blank_sheet(width: Int, height: Int) -> Pen {
+  canvas = document.create_element("canvas")
+  canvas.width = width
+  canvas.height = height
+  canvas.get_context("2d") else panic("a new canvas has a 2D context")
+}
+
+pub fn fill_circle(pen: Pen, center: Vector, radius: F64) {
+  pen.begin_path()
+  pen.arc(center.x, center.y, radius, 0, tau)
+  pen.fill()
+}
+
+pub fn fill_ellipse(pen: Pen, center: Vector, across: F64, down: F64) {
+  pen.begin_path()
+  pen.ellipse(center.x, center.y, across, down, 0, 0, tau)
+  pen.fill()
+}
+
+pub fn stroke_circle(pen: Pen, center: Vector, radius: F64) {
+  pen.begin_path()
+  pen.arc(center.x, center.y, radius, 0, tau)
+  pen.stroke()
+}

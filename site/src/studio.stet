@@ -1,0 +1,67 @@
+// The page's state: the picture, the brush, and whatever the artist is in the middle of.
+import ./rules/cloud { Brush, Cloud, Radius, Rain }
+import ./rules/crew { Crew }
+import ./rules/drop { ticks_per_second }
+import ./rules/ground { Ground }
+import ./rules/history { History }
+import ./rules/vector { Vector, xy }
+import ./rules/world { World }
+
+pub var timeline = History(World { ground: Ground(), crew: Crew(new_seed()) })
+pub var brush = Brush { rain: :shower, radius: 85 }
+
+// The point of the ground that the cloud is over, if it's showing.
+pub var aim: Vector? = none
+
+// The stroke that's being drawn.
+var stroke: Cloud? = none
+
+fn new_seed() -> Int { Random.below(1_000_000_000) }
+
+pub fn choose_rain(rain: Rain) { @brush.rain = rain }
+
+pub fn resize_cloud(radius: Radius) { @brush.radius = radius }
+
+pub fn aim_at(point: Vector) {
+  spot = xy(point.x.clamp(0.0, F64(ground.width)), point.y.clamp(0.0, F64(ground.height)))
+  @aim = spot
+  if edit @stroke is some(cloud) { release(cloud.move_to(spot, @timeline.world.tick)) }
+}
+
+pub fn put_cloud_away() {
+  lift()
+  @aim = none
+}
+
+// Starts to rain.
+pub fn press(point: Vector) {
+  @timeline.begin()
+  @stroke = Cloud(@brush, @timeline.world.tick, new_seed())
+  aim_at(point)
+}
+
+pub fn lift() { @stroke = none }
+
+fn release(take drops: List<drop.Drop>) {
+  if not drops.is_empty() { @timeline.act(:rain(drops)) }
+}
+
+fn tick() {
+  if edit @stroke is some(cloud) { release(cloud.linger(@timeline.world.tick)) }
+  @timeline.step()
+}
+
+task keep_time {
+  var last_frame = await Window.next_frame(), ticks_owed = 0.5
+  loop {
+    now = await Window.next_frame()
+
+    // A hidden tab gets no frames, so a long gap counts as a short one.
+    ticks_owed += min(now - last_frame, 250.0) * F64(ticks_per_second) / 1000.0
+    last_frame = now
+    while ticks_owed >= 1.0 {
+      tick()
+      ticks_owed -= 1.0
+    }
+  }
+}

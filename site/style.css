@@ -10,7 +10,7 @@
   --font-heading: var(--font-sans);
 }
 
-html, body { background: var(--paper); color: var(--ink); }
+html, body, main { background: var(--paper); color: var(--ink); }
 
 /* The picture is as large as it can be with all of it in the window. */
 main {
@@ -31,8 +31,8 @@ main > header {
   border-bottom: 4px double var(--ink);
 }
 
-h1 { font-size: clamp(2rem, 5vw, 2.9rem); font-weight: 900; line-height: 1.15; letter-spacing: -0.02em; }
-main > header p { font-size: 1.1rem; font-style: italic; }
+h1 { margin: 0; font-size: clamp(2rem, 5vw, 2.9rem); font-weight: 900; line-height: 1.15; letter-spacing: -0.02em; }
+main > header p { margin: 0; font-size: 1.1rem; font-style: italic; }
 
 figure { margin: 0; }
 

@@ -1,13 +1,10 @@
 // The canvas, which shows the world and takes the artist's strokes.
 import browser
-import ./paint/dots { DotSheet }
-import ./paint/pen { Pen }
-import ./paint/probes { paint_probe }
-import ./paint/scenery { paint_sky, sky_height }
+import ./paint/painter { Painter }
+import ./paint/scenery { sky_height }
 import ./paint/weather
 import ./rules/ground
 import ./rules/vector { Vector, xy }
-import ./rules/world { World }
 import ./studio
 
 // The pointer that's drawing. Any other finger is ignored until this one lifts.
@@ -61,38 +58,28 @@ fn keep_painted(canvas: HTMLCanvasElement) {
   loop {
     // The canvas has just the screen's own pixels, since scaling a halftone would give it bands.
     width = pixel_width(canvas)
-    scale = F64(width) / F64(ground.width)
     canvas.width = width
     canvas.height = width * (sky_height + ground.height) / ground.width
-    var sheet = DotSheet(scale)
+    var painter = Painter(pen)
     while pixel_width(canvas) == width {
-      paint(pen, edit sheet, scale, studio.timeline.world)
+      painter.paint(studio.timeline.world, studio.aim)
+      paint_cursor(pen)
       _ = await Window.next_frame()
     }
+  }
+}
+
+fn paint_cursor(pen: CanvasRenderingContext2D) {
+  aim = studio.aim else return
+  weather.paint_footprint(pen, aim, studio.brush)
+  if studio.is_raining {
+    weather.paint_raining_cloud(pen, aim, studio.brush, studio.timeline.world.tick)
+  } else {
+    weather.paint_idle_cloud(pen, aim, studio.brush)
   }
 }
 
 fn pixel_width(canvas: HTMLCanvasElement) -> Int {
   (canvas.get_bounding_client_rect().width * window.device_pixel_ratio).round()
     .to_int_clamped(100, 4000)
-}
-
-fn paint(pen: Pen, edit sheet: DotSheet, scale: F64, world: World) {
-  horizon = (F64(sky_height) * scale).round()
-  sheet.show(world.ground.levels)
-  pen.reset_transform()
-  pen.draw_image(sheet.pen.canvas, 0, horizon)
-  pen.set_transform(scale, 0, 0, scale, 0, horizon)
-  paint_sky(pen)
-  weather.paint_shadows(pen, world.sky, world.tick)
-  interest = (studio.aim else xy(560, 400)) - xy(0, weather.cloud_height)
-  for probe in world.crew.probes.sorted_by(probe => (not probe.is_down(), probe.stance.hips.y)) {
-    paint_probe(pen, probe, interest)
-  }
-
-  weather.paint_drops(pen, world.sky, world.tick)
-  if studio.aim is some(aim) {
-    weather.paint_footprint(pen, aim, studio.brush)
-    weather.paint_cloud(pen, aim, studio.brush, F64(world.tick) * 0.1)
-  }
 }

@@ -8,13 +8,15 @@ import ./rules/vector { Vector, xy }
 import ./rules/world { World }
 
 pub var timeline = History(World { ground: Ground(), crew: Crew(new_seed()) })
-pub var brush = Brush { rain: :shower, radius: 85 }
+pub var brush = Brush { rain: :shower, radius: 100 }
 
 // The point of the ground that the cloud is over, if it's showing.
 pub var aim: Vector? = none
 
 // The stroke that's being drawn.
 var stroke: Cloud? = none
+
+pub live is_raining = @stroke is not none
 
 fn new_seed() -> Int { Random.below(1_000_000_000) }
 

@@ -20,6 +20,13 @@ table color_of(finish: Finish, character: Character) -> Str {
   :paint | :brolly  => "#f07fa8"
 }
 
+// Those that are down lie under the rest, and a nearer one hides a further one.
+pub fn paint_crew(pen: Pen, probes: [Probe], interest: Vector) {
+  for probe in probes.sorted_by(probe => (not probe.is_down(), probe.stance.hips.y)) {
+    paint_probe(pen, probe, interest)
+  }
+}
+
 // Its eyes follow `interest`.
 pub fn paint_probe(pen: Pen, probe: Probe, interest: Vector) {
   pen.line_join = :round

@@ -1,9 +1,10 @@
 // Paints the cloud and the rain that's still in the air.
 import browser
+import math
 import ../rules/cloud { Brush, Rain }
 import ../rules/drop { Drop }
 import ../rules/vector { Vector, xy }
-import ./pen { Pen, fill_circle, fill_ellipse, ink, stroke_circle }
+import ./pen { Pen, blank_sheet, fill_ellipse, ink, stroke_circle }
 
 pub const cloud_height = 135.0
 
@@ -17,30 +18,46 @@ fn height_of(drop: Drop, tick: Int) -> F64 {
 }
 
 fn size_of(drop: Drop) -> F64 {
-  (1.0 + F64(drop.spread) * 0.085) * F64(drop.weight).sqrt().sqrt()
+  (1.0 + F64(drop.spread) * 0.1) * F64(drop.weight).sqrt().sqrt()
 }
 
 // The shadows show where a stroke is going to land.
 pub fn paint_shadows(pen: Pen, sky: [Drop], tick: Int) {
-  pen.fill_style = "rgb(150 84 24 / 0.2)"
+  pen.fill_style = "rgb(150 84 24 / 0.16)"
   for drop in sky {
     size = size_of(drop) * (0.6 + 0.5 * progress(drop, tick))
     if drop.y > 0 { fill_ellipse(pen, drop.spot(), size, size * 0.6) }
   }
 }
 
-pub fn paint_drops(pen: Pen, sky: [Drop], tick: Int) {
+// There may be thousands of drops in the air, so each is a copy of this one picture.
+pub fn drop_sprite() -> HTMLCanvasElement {
+  pen = blank_sheet(48, 60)
+  glass = pen.create_linear_gradient(10, 10, 34, 58)
+  glass.add_color_stop(0, "rgb(150 200 210 / 0.45)")
+  glass.add_color_stop(1, "rgb(24 62 88 / 0.85)")
+  pen.fill_style = glass
+  pen.stroke_style = "#16293a"
+  pen.line_width = 3
+  pen.line_join = :round
+  outline = Path2D("M24 3 C29 15 45 22 45 37 A21 20 0 0 1 3 37 C3 22 19 15 24 3 Z")
+  pen.fill(outline)
+  pen.stroke(outline)
+  pen.fill_style = "white"
+  fill_ellipse(pen, xy(15, 33), 4.5, 6.5)
+  pen.canvas
+}
+
+pub fn paint_drops(pen: Pen, sprite: HTMLCanvasElement, sky: [Drop], tick: Int) {
   for drop in sky {
     height = height_of(drop, tick)
     phase = F64(drop.x) * 1.7 + F64(drop.y) * 2.9 + F64(drop.lands)
     sway = (F64(tick) * 0.045 + phase).sin() * height * 0.06
     center = drop.spot() + xy(sway, -height * (1.0 + 0.1 * phase.cos()))
-    size = size_of(drop) * min(F64(tick - drop.born + 2) / 10.0, 1.0) * (0.9 + 0.2 * phase.sin())
-    wobble = 0.17 * (F64(tick) * 0.15 + phase).sin()
-    pen.fill_style = "rgb(58 31 16 / 0.82)"
-    fill_ellipse(pen, center, size * (1.0 + wobble), size * (1.0 - wobble))
-    pen.fill_style = "#ffdf9e"
-    fill_circle(pen, center - xy(size, size) * 0.33, size * 0.26)
+    size = size_of(drop) * min(F64(tick - drop.born + 2) / 10.0, 1.0) * (0.9 + 0.3 * phase.sin())
+    wobble = 0.16 * (F64(tick) * 0.15 + phase).sin()
+    (across, down) = (size * (1.0 + wobble), size * 1.25 * (1.0 - wobble))
+    pen.draw_image(sprite, center.x - across, center.y - down, 2.0 * across, 2.0 * down)
   }
 }
 
@@ -57,9 +74,9 @@ pub fn paint_footprint(pen: Pen, aim: Vector, brush: Brush) {
 }
 
 table cloud_color(rain: Rain) -> Str {
-  :drizzle  => "#fff8ea"
-  :shower   => "#dcc6b0"
-  :downpour => "#8a746c"
+  :drizzle  => "#f2f7f7"
+  :shower   => "#b4c7ce"
+  :downpour => "#667c8c"
 }
 
 // The center and the radius of each puff, for a cloud whose radius is 1.
@@ -73,14 +90,34 @@ const puffs: List<(Vector, F64)> = [
   (xy(0.42, 0.14), 0.3),
 ]
 
-// `breath` makes the puffs swell and shrink in turn, as it grows.
-pub fn paint_cloud(pen: Pen, aim: Vector, brush: Brush, breath: F64) {
+// A cloud that isn't raining is see-through, so as not to hide the picture.
+pub fn paint_idle_cloud(pen: Pen, aim: Vector, brush: Brush) {
+  pen.save()
+  pen.global_alpha = 0.6
+  pen.fill_style = cloud_color(brush.rain)
+  pen.fill(cloud_outline(aim, brush, 0))
+  pen.restore()
+}
+
+pub fn paint_raining_cloud(pen: Pen, aim: Vector, brush: Brush, tick: Int) {
+  outline = cloud_outline(aim, brush, tick)
+  pen.stroke_style = ink
+  pen.line_width = 5
+  pen.stroke(outline)
+  pen.fill_style = cloud_color(brush.rain)
+  pen.fill(outline)
+}
+
+// The puffs swell and shrink in turn as the ticks go by.
+fn cloud_outline(aim: Vector, brush: Brush, tick: Int) -> Path2D {
   size = 22.0 + F64(brush.radius) * 0.9
-  for (color, margin) in [(ink, 2.4), (cloud_color(brush.rain), 0.0)] {
-    pen.fill_style = color
-    for index, (center, radius) in puffs {
-      swell = 1.0 + 0.05 * (breath + F64(index) * 2.0).sin()
-      fill_circle(pen, aim + xy(0, -cloud_height) + center * size, radius * size * swell + margin)
-    }
+  outline = Path2D()
+  for index, (offset, share) in puffs {
+    center = aim + xy(0, -cloud_height) + offset * size
+    radius = share * size * (1.0 + 0.05 * (F64(tick) * 0.12 + F64(index) * 2.0).sin())
+    outline.move_to(center.x + radius, center.y)
+    outline.arc(center.x, center.y, radius, 0, math.tau)
   }
+
+  outline
 }

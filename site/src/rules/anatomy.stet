@@ -6,7 +6,7 @@ import ./pose { Limb, Pose }
 import ./vector { Vector, xy }
 
 // How far a standing probe's soles are below its hips.
-pub const hip_height = 62.0
+pub const hip_height = 66.0
 
 pub table Facing | sign: F64 {
   left           | -1.0
@@ -37,24 +37,24 @@ pub fn figure_of(character: Character, stance: Stance) -> Figure {
 }
 
 fn leg(hip: Vector, limb: Limb) -> List<Part> {
-  knee = hip + xy(0, 28).rotated(-limb.swing)
-  ankle = knee + xy(0, 28).rotated(-limb.swing - limb.bend)
+  knee = hip + xy(0, 30).rotated(-limb.swing)
+  ankle = knee + xy(0, 30).rotated(-limb.swing - limb.bend)
   toe = ankle + xy(16, 0).rotated(-limb.swing - limb.bend)
   [rod(hip, knee, 6, :metal), rod(knee, ankle, 5.5, :metal), rod(ankle, toe, 7.5, :paint)]
 }
 
 fn arm(shoulder: Vector, limb: Limb, has_dipstick: Bool = false) -> List<Part> {
-  elbow = shoulder + xy(0, 21).rotated(-limb.swing)
-  forearm = xy(0, 18).rotated(-limb.swing - limb.bend)
+  elbow = shoulder + xy(0, 26).rotated(-limb.swing)
+  forearm = xy(0, 21).rotated(-limb.swing - limb.bend)
   hand = elbow + forearm
   var parts: List<Part> = [rod(shoulder, elbow, 5, :metal), rod(elbow, hand, 5, :metal)]
-  if has_dipstick { parts.push(rod(hand, hand + forearm * 1.2, 4.2, :foil)) }
+  if has_dipstick { parts.push(rod(hand, hand + forearm, 4.2, :foil)) }
   parts.push(disc(hand, 8, :paint))
   parts
 }
 
 table shoulder_of(character: Character) -> Vector {
-  :huggins => xy(22, -20)
+  :huggins => xy(26, -15)
   :doris   => xy(16, -24)
   :major   => xy(24, -26)
   :spud    => xy(28, -26)

@@ -6,9 +6,9 @@ import ./vector { Vector, xy }
 
 // Lighter drops hang for longer, which makes drizzle the best decoy.
 pub table Rain | label: Str | weight: u8 | hang_seconds: Int {
-  drizzle      | "Drizzle"  | 8          | 7
-  shower       | "Shower"   | 28         | 5
-  downpour     | "Downpour" | 72         | 4
+  drizzle      | "Drizzle"  | 9          | 7
+  shower       | "Shower"   | 31         | 5
+  downpour     | "Downpour" | 84         | 4
 }
 
 pub const smallest_radius = 10
@@ -20,10 +20,14 @@ pub data Brush { rain: Rain, radius: Radius }
 // A small cloud has small drops, so that it can draw a fine line.
 fn Brush.spread(self) -> u8 { u8(7 + @radius / 5) }
 
-fn Brush.spacing(self) -> F64 { F64(@spread()) * 0.7 }
+// At this spacing, the splashes add up to an almost level coat.
+fn Brush.spacing(self) -> F64 { F64(@spread()) * 0.75 }
 
 // A cloud that stays in one place adds another coat of rain in this many ticks.
 const ticks_per_coat = 100.0
+
+// The lattice is askew, or a stroke that's nearly level would have steps in its edge.
+const lattice_angle = 31.7
 
 const golden_angle = 137.507764
 const silver_ratio = 2.41421356
@@ -80,11 +84,13 @@ pub fn Cloud.linger(edit self, tick: Int) -> List<Drop> {
 
 fn Cloud.lattice_around(self, from: Vector, to: Vector) -> List<Vector> {
   var points = List<Vector>()
-  (left, right) = @lattice_span(from.x, to.x)
-  (top, bottom) = @lattice_span(from.y, to.y)
+  (start, end) = (from.rotated(-lattice_angle), to.rotated(-lattice_angle))
+  (left, right) = @lattice_span(start.x, end.x)
+  (top, bottom) = @lattice_span(start.y, end.y)
   for row in top..=bottom {
     for column in left..=right {
-      points.push(@lattice_origin + xy(F64(column), F64(row)) * @brush.spacing())
+      point = @lattice_origin + xy(F64(column), F64(row)) * @brush.spacing()
+      points.push(point.rotated(lattice_angle))
     }
   }
 

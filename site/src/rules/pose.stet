@@ -100,13 +100,14 @@ pub fn measuring(tick: Int) -> Pose {
 
 pub type Fall = faceplant | backflop | starfish | splits | cartwheel | sit | headstand
 
-// The pose that a fall ends in.
+// The pose that a fall ends in. The limbs keep clear of the body, so that they show in a
+// silhouette.
 pub table sprawl(fall: Fall) -> Pose {
-  :faceplant => pose(88, (limb(-25, -65), limb(22, -10)), (limb(-115, -25), limb(110, 30)))
-  :backflop  => pose(-92, (limb(5, 35), limb(75, 25)), (limb(-95, -35), limb(125, 20)))
-  :starfish  => pose(-35, (limb(-48, 0), limb(48, 0)), (limb(-112, 0), limb(112, 0)))
-  :splits    => pose(10, (limb(-82, -6), limb(98, 6)), (limb(-115, -40), limb(115, 40)))
-  :cartwheel => pose(485, (limb(-55, -35), limb(50, -35)), (limb(-85, -45), limb(105, -45)))
-  :sit       => pose(-52, (limb(20, 10), limb(85, -35)), (limb(-75, 35), limb(130, 25)))
-  :headstand => pose(180, (limb(-36, 8), limb(36, -8)), (limb(-85, -30), limb(85, 30)))
+  :faceplant => pose(88, (limb(-28, -25), limb(24, -5)), (limb(-72, -25), limb(72, 25)))
+  :backflop  => pose(-92, (limb(-15, 5), limb(42, 10)), (limb(-65, -25), limb(85, 15)))
+  :starfish  => pose(-35, (limb(-38, 0), limb(38, 0)), (limb(-92, 0), limb(92, 0)))
+  :splits    => pose(10, (limb(-62, -16), limb(62, 16)), (limb(-95, -30), limb(95, 30)))
+  :cartwheel => pose(485, (limb(-35, -25), limb(45, -20)), (limb(-75, -30), limb(95, -20)))
+  :sit       => pose(-55, (limb(-5, 10), limb(55, -20)), (limb(-70, 25), limb(90, 20)))
+  :headstand => pose(180, (limb(-32, 4), limb(32, -4)), (limb(-80, -25), limb(80, 25)))
 }

@@ -206,7 +206,7 @@ fn Probe.kick(edit self, fall: Fall, sky: [Drop], tick: Int) {
     @stance.pose.tilt = (@stance.pose.tilt + 180.0).floor_mod(360.0) - 180.0
     @begin(:rising)
   } else {
-    @ease_into(pose.sprawl(fall).flailing(@age, 20))
+    @ease_into(pose.sprawl(fall).flailing(@age, 15))
   }
 }
 

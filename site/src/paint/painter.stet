@@ -1,0 +1,31 @@
+// Paints a whole world, from back to front.
+import browser
+import ../rules/ground
+import ../rules/vector { Vector, xy }
+import ../rules/world { World }
+import ./dots { DotSheet }
+import ./pen { Pen }
+import ./probes { paint_crew }
+import ./scenery { paint_sky, sky_height }
+import ./weather
+
+// A painter suits the size that its canvas had when it was made.
+pub type Painter { pen: Pen, scale: F64, dots: DotSheet, drop_sprite: HTMLCanvasElement }
+
+pub fn Painter.new(pen: Pen) -> Painter {
+  scale = F64(pen.canvas.width) / F64(ground.width)
+  Painter { pen, scale, dots: DotSheet(scale), drop_sprite: weather.drop_sprite() }
+}
+
+// The probes watch `aim`. This leaves the pen in the ground's units, for whatever goes on top.
+pub fn Painter.paint(edit self, world: World, aim: Vector?) {
+  horizon = (F64(sky_height) * @scale).round()
+  @dots.show(world.ground.levels)
+  @pen.reset_transform()
+  @pen.draw_image(@dots.pen.canvas, 0, horizon)
+  @pen.set_transform(@scale, 0, 0, @scale, 0, horizon)
+  paint_sky(@pen)
+  weather.paint_shadows(@pen, world.sky, world.tick)
+  paint_crew(@pen, world.crew.probes, aim else xy(560, 400))
+  weather.paint_drops(@pen, @drop_sprite, world.sky, world.tick)
+}

@@ -34,7 +34,35 @@ main > header {
 h1 { margin: 0; font-size: clamp(2rem, 5vw, 2.9rem); font-weight: 900; line-height: 1.15; letter-spacing: -0.02em; }
 main > header p { margin: 0; font-size: 1.1rem; font-style: italic; }
 
-figure { margin: 0; }
+h2 {
+  margin: 0;
+  padding-bottom: 0.15rem;
+  border-bottom: 1px solid var(--ink);
+  font-size: 0.8rem;
+  font-weight: 700;
+  letter-spacing: 0.1em;
+  text-transform: uppercase;
+}
+
+button { border: 1px solid var(--ink); font-weight: 700; }
+button:not(.primary) { background: #fffaf0; }
+button:not(.primary):hover:enabled:not([aria-pressed="true"]) { background: #f3d9a4; }
+
+aside { display: flex; flex-direction: column; gap: 1rem; }
+
+figure { position: relative; margin: 0; }
+
+.replay {
+  position: absolute;
+  top: 0;
+  left: 0;
+  margin: 0;
+  padding: 0.2rem 0.7rem;
+  background: var(--ink);
+  color: var(--paper);
+  font-weight: 700;
+  pointer-events: none;
+}
 
 #stage {
   display: block;

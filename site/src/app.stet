@@ -1,8 +1,16 @@
 // A drawing toy, laid out as the front page of a newspaper.
+import widgets/shortcuts
+import ./commands { commands, run }
 import ./stage { Stage }
+import ./toolbar { Toolbar }
 
 view Page() {
-  <main class="light">
+  var listener = shortcuts.Listener()
+
+  <main
+    class="light"
+    on.keydown={if @listener.press(event, commands) is some(chosen) { run(chosen) }}
+  >
     <header>
       <h1>"Slow Rain on Titan"</h1>
       <p>"Draw with a cloud. The rain takes its time, and the probes can't resist it."</p>
@@ -10,5 +18,8 @@ view Page() {
     <figure>
       <Stage/>
     </figure>
+    <aside>
+      <Toolbar/>
+    </aside>
   </main>
 }

@@ -1,5 +1,5 @@
 import test_tabs { wait }
-import ./artist { canvas, is_inked, move_to, on_screen, open_studio, sweep }
+import ./artist { canvas, dab, glance, is_inked, move_to, on_screen, open_studio, sweep }
 
 with test_tabs
 
@@ -13,4 +13,98 @@ test "a stroke hangs for five seconds, and then lands where it was drawn" {
   wait(14s)
   expect along.count(x => is_inked(tab, x, 338)) >= 12
   expect not along.any(x => is_inked(tab, x, 170) or is_inked(tab, x, 426))
+}
+
+test "Undo plays a stroke backward to the picture before it, and Redo brings it back" {
+  set_time_limit(120s)
+  tab = open_studio()
+  expect tab.is_disabled("Undo") and tab.is_disabled("Redo") and tab.is_disabled("Dry out")
+  sweep(tab, 100, 1000, 200)
+  wait(14s)
+  first = glance(tab)
+  tab.click("Downpour")
+  sweep(tab, 1000, 100, 300)
+  wait(14s)
+  second = glance(tab)
+  expect second != first
+
+  tab.click("Undo")
+  wait(1s)
+  midway = glance(tab)
+  expect tab.is_visible("◀◀ That never happened") and midway != first and midway != second
+  wait(3s)
+  expect not tab.is_visible("◀◀ That never happened") and glance(tab) == first
+
+  tab.press("ctrl+shift+z")
+  wait(4s)
+  expect glance(tab) == second and tab.is_disabled("Redo")
+}
+
+test "Dry out clears the picture, and can be undone" {
+  set_time_limit(120s)
+  tab = open_studio()
+  tab.click("Downpour")
+  sweep(tab, 100, 1000, 298)
+  wait(14s)
+  drawn = glance(tab)
+  tab.click("Dry out")
+  expect glance(tab) != drawn and tab.is_disabled("Dry out")
+  tab.click("Undo")
+  wait(1s)
+  expect glance(tab) == drawn
+}
+
+test "Undo in the middle of a stroke ends it, and one Undo too many does nothing" {
+  set_time_limit(120s)
+  tab = open_studio()
+  blank = glance(tab)
+  move_to(tab, 200, 300)
+  tab.pointer_down()
+  wait(1s)
+  tab.press("ctrl+z")
+  tab.press("ctrl+z")
+  move_to(tab, 900, 300)
+  wait(1s)
+  tab.pointer_up()
+  expect glance(tab) == blank and tab.is_disabled("Undo") and tab.is_disabled("Dry out")
+}
+
+test "drawing cuts a rewind short, and leaves nothing to redo" {
+  tab = open_studio()
+  dab(tab, 200, 300)
+  wait(3s)
+  tab.click("Undo")
+  expect tab.is_visible("◀◀ That never happened") and tab.is_enabled("Redo")
+  dab(tab, 900, 300)
+  expect not tab.is_visible("◀◀ That never happened") and tab.is_disabled("Redo")
+}
+
+test "a second finger is ignored, and an interrupted touch stops the rain" {
+  set_time_limit(120s)
+  tab = open_studio()
+  tab.click("Downpour")
+  (near, far) = (on_screen(tab, 200, 100), on_screen(tab, 898, 498))
+  tab.finger_down(canvas(), near.0, near.1)
+  tab.finger_down(canvas(), far.0, far.1, finger: 2)
+  tab.finger_move(canvas(), far.0 + 5.0, far.1, finger: 2)
+  tab.cancel_touch()
+  wait(16s)
+  expect glance(tab) == glance(tab) and not is_inked(tab, 898, 498)
+  tab.click("Undo")
+  expect tab.is_disabled("Undo")
+}
+
+test "keys and the slider choose the brush, and a small cloud draws a thin line" {
+  tab = open_studio()
+  tab.press("3")
+  expect tab.attribute("Downpour", "aria-pressed") == "true"
+  tab.type("Cloud size", "15")
+  tab.press("[")
+  expect tab.value("Cloud size") == "10"
+  tab.press("]")
+  sweep(tab, 20, 1100, 298)
+  move_to(tab, 1100, 590)
+  wait(14s)
+  along = List.filled_by(26, step => F64(42 + 40 * step))
+  expect along.count(x => is_inked(tab, x, 298)) >= 8 and not along.any(x => is_inked(tab, x, 338))
 }

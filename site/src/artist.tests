@@ -1,5 +1,5 @@
 // Helpers for page tests. Their coordinates are the ground's, which is 1120 by 600.
-import test_tabs { BrowserTab, css, open_blank_tab }
+import test_tabs { BrowserTab, TestColor, css, open_blank_tab, wait }
 
 pub fn canvas() -> Text { css("#stage") }
 
@@ -34,4 +34,15 @@ pub fn sweep(tab: BrowserTab, from_x: F64, to_x: F64, y: F64) {
 pub fn is_inked(tab: BrowserTab, x: F64, y: F64) -> Bool {
   (across, down) = on_screen(tab, x, y)
   tab.color_at(canvas(), across, down).r < 40
+}
+
+// The colors at points all over the canvas, for telling whether two moments look the same.
+pub fn glance(tab: BrowserTab) -> List<TestColor> {
+  tab.hover(css("h1"))
+  wait(250ms)
+  size = tab.bounding_box(canvas())
+  List.filled_by(150, index => {
+    across = (F64(index) * 0.618).floor_mod(1.0)
+    tab.color_at(canvas(), across * (size.width - 1.0), F64(index) / 150.0 * size.height)
+  })
 }

@@ -22,6 +22,14 @@ pub view Stage() {
     on.pointercancel={stop_drawing(event)}
     on.pointerleave={if @drawing_pointer is none { studio.put_cloud_away() }}
   ></canvas>
+  if studio.replay.is_playing() {
+    <p class="replay">
+      match studio.replay.direction {
+        :backward => "◀◀ That never happened"
+        :forward => "▶▶ As we were saying"
+      }
+    </p>
+  }
 }
 
 fn ground_point(event: PointerEvent) -> Vector {
@@ -62,7 +70,7 @@ fn keep_painted(canvas: HTMLCanvasElement) {
     canvas.height = width * (sky_height + ground.height) / ground.width
     var painter = Painter(pen)
     while pixel_width(canvas) == width {
-      painter.paint(studio.timeline.world, studio.aim)
+      painter.paint(studio.replay.frame() else studio.timeline.world, studio.aim)
       paint_cursor(pen)
       _ = await Window.next_frame()
     }
@@ -71,9 +79,9 @@ fn keep_painted(canvas: HTMLCanvasElement) {
 
 fn paint_cursor(pen: CanvasRenderingContext2D) {
   aim = studio.aim else return
-  weather.paint_footprint(pen, aim, studio.brush)
-  if studio.is_raining {
-    weather.paint_raining_cloud(pen, aim, studio.brush, studio.timeline.world.tick)
+  weather.paint_footprint(pen, aim, studio.raining_brush else studio.brush)
+  if studio.raining_brush is some(brush) {
+    weather.paint_raining_cloud(pen, aim, brush, studio.timeline.world.tick)
   } else {
     weather.paint_idle_cloud(pen, aim, studio.brush)
   }

@@ -1,9 +1,10 @@
 // The page's state: the picture, the brush, and whatever the artist is in the middle of.
-import ./rules/cloud { Brush, Cloud, Radius, Rain }
+import ./rules/cloud { Brush, Cloud, Rain, largest_radius, smallest_radius }
 import ./rules/crew { Crew }
-import ./rules/drop { ticks_per_second }
+import ./rules/drop { Drop, ticks_per_second }
 import ./rules/ground { Ground }
 import ./rules/history { History }
+import ./rules/reel { Reel }
 import ./rules/vector { Vector, xy }
 import ./rules/world { World }
 
@@ -16,13 +17,21 @@ pub var aim: Vector? = none
 // The stroke that's being drawn.
 var stroke: Cloud? = none
 
-pub live is_raining = @stroke is not none
+// While this plays, the world waits.
+pub var replay = Reel.empty()
+
+pub live is_blank = @timeline.world.is_blank()
+
+// A stroke keeps the brush that it began with.
+pub live raining_brush = @stroke?.brush
 
 fn new_seed() -> Int { Random.below(1_000_000_000) }
 
 pub fn choose_rain(rain: Rain) { @brush.rain = rain }
 
-pub fn resize_cloud(radius: Radius) { @brush.radius = radius }
+pub fn resize_cloud(radius: Int) {
+  @brush.radius = radius.clamp(smallest_radius, largest_radius)
+}
 
 pub fn aim_at(point: Vector) {
   spot = xy(point.x.clamp(0.0, F64(ground.width)), point.y.clamp(0.0, F64(ground.height)))
@@ -37,18 +46,43 @@ pub fn put_cloud_away() {
 
 // Starts to rain.
 pub fn press(point: Vector) {
-  @timeline.begin()
+  begin_step()
   @stroke = Cloud(@brush, @timeline.world.tick, new_seed())
   aim_at(point)
 }
 
 pub fn lift() { @stroke = none }
 
-fn release(take drops: List<drop.Drop>) {
+pub fn dry_out() {
+  begin_step()
+  @timeline.act(:dry_out)
+}
+
+fn begin_step() {
+  lift()
+  @replay = Reel.empty()
+  @timeline.begin()
+}
+
+pub fn undo() {
+  if not @timeline.can_undo() { return }
+  lift()
+  @replay = Reel(@timeline.film(), :backward)
+  @timeline.undo()
+}
+
+pub fn redo() {
+  if not @timeline.can_redo() { return }
+  @timeline.redo()
+  @replay = Reel(@timeline.film(), :forward)
+}
+
+fn release(take drops: List<Drop>) {
   if not drops.is_empty() { @timeline.act(:rain(drops)) }
 }
 
 fn tick() {
+  if @replay.is_playing() { return @replay.advance() }
   if edit @stroke is some(cloud) { release(cloud.linger(@timeline.world.tick)) }
   @timeline.step()
 }

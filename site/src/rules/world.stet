@@ -44,6 +44,8 @@ pub fn World.step(edit self) {
   @ground.catch_drops(landing, @crew.figures())
 }
 
+pub fn World.is_blank(self) -> Bool { @sky.is_empty() and @ground.is_dry() }
+
 // Whether nothing more will happen until the artist does something.
 pub fn World.is_at_rest(self) -> Bool {
   @sky.is_empty() and @crew.probes.all(probe => probe.is_at_ease())

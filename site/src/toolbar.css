@@ -1,0 +1,14 @@
+section { display: grid; gap: 0.5rem; }
+
+.tools, .edits { display: flex; gap: 0.25rem; }
+
+.tools button { flex: 1 1 auto; flex-direction: column; gap: 0.15rem; height: auto; padding: 0.5rem 0.2rem 0.35rem; font-size: 0.8rem; }
+.tools button[aria-pressed="true"] { background: var(--ink); color: var(--paper); }
+.tools :global(svg) { width: 1.6rem; height: 1.6rem; }
+
+.edits button { flex: 1 1 auto; gap: 0.3rem; padding-inline: 0.3rem; }
+
+.advice { min-height: 3lh; margin: 0; font-size: 0.95rem; line-height: 1.25; }
+
+label { display: flex; align-items: center; gap: 0.75rem; white-space: nowrap; }
+input { flex: 1; min-width: 0; }

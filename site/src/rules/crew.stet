@@ -4,7 +4,11 @@ import ./cast { Character }
 import ./drop { Drop }
 import ./figure { Figure }
 import ./forecast { best_spot }
+import ./ground { Ground }
 import ./probe { Probe }
+
+const body_width = 70.0
+const bounce_speed = 3.5
 
 // The crew carries its own luck, so the same rain always brings the same accident.
 pub type Crew { pub readonly probes: List<Probe>, seed: Int }
@@ -16,10 +20,35 @@ pub fn Crew.new(seed: Int) -> Crew {
 
 pub fn Crew.figures(self) -> List<Figure> { @probes.map(probe => probe.figure()) }
 
-pub fn Crew.step(edit self, sky: [Drop], tick: Int) {
+pub fn Crew.step(edit self, sky: [Drop], ground: Ground, tick: Int) {
   @send_after_rain(sky, tick)
   var rng = random.stream(@seed, tick)
-  for edit probe in @probes { probe.step(sky, tick, edit rng) }
+  for edit probe in @probes { probe.step(sky, ground, tick, edit rng) }
+  for second in 0..@probes.size {
+    for first in 0..second {
+      if are_colliding(@probes[first], @probes[second], tick) {
+        @collide(first, second, tick, edit rng)
+      }
+    }
+  }
+}
+
+// Two that run side by side don't collide, however close they are.
+fn are_colliding(a: Probe, b: Probe, tick: Int) -> Bool {
+  gap = b.stance.hips - a.stance.hips
+  closing_speed = gap.length() - (gap + b.velocity - a.velocity).length()
+  a.can_collide(tick) and b.can_collide(tick) and gap.length() < body_width and closing_speed > 1.0
+}
+
+// They share their momentum, and bounce apart.
+fn Crew.collide(edit self, first: Int, second: Int, tick: Int, edit rng: random.Rng) {
+  shared = (@probes[first].velocity + @probes[second].velocity) / 2.0
+  for (index, other_index) in [(first, second), (second, first)] {
+    other = copy @probes[other_index]
+    edit probe = @probes[index]
+    probe.velocity = shared + (probe.stance.hips - other.stance.hips).with_length(bounce_speed)
+    probe.topple(:collision(other.character), tick, edit rng)
+  }
 }
 
 // A probe chooses its spot as it sets off, by when more of the stroke has been drawn.

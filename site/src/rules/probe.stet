@@ -6,6 +6,7 @@ import ./cast { Character, repertoire }
 import ./drop { Drop }
 import ./figure { Figure }
 import ./forecast { in_view, is_near, next_landing }
+import ./ground { Ground }
 import ./pose { Fall, Pose }
 import ./vector { Vector, xy }
 
@@ -19,13 +20,14 @@ const tumble_ticks = 32
 const sprawl_ticks = 60
 const rise_ticks = 30
 const measure_ticks = 75
+const wary_ticks = 300
 
 // A fall begins this long before the first drop, so that it's over just in time.
 const warning_ticks = tumble_ticks + 14
 
 const trot_speed = 3.2
 
-pub type Cause = skid | looking_up
+pub type Cause = skid | lake | looking_up | collision(other: Character)
 
 pub data Mishap { fall: Fall, cause: Cause, tick: Int }
 
@@ -49,6 +51,7 @@ pub data Probe {
   velocity: Vector = Vector {},
   activity: Activity = :watching,
   age: Int = 0,
+  has_puddle_to_measure: Bool = false,
   falls: Int = 0,
   last_mishap: Mishap? = none,
 }
@@ -67,7 +70,16 @@ fn post_of(character: Character) -> Vector {
 
 pub fn Probe.figure(self) -> Figure { figure_of(@character, @stance) }
 
+// Where its feet are while it's upright.
+pub fn Probe.feet(self) -> Vector { @stance.hips + xy(0, hip_height) }
+
 pub fn Probe.is_down(self) -> Bool { @activity is :kicking(_) | :playing_dead(_) }
+
+// One that has only just fallen is spared, or two could keep knocking each other down.
+pub fn Probe.can_collide(self, tick: Int) -> Bool {
+  if @last_mishap is some(mishap) and tick - mishap.tick < wary_ticks { return false }
+  @activity is :galloping(_) | :skidding(_) | :gawking | :measuring
+}
 
 pub fn Probe.is_free(self) -> Bool { @activity is :watching | :going_home }
 
@@ -111,7 +123,7 @@ pub fn Probe.topple(edit self, cause: Cause, tick: Int, edit rng: Rng) {
 }
 
 // Acts for one tick.
-pub fn Probe.step(edit self, sky: [Drop], tick: Int, edit rng: Rng) {
+pub fn Probe.step(edit self, sky: [Drop], ground: Ground, tick: Int, edit rng: Rng) {
   // Silhouettes are crisp because a fallen probe doesn't stir while rain lands around it.
   claim if is_being_rained_on(old self, sky, tick) {
     identical(@stance, old @stance) and @is_down()
@@ -127,7 +139,7 @@ pub fn Probe.step(edit self, sky: [Drop], tick: Int, edit rng: Rng) {
     :watching => @ease_into(pose.standing())
     :startled => @ease_into(pose.startled().flailing(@age, 10))
     :galloping(goal) => @gallop(goal)
-    :skidding(_) => @skid(tick, edit rng)
+    :skidding(_) => @skid(ground, tick, edit rng)
     :gawking => @gawk(sky, tick)
     :rising => @rise()
     :measuring => @measure()
@@ -167,11 +179,15 @@ fn Probe.gallop(edit self, goal: Vector) {
   if @stance.hips.distance_to(goal) <= stopping_distance + 10.0 { @begin(:skidding(goal)) }
 }
 
-fn Probe.skid(edit self, tick: Int, edit rng: Rng) {
-  @velocity = @velocity.with_length(max(@velocity.length() - @character.grip, 0.0))
+// On a lake it slides further, and never keeps its feet.
+fn Probe.skid(edit self, ground: Ground, tick: Int, edit rng: Rng) {
+  is_on_lake = ground.is_lake_at(@feet())
+  grip = if is_on_lake { @character.grip * 0.7 } else { @character.grip }
+  @velocity = @velocity.with_length(max(@velocity.length() - grip, 0.0))
   @coast()
   @ease_into(pose.skidding(@age))
   if @velocity.length() > 1.5 { return }
+  if is_on_lake { return @topple(:lake, tick, edit rng) }
   if rng.chance(0.35) { @topple(:skid, tick, edit rng) } else { @begin(:gawking) }
 }
 
@@ -200,6 +216,7 @@ fn Probe.tumble(edit self, fall: Fall, from: Pose) {
 fn Probe.kick(edit self, fall: Fall, sky: [Drop], tick: Int) {
   wait = @ticks_to_rain(sky, tick, splash_range)
   if wait is some(ticks) and ticks <= 6 {
+    @has_puddle_to_measure = true
     @begin(:playing_dead(fall))
   } else if wait is none and @age >= sprawl_ticks {
     // After a cartwheel, it gets up the short way round.
@@ -212,10 +229,13 @@ fn Probe.kick(edit self, fall: Fall, sky: [Drop], tick: Int) {
 
 fn Probe.rise(edit self) {
   @stance.pose = @stance.pose.toward(pose.standing().flailing(@age, 40), 0.11)
-  if @age >= rise_ticks { @begin(:measuring) }
+  if @age >= rise_ticks {
+    @begin(if @has_puddle_to_measure { :measuring } else { :going_home })
+  }
 }
 
 fn Probe.measure(edit self) {
+  @has_puddle_to_measure = false
   @ease_into(pose.measuring(@age))
   if @age >= measure_ticks { @begin(:going_home) }
 }

@@ -5,11 +5,11 @@ fn rain_at(x: i16, y: i16, lands: Int) -> List<Drop> {
 }
 
 // Sends a probe after one drop, and gives its state at each tick.
-fn errand(character: Character, sky: [Drop], seed: Int) -> List<Probe> {
+fn errand(character: Character, sky: [Drop], seed: Int, ground: Ground = Ground()) -> List<Probe> {
   var probe = Probe(character), rng = random.new(seed)
   probe.set_off(sky[0].spot())
   List.filled_by(1000, tick => {
-    probe.step(sky.filter(drop => drop.lands >= tick), tick, edit rng)
+    probe.step(sky.filter(drop => drop.lands >= tick), ground, tick, edit rng)
     probe
   })
 }
@@ -38,4 +38,13 @@ test "the widest splash from outside the splash range can't touch a fallen probe
       expect figure_of(character, stance).reach + widest_splash < splash_range
     }
   }
+}
+
+test "a probe overshoots on a lake, and falls" {
+  var lake = Ground()
+  lake.catch_drop(Drop { ..rain_at(560, 400, 0)[0], spread: 255, weight: 255 }, [])
+  sky = rain_at(560, 350, 300)
+  (on_sand, on_lake) = (errand(:major, sky, 1), errand(:major, sky, 1, ground: lake))
+  expect on_lake[300].last_mishap?.cause == :lake and on_sand[300].last_mishap?.cause != :lake
+  expect on_lake[300].stance.hips.y > on_sand[300].stance.hips.y + 30.0
 }

@@ -37,7 +37,7 @@ pub fn World.step(edit self) {
   claim every hollow in 0..hollow_count { @ground.levels[hollow] >= old @ground.levels[hollow] }
 
   @tick += 1
-  @crew.step(@sky, @tick)
+  @crew.step(@sky, @ground, @tick)
   landing = @sky.filter(drop => drop.lands <= @tick)
   if landing.is_empty() { return }
   @sky.retain(drop => drop.lands > @tick)

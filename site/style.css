@@ -52,6 +52,9 @@ aside { display: flex; flex-direction: column; gap: 1rem; }
 
 figure { position: relative; margin: 0; }
 
+figcaption { margin-top: 0.55rem; color: inherit; font-size: 1.05rem; line-height: 1.3; }
+figcaption b { margin-right: 0.4rem; color: #a33c0a; font-size: 0.8rem; letter-spacing: 0.1em; text-transform: uppercase; }
+
 .replay {
   position: absolute;
   top: 0;
@@ -76,4 +79,7 @@ figure { position: relative; margin: 0; }
 
 @media (max-width: 50rem) {
   main { grid-template-columns: minmax(0, 1fr); padding: 0.5rem 0.6rem 1.5rem; }
+
+  /* The controls are below the bulletin here, and mustn't jump as it changes. */
+  figcaption { height: 3lh; font-size: 0.95rem; }
 }

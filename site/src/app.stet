@@ -1,7 +1,10 @@
 // A drawing toy, laid out as the front page of a newspaper.
 import widgets/shortcuts
 import ./commands { commands, run }
+import ./roster { Roster }
+import ./rules/bulletin { bulletin }
 import ./stage { Stage }
+import ./studio
 import ./toolbar { Toolbar }
 
 view Page() {
@@ -17,9 +20,13 @@ view Page() {
     </header>
     <figure>
       <Stage/>
+      <figcaption>
+        <b>"Mission Control "</b><span>{bulletin(studio.timeline.world)}</span>
+      </figcaption>
     </figure>
     <aside>
       <Toolbar/>
+      <Roster/>
     </aside>
   </main>
 }

@@ -1,5 +1,5 @@
-import test_tabs { wait }
-import ./artist { canvas, dab, glance, is_inked, move_to, on_screen, open_studio, sweep }
+import test_tabs { css, wait }
+import ./artist { canvas, color_at, dab, glance, is_inked, move_to, on_screen, open_studio, sweep }
 
 with test_tabs
 
@@ -107,4 +107,51 @@ test "keys and the slider choose the brush, and a small cloud draws a thin line"
   wait(14s)
   along = List.filled_by(26, step => F64(42 + 40 * step))
   expect along.count(x => is_inked(tab, x, 298)) >= 8 and not along.any(x => is_inked(tab, x, 338))
+}
+
+// The hollows, 16 apart, in a square that holds a probe whose hips are at (562, 298).
+fn sample_hollows() -> List<(F64, F64)> {
+  List.filled_by(121, index => (F64(482 + 16 * (index % 11)), F64(218 + 16 * (index / 11))))
+}
+
+test "a tripped probe's silhouette is where the probe was painted" {
+  set_time_limit(120s)
+  tab = open_studio()
+  tab.click("Banana")
+  dab(tab, 562, 360)
+  tab.click("Shower")
+  tab.type("Cloud size", "130")
+  dab(tab, 562, 298)
+  tab.hover(css("h1"))
+
+  // The last drop has landed, and the probe hasn't stirred yet.
+  wait(5750ms)
+  with_probe = sample_hollows().map(((x, y)) => color_at(tab, x, y))
+
+  // A hollow is dry only if the probe was painted over it, and any other already had its dot.
+  wait(8s)
+  for index, (x, y) in sample_hollows() {
+    if is_inked(tab, x, y) {
+      expect with_probe[index].r < 40
+    } else {
+      expect with_probe[index] != color_at(tab, x, y)
+    }
+  }
+
+  // One probe hides some 30 of the 121 hollows, and the other four pile in around it.
+  expect 30 <= sample_hollows().count(((x, y)) => not is_inked(tab, x, y)) <= 90
+}
+
+test "the roster and the bulletin report a fall, and Undo strikes it from the record" {
+  tab = open_studio()
+  tab.click("Banana")
+  dab(tab, 380, 300)
+  wait(3s)
+  expect tab.texts(css("li b")) == ["Huggins", "Doris", "The Major", "Spud", "Brolly"]
+  expect tab.texts(css(".falls")) == ["0 falls", "1 fall", "0 falls", "0 falls", "0 falls"]
+  expect tab.is_visible(
+    "Doris has begun an inverted calibration, after discovering organic matter."
+  )
+  tab.click("Undo")
+  expect tab.texts(css(".falls")) == ["0 falls", "0 falls", "0 falls", "0 falls", "0 falls"]
 }

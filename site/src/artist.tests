@@ -31,9 +31,11 @@ pub fn sweep(tab: BrowserTab, from_x: F64, to_x: F64, y: F64) {
 }
 
 // There's a hollow wherever x and y are both 2 more than a multiple of 8.
-pub fn is_inked(tab: BrowserTab, x: F64, y: F64) -> Bool {
+pub fn is_inked(tab: BrowserTab, x: F64, y: F64) -> Bool { color_at(tab, x, y).r < 40 }
+
+pub fn color_at(tab: BrowserTab, x: F64, y: F64) -> TestColor {
   (across, down) = on_screen(tab, x, y)
-  tab.color_at(canvas(), across, down).r < 40
+  tab.color_at(canvas(), across, down)
 }
 
 // The colors at points all over the canvas, for telling whether two moments look the same.

@@ -1,14 +1,14 @@
 // What the buttons and the keyboard's shortcuts do.
 import widgets/shortcuts { Command }
-import ./rules/cloud { Rain }
-import ./studio
+import ./studio { Tool }
 
-pub type Action = choose(Rain) | resize(change: Int) | undo | redo
+pub type Action = choose(Tool) | resize(change: Int) | undo | redo
 
 pub const commands: List<Command<Action>> = [
-  Command { id: :choose(:drizzle), label: "Drizzle", keys: "1" },
-  Command { id: :choose(:shower), label: "Shower", keys: "2" },
-  Command { id: :choose(:downpour), label: "Downpour", keys: "3" },
+  Command { id: :choose(:cloud(:drizzle)), label: "Drizzle", keys: "1" },
+  Command { id: :choose(:cloud(:shower)), label: "Shower", keys: "2" },
+  Command { id: :choose(:cloud(:downpour)), label: "Downpour", keys: "3" },
+  Command { id: :choose(:peel), label: "Banana", keys: "4" },
   Command { id: :resize(-10), label: "Smaller cloud", keys: "[" },
   Command { id: :resize(10), label: "Larger cloud", keys: "]" },
   Command { id: :undo, label: "Undo", keys: "mod+z" },
@@ -17,8 +17,8 @@ pub const commands: List<Command<Action>> = [
 
 pub fn run(chosen: Action) {
   match chosen {
-    :choose(rain) => studio.choose_rain(rain)
-    :resize(change) => studio.resize_cloud(studio.brush.radius + change)
+    :choose(tool) => studio.choose(tool)
+    :resize(change) => studio.resize_cloud(studio.radius + change)
     :undo => studio.undo()
     :redo => studio.redo()
   }

@@ -1,8 +1,9 @@
 // The canvas, which shows the world and takes the artist's strokes.
 import browser
 import ./paint/painter { Painter }
-import ./paint/scenery { sky_height }
+import ./paint/scenery { paint_peel, sky_height }
 import ./paint/weather
+import ./rules/cloud { Brush }
 import ./rules/ground
 import ./rules/vector { Vector, xy }
 import ./studio
@@ -79,11 +80,13 @@ fn keep_painted(canvas: HTMLCanvasElement) {
 
 fn paint_cursor(pen: CanvasRenderingContext2D) {
   aim = studio.aim else return
-  weather.paint_footprint(pen, aim, studio.raining_brush else studio.brush)
   if studio.raining_brush is some(brush) {
-    weather.paint_raining_cloud(pen, aim, brush, studio.timeline.world.tick)
-  } else {
-    weather.paint_idle_cloud(pen, aim, studio.brush)
+    return weather.paint_raining_cloud(pen, aim, brush, studio.timeline.world.tick)
+  }
+
+  match studio.tool {
+    :cloud(rain) => weather.paint_idle_cloud(pen, aim, Brush { rain, radius: studio.radius })
+    :peel => paint_peel(pen, aim)
   }
 }
 

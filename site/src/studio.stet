@@ -1,5 +1,5 @@
 // The page's state: the picture, the brush, and whatever the artist is in the middle of.
-import ./rules/cloud { Brush, Cloud, Rain, largest_radius, smallest_radius }
+import ./rules/cloud { Brush, Cloud, Radius, Rain, largest_radius, smallest_radius }
 import ./rules/crew { Crew }
 import ./rules/drop { Drop, ticks_per_second }
 import ./rules/ground { Ground }
@@ -8,8 +8,11 @@ import ./rules/reel { Reel }
 import ./rules/vector { Vector, xy }
 import ./rules/world { World }
 
+pub type Tool = cloud(Rain) | peel
+
 pub var timeline = History(World { ground: Ground(), crew: Crew(new_seed()) })
-pub var brush = Brush { rain: :shower, radius: 100 }
+pub var tool = Tool.cloud(:shower)
+pub var radius: Radius = 100
 
 // The point of the ground that the cloud is over, if it's showing.
 pub var aim: Vector? = none
@@ -27,11 +30,9 @@ pub live raining_brush = @stroke?.brush
 
 fn new_seed() -> Int { Random.below(1_000_000_000) }
 
-pub fn choose_rain(rain: Rain) { @brush.rain = rain }
+pub fn choose(chosen: Tool) { @tool = chosen }
 
-pub fn resize_cloud(radius: Int) {
-  @brush.radius = radius.clamp(smallest_radius, largest_radius)
-}
+pub fn resize_cloud(wanted: Int) { @radius = wanted.clamp(smallest_radius, largest_radius) }
 
 pub fn aim_at(point: Vector) {
   spot = xy(point.x.clamp(0.0, F64(ground.width)), point.y.clamp(0.0, F64(ground.height)))
@@ -44,10 +45,15 @@ pub fn put_cloud_away() {
   @aim = none
 }
 
-// Starts to rain.
+// Starts to rain, or drops a peel.
 pub fn press(point: Vector) {
   begin_step()
-  @stroke = Cloud(@brush, @timeline.world.tick, new_seed())
+  match @tool {
+    :cloud(rain) =>
+      @stroke = Cloud(Brush { rain, radius: @radius }, @timeline.world.tick, new_seed())
+    :peel => @timeline.act(:peel(point))
+  }
+
   aim_at(point)
 }
 

@@ -8,7 +8,7 @@ section { display: grid; gap: 0.5rem; }
 
 .edits button { flex: 1 1 auto; gap: 0.3rem; padding-inline: 0.3rem; }
 
-.advice { min-height: 3lh; margin: 0; font-size: 0.95rem; line-height: 1.25; }
+.advice { min-height: 2lh; margin: 0; font-size: 0.95rem; line-height: 1.25; }
 
 label { display: flex; align-items: center; gap: 0.75rem; white-space: nowrap; }
 input { flex: 1; min-width: 0; }

@@ -1,30 +1,27 @@
 // The controls for the brush and for Undo.
 import icons { Icon }
-import ./rules/cloud { Rain, largest_radius, smallest_radius }
-import ./studio
+import ./rules/cloud { largest_radius, smallest_radius }
+import ./studio { Tool }
 
-table advice(rain: Rain) -> Str {
-  :drizzle  => "Pale and slow. Probes chase the oldest rain, so dab some far away as a decoy."
-  :shower   => "Drag across the ground to shade it. Hold still, and the dots swell into a lake."
-  :downpour => "Black in one coat. It's the best for lines, and for printing a fallen probe."
+table advice(tool: Tool) -> Str {
+  :cloud(:drizzle)  => "Pale and slow. Probes chase the oldest rain, so dab a decoy first."
+  :cloud(:shower)   => "Drag across the ground to shade it. Hold still to make a lake."
+  :cloud(:downpour) => "Black in one coat, for bold lines and the crispest silhouettes."
+  :peel             => "Click to trip a probe, then rain on it. A row makes a border."
 }
 
 pub view Toolbar() {
   <section aria-labelledby="weather">
     <h2 id="weather">"Today's weather"</h2>
     <div class="tools">
-      for rain in Rain.all {
-        <button aria-pressed={studio.brush.rain == rain} on.click={studio.choose_rain(rain)}>
-          match rain {
-            :drizzle => <Icon name={icons.cloud_drizzle}/>
-            :shower => <Icon name={icons.cloud_rain}/>
-            :downpour => <Icon name={icons.cloud_rain_wind}/>
-          }
-          {rain.label}
-        </button>
-      }
+      <ToolButton tool={:cloud(:drizzle)}><Icon name={icons.cloud_drizzle}/>"Drizzle"</ToolButton>
+      <ToolButton tool={:cloud(:shower)}><Icon name={icons.cloud_rain}/>"Shower"</ToolButton>
+      <ToolButton tool={:cloud(:downpour)}>
+        <Icon name={icons.cloud_rain_wind}/>"Downpour"
+      </ToolButton>
+      <ToolButton tool={:peel}><Icon name={icons.banana}/>"Banana"</ToolButton>
     </div>
-    <p class="advice">{advice(studio.brush.rain)}</p>
+    <p class="advice">{advice(studio.tool)}</p>
     <label>
       "Cloud size"
       <input
@@ -32,7 +29,7 @@ pub view Toolbar() {
         min={smallest_radius}
         max={largest_radius}
         step="5"
-        value={Int(studio.brush.radius)}
+        value={Int(studio.radius)}
         on.input={studio.resize_cloud(value)}
       />
     </label>
@@ -48,4 +45,8 @@ pub view Toolbar() {
       </button>
     </div>
   </section>
+}
+
+view ToolButton(tool: Tool, children: view()) {
+  <button aria-pressed={studio.tool == tool} on.click={studio.choose(tool)}>children()</button>
 }

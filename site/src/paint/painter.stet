@@ -3,10 +3,11 @@ import browser
 import ../rules/ground
 import ../rules/vector { Vector, xy }
 import ../rules/world { World }
+import ./antics
 import ./dots { DotSheet }
 import ./pen { Pen }
 import ./probes { paint_crew }
-import ./scenery { paint_sky, sky_height }
+import ./scenery { paint_peel, paint_sky, sky_height }
 import ./weather
 
 // A painter suits the size that its canvas had when it was made.
@@ -26,6 +27,9 @@ pub fn Painter.paint(edit self, world: World, aim: Vector?) {
   @pen.set_transform(@scale, 0, 0, @scale, 0, horizon)
   paint_sky(@pen)
   weather.paint_shadows(@pen, world.sky, world.tick)
+  for probe in world.crew.probes { antics.paint_underfoot(@pen, probe) }
+  for peel in world.peels() { paint_peel(@pen, peel) }
   paint_crew(@pen, world.crew.probes, aim else xy(560, 400))
   weather.paint_drops(@pen, @drop_sprite, world.sky, world.tick)
+  for probe in world.crew.probes { antics.paint_remark(@pen, probe) }
 }

@@ -1,9 +1,9 @@
-// Paints Titan's orange sky, with Saturn and the far hills.
+// Paints Titan's orange sky, with Saturn and the far hills, and the litter on its ground.
 import browser
 import math { pi }
 import ../rules/ground
-import ../rules/vector { xy }
-import ./pen { Pen, fill_circle }
+import ../rules/vector { Vector, xy }
+import ./pen { Pen, fill_circle, ink }
 
 pub const sky_height = 184
 
@@ -45,4 +45,17 @@ fn paint_hills(pen: Pen, color: Str, height: F64, phase: F64) {
 
   pen.line_to(ground.width, 0)
   pen.fill()
+}
+
+pub fn paint_peel(pen: Pen, spot: Vector) {
+  skin = Path2D("M-3-30h7q1 24 26 24q-12 11-24 0q1 13-9 17q-6-8-3-17q-12 10-24-1q26 0 27-23z")
+  pen.save()
+  pen.translate(spot.x, spot.y)
+  pen.fill_style = "#ffdd33"
+  pen.fill(skin)
+  pen.stroke_style = ink
+  pen.line_width = 2.2
+  pen.line_join = :round
+  pen.stroke(skin)
+  pen.restore()
 }

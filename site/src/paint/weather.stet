@@ -6,10 +6,15 @@ import ../rules/drop { Drop }
 import ../rules/vector { Vector, xy }
 import ./pen { Pen, blank_sheet, fill_ellipse, ink, stroke_circle }
 
-pub const cloud_height = 135.0
+const cloud_height = 135.0
+
+// A drop spends its last few ticks flattening out, before it runs into the hollows.
+const splat_ticks = 8
 
 // How much of its time in the air a drop has had, from 0 to 1.
-fn progress(drop: Drop, tick: Int) -> F64 { F64(tick - drop.born) / F64(drop.lands - drop.born) }
+fn progress(drop: Drop, tick: Int) -> F64 {
+  min(F64(tick - drop.born) / F64(drop.lands - splat_ticks - drop.born), 1.0)
+}
 
 // A drop pops out of the cloud, dawdles for most of its time, and then hurries at the end.
 fn height_of(drop: Drop, tick: Int) -> F64 {
@@ -56,13 +61,14 @@ pub fn paint_drops(pen: Pen, sprite: HTMLCanvasElement, sky: [Drop], tick: Int) 
     center = drop.spot() + xy(sway, -height * (1.0 + 0.1 * phase.cos()))
     size = size_of(drop) * min(F64(tick - drop.born + 2) / 10.0, 1.0) * (0.9 + 0.3 * phase.sin())
     wobble = 0.16 * (F64(tick) * 0.15 + phase).sin()
-    (across, down) = (size * (1.0 + wobble), size * 1.25 * (1.0 - wobble))
+    splat = F64(max(tick + splat_ticks - drop.lands, 0)) / F64(splat_ticks)
+    (across, down) = (size * (1.0 + wobble + 1.4 * splat), size * (1.25 - wobble - 0.5 * splat))
     pen.draw_image(sprite, center.x - across, center.y - down, 2.0 * across, 2.0 * down)
   }
 }
 
 // Rings the ground that the cloud would rain on. The ring is in two colors, to show on a lake too.
-pub fn paint_footprint(pen: Pen, aim: Vector, brush: Brush) {
+fn paint_footprint(pen: Pen, aim: Vector, brush: Brush) {
   pen.save()
   pen.line_width = 2
   pen.stroke_style = "#fff6e0"
@@ -92,6 +98,7 @@ const puffs: List<(Vector, F64)> = [
 
 // A cloud that isn't raining is see-through, so as not to hide the picture.
 pub fn paint_idle_cloud(pen: Pen, aim: Vector, brush: Brush) {
+  paint_footprint(pen, aim, brush)
   pen.save()
   pen.global_alpha = 0.6
   pen.fill_style = cloud_color(brush.rain)
@@ -100,6 +107,7 @@ pub fn paint_idle_cloud(pen: Pen, aim: Vector, brush: Brush) {
 }
 
 pub fn paint_raining_cloud(pen: Pen, aim: Vector, brush: Brush, tick: Int) {
+  paint_footprint(pen, aim, brush)
   outline = cloud_outline(aim, brush, tick)
   pen.stroke_style = ink
   pen.line_width = 5

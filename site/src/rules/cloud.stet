@@ -5,10 +5,10 @@ import ./drop { Drop, ticks_per_second }
 import ./vector { Vector, xy }
 
 // Lighter drops hang for longer, which makes drizzle the best decoy.
-pub table Rain | label: Str | weight: u8 | hang_seconds: Int {
-  drizzle      | "Drizzle"  | 9          | 7
-  shower       | "Shower"   | 31         | 5
-  downpour     | "Downpour" | 84         | 4
+pub table Rain | weight: u8 | hang_seconds: Int {
+  drizzle      | 9          | 7
+  shower       | 31         | 5
+  downpour     | 84         | 4
 }
 
 pub const smallest_radius = 10

@@ -6,6 +6,7 @@ import ./figure { Figure }
 import ./forecast { best_spot }
 import ./ground { Ground }
 import ./probe { Probe }
+import ./vector { Vector }
 
 const body_width = 70.0
 const bounce_speed = 3.5
@@ -49,6 +50,15 @@ fn Crew.collide(edit self, first: Int, second: Int, tick: Int, edit rng: random.
     probe.velocity = shared + (probe.stance.hips - other.stance.hips).with_length(bounce_speed)
     probe.topple(:collision(other.character), tick, edit rng)
   }
+}
+
+// Sends the nearest probe that's on its feet. Returns false if they're all busy.
+pub fn Crew.send_after_peel(edit self, peel: Vector) -> Bool {
+  tempted =
+    List.filled_by(@probes.size, index => index).filter(index => @probes[index].can_be_tempted())
+  nearest = tempted.min_by(index => @probes[index].feet().distance_to(peel)) else return false
+  @probes[nearest].begin(:chasing_peel(peel))
+  true
 }
 
 // A probe chooses its spot as it sets off, by when more of the stroke has been drawn.

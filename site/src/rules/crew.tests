@@ -1,4 +1,4 @@
-import ./vector { Vector, xy }
+import ./vector { xy }
 
 // Sends Huggins from x = 200 and Doris from x = 380, and lets a second and a half pass.
 fn race(huggins_goal: Vector, doris_goal: Vector) -> Crew {

@@ -10,12 +10,18 @@ fn pass(edit history: History, ticks: Int) {
   for _ in 0..ticks { history.step() }
 }
 
-type Move = draw(x: u8, y: u8, ticks: u8) | dry_out | pause(ticks: u8) | undo | redo
+type Move =
+  | draw(x: u8, y: u8, ticks: u8)
+  | peel(x: u8, y: u8)
+  | dry_out
+  | pause(ticks: u8)
+  | undo
+  | redo
 
 test "undo, redo and the film agree with plain lists of worlds" (moves: List<Move>) {
   var history = History(dry_world(3)), starts = List<World>(), redos = List<(World, World)>()
   for move in moves[..min(moves.size, 16)] {
-    if move is :draw(_, _, _) | :dry_out {
+    if move is :draw(_, _, _) | :peel(_, _) | :dry_out {
       starts.push(history.world)
       redos.clear()
       history.begin()
@@ -27,6 +33,7 @@ test "undo, redo and the film agree with plain lists of worlds" (moves: List<Mov
         pass(edit history, ticks)
         rain_on(edit history, y, x)
       }
+      :peel(x, y) => history.act(:peel(xy(F64(x) * 4.4, F64(y) * 2.4)))
       :dry_out => history.act(:dry_out)
       :pause(ticks) => pass(edit history, Int(ticks) * 3)
       :undo => if starts.pop() is some(start) {

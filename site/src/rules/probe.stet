@@ -17,17 +17,24 @@ pub const splash_range = 160.0
 const overhead_range = 55.0
 
 const tumble_ticks = 32
-const sprawl_ticks = 60
+const sprawl_ticks = 40
+const caution_ticks = 40
 const rise_ticks = 30
 const measure_ticks = 75
 const wary_ticks = 300
+
+// One that was tripped on purpose waits long enough for the artist to fetch a cloud.
+const tripped_ticks = 720
+
+// A tumble carries a probe as far as this many ticks at the speed that it began with.
+const tumble_slide = 9.6
 
 // A fall begins this long before the first drop, so that it's over just in time.
 const warning_ticks = tumble_ticks + 14
 
 const trot_speed = 3.2
 
-pub type Cause = skid | lake | looking_up | collision(other: Character)
+pub type Cause = skid | lake | looking_up | peel | collision(other: Character)
 
 pub data Mishap { fall: Fall, cause: Cause, tick: Int }
 
@@ -35,6 +42,7 @@ pub type Activity =
   | watching
   | startled
   | galloping(goal: Vector)
+  | chasing_peel(peel: Vector)
   | skidding(goal: Vector)
   | gawking
   | tumbling(fall: Fall, from: Pose)
@@ -60,6 +68,7 @@ pub fn Probe.new(character: Character) -> Probe {
   Probe {
     character,
     stance: Stance { hips: post_of(character), facing: :right, pose: pose.standing() },
+    age: rise_ticks,
   }
 }
 
@@ -83,20 +92,29 @@ pub fn Probe.can_collide(self, tick: Int) -> Bool {
 
 pub fn Probe.is_free(self) -> Bool { @activity is :watching | :going_home }
 
+pub fn Probe.can_be_tempted(self) -> Bool {
+  @is_free() or @activity is :startled | :galloping(_) | :gawking | :measuring
+}
+
 pub fn Probe.is_ready_to_run(self) -> Bool {
   @activity == :startled and @age >= @character.reaction
 }
 
 // Whether it's back at its post, and has had time to straighten up.
-pub fn Probe.is_at_ease(self) -> Bool { @activity == :watching and @age > rise_ticks }
+pub fn Probe.is_at_ease(self) -> Bool { @activity == :watching and @age >= rise_ticks }
 
 // The spot that it has, or is making for.
 pub fn Probe.claimed_spot(self) -> Vector? {
   match @activity {
-    :galloping(goal) | :skidding(goal) => goal
+    :galloping(goal) | :skidding(goal) | :chasing_peel(goal) => goal
     :watching | :startled | :going_home => none
     else => @stance.hips
   }
+}
+
+pub fn Probe.peel(self) -> Vector? {
+  :chasing_peel(peel) = @activity else return none
+  peel
 }
 
 pub fn Probe.begin(edit self, activity: Activity) {
@@ -110,8 +128,9 @@ pub fn Probe.set_off(edit self, goal: Vector?) {
   @begin(if goal is some(spot) { :galloping(spot) } else { :going_home })
 }
 
-pub fn Probe.fall_over(edit self, mishap: Mishap) {
+fn Probe.fall_over(edit self, mishap: Mishap) {
   @falls += 1
+  @has_puddle_to_measure = false
   @last_mishap = mishap
   @begin(:tumbling(mishap.fall, @stance.pose))
 }
@@ -132,13 +151,12 @@ pub fn Probe.step(edit self, sky: [Drop], ground: Ground, tick: Int, edit rng: R
   @age += 1
   match copy @activity {
     :kicking(fall) => @kick(fall, sky, tick)
-    :playing_dead(fall) => if @ticks_to_rain(sky, tick, splash_range) is none {
-      @begin(:kicking(fall))
-    }
+    :playing_dead(fall) => @play_dead(fall, sky, tick)
     :tumbling(fall, from) => @tumble(fall, from)
     :watching => @ease_into(pose.standing())
     :startled => @ease_into(pose.startled().flailing(@age, 10))
     :galloping(goal) => @gallop(goal)
+    :chasing_peel(peel) => @chase_peel(peel, tick)
     :skidding(_) => @skid(ground, tick, edit rng)
     :gawking => @gawk(sky, tick)
     :rising => @rise()
@@ -163,20 +181,32 @@ fn Probe.is_about_to_get_wet(self, sky: [Drop], tick: Int) -> Bool {
   range = match @activity {
     :skidding(_) | :gawking => splash_range
     :startled | :galloping(_) | :rising | :measuring | :going_home => overhead_range
-    :watching | :tumbling(_, _) | :kicking(_) | :playing_dead(_) => return false
+    :watching | :chasing_peel(_) | :tumbling(_, _) | :kicking(_) | :playing_dead(_) => return false
   }
 
   @ticks_to_rain(sky, tick, range) is some(ticks) and ticks <= warning_ticks
 }
 
-fn Probe.gallop(edit self, goal: Vector) {
+fn Probe.run_toward(edit self, goal: Vector) {
   wanted = (goal - @stance.hips).with_length(@character.speed)
   @velocity += (wanted - @velocity) * 0.09
   @face(goal)
   @coast()
   @ease_into(pose.galloping(@age))
+}
+
+fn Probe.gallop(edit self, goal: Vector) {
+  @run_toward(goal)
   stopping_distance = @velocity.length().powi(2) / (2.0 * @character.grip)
   if @stance.hips.distance_to(goal) <= stopping_distance + 10.0 { @begin(:skidding(goal)) }
+}
+
+// It ends up on its head just over the peel, so that the artist can place a silhouette.
+fn Probe.chase_peel(edit self, peel: Vector, tick: Int) {
+  @run_toward(peel - xy(0, hip_height))
+  if @feet().distance_to(peel) > 25.0 { return }
+  @velocity = (peel - @feet()) / tumble_slide
+  @fall_over(Mishap { fall: :headstand, cause: :peel, tick })
 }
 
 // On a lake it slides further, and never keeps its feet.
@@ -215,16 +245,24 @@ fn Probe.tumble(edit self, fall: Fall, from: Pose) {
 // It kicks until the rain is upon it, and then freezes in mid-kick.
 fn Probe.kick(edit self, fall: Fall, sky: [Drop], tick: Int) {
   wait = @ticks_to_rain(sky, tick, splash_range)
+  is_posing = @last_mishap?.cause == :peel and not @has_puddle_to_measure
+  patience = if is_posing { tripped_ticks } else { sprawl_ticks }
   if wait is some(ticks) and ticks <= 6 {
     @has_puddle_to_measure = true
     @begin(:playing_dead(fall))
-  } else if wait is none and @age >= sprawl_ticks {
+  } else if wait is none and @age >= patience {
     // After a cartwheel, it gets up the short way round.
     @stance.pose.tilt = (@stance.pose.tilt + 180.0).floor_mod(360.0) - 180.0
     @begin(:rising)
   } else {
     @ease_into(pose.sprawl(fall).flailing(@age, 15))
   }
+}
+
+// It waits until it's quite sure that the rain has stopped.
+fn Probe.play_dead(edit self, fall: Fall, sky: [Drop], tick: Int) {
+  if @ticks_to_rain(sky, tick, splash_range) is not none { @age = 0 }
+  if @age >= caution_ticks { @begin(:kicking(fall)) }
 }
 
 fn Probe.rise(edit self) {

@@ -1,21 +1,42 @@
 // Everything that Undo restores is in one value, which only time and the artist's deeds change.
 import ./crew { Crew }
 import ./drop { Drop }
+import ./forecast { in_view }
+import ./vector { Vector, xy }
 import ./ground { Ground, hollow_count, level_after_all }
 
 // Something that the artist does.
-pub type Deed = rain(List<Drop>) | dry_out
+pub type Deed = rain(List<Drop>) | peel(Vector) | dry_out
 
-pub data World { tick: Int = 0, ground: Ground, sky: List<Drop> = [], crew: Crew }
+// A peel is in `unclaimed_peels` until a probe goes after it, and then it's in that probe's
+// activity.
+pub data World {
+  tick: Int = 0,
+  ground: Ground,
+  sky: List<Drop> = [],
+  crew: Crew,
+  unclaimed_peels: List<Vector> = [],
+}
 
 pub fn World.apply(edit self, deed: Deed) {
   match deed {
     :rain(drops) => @sky.extend(drops)
+    :peel(spot) => @unclaimed_peels.push(within_reach(spot))
     :dry_out => {
       @ground = Ground()
       @sky.clear()
+      @unclaimed_peels.clear()
     }
   }
+}
+
+// A probe would run for ever after a peel that it couldn't step on.
+fn within_reach(spot: Vector) -> Vector {
+  xy(in_view(spot).x, spot.y.clamp(0.0, F64(ground.height)))
+}
+
+pub fn World.peels(self) -> List<Vector> {
+  @unclaimed_peels + @crew.probes.filter_map(probe => probe.peel())
 }
 
 // Lets one tick pass. The probes move first, so the pose that blocks a drop is the one that's
@@ -37,6 +58,10 @@ pub fn World.step(edit self) {
   claim every hollow in 0..hollow_count { @ground.levels[hollow] >= old @ground.levels[hollow] }
 
   @tick += 1
+  if @unclaimed_peels is [peel, ..] and @crew.send_after_peel(peel) {
+    _ = @unclaimed_peels.remove(0)
+  }
+
   @crew.step(@sky, @ground, @tick)
   landing = @sky.filter(drop => drop.lands <= @tick)
   if landing.is_empty() { return }
@@ -44,9 +69,11 @@ pub fn World.step(edit self) {
   @ground.catch_drops(landing, @crew.figures())
 }
 
-pub fn World.is_blank(self) -> Bool { @sky.is_empty() and @ground.is_dry() }
+pub fn World.is_blank(self) -> Bool {
+  @sky.is_empty() and @unclaimed_peels.is_empty() and @ground.is_dry()
+}
 
 // Whether nothing more will happen until the artist does something.
 pub fn World.is_at_rest(self) -> Bool {
-  @sky.is_empty() and @crew.probes.all(probe => probe.is_at_ease())
+  @sky.is_empty() and @unclaimed_peels.is_empty() and @crew.probes.all(probe => probe.is_at_ease())
 }

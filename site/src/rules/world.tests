@@ -49,3 +49,25 @@ test "drying out takes the hanging rain too, and the probes give up" {
   run_for(edit world, 900)
   expect world.ground.is_dry() and world.is_at_rest()
 }
+
+test "a row of peels leaves a row of probes on their heads, waiting for rain" {
+  var world = dry_world(each(0..3))
+  peels = List.filled_by(5, index => xy(120.0 + 220.0 * F64(index), 580))
+  for peel in peels { world.apply(:peel(peel)) }
+  run_for(edit world, 2)
+  expect world.peels().sorted_by(peel => peel.x) == peels
+
+  run_for(edit world, 700)
+  expect world.peels().is_empty()
+  for index, probe in world.crew.probes.sorted_by(probe => probe.stance.hips.x) {
+    expect probe.activity == :kicking(:headstand) and probe.feet().distance_to(peels[index]) < 8.0
+  }
+}
+
+test "every peel trips someone, wherever it's dropped" (spots: List<(i16, i16)>) {
+  var world = dry_world(1)
+  peels = spots[..min(spots.size, 8)]
+  for (x, y) in peels { world.apply(:peel(xy(F64(x), F64(y)))) }
+  run_for(edit world, 2800)
+  expect world.is_at_rest() and world.crew.probes.sum(probe => probe.falls) == peels.size
+}

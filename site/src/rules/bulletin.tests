@@ -1,0 +1,25 @@
+import ./scenes { dry_world, run_for, stroke }
+import ./vector { xy }
+
+test "the bulletin follows a peel from start to finish" {
+  var world = dry_world(1)
+  expect bulletin(world).starts_with("No liquid found")
+  world.apply(:peel(xy(380, 300)))
+  expect bulletin(world).starts_with("Organic matter sighted")
+  run_for(edit world, 200)
+  expect bulletin(world)
+    == "Doris has begun an inverted calibration, after discovering organic matter."
+  world.apply(:peel(xy(740, 300)))
+  run_for(edit world, 200)
+  expect bulletin(world).starts_with("Spud has begun")
+}
+
+test "the bulletin follows a shower" {
+  var world = dry_world(1)
+  world.apply(:rain(stroke(:shower, 100, xy(100, 300), xy(1000, 300), 0)))
+  expect bulletin(world).starts_with("Liquid sighted!")
+  run_for(edit world, 480)
+  expect bulletin(world).contains("is taking a reading")
+  run_for(edit world, 600)
+  expect bulletin(world).starts_with("Everything went according to plan")
+}

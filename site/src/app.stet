@@ -1,6 +1,8 @@
 // A drawing toy, laid out as the front page of a newspaper.
+import icons { Icon }
 import widgets/shortcuts
 import ./commands { commands, run }
+import ./newsroom { Newsroom }
 import ./roster { Roster }
 import ./rules/bulletin { bulletin }
 import ./stage { Stage }
@@ -9,6 +11,7 @@ import ./toolbar { Toolbar }
 
 view Page() {
   var listener = shortcuts.Listener()
+  var is_in_newsroom = false
 
   <main
     class="light"
@@ -26,7 +29,11 @@ view Page() {
     </figure>
     <aside>
       <Toolbar/>
+      <button class="primary" on.click={@is_in_newsroom = true}>
+        <Icon name={icons.newspaper}/>"Make the front page"
+      </button>
       <Roster/>
     </aside>
+    if @is_in_newsroom { <Newsroom on.close={@is_in_newsroom = false}/> }
   </main>
 }

@@ -1,6 +1,7 @@
 // The canvas, which shows the world and takes the artist's strokes.
 import browser
 import ./paint/painter { Painter }
+import ./paint/pen { pixel_width }
 import ./paint/scenery { paint_peel, sky_height }
 import ./paint/weather
 import ./rules/cloud { Brush }
@@ -65,7 +66,6 @@ task stop_drawing_on_blur {
 fn keep_painted(canvas: HTMLCanvasElement) {
   pen = canvas.get_context("2d") else return
   loop {
-    // The canvas has just the screen's own pixels, since scaling a halftone would give it bands.
     width = pixel_width(canvas)
     canvas.width = width
     canvas.height = width * (sky_height + ground.height) / ground.width
@@ -88,9 +88,4 @@ fn paint_cursor(pen: CanvasRenderingContext2D) {
     :cloud(rain) => weather.paint_idle_cloud(pen, aim, Brush { rain, radius: studio.radius })
     :peel => paint_peel(pen, aim)
   }
-}
-
-fn pixel_width(canvas: HTMLCanvasElement) -> Int {
-  (canvas.get_bounding_client_rect().width * window.device_pixel_ratio).round()
-    .to_int_clamped(100, 4000)
 }

@@ -35,3 +35,9 @@ pub fn stroke_circle(pen: Pen, center: Vector, radius: F64) {
   pen.arc(center.x, center.y, radius, 0, tau)
   pen.stroke()
 }
+
+// How many of the screen's own pixels a canvas spans. A halftone gets bands at any other width.
+pub fn pixel_width(canvas: HTMLCanvasElement) -> Int {
+  (canvas.get_bounding_client_rect().width * window.device_pixel_ratio).round()
+    .to_int_clamped(100, 4000)
+}

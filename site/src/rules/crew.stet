@@ -21,6 +21,10 @@ pub fn Crew.new(seed: Int) -> Crew {
 
 pub fn Crew.figures(self) -> List<Figure> { @probes.map(probe => probe.figure()) }
 
+pub fn Crew.forget_falls(edit self) {
+  for edit probe in @probes { probe.falls = 0 }
+}
+
 pub fn Crew.step(edit self, sky: [Drop], ground: Ground, tick: Int) {
   @send_after_rain(sky, tick)
   var rng = random.stream(@seed, tick)

@@ -26,6 +26,7 @@ pub fn World.apply(edit self, deed: Deed) {
       @ground = Ground()
       @sky.clear()
       @unclaimed_peels.clear()
+      @crew.forget_falls()
     }
   }
 }
@@ -67,6 +68,13 @@ pub fn World.step(edit self) {
   if landing.is_empty() { return }
   @sky.retain(drop => drop.lands > @tick)
   @ground.catch_drops(landing, @crew.figures())
+}
+
+// The world as it will be once the last drop has landed.
+pub fn World.after_the_rain(self) -> World {
+  var later = self
+  while not later.sky.is_empty() { later.step() }
+  later
 }
 
 pub fn World.is_blank(self) -> Bool {

@@ -1,0 +1,62 @@
+import test_tabs { BrowserTab, becomes_true, css, wait }
+import ./artist { dab, open_studio, sweep }
+
+with test_tabs
+
+fn is_printed(tab: BrowserTab, x: F64, y: F64) -> Bool {
+  scale = tab.bounding_box(css("#proof")).width / 1200.0
+  tab.color_at(css("#proof"), (x + 40.0) * scale, (y + 416.0) * scale).r < 40
+}
+
+fn saved_picture(tab: BrowserTab) -> List<u8> {
+  earlier = tab.downloads().size
+  tab.click("Save the photograph")
+  expect becomes_true(10s, () => tab.downloads().size == earlier + 1)
+  expect tab.downloads()[earlier].name == "titan-tribune.png"
+  tab.downloads()[earlier].body
+}
+
+test "the photograph includes rain that hasn't landed yet" {
+  set_time_limit(120s)
+  tab = open_studio()
+  tab.click("Downpour")
+  sweep(tab, 100, 1000, 200)
+  tab.click("Make the front page")
+  wait(500ms)
+  along = List.filled_by(22, step => F64(122 + 40 * step))
+  expect along.count(x => is_printed(tab, x, 258)) >= 10
+    and not along.any(x => is_printed(tab, x, 338))
+  expect tab.value("Headline") == "Liquid found on Titan!"
+}
+
+test "the saved picture is a large PNG, which has the words and the rain in it" {
+  set_time_limit(120s)
+  tab = open_studio()
+  tab.click("Make the front page")
+  tab.type("Headline", "Hello")
+  tab.type("Caption", "")
+  plain = saved_picture(tab)
+  expect plain[1..4] == "PNG".bytes and plain.be32(16) == 2400 and plain.be32(20) == 2300
+  expect tab.is_visible("It's in your downloads, as titan-tribune.png.")
+  tab.type("Caption", "All went well.")
+  expect saved_picture(tab) != plain
+
+  tab.click("Back to Titan")
+  dab(tab, 500, 300)
+  tab.click("Make the front page")
+  expect tab.value("Headline") == "Hello" and tab.value("Caption") == "All went well."
+  tab.type("Caption", "")
+  expect saved_picture(tab) != plain
+}
+
+test "the stories go round, and typing one doesn't set off the shortcuts" {
+  tab = open_studio()
+  tab.click("Make the front page")
+  tab.click("Spin it another way")
+  expect tab.value("Headline") == "Mission exceeds all expectations"
+  tab.press_in("Caption", "4")
+  tab.click("Spin it another way")
+  expect tab.value("Headline") == "Probes rule out another place"
+  tab.press("escape")
+  expect not tab.is_visible("Headline") and tab.attribute("Shower", "aria-pressed") == "true"
+}

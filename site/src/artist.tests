@@ -3,9 +3,11 @@ import test_tabs { BrowserTab, TestColor, css, open_blank_tab, wait }
 
 pub fn canvas() -> Text { css("#stage") }
 
+// Opens the page on dry ground, without the opening stroke.
 // The frame rate is low to keep the tests quick. The world takes the same ticks at any rate.
 pub fn open_studio() -> BrowserTab {
   tab = open_blank_tab()
+  tab.store(:local, "picture", "\{\"levels\":\"{"A".repeat(28_000)}\"}")
   tab.visit("/")
   tab.set_frame_rate(4)
   tab
@@ -13,7 +15,10 @@ pub fn open_studio() -> BrowserTab {
 
 pub fn on_screen(tab: BrowserTab, x: F64, y: F64) -> (F64, F64) {
   scale = tab.bounding_box(canvas()).width / 1120.0
-  (x * scale, (y + 184.0) * scale)
+
+  // The horizon is on a whole pixel. Half a pixel's error would miss a hollow at a probe's very
+  // edge.
+  (x * scale, (184.0 * scale).round() + y * scale)
 }
 
 pub fn move_to(tab: BrowserTab, x: F64, y: F64) {

@@ -22,7 +22,7 @@ pub view Stage() {
     on.pointermove={if is_heard(event) { studio.aim_at(ground_point(event)) }}
     on.pointerup={stop_drawing(event)}
     on.pointercancel={stop_drawing(event)}
-    on.pointerleave={if @drawing_pointer is none { studio.put_cloud_away() }}
+    on.pointerleave={if @drawing_pointer is none { studio.stop_aiming() }}
   ></canvas>
   if studio.replay.is_playing() {
     <p class="replay">
@@ -79,11 +79,11 @@ fn keep_painted(canvas: HTMLCanvasElement) {
 }
 
 fn paint_cursor(pen: CanvasRenderingContext2D) {
-  aim = studio.aim else return
-  if studio.raining_brush is some(brush) {
-    return weather.paint_raining_cloud(pen, aim, brush, studio.timeline.world.tick)
+  if studio.stroke is some(cloud) and cloud.position is some(position) {
+    return weather.paint_raining_cloud(pen, position, cloud.brush, studio.timeline.world.tick)
   }
 
+  aim = studio.aim else return
   match studio.tool {
     :cloud(rain) => weather.paint_idle_cloud(pen, aim, Brush { rain, radius: studio.radius })
     :peel => paint_peel(pen, aim)

@@ -1,9 +1,12 @@
 // The page's state: the picture, the brush, and whatever the artist is in the middle of.
+import storage
 import ./rules/cloud { Brush, Cloud, Radius, Rain, largest_radius, smallest_radius }
 import ./rules/crew { Crew }
 import ./rules/drop { Drop, ticks_per_second }
 import ./rules/ground { Ground }
 import ./rules/history { History }
+import ./rules/keepsake { Keepsake }
+import ./rules/opening
 import ./rules/reel { Reel }
 import ./rules/vector { Vector, xy }
 import ./rules/world { World }
@@ -18,15 +21,17 @@ pub var radius: Radius = 100
 pub var aim: Vector? = none
 
 // The stroke that's being drawn.
-var stroke: Cloud? = none
+pub var stroke: Cloud? = none
+
+// Whether that's the opening stroke, which pays no heed to the pointer.
+var is_opening = false
+
+live saved = storage.slot("picture", Keepsake {})
 
 // While this plays, the world waits.
 pub var replay = Reel.empty()
 
 pub live is_blank = @timeline.world.is_blank()
-
-// A stroke keeps the brush that it began with.
-pub live raining_brush = @stroke?.brush
 
 fn new_seed() -> Int { Random.below(1_000_000_000) }
 
@@ -37,13 +42,14 @@ pub fn resize_cloud(wanted: Int) { @radius = wanted.clamp(smallest_radius, large
 pub fn aim_at(point: Vector) {
   spot = xy(point.x.clamp(0.0, F64(ground.width)), point.y.clamp(0.0, F64(ground.height)))
   @aim = spot
+  if not @is_opening { move_cloud(spot) }
+}
+
+fn move_cloud(spot: Vector) {
   if edit @stroke is some(cloud) { release(cloud.move_to(spot, @timeline.world.tick)) }
 }
 
-pub fn put_cloud_away() {
-  lift()
-  @aim = none
-}
+pub fn stop_aiming() { @aim = none }
 
 // Starts to rain, or drops a peel.
 pub fn press(point: Vector) {
@@ -57,7 +63,10 @@ pub fn press(point: Vector) {
   aim_at(point)
 }
 
-pub fn lift() { @stroke = none }
+pub fn lift() {
+  @stroke = none
+  @is_opening = false
+}
 
 pub fn dry_out() {
   begin_step()
@@ -89,8 +98,31 @@ fn release(take drops: List<Drop>) {
 
 fn tick() {
   if @replay.is_playing() { return @replay.advance() }
+  if @is_opening {
+    if opening.position(@timeline.world.tick) is some(spot) { move_cloud(spot) } else { lift() }
+  }
+
   if edit @stroke is some(cloud) { release(cloud.linger(@timeline.world.tick)) }
   @timeline.step()
+}
+
+task keep_picture {
+  if @saved.value.world(new_seed()) is some(world) {
+    @timeline = History(world)
+  } else if not Window.matches_media("(prefers-reduced-motion: reduce)") {
+    begin_step()
+    @stroke = Cloud(opening.brush, 0, new_seed())
+    @is_opening = true
+  }
+
+  // It saves only after a change of its own, so an idle tab never overwrites a busy one.
+  var kept = Keepsake.of(@timeline.world)
+  loop {
+    await sleep(500ms)
+    current = Keepsake.of(@timeline.world)
+    if current != kept { @saved.set(current) }
+    kept = current
+  }
 }
 
 task keep_time {

@@ -39,7 +39,7 @@ pub type Cloud {
   stroke: Int,
   rng: random.Rng,
   lattice_origin: Vector,
-  position: Vector? = none,
+  pub readonly position: Vector? = none,
   drips: Int = 0,
   drips_owed: F64 = 0.0,
 }

@@ -21,8 +21,9 @@ pub fn Crew.new(seed: Int) -> Crew {
 
 pub fn Crew.figures(self) -> List<Figure> { @probes.map(probe => probe.figure()) }
 
-pub fn Crew.forget_falls(edit self) {
-  for edit probe in @probes { probe.falls = 0 }
+// A probe that has no count in the list gets a clean record.
+pub fn Crew.set_falls(edit self, counts: [u32]) {
+  for index in 0..@probes.size { @probes[index].falls = counts.get(index) else 0 }
 }
 
 pub fn Crew.step(edit self, sky: [Drop], ground: Ground, tick: Int) {

@@ -83,6 +83,10 @@ pub fn Ground.new() -> Ground {
   Ground { levels: List.filled(hollow_count, u8(0)) }
 }
 
+pub fn Ground.from_levels(take levels: List<u8>) -> Ground? {
+  if levels.size == hollow_count { Ground { levels } } else { none }
+}
+
 pub spec fn level_after(level: u8, hollow: Hollow, drop: Drop, figures: [Figure]) -> Int {
   if is_sheltered(hollow, figures) { level } else { min(share_of(drop, hollow) + level, capacity) }
 }

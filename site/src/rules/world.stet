@@ -26,7 +26,7 @@ pub fn World.apply(edit self, deed: Deed) {
       @ground = Ground()
       @sky.clear()
       @unclaimed_peels.clear()
-      @crew.forget_falls()
+      @crew.set_falls([])
     }
   }
 }

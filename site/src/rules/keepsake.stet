@@ -1,0 +1,25 @@
+// What's kept of a picture from one visit to the next.
+import codec
+import json { Json }
+import ./crew { Crew }
+import ./ground { Ground }
+import ./world { World }
+
+// `levels` has a byte for each hollow, in base64, and `falls` has a count for each probe.
+pub data Keepsake { levels: Text = "", falls: List<u32> = [] }
+pub Keepsake is Json
+
+pub fn Keepsake.of(world: World) -> Keepsake {
+  Keepsake {
+    levels: codec.base64(world.ground.levels),
+    falls: world.crew.probes.map(probe => u32(probe.falls)),
+  }
+}
+
+// Returns none if there's no picture in it, or it's damaged.
+pub fn Keepsake.world(self, seed: Int) -> World? {
+  ground = try Ground.from_levels(try codec.from_base64(@levels))
+  var crew = Crew(seed)
+  crew.set_falls(@falls)
+  World { ground, crew }
+}

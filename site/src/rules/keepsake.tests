@@ -1,0 +1,16 @@
+import ./scenes { dry_world, stroke }
+import ./vector { xy }
+
+test "a keepsake brings back the puddles and the counts of falls" {
+  var world = dry_world(1)
+  world.apply(:rain(stroke(:shower, 100, xy(100, 300), xy(1000, 300), 0)))
+  world = world.after_the_rain()
+  world.crew.set_falls([3, 0, 1, 4, 2])
+  restored = Keepsake.of(world).world(2) else panic("it wasn't restored")
+  expect restored.ground == world.ground
+  expect restored.crew.probes.map(probe => probe.falls) == [3, 0, 1, 4, 2]
+}
+
+test "a damaged keepsake is refused" {
+  expect Keepsake { levels: each("", "AAAA", "not base64!") }.world(1) is none
+}

@@ -1,0 +1,32 @@
+import test_tabs { css, open_tab, wait }
+import ./artist { dab, glance, is_inked, move_to, open_studio, sweep }
+
+with test_tabs
+
+test "a first visit opens with a stroke that ignores the pointer, and can be undone" {
+  set_time_limit(120s)
+  tab = open_tab("/")
+  tab.set_frame_rate(4)
+  move_to(tab, 1098, 578)
+  wait(14s)
+  tab.hover(css("h1"))
+  wait(250ms)
+  expect not is_inked(tab, 1098, 578) and not tab.texts(css(".falls")).has("0 falls")
+  expect tab.is_enabled("Dry out")
+  tab.click("Undo")
+  expect tab.is_disabled("Dry out")
+}
+
+test "the picture outlasts a reload, even with an idle tab open" {
+  set_time_limit(120s)
+  _ = open_studio()
+  tab = open_studio()
+  sweep(tab, 100, 1000, 300)
+  wait(14s)
+
+  // The first 40 colors are of the sky, where the probes may have turned round.
+  (colors, falls) = (glance(tab), tab.texts(css(".falls")))
+  tab.reload()
+  expect glance(tab)[40..] == colors[40..] and tab.texts(css(".falls")) == falls
+  expect tab.is_enabled("Dry out") and tab.is_disabled("Undo")
+}

@@ -44,9 +44,11 @@ h2 {
   text-transform: uppercase;
 }
 
-button { border: 1px solid var(--ink); font-weight: 700; }
-button:not(.primary) { background: #fffaf0; }
-button:not(.primary):hover:enabled:not([aria-pressed="true"]) { background: #f3d9a4; }
+button:not(.link) { border: 1px solid var(--ink); font-weight: 700; }
+button:not(.primary, .link) { background: #fffaf0; }
+button:not(.primary, .link):hover:enabled:not([aria-pressed="true"]) { background: #f3d9a4; }
+
+dialog { border: 2px solid var(--ink); background: #fffaf0; }
 
 aside { display: flex; flex-direction: column; gap: 1rem; }
 

@@ -2,6 +2,7 @@
 import icons { Icon }
 import widgets/shortcuts
 import ./commands { commands, run }
+import ./help { Help }
 import ./newsroom { Newsroom }
 import ./roster { Roster }
 import ./rules/bulletin { bulletin }
@@ -12,6 +13,7 @@ import ./toolbar { Toolbar }
 view Page() {
   var listener = shortcuts.Listener()
   var is_in_newsroom = false
+  var shows_help = false
 
   <main
     class="light"
@@ -19,7 +21,7 @@ view Page() {
   >
     <header>
       <h1>"Slow Rain on Titan"</h1>
-      <p>"Draw with a cloud. The rain takes its time, and the probes can't resist it."</p>
+      <p>"Draw with a cloud. The methane takes its time, and the probes can't resist it."</p>
     </header>
     <figure>
       <Stage/>
@@ -33,7 +35,9 @@ view Page() {
         <Icon name={icons.newspaper}/>"Make the front page"
       </button>
       <Roster/>
+      <button class="link" on.click={@shows_help = true}>"Tricks of the trade"</button>
     </aside>
+    if @shows_help { <Help on.close={@shows_help = false}/> }
     if @is_in_newsroom { <Newsroom on.close={@is_in_newsroom = false}/> }
   </main>
 }

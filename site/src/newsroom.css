@@ -6,8 +6,6 @@
   max-width: calc(100vw - 1rem);
   max-height: calc(100dvh - 1rem);
   padding: 1.5rem;
-  border: 2px solid var(--ink);
-  background: #fffaf0;
 }
 
 canvas { margin: 0; width: 100%; aspect-ratio: 1200 / 1150; box-shadow: 0 2px 12px rgb(60 35 10 / 0.4); }

@@ -9,20 +9,29 @@ import ./rules/ground
 import ./rules/vector { Vector, xy }
 import ./studio
 
+const arrow_step = 20.0
+
 // The pointer that's drawing. Any other finger is ignored until this one lifts.
 var drawing_pointer: Int? = none
 
 pub view Stage() {
   <canvas
     id="stage"
-    role="img"
-    aria-label="The surface of Titan"
+    role="application"
+    tabindex="0"
+    aria-label="The surface of Titan. The arrow keys move the cloud, and Space makes it rain."
     on.mount={await keep_painted(element)}
     on.pointerdown={start_drawing(event)}
     on.pointermove={if is_heard(event) { studio.aim_at(ground_point(event)) }}
     on.pointerup={stop_drawing(event)}
     on.pointercancel={stop_drawing(event)}
     on.pointerleave={if @drawing_pointer is none { studio.stop_aiming() }}
+    on.keydown={steer(event)}
+    on.keyup={if event.key == " " { release_space() }}
+    on.blur={
+      release_space()
+      studio.stop_aiming()
+    }
   ></canvas>
   if studio.replay.is_playing() {
     <p class="replay">
@@ -52,6 +61,30 @@ fn stop_drawing(event: PointerEvent) {
   if @drawing_pointer != event.id { return }
   @drawing_pointer = none
   studio.lift()
+}
+
+table arrow_direction(key: Str) -> Vector? {
+  "ArrowLeft"  => xy(-1, 0)
+  "ArrowRight" => xy(1, 0)
+  "ArrowUp"    => xy(0, -1)
+  "ArrowDown"  => xy(0, 1)
+  else         => none
+}
+
+fn steer(event: KeyEvent) {
+  if event.ctrl or event.alt or event.meta or @drawing_pointer is not none { return }
+  aim = studio.aim else ground.middle
+  if arrow_direction(event.key) is some(direction) {
+    event.prevent_default()
+    studio.aim_at(aim + direction * arrow_step)
+  } else if event.key == " " {
+    event.prevent_default()
+    if not event.repeat { studio.press(aim) }
+  }
+}
+
+fn release_space() {
+  if @drawing_pointer is none { studio.lift() }
 }
 
 // A button that's let go in another window may never be reported.

@@ -53,7 +53,7 @@ fn paint_photograph(pen: Pen, picture: Ground) {
   pen.fill_style = ink
   for hollow, level in picture.levels { paint_dot(pen, hollow, level) }
   pen.fill_rect(0, -2, ground.width, 2)
-  paint_crew(pen, Character.all.map(character => Probe(character)), xy(560, 500))
+  paint_crew(pen, Character.all.map(character => Probe(character)), ground.middle)
   pen.stroke_style = ink
   pen.line_width = 4
   pen.stroke(frame)

@@ -1,7 +1,7 @@
 // Paints a whole world, from back to front.
 import browser
 import ../rules/ground
-import ../rules/vector { Vector, xy }
+import ../rules/vector { Vector }
 import ../rules/world { World }
 import ./antics
 import ./dots { DotSheet }
@@ -29,7 +29,7 @@ pub fn Painter.paint(edit self, world: World, aim: Vector?) {
   weather.paint_shadows(@pen, world.sky, world.tick)
   for probe in world.crew.probes { antics.paint_underfoot(@pen, probe) }
   for peel in world.peels() { paint_peel(@pen, peel) }
-  paint_crew(@pen, world.crew.probes, aim else xy(560, 400))
+  paint_crew(@pen, world.crew.probes, aim else ground.middle)
   weather.paint_drops(@pen, @drop_sprite, world.sky, world.tick)
   for probe in world.crew.probes { antics.paint_remark(@pen, probe) }
 }

@@ -51,5 +51,5 @@ pub fn bulletin(world: World) -> Text {
     return "No liquid found so far. Drag across the ground to make it rain."
   }
 
-  "Everything went according to plan. The probes are standing by for more."
+  "Everything went according to plan. Drag across the ground for more rain, or undo the evidence."
 }

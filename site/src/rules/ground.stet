@@ -6,6 +6,8 @@ import ./vector { Vector, xy }
 
 pub const width = 1120
 pub const height = 600
+pub const middle: Vector = xy(F64(width / 2), F64(height / 2))
+
 const column_step = 8
 const row_step = 4
 const columns = width / column_step

@@ -9,12 +9,12 @@ fn disc(center: Vector, radius: F64) -> Figure {
 }
 
 // This is the hollow at (82, 42).
-const middle = 10 * 140 + 10
+const target = 10 * 140 + 10
 
 test "a drop is deepest in its middle" {
   var ground = Ground()
   ground.catch_drop(drop_at(82, 42), [])
-  expect ground.levels[middle] == 100
+  expect ground.levels[target] == 100
   expect ground.levels.filter(level => level > 0) == [36, 68, 68, 36, 100, 36, 68, 68, 36]
 }
 
@@ -23,9 +23,9 @@ test "rain builds up into a lake, and stops at the brim" {
   ground.catch_drop(drop_at(82, 42), [])
   expect not ground.is_lake_at(xy(82, 42))
   ground.catch_drop(drop_at(82, 42), [])
-  expect ground.levels[middle] == 200 and ground.is_lake_at(xy(82, 42))
+  expect ground.levels[target] == 200 and ground.is_lake_at(xy(82, 42))
   ground.catch_drop(drop_at(82, 42), [])
-  expect ground.levels[middle] == 255
+  expect ground.levels[target] == 255
 }
 
 test "a figure blocks only the part of a drop that it covers" {

@@ -11,6 +11,8 @@ const cloud_height = 135.0
 // A drop spends its last few ticks flattening out, before it runs into the hollows.
 const splat_ticks = 8
 
+const most_drops_shown = 1000.0
+
 // How much of its time in the air a drop has had, from 0 to 1.
 fn progress(drop: Drop, tick: Int) -> F64 {
   min(F64(tick - drop.born) / F64(drop.lands - splat_ticks - drop.born), 1.0)
@@ -26,12 +28,24 @@ fn size_of(drop: Drop) -> F64 {
   (1.0 + F64(drop.spread) * 0.1) * F64(drop.weight).sqrt().sqrt()
 }
 
+// A wild scribble can put many thousands of drops in the air. They all land, but only about
+// `most_drops_shown` are painted. Each has a rank that doesn't change, so none flickers.
+fn is_shown(drop: Drop, drop_count: Int) -> Bool {
+  phase_of(drop).floor_mod(1.0) * F64(drop_count) < most_drops_shown
+}
+
+// A number that's as good as random, and always the same for one drop.
+fn phase_of(drop: Drop) -> F64 {
+  F64(drop.x) * 1.7549 + F64(drop.y) * 2.5698 + F64(drop.lands)
+}
+
 // The shadows show where a stroke is going to land.
 pub fn paint_shadows(pen: Pen, sky: [Drop], tick: Int) {
   pen.fill_style = "rgb(150 84 24 / 0.16)"
   for drop in sky {
+    if drop.y < 0 or not is_shown(drop, sky.size) { continue }
     size = size_of(drop) * (0.6 + 0.5 * progress(drop, tick))
-    if drop.y > 0 { fill_ellipse(pen, drop.spot(), size, size * 0.6) }
+    fill_ellipse(pen, drop.spot(), size, size * 0.6)
   }
 }
 
@@ -55,8 +69,8 @@ pub fn drop_sprite() -> HTMLCanvasElement {
 
 pub fn paint_drops(pen: Pen, sprite: HTMLCanvasElement, sky: [Drop], tick: Int) {
   for drop in sky {
-    height = height_of(drop, tick)
-    phase = F64(drop.x) * 1.7 + F64(drop.y) * 2.9 + F64(drop.lands)
+    if not is_shown(drop, sky.size) { continue }
+    (height, phase) = (height_of(drop, tick), phase_of(drop))
     sway = (F64(tick) * 0.045 + phase).sin() * height * 0.06
     center = drop.spot() + xy(sway, -height * (1.0 + 0.1 * phase.cos()))
     size = size_of(drop) * min(F64(tick - drop.born + 2) / 10.0, 1.0) * (0.9 + 0.3 * phase.sin())

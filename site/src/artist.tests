@@ -1,13 +1,16 @@
 // Helpers for page tests. Their coordinates are the ground's, which is 1120 by 600.
+import codec
 import test_tabs { BrowserTab, TestColor, css, open_blank_tab, wait }
 
 pub fn canvas() -> Text { css("#stage") }
 
 // Opens the page on dry ground, without the opening stroke.
+pub fn open_studio() -> BrowserTab { open_picture(List.filled(21_000, u8(0))) }
+
 // The frame rate is low to keep the tests quick. The world takes the same ticks at any rate.
-pub fn open_studio() -> BrowserTab {
+pub fn open_picture(levels: [u8]) -> BrowserTab {
   tab = open_blank_tab()
-  tab.store(:local, "picture", "\{\"levels\":\"{"A".repeat(28_000)}\"}")
+  tab.store(:local, "picture", `{"levels":"` + codec.base64(levels) + `"}`)
   tab.visit("/")
   tab.set_frame_rate(4)
   tab

@@ -49,7 +49,10 @@ fn move_cloud(spot: Vector) {
   if edit @stroke is some(cloud) { release(cloud.move_to(spot, @timeline.world.tick)) }
 }
 
-pub fn stop_aiming() { @aim = none }
+// A stroke from the keyboard needs its aim even if the mouse wanders off.
+pub fn stop_aiming() {
+  if @stroke is none or @is_opening { @aim = none }
+}
 
 // Starts to rain, or drops a peel.
 pub fn press(point: Vector) {

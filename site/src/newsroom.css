@@ -12,7 +12,7 @@ canvas { margin: 0; width: 100%; aspect-ratio: 1200 / 1150; box-shadow: 0 2px 12
 
 form { display: flex; flex-direction: column; gap: 0.7rem; margin: 0; }
 form > * { width: 100%; }
-.primary { margin-top: auto; }
+.spin { margin-bottom: auto; }
 textarea { min-height: 7lh; }
 p { margin: 0; font-style: italic; }
 

@@ -61,12 +61,12 @@ pub view Newsroom(on.close) {
       <label>
         "Caption" <textarea maxlength="260" rows="6" value={edit @story.caption}></textarea>
       </label>
-      <button type="button" on.click={spin()}>
+      <button type="button" class="spin" on.click={spin()}>
         <Icon name={icons.refresh_cw}/>"Spin it another way"
       </button>
+      <p role="status">{@notice}</p>
       <button class="primary" autofocus><Icon name={icons.download}/>"Save the photograph"</button>
       <button type="button" on.click={on.close()}>"Back to Titan"</button>
-      <p role="status">{@notice}</p>
     </form>
   </dialog.Dialog>
 }

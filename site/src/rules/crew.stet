@@ -5,7 +5,7 @@ import ./drop { Drop }
 import ./figure { Figure }
 import ./forecast { best_spot }
 import ./ground { Ground }
-import ./probe { Probe }
+import ./probe { Probe, is_being_rained_on }
 import ./vector { Vector }
 
 const body_width = 70.0
@@ -27,6 +27,9 @@ pub fn Crew.set_falls(edit self, counts: [u32]) {
 }
 
 pub fn Crew.step(edit self, sky: [Drop], ground: Ground, tick: Int) {
+  // Not even a collision disturbs a fallen probe while its silhouette is being printed.
+  claim have_kept_still(old @probes, @probes, sky, tick)
+
   @send_after_rain(sky, tick)
   var rng = random.stream(@seed, tick)
   for edit probe in @probes { probe.step(sky, ground, tick, edit rng) }
@@ -35,6 +38,14 @@ pub fn Crew.step(edit self, sky: [Drop], ground: Ground, tick: Int) {
       if are_colliding(@probes[first], @probes[second], tick) {
         @collide(first, second, tick, edit rng)
       }
+    }
+  }
+}
+
+spec fn have_kept_still(before: [Probe], after: [Probe], sky: [Drop], tick: Int) -> Bool {
+  after.size == before.size and every index, probe in before {
+    if is_being_rained_on(probe, sky, tick) {
+      after[index].is_down() and identical(after[index].stance, probe.stance)
     }
   }
 }

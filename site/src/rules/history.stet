@@ -69,6 +69,7 @@ pub fn History.redo(edit self) {
   @world = after
 }
 
+// This is here for its claim, which is that Redo puts back all that Undo took.
 fn undone_and_redone(take history: History) -> History {
   require history.can_undo()
   claim identical(result, old history)

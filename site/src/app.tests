@@ -155,3 +155,33 @@ test "the roster and the bulletin report a fall, and Undo strikes it from the re
   tab.click("Undo")
   expect tab.texts(css(".falls")) == ["0 falls", "0 falls", "0 falls", "0 falls", "0 falls"]
 }
+
+test "a cloud that's held still makes a lake, where a dab leaves separate dots" {
+  set_time_limit(120s)
+  is_held = each(false, true)
+  tab = open_studio()
+  tab.type("Cloud size", "130")
+  move_to(tab, 562, 298)
+  tab.pointer_down()
+  if is_held { wait(4s) }
+  tab.pointer_up()
+  tab.hover(css("h1"))
+  wait(14s)
+
+  // These points are as far from any hollow as can be.
+  expect sample_hollows().any(((x, y)) => is_inked(tab, x + 4.0, y)) == is_held
+}
+
+test "drops show in the air until they land" {
+  tab = open_studio()
+  sweep(tab, 100, 1000, 500)
+  tab.hover(css("h1"))
+
+  // The probes haven't come this far yet, and nothing else is darker than sand and lighter than
+  // ink.
+  along = List.filled_by(40, step => F64(150 + 20 * step))
+  wait(250ms)
+  expect along.count(x => 40 < color_at(tab, x, 350).r < 190) >= 5
+  wait(14s)
+  expect along.all(x => color_at(tab, x, 350).r > 220)
+}

@@ -60,3 +60,14 @@ test "the stories go round, and typing one doesn't set off the shortcuts" {
   tab.press("escape")
   expect not tab.is_visible("Headline") and tab.attribute("Shower", "aria-pressed") == "true"
 }
+
+test "the proof shows the headline as it's typed" {
+  tab = open_studio()
+  tab.click("Make the front page")
+  wait(500ms)
+  along = List.filled_by(40, step => F64(200 + 17 * step))
+  tab.type("Headline", "")
+  expect not along.any(x => is_printed(tab, x, -235))
+  tab.type("Headline", "Mammoth monsoon")
+  expect along.count(x => is_printed(tab, x, -235)) >= 5
+}

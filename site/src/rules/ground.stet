@@ -50,10 +50,6 @@ pub fn hollows_around(x: i16, y: i16, reach: u8) -> List<Hollow> {
   right = min((Int(x) + reach) / column_step + 1, columns)
   var found = List<Hollow>()
   for row in top..bottom {
-    invariant every hollow in 0..hollow_count {
-      if hollow < row * columns and is_within(hollow, x, y, reach) { found.has(hollow) }
-    }
-
     for column in left..right {
       invariant every hollow in 0..hollow_count {
         if hollow < row * columns + column and is_within(hollow, x, y, reach) { found.has(hollow) }
@@ -101,7 +97,6 @@ pub fn Ground.catch_drop(edit self, drop: Drop, figures: [Figure]) {
 
   nearby = hollows_around(drop.x, drop.y, drop.spread)
   for done, hollow in nearby {
-    invariant @levels.size == hollow_count
     invariant every other in 0..hollow_count {
       if nearby[..done].has(other) {
         @levels[other] == level_after(old @levels[other], other, drop, figures)
@@ -122,13 +117,7 @@ pub fn Ground.catch_drops(edit self, drops: [Drop], figures: [Figure]) {
     @levels[hollow] == level_after_all(old @levels[hollow], hollow, drops, figures)
   }
 
-  for done, drop in drops {
-    invariant every hollow in 0..hollow_count {
-      @levels[hollow] == level_after_all(old @levels[hollow], hollow, drops[..done], figures)
-    }
-
-    @catch_drop(drop, figures)
-  }
+  for drop in drops { @catch_drop(drop, figures) }
 }
 
 // A hollow under a figure gets nothing, and any other gets its share of every drop, up to its brim.

@@ -26,6 +26,9 @@ const wary_ticks = 300
 // One that was tripped on purpose waits long enough for the artist to fetch a cloud.
 const tripped_ticks = 720
 
+// The share of its speed that a tumbling probe keeps from one tick to the next.
+const tumble_drag = 0.91
+
 // A tumble carries a probe as far as this many ticks at the speed that it began with.
 const tumble_slide = 9.6
 
@@ -33,6 +36,9 @@ const tumble_slide = 9.6
 const warning_ticks = tumble_ticks + 14
 
 const trot_speed = 3.2
+
+// Where the hips are of a probe that stands on the horizon.
+const post_y = -hip_height - 1.0
 
 pub type Cause = skid | lake | looking_up | peel | collision(other: Character)
 
@@ -45,14 +51,15 @@ pub type Activity =
   | chasing_peel(peel: Vector)
   | skidding(goal: Vector)
   | gawking
-  | tumbling(fall: Fall, from: Pose)
+  | tumbling(fall: Fall, from: Stance)
   | kicking(fall: Fall)
   | playing_dead(fall: Fall)
   | rising
   | measuring
   | going_home
 
-// `age` is the number of ticks that it has spent on its activity.
+// `age` is the number of ticks that it has spent on its activity. In a tumble, `velocity` is the
+// one that it began with.
 pub data Probe {
   character: Character,
   stance: Stance,
@@ -73,9 +80,7 @@ pub fn Probe.new(character: Character) -> Probe {
 }
 
 // Between showers the probes line up on the horizon, where they hide none of the picture.
-fn post_of(character: Character) -> Vector {
-  xy(200.0 + 180.0 * F64(Int(character)), -hip_height - 1.0)
-}
+fn post_of(character: Character) -> Vector { xy(200.0 + 180.0 * F64(Int(character)), post_y) }
 
 pub fn Probe.figure(self) -> Figure { figure_of(@character, @stance) }
 
@@ -132,7 +137,7 @@ fn Probe.fall_over(edit self, mishap: Mishap) {
   @falls += 1
   @has_puddle_to_measure = false
   @last_mishap = mishap
-  @begin(:tumbling(mishap.fall, @stance.pose))
+  @begin(:tumbling(mishap.fall, @stance))
 }
 
 // Takes any fall from its repertoire.
@@ -228,14 +233,20 @@ fn Probe.gawk(edit self, sky: [Drop], tick: Int) {
   if @ticks_to_rain(sky, tick, splash_range) is none { @begin(:measuring) }
 }
 
-// It starts slowly and lands hard, with a hop in between.
-fn Probe.tumble(edit self, fall: Fall, from: Pose) {
+// Where the hips are, `age` ticks into a tumble. They slide to a stop, with a hop on the way.
+fn tumbled_to(start: Vector, velocity: Vector, age: Int) -> Vector {
+  if age == 0 { return start }
+  slide = tumble_drag * (1.0 - tumble_drag.powi(age)) / (1.0 - tumble_drag)
+  hop = 4.5 * F64(age * (tumble_ticks - 1 - age)) / F64(tumble_ticks)
+  within_bounds(start + velocity * slide - xy(0, hop))
+}
+
+// It starts slowly and lands hard.
+fn Probe.tumble(edit self, fall: Fall, from: Stance) {
   progress = F64(@age) / F64(tumble_ticks)
-  @velocity *= 0.91
-  @coast()
-  @stance.hips.y += 9.0 * (progress - 0.5)
-  @stance.pose =
-    from.toward(pose.sprawl(fall), progress * progress).flailing(@age * 2, 40.0 * (1.0 - progress))
+  @stance.hips = tumbled_to(from.hips, @velocity, @age)
+  @stance.pose = from.pose.toward(pose.sprawl(fall), progress * progress)
+    .flailing(@age * 2, 40.0 * (1.0 - progress))
   if @age >= tumble_ticks {
     @velocity = Vector {}
     @begin(:kicking(fall))
@@ -300,11 +311,12 @@ fn Probe.face(edit self, point: Vector) {
   }
 }
 
-// Moves for a tick, but not past the horizon or out of the picture.
-fn Probe.coast(edit self) {
-  next = @stance.hips + @velocity
-  limit = in_view(next)
-  @stance.hips = xy(limit.x, next.y.clamp(post_of(@character).y, limit.y))
+fn Probe.coast(edit self) { @stance.hips = within_bounds(@stance.hips + @velocity) }
+
+// A probe never goes past the horizon or out of the picture.
+fn within_bounds(hips: Vector) -> Vector {
+  limit = in_view(hips)
+  xy(limit.x, hips.y.clamp(post_y, limit.y))
 }
 
 fn Probe.ease_into(edit self, goal: Pose) { @stance.pose = @stance.pose.toward(goal, 0.4) }

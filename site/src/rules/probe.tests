@@ -48,3 +48,10 @@ test "a probe overshoots on a lake, and falls" {
   expect on_lake[300].last_mishap?.cause == :lake and on_sand[300].last_mishap?.cause != :lake
   expect on_lake[300].stance.hips.y > on_sand[300].stance.hips.y + 30.0
 }
+
+test "a tumble hops, slides to a stop and stays in the picture" {
+  (start, velocity) = (xy(500, 300), xy(5, 0))
+  expect tumbled_to(start, velocity, 16).y.is_near(266.25, 0.01)
+  expect tumbled_to(start, velocity, tumble_ticks).distance_to(xy(548, 304.5)) < 0.1
+  expect tumbled_to(xy(1070, 550), xy(5, 5), tumble_ticks) == xy(1075, 555)
+}

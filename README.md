@@ -27,7 +27,7 @@ The proofs are about the rules in site/src/rules, and cover calls that return. A
 - Proved: an empty hollow has no dot, and more rain always makes a larger one. A drop hangs until its time and lands once. Each hollow in the open gets its share of every drop, up to the brim, and the passing of time never takes rain out of one.
 - Only tested: that the area is in proportion, how a drop is shared among the hollows, and that a dot is painted at its size.
 
-**Each silhouette matches the pose that blocked the drops.** One figure is both painted and held up against the rain. A probe blocks only new rain, and one that runs through a shower leaves a blur.
+**Each silhouette matches the pose that blocked the drops.** One figure is both painted and held up against the rain. A probe blocks only new rain. One that's late falls short, so as not to be moving when the rain lands, and any banana that it was after waits for the next.
 - Proved: in each tick, a hollow under a probe's figure gets no rain. A fallen probe doesn't move while rain lands near it, even if another runs into it.
 - Only tested: which points a figure covers, that they're the ones that are painted, that "near" takes in every splash that can touch it, and that probes fall in time.
 

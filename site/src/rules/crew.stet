@@ -36,7 +36,7 @@ pub fn Crew.step(edit self, sky: [Drop], ground: Ground, tick: Int) {
   for second in 0..@probes.size {
     for first in 0..second {
       if are_colliding(@probes[first], @probes[second], tick) {
-        @collide(first, second, tick, edit rng)
+        @collide(first, second, sky, tick, edit rng)
       }
     }
   }
@@ -58,13 +58,13 @@ fn are_colliding(a: Probe, b: Probe, tick: Int) -> Bool {
 }
 
 // They share their momentum, and bounce apart.
-fn Crew.collide(edit self, first: Int, second: Int, tick: Int, edit rng: random.Rng) {
+fn Crew.collide(edit self, first: Int, second: Int, sky: [Drop], tick: Int, edit rng: random.Rng) {
   shared = (@probes[first].velocity + @probes[second].velocity) / 2.0
   for (index, other_index) in [(first, second), (second, first)] {
     other = copy @probes[other_index]
     edit probe = @probes[index]
-    probe.velocity = shared + (probe.stance.hips - other.stance.hips).with_length(bounce_speed)
-    probe.topple(:collision(other.character), tick, edit rng)
+    bounce = shared + (probe.stance.hips - other.stance.hips).with_length(bounce_speed)
+    probe.bump_into(other.character, bounce, sky, tick, edit rng)
   }
 }
 

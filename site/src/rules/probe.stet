@@ -129,7 +129,6 @@ pub fn Probe.begin(edit self, activity: Activity) {
 
 // There's no goal if what startled it has gone already.
 pub fn Probe.set_off(edit self, goal: Vector?) {
-  @velocity = Vector {}
   @begin(if goal is some(spot) { :galloping(spot) } else { :going_home })
 }
 
@@ -146,20 +145,65 @@ pub fn Probe.topple(edit self, cause: Cause, tick: Int, edit rng: Rng) {
   @fall_over(Mishap { fall, cause, tick })
 }
 
-// Acts for one tick.
+// Falls over from a collision. It isn't sent flying if that would take it under landing rain.
+pub fn Probe.bump_into(
+  edit self,
+  other: Character,
+  bounce: Vector,
+  sky: [Drop],
+  tick: Int,
+  edit rng: Rng,
+) {
+  if (Probe { ..self, velocity: bounce }).can_fall_in_time(sky, tick) { @velocity = bounce }
+  @topple(:collision(other), tick, edit rng)
+}
+
+// Whether it would be lying down before any rain lands near it, if it fell over now or went on with
+// the fall that it's in.
+pub fn Probe.can_fall_in_time(self, sky: [Drop], tick: Int) -> Bool {
+  match @activity {
+    :kicking(_) | :playing_dead(_) => true
+    :tumbling(_, from) => is_tumble_dry(from.hips, @velocity, tick - @age, sky)
+    else => is_tumble_dry(@stance.hips, @velocity, tick, sky)
+  }
+}
+
+fn is_tumble_dry(start: Vector, velocity: Vector, start_tick: Int, sky: [Drop]) -> Bool {
+  sky.all(drop => {
+    age = drop.lands - start_tick
+    age > tumble_ticks or not is_near(drop, tumbled_to(start, velocity, age), splash_range)
+  })
+}
+
+// Acts for one tick. Rain would blur a probe that's moving, so it makes no move that would leave it
+// too little time to fall. It falls over instead, or stays down.
 pub fn Probe.step(edit self, sky: [Drop], ground: Ground, tick: Int, edit rng: Rng) {
   // Silhouettes are crisp because a fallen probe doesn't stir while rain lands around it.
   claim if is_being_rained_on(old self, sky, tick) {
     identical(@stance, old @stance) and @is_down()
   }
 
+  var next = self
+  next.carry_on(sky, ground, tick, edit rng)
+  if @activity is :tumbling(_, _) or next.can_fall_in_time(sky, tick) {
+    self = next
+  } else if not @is_down() {
+    @topple(:looking_up, tick, edit rng)
+    @carry_on(sky, ground, tick, edit rng)
+  }
+}
+
+fn Probe.carry_on(edit self, sky: [Drop], ground: Ground, tick: Int, edit rng: Rng) {
   @age += 1
   match copy @activity {
     :kicking(fall) => @kick(fall, sky, tick)
     :playing_dead(fall) => @play_dead(fall, sky, tick)
     :tumbling(fall, from) => @tumble(fall, from)
     :watching => @ease_into(pose.standing())
-    :startled => @ease_into(pose.startled().flailing(@age, 10))
+    :startled => {
+      @velocity = Vector {}
+      @ease_into(pose.startled().flailing(@age, 10))
+    }
     :galloping(goal) => @gallop(goal)
     :chasing_peel(peel) => @chase_peel(peel, tick)
     :skidding(_) => @skid(ground, tick, edit rng)
@@ -178,8 +222,8 @@ pub spec fn is_being_rained_on(probe: Probe, sky: [Drop], tick: Int) -> Bool {
   }
 }
 
-fn Probe.ticks_to_rain(self, sky: [Drop], tick: Int, range: F64) -> Int? {
-  (try next_landing(sky, @stance.hips, range)) - tick
+fn Probe.ticks_to_rain(self, sky: [Drop], tick: Int) -> Int? {
+  (try next_landing(sky, @stance.hips, splash_range)) - tick
 }
 
 fn Probe.is_about_to_get_wet(self, sky: [Drop], tick: Int) -> Bool {
@@ -189,7 +233,7 @@ fn Probe.is_about_to_get_wet(self, sky: [Drop], tick: Int) -> Bool {
     :watching | :chasing_peel(_) | :tumbling(_, _) | :kicking(_) | :playing_dead(_) => return false
   }
 
-  @ticks_to_rain(sky, tick, range) is some(ticks) and ticks <= warning_ticks
+  sky.any(drop => drop.lands - tick <= warning_ticks and is_near(drop, @stance.hips, range))
 }
 
 fn Probe.run_toward(edit self, goal: Vector) {
@@ -230,7 +274,7 @@ fn Probe.gawk(edit self, sky: [Drop], tick: Int) {
   @velocity *= 0.8
   @coast()
   @ease_into(pose.gawking(@age))
-  if @ticks_to_rain(sky, tick, splash_range) is none { @begin(:measuring) }
+  if @ticks_to_rain(sky, tick) is none { @begin(:measuring) }
 }
 
 // Where the hips are, `age` ticks into a tumble. They slide to a stop, with a hop on the way.
@@ -255,7 +299,7 @@ fn Probe.tumble(edit self, fall: Fall, from: Stance) {
 
 // It kicks until the rain is upon it, and then freezes in mid-kick.
 fn Probe.kick(edit self, fall: Fall, sky: [Drop], tick: Int) {
-  wait = @ticks_to_rain(sky, tick, splash_range)
+  wait = @ticks_to_rain(sky, tick)
   is_posing = @last_mishap?.cause == :peel and not @has_puddle_to_measure
   patience = if is_posing { tripped_ticks } else { sprawl_ticks }
   if wait is some(ticks) and ticks <= 6 {
@@ -272,7 +316,7 @@ fn Probe.kick(edit self, fall: Fall, sky: [Drop], tick: Int) {
 
 // It waits until it's quite sure that the rain has stopped.
 fn Probe.play_dead(edit self, fall: Fall, sky: [Drop], tick: Int) {
-  if @ticks_to_rain(sky, tick, splash_range) is not none { @age = 0 }
+  if sky.any(drop => is_near(drop, @stance.hips, splash_range)) { @age = 0 }
   if @age >= caution_ticks { @begin(:kicking(fall)) }
 }
 

@@ -63,11 +63,25 @@ pub fn World.step(edit self) {
     _ = @unclaimed_peels.remove(0)
   }
 
+  chased = @crew.probes.map(probe => probe.peel())
   @crew.step(@sky, @ground, @tick)
+  @unclaimed_peels.append(missed_peels(chased, @crew))
   landing = @sky.filter(drop => drop.lands <= @tick)
   if landing.is_empty() { return }
   @sky.retain(drop => drop.lands > @tick)
   @ground.catch_drops(landing, @crew.figures())
+}
+
+// The peels whose probes the rain has knocked down on their way. `chased` has the one that each
+// probe was after, a tick ago.
+fn missed_peels(chased: [Vector?], crew: Crew) -> List<Vector> {
+  var missed = List<Vector>()
+  for index, probe in crew.probes {
+    peel = chased[index] else continue
+    if probe.peel() is none and probe.last_mishap?.cause != :peel { missed.push(peel) }
+  }
+
+  missed
 }
 
 // The world as it will be once the last drop has landed.

@@ -1,4 +1,7 @@
-import ./ground { center_of }
+import random
+import ./cloud { Brush, Cloud, Radius, Rain }
+import ./ground { center_of, hollows_around, share_of }
+import ./probe { Probe }
 import ./scenes { dry_world, run_for, stroke }
 import ./vector { xy }
 
@@ -70,4 +73,106 @@ test "every peel trips someone, wherever it's dropped" (spots: List<(i16, i16)>)
   for (x, y) in peels { world.apply(:peel(xy(F64(x), F64(y)))) }
   run_for(edit world, 2800)
   expect world.is_at_rest() and world.crew.probes.sum(probe => probe.falls) == peels.size
+}
+
+// Lands a stroke on dry ground. It counts the hollows that got only part of their rain, and those
+// that got none of it.
+fn blurred_and_dry(rain: Rain, from: Vector, to: Vector, seed: Int) -> (Int, Int) {
+  var world = dry_world(seed), blurred = 0, dry = 0
+  drops = stroke(rain, 100, from, to, 0)
+  world.apply(:rain(drops))
+  levels = world.after_the_rain().ground.levels
+  for hollow, due in unhindered(drops).levels {
+    if 0 < levels[hollow] < due { blurred += 1 }
+    if levels[hollow] == 0 and due > 0 { dry += 1 }
+  }
+
+  (blurred, dry)
+}
+
+test "a downpour that the probes only just reach still has crisp silhouettes" {
+  (blurred, dry) = blurred_and_dry(:downpour, xy(795, 74), xy(902, 372), 29)
+  expect blurred == 0
+  expect dry > 400
+}
+
+// One probe covers some 250 hollows, so probes that kept out of the rain wouldn't pass.
+test "strokes all over the ground get three or more silhouettes on average, and no blur" {
+  set_time_limit(120s)
+  rain = each(Rain.drizzle, Rain.shower, Rain.downpour)
+  var rng = random.new(5), all_dry = 0
+  for seed in 0..60 {
+    ends = List.filled_by(2, _ => xy(rng.float() * 1120.0, rng.float() * 600.0))
+    (blurred, dry) = blurred_and_dry(rain, ends[0], ends[1], seed)
+    expect blurred == 0 and dry > 0
+    all_dry += dry
+  }
+
+  expect all_dry / 60 > 750
+}
+
+fn is_splashed(probe: Probe, drops: [Drop]) -> Bool {
+  figure = probe.figure()
+  drops.any(drop => {
+    hollows_around(drop.x, drop.y, drop.spread)
+      .any(hollow => share_of(drop, hollow) > 0 and figure.covers(center_of(hollow)))
+  })
+}
+
+// This goes by the hollows that are really sheltered, and not by `splash_range`.
+fn step_crisply(edit world: World) {
+  before = copy world.crew.probes
+  landing = world.sky.filter(drop => drop.lands == world.tick + 1)
+  world.step()
+  if landing.is_empty() { return }
+  for index, probe in world.crew.probes {
+    is_still = probe.is_down() and probe.stance == before[index].stance
+    expect is_still or not is_splashed(probe, landing)
+  }
+}
+
+// Where a gesture goes is left to the seed, since generated numbers would crowd into a corner.
+type Gesture = flick(Rain, Radius) | hold(Rain, Radius, ticks: u8) | peel | pause(ticks: u8)
+
+test "whatever is drawn, only a probe that lies still blocks rain" (
+  gestures: List<Gesture>,
+  seed: u16,
+) {
+  set_time_limit(120s)
+  var world = dry_world(seed), rng = random.new(seed)
+  for gesture in gestures[..min(gestures.size, 8)] {
+    spots = List.filled_by(2, _ => xy(rng.float() * 1120.0, rng.float() * 600.0))
+    match gesture {
+      :flick(rain, radius) =>
+        world.apply(:rain(stroke(rain, radius, spots[0], spots[1], world.tick)))
+      :hold(rain, radius, ticks) => {
+        var cloud = Cloud(Brush { rain, radius }, world.tick, seed)
+        world.apply(:rain(cloud.move_to(spots[0], world.tick)))
+        for _ in 0..ticks {
+          world.apply(:rain(cloud.linger(world.tick)))
+          step_crisply(edit world)
+        }
+      }
+      :peel => world.apply(:peel(spots[0]))
+      :pause(ticks) => for _ in 0..ticks { step_crisply(edit world) }
+    }
+  }
+
+  while not world.is_at_rest() and world.tick < 10_000 { step_crisply(edit world) }
+  expect world.is_at_rest()
+}
+
+test "a peel waits for another probe if rain knocks down the one that was after it" {
+  var world = dry_world(1)
+  peel = xy(200, 560)
+  world.apply(:peel(peel))
+  world.apply(:rain([
+    Drop { x: 200, y: 300, spread: 20, weight: 30, born: 0, lands: 60, stroke: 0 },
+  ]))
+  run_for(edit world, 60)
+  expect world.crew.probes[0].last_mishap?.cause == :looking_up and world.peels() == [peel]
+
+  run_for(edit world, 600)
+  expect world.peels().is_empty()
+  expect world.crew.probes.count(probe => probe.feet().distance_to(peel) < 8.0) == 1
 }

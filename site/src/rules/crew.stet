@@ -5,7 +5,7 @@ import ./drop { Drop }
 import ./figure { Figure }
 import ./forecast { best_spot }
 import ./ground { Ground }
-import ./probe { Probe, is_being_rained_on }
+import ./probe { Probe, has_kept_still, must_keep_still }
 import ./vector { Vector }
 
 const body_width = 70.0
@@ -33,6 +33,12 @@ pub fn Crew.step(edit self, sky: [Drop], ground: Ground, tick: Int) {
   @send_after_rain(sky, tick)
   var rng = random.stream(@seed, tick)
   for edit probe in @probes { probe.step(sky, ground, tick, edit rng) }
+  @find_collisions(sky, tick, edit rng)
+}
+
+fn Crew.find_collisions(edit self, sky: [Drop], tick: Int, edit rng: random.Rng) {
+  claim spares_the_fallen(old @probes, @probes)
+
   for second in 0..@probes.size {
     for first in 0..second {
       if are_colliding(@probes[first], @probes[second], tick) {
@@ -42,11 +48,15 @@ pub fn Crew.step(edit self, sky: [Drop], ground: Ground, tick: Int) {
   }
 }
 
-spec fn have_kept_still(before: [Probe], after: [Probe], sky: [Drop], tick: Int) -> Bool {
+pub spec fn have_kept_still(before: [Probe], after: [Probe], sky: [Drop], tick: Int) -> Bool {
   after.size == before.size and every index, probe in before {
-    if is_being_rained_on(probe, sky, tick) {
-      after[index].is_down() and identical(after[index].stance, probe.stance)
-    }
+    if must_keep_still(probe, sky, tick) { has_kept_still(probe, after[index]) }
+  }
+}
+
+spec fn spares_the_fallen(before: [Probe], after: [Probe]) -> Bool {
+  after.size == before.size and every index, probe in before {
+    if probe.is_down() { identical(after[index], probe) }
   }
 }
 
@@ -59,6 +69,10 @@ fn are_colliding(a: Probe, b: Probe, tick: Int) -> Bool {
 
 // They share their momentum, and bounce apart.
 fn Crew.collide(edit self, first: Int, second: Int, sky: [Drop], tick: Int, edit rng: random.Rng) {
+  proved require 0 <= first < second < @probes.size
+  proved require not @probes[first].is_down() and not @probes[second].is_down()
+  claim spares_the_fallen(old @probes, @probes)
+
   shared = (@probes[first].velocity + @probes[second].velocity) / 2.0
   for (index, other_index) in [(first, second), (second, first)] {
     other = copy @probes[other_index]
@@ -79,6 +93,8 @@ pub fn Crew.send_after_peel(edit self, peel: Vector) -> Bool {
 
 // A probe chooses its spot as it sets off, by when more of the stroke has been drawn.
 fn Crew.send_after_rain(edit self, sky: [Drop], tick: Int) {
+  claim spares_the_fallen(old @probes, @probes)
+
   for index in 0..@probes.size {
     if @probes[index].is_free() and not sky.is_empty() { @probes[index].begin(:startled) }
     if not @probes[index].is_ready_to_run() { continue }

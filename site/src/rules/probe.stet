@@ -178,10 +178,7 @@ fn is_tumble_dry(start: Vector, velocity: Vector, start_tick: Int, sky: [Drop]) 
 // Acts for one tick. Rain would blur a probe that's moving, so it makes no move that would leave it
 // too little time to fall. It falls over instead, or stays down.
 pub fn Probe.step(edit self, sky: [Drop], ground: Ground, tick: Int, edit rng: Rng) {
-  // Silhouettes are crisp because a fallen probe doesn't stir while rain lands around it.
-  claim if is_being_rained_on(old self, sky, tick) {
-    identical(@stance, old @stance) and @is_down()
-  }
+  claim if must_keep_still(old self, sky, tick) { has_kept_still(old self, self) }
 
   var next = self
   next.carry_on(sky, ground, tick, edit rng)
@@ -197,7 +194,7 @@ fn Probe.carry_on(edit self, sky: [Drop], ground: Ground, tick: Int, edit rng: R
   @age += 1
   match copy @activity {
     :kicking(fall) => @kick(fall, sky, tick)
-    :playing_dead(fall) => @play_dead(fall, sky, tick)
+    :playing_dead(fall) => @play_dead(fall, sky)
     :tumbling(fall, from) => @tumble(fall, from)
     :watching => @ease_into(pose.standing())
     :startled => {
@@ -216,10 +213,19 @@ fn Probe.carry_on(edit self, sky: [Drop], ground: Ground, tick: Int, edit rng: R
   if @is_about_to_get_wet(sky, tick) { @topple(:looking_up, tick, edit rng) }
 }
 
-pub spec fn is_being_rained_on(probe: Probe, sky: [Drop], tick: Int) -> Bool {
+// Silhouettes are crisp because a fallen probe plays dead from the first drop that lands near it,
+// for as long as another hangs there.
+pub spec fn must_keep_still(probe: Probe, sky: [Drop], tick: Int) -> Bool {
   probe.is_down() and any drop in sky {
-    drop.lands <= tick and is_near(drop, probe.stance.hips, splash_range)
+    is_near(drop, probe.stance.hips, splash_range)
+      and (drop.lands <= tick or probe.activity is :playing_dead(_))
   }
+}
+
+pub spec fn has_kept_still(before: Probe, after: Probe) -> Bool {
+  after.activity is :playing_dead(_)
+    and after.character == before.character
+    and identical(after.stance, before.stance)
 }
 
 fn Probe.ticks_to_rain(self, sky: [Drop], tick: Int) -> Int? {
@@ -315,7 +321,7 @@ fn Probe.kick(edit self, fall: Fall, sky: [Drop], tick: Int) {
 }
 
 // It waits until it's quite sure that the rain has stopped.
-fn Probe.play_dead(edit self, fall: Fall, sky: [Drop], tick: Int) {
+fn Probe.play_dead(edit self, fall: Fall, sky: [Drop]) {
   if sky.any(drop => is_near(drop, @stance.hips, splash_range)) { @age = 0 }
   if @age >= caution_ticks { @begin(:kicking(fall)) }
 }

@@ -55,3 +55,13 @@ test "a tumble hops, slides to a stop and stays in the picture" {
   expect tumbled_to(start, velocity, tumble_ticks).distance_to(xy(548, 304.5)) < 0.1
   expect tumbled_to(xy(1070, 550), xy(5, 5), tumble_ticks) == xy(1075, 555)
 }
+
+test "a fallen probe keeps still through a long gap between two drops" {
+  states = errand(
+    each(Character.huggins, Character.spud),
+    rain_at(560, 350, 300) + rain_at(560, 350, 700),
+    1,
+  )
+  expect states[300..=700].all(probe => probe.stance == states[300].stance)
+  expect states[760].stance != states[300].stance
+}

@@ -1,5 +1,5 @@
 // Everything that Undo restores is in one value, which only time and the artist's deeds change.
-import ./crew { Crew }
+import ./crew { Crew, have_kept_still }
 import ./drop { Drop }
 import ./forecast { in_view }
 import ./vector { Vector, xy }
@@ -57,6 +57,9 @@ pub fn World.step(edit self) {
 
   // Neither time nor a probe ever takes away what has been drawn.
   claim every hollow in 0..hollow_count { @ground.levels[hollow] >= old @ground.levels[hollow] }
+
+  // Nothing makes a fallen probe stir, from the first drop of a shower to the last.
+  claim have_kept_still(old @crew.probes, @crew.probes, old @sky, @tick)
 
   @tick += 1
   if @unclaimed_peels is [peel, ..] and @crew.send_after_peel(peel) {

@@ -13,7 +13,7 @@ import ./rules/world { World }
 
 pub type Tool = cloud(Rain) | peel
 
-pub var timeline = History(World { ground: Ground(), crew: Crew(new_seed()) })
+pub var timeline = History(World(Ground(), Crew(new_seed())))
 pub var tool = Tool.cloud(:shower)
 pub var radius: Radius = 100
 

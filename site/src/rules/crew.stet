@@ -5,7 +5,7 @@ import ./drop { Drop }
 import ./figure { Figure }
 import ./forecast { best_spot }
 import ./ground { Ground }
-import ./probe { Probe, has_kept_still, must_keep_still }
+import ./probe { Probe, has_kept_still, has_time_to_fall, is_crisp, must_keep_still }
 import ./vector { Vector }
 
 const body_width = 70.0
@@ -30,14 +30,22 @@ pub fn Crew.step(edit self, sky: [Drop], ground: Ground, tick: Int) {
   // Not even a collision disturbs a fallen probe while its silhouette is being printed.
   claim have_kept_still(old @probes, @probes, sky, tick)
 
+  // The rain never catches one on its feet, or in mid-air.
+  claim if have_time_to_fall(old @probes, sky, tick - 1) {
+    have_time_to_fall(@probes, sky, tick) and are_crisp(old @probes, @probes, sky, tick)
+  }
+
   @send_after_rain(sky, tick)
   var rng = random.stream(@seed, tick)
+  spec sent = @probes
   for edit probe in @probes { probe.step(sky, ground, tick, edit rng) }
+  prove if have_time_to_fall(sent, sky, tick - 1) { are_crisp(sent, @probes, sky, tick) }
   @find_collisions(sky, tick, edit rng)
 }
 
 fn Crew.find_collisions(edit self, sky: [Drop], tick: Int, edit rng: random.Rng) {
-  claim spares_the_fallen(old @probes, @probes)
+  claim only_change_plans(old @probes, @probes)
+  claim if have_time_to_fall(old @probes, sky, tick) { have_time_to_fall(@probes, sky, tick) }
 
   for second in 0..@probes.size {
     for first in 0..second {
@@ -54,9 +62,23 @@ pub spec fn have_kept_still(before: [Probe], after: [Probe], sky: [Drop], tick: 
   }
 }
 
-spec fn spares_the_fallen(before: [Probe], after: [Probe]) -> Bool {
+pub spec fn have_time_to_fall(probes: [Probe], sky: [Drop], tick: Int) -> Bool {
+  every probe in probes { has_time_to_fall(probe, sky, tick) }
+}
+
+pub spec fn are_crisp(before: [Probe], after: [Probe], sky: [Drop], tick: Int) -> Bool {
+  after.size == before.size
+    and every index, probe in before { is_crisp(probe, after[index], sky, tick) }
+}
+
+// Nobody has moved or lain down yet, and those that were down are just as they were.
+spec fn only_change_plans(before: [Probe], after: [Probe]) -> Bool {
   after.size == before.size and every index, probe in before {
-    if probe.is_down() { identical(after[index], probe) }
+    if probe.is_down() {
+      identical(after[index], probe)
+    } else {
+      not after[index].is_down() and identical(after[index].stance, probe.stance)
+    }
   }
 }
 
@@ -70,8 +92,9 @@ fn are_colliding(a: Probe, b: Probe, tick: Int) -> Bool {
 // They share their momentum, and bounce apart.
 fn Crew.collide(edit self, first: Int, second: Int, sky: [Drop], tick: Int, edit rng: random.Rng) {
   proved require 0 <= first < second < @probes.size
-  proved require not @probes[first].is_down() and not @probes[second].is_down()
-  claim spares_the_fallen(old @probes, @probes)
+  proved require @probes[first].can_collide(tick) and @probes[second].can_collide(tick)
+  claim only_change_plans(old @probes, @probes)
+  claim if have_time_to_fall(old @probes, sky, tick) { have_time_to_fall(@probes, sky, tick) }
 
   shared = (@probes[first].velocity + @probes[second].velocity) / 2.0
   for (index, other_index) in [(first, second), (second, first)] {
@@ -93,7 +116,10 @@ pub fn Crew.send_after_peel(edit self, peel: Vector) -> Bool {
 
 // A probe chooses its spot as it sets off, by when more of the stroke has been drawn.
 fn Crew.send_after_rain(edit self, sky: [Drop], tick: Int) {
-  claim spares_the_fallen(old @probes, @probes)
+  claim only_change_plans(old @probes, @probes)
+  claim if have_time_to_fall(old @probes, sky, tick - 1) {
+    have_time_to_fall(@probes, sky, tick - 1)
+  }
 
   for index in 0..@probes.size {
     if @probes[index].is_free() and not sky.is_empty() { @probes[index].begin(:startled) }

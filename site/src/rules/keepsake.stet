@@ -21,5 +21,5 @@ pub fn Keepsake.world(self, seed: Int) -> World? {
   ground = try Ground.from_levels(try codec.from_base64(@levels))
   var crew = Crew(seed)
   crew.set_falls(@falls)
-  World { ground, crew }
+  World(ground, crew)
 }

@@ -5,8 +5,9 @@ test "a keepsake brings back the puddles and the counts of falls" {
   var world = dry_world(1)
   world.apply(:rain(stroke(:shower, 100, xy(100, 300), xy(1000, 300), 0)))
   world = world.after_the_rain()
-  world.crew.set_falls([3, 0, 1, 4, 2])
-  restored = Keepsake.of(world).world(2) else panic("it wasn't restored")
+  var crew = world.crew
+  crew.set_falls([3, 0, 1, 4, 2])
+  restored = Keepsake.of(World(world.ground, crew)).world(2) else panic("it wasn't restored")
   expect restored.ground == world.ground
   expect restored.crew.probes.map(probe => probe.falls) == [3, 0, 1, 4, 2]
 }

@@ -16,7 +16,7 @@ pub const splash_range = 160.0
 // A probe that's only passing by is knocked flat by rain that's this close.
 const overhead_range = 55.0
 
-const tumble_ticks = 32
+pub const tumble_ticks = 32
 const sprawl_ticks = 40
 const caution_ticks = 40
 const rise_ticks = 30
@@ -171,7 +171,7 @@ pub fn Probe.can_fall_in_time(self, sky: [Drop], tick: Int) -> Bool {
 fn is_tumble_dry(start: Vector, velocity: Vector, start_tick: Int, sky: [Drop]) -> Bool {
   sky.all(drop => {
     age = drop.lands - start_tick
-    age > tumble_ticks or not is_near(drop, tumbled_to(start, velocity, age), splash_range)
+    not (0 <= age <= tumble_ticks and is_near(drop, tumbled_to(start, velocity, age), splash_range))
   })
 }
 
@@ -179,6 +179,9 @@ fn is_tumble_dry(start: Vector, velocity: Vector, start_tick: Int, sky: [Drop]) 
 // too little time to fall. It falls over instead, or stays down.
 pub fn Probe.step(edit self, sky: [Drop], ground: Ground, tick: Int, edit rng: Rng) {
   claim if must_keep_still(old self, sky, tick) { has_kept_still(old self, self) }
+  claim if has_time_to_fall(old self, sky, tick - 1) {
+    has_time_to_fall(self, sky, tick) and is_crisp(old self, self, sky, tick)
+  }
 
   var next = self
   next.carry_on(sky, ground, tick, edit rng)
@@ -219,6 +222,35 @@ pub spec fn must_keep_still(probe: Probe, sky: [Drop], tick: Int) -> Bool {
   probe.is_down() and any drop in sky {
     is_near(drop, probe.stance.hips, splash_range)
       and (drop.lands <= tick or probe.activity is :playing_dead(_))
+  }
+}
+
+// No drop would land near it before it's down, if it fell over now or went on falling.
+pub spec fn has_time_to_fall(probe: Probe, sky: [Drop], tick: Int) -> Bool {
+  match probe.activity {
+    :kicking(_) | :playing_dead(_) => true
+    :tumbling(_, from) => 0 <= probe.age < tumble_ticks and every drop in sky {
+      misses_tumble(drop, from.hips, probe.velocity, probe.age + drop.lands - tick)
+    }
+    else => every drop in sky {
+      misses_tumble(drop, probe.stance.hips, probe.velocity, drop.lands - tick)
+    }
+  }
+}
+
+// `age` is how long the tumble has lasted when the drop lands.
+spec fn misses_tumble(drop: Drop, start: Vector, velocity: Vector, age: Int) -> Bool {
+  if 0 <= age <= tumble_ticks {
+    not is_near(drop, tumbled_to(start, velocity, age), splash_range)
+  }
+}
+
+// If any rain lands near a probe at this tick, it was lying there already, and hasn't stirred.
+pub spec fn is_crisp(before: Probe, after: Probe, sky: [Drop], tick: Int) -> Bool {
+  every drop in sky {
+    if drop.lands == tick and is_near(drop, after.stance.hips, splash_range) {
+      before.is_down() and has_kept_still(before, after)
+    }
   }
 }
 
@@ -285,9 +317,11 @@ fn Probe.gawk(edit self, sky: [Drop], tick: Int) {
 
 // Where the hips are, `age` ticks into a tumble. They slide to a stop, with a hop on the way.
 fn tumbled_to(start: Vector, velocity: Vector, age: Int) -> Vector {
+  claim never panics
+
   if age == 0 { return start }
   slide = tumble_drag * (1.0 - tumble_drag.powi(age)) / (1.0 - tumble_drag)
-  hop = 4.5 * F64(age * (tumble_ticks - 1 - age)) / F64(tumble_ticks)
+  hop = 4.5 * F64(age) * (F64(tumble_ticks - 1) - F64(age)) / F64(tumble_ticks)
   within_bounds(start + velocity * slide - xy(0, hop))
 }
 

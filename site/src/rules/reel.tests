@@ -1,7 +1,13 @@
-import ./scenes { dry_world }
+import ./scenes { dry_world, run_for }
 
 fn ticks_shown(direction: Direction) -> List<Int> {
-  var reel = Reel(List.filled_by(3, tick => World { ..dry_world(1), tick }), direction)
+  film = List.filled_by(3, ticks => {
+    var world = dry_world(1)
+    run_for(edit world, ticks)
+    world
+  })
+
+  var reel = Reel(film, direction)
   var shown = List<Int>()
   while reel.frame()?.tick is some(tick) {
     shown.push(tick)

@@ -6,7 +6,7 @@ import ./ground { Ground }
 import ./vector { Vector }
 import ./world { World }
 
-pub fn dry_world(seed: Int) -> World { World { ground: Ground(), crew: Crew(seed) } }
+pub fn dry_world(seed: Int) -> World { World(Ground(), Crew(seed)) }
 
 // The drops of a straight stroke that's drawn in an instant.
 pub fn stroke(rain: Rain, radius: Radius, from: Vector, to: Vector, tick: Int) -> List<Drop> {

@@ -3,7 +3,9 @@ import ./scenes { dry_world, run_for }
 import ./vector { xy }
 
 fn wet(edit world: World, spread: u8, weight: u8) {
-  world.ground.catch_drop(Drop { x: 562, y: 298, spread, weight, born: 0, lands: 0, stroke: 0 }, [])
+  var picture = world.ground
+  picture.catch_drop(Drop { x: 562, y: 298, spread, weight, born: 0, lands: 0, stroke: 0 }, [])
+  world = World(picture, world.crew)
 }
 
 test "a dry picture gets no discovery, no medal and no lakes" {

@@ -1,7 +1,8 @@
 // Everything that Undo restores is in one value, which only time and the artist's deeds change.
-import ./crew { Crew, have_kept_still }
+import ./crew { Crew, are_crisp, have_time_to_fall, have_kept_still }
 import ./drop { Drop }
 import ./forecast { in_view }
+import ./probe { tumble_ticks }
 import ./vector { Vector, xy }
 import ./ground { Ground, hollow_count, level_after_all }
 
@@ -10,15 +11,29 @@ pub type Deed = rain(List<Drop>) | peel(Vector) | dry_out
 
 // A peel is in `unclaimed_peels` until a probe goes after it, and then it's in that probe's
 // activity.
-pub data World {
-  tick: Int = 0,
-  ground: Ground,
-  sky: List<Drop> = [],
-  crew: Crew,
+pub type World {
+  pub readonly tick: Int = 0,
+  pub readonly ground: Ground,
+  pub readonly sky: List<Drop> = [],
+  pub readonly crew: Crew,
   unclaimed_peels: List<Vector> = [],
+}
+  claim every drop in @sky { drop.lands > @tick }
+  // It's never too late for a probe to be lying down when the rain reaches it.
+  claim have_time_to_fall(@crew.probes, @sky, @tick)
+
+pub World is Equal
+
+pub fn World.new(take picture: Ground, take crew: Crew) -> World {
+  require crew.probes.all(probe => probe.activity is not :tumbling(_, _))
+
+  World { ground: picture, crew }
 }
 
 pub fn World.apply(edit self, deed: Deed) {
+  // New rain has to hang for longer than a fall takes.
+  require if deed is :rain(drops) { drops.all(drop => drop.lands > @tick + tumble_ticks) }
+
   match deed {
     :rain(drops) => @sky.extend(drops)
     :peel(spot) => @unclaimed_peels.push(within_reach(spot))
@@ -60,6 +75,9 @@ pub fn World.step(edit self) {
 
   // Nothing makes a fallen probe stir, from the first drop of a shower to the last.
   claim have_kept_still(old @crew.probes, @crew.probes, old @sky, @tick)
+
+  // Every probe that rain lands near has fallen in time.
+  claim are_crisp(old @crew.probes, @crew.probes, old @sky, @tick)
 
   @tick += 1
   if @unclaimed_peels is [peel, ..] and @crew.send_after_peel(peel) {

@@ -8,6 +8,9 @@ import ./vector { Vector, xy }
 // How far a standing probe's soles are below its hips.
 pub const hip_height = 66.0
 
+// No part of a probe is further than this from its hips, in any pose.
+pub const longest_reach = 120.0
+
 pub table Facing | sign: F64 {
   left           | -1.0
   right          | 1.0

@@ -1,7 +1,7 @@
 // The brush. A cloud turns a stroke into drops.
 import math
 import random
-import ./drop { Drop, ticks_per_second }
+import ./drop { Drop, ticks_per_second, widest_spread }
 import ./vector { Vector, xy }
 
 // Lighter drops hang for longer, which makes drizzle the best decoy.
@@ -50,8 +50,16 @@ pub fn Cloud.new(brush: Brush, tick: Int, seed: Int) -> Cloud {
   Cloud { brush, stroke: tick, rng, lattice_origin }
 }
 
+// Every drop hangs for several seconds, and its splash is no wider than the probes allow for.
+spec fn is_slow_rain(drop: Drop, tick: Int) -> Bool {
+  3 * ticks_per_second <= drop.lands - tick <= 10 * ticks_per_second
+    and drop.spread <= widest_spread
+}
+
 // Moves in a straight line, and rains on all that it wasn't over already.
 pub fn Cloud.move_to(edit self, to: Vector, tick: Int) -> List<Drop> {
+  claim every drop in result { is_slow_rain(drop, tick) }
+
   previous = replace(edit @position, to)
   from = previous else to
   radius = F64(@brush.radius)
@@ -68,6 +76,8 @@ pub fn Cloud.move_to(edit self, to: Vector, tick: Int) -> List<Drop> {
 
 // Rains for one tick where it is. The drops spiral like a sunflower's seeds, to fall evenly.
 pub fn Cloud.linger(edit self, tick: Int) -> List<Drop> {
+  claim every drop in result { is_slow_rain(drop, tick) }
+
   center = @position else return []
   radius = F64(@brush.radius)
   @drips_owed += math.pi * (radius / @brush.spacing()).powi(2) / ticks_per_coat

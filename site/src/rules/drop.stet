@@ -3,6 +3,9 @@ import ./vector { Vector, xy }
 // All of the rules count time in ticks, so that they come out the same on every screen.
 pub const ticks_per_second = 60
 
+// No drop in the sky has a larger `spread`. The probes rely on that to know when to keep still.
+pub const widest_spread = 33
+
 // A drop never changes. It hangs over (x, y) from the tick `born` to the tick `lands`, and then
 // wets the hollows within `spread` of there. `weight` is what a hollow in the very middle gets.
 // The drops of one stroke share a `stroke`, which is higher for a later one.

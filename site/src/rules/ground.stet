@@ -64,6 +64,11 @@ pub fn hollows_around(x: i16, y: i16, reach: u8) -> List<Hollow> {
 
 pub fn share_of(drop: Drop, hollow: Hollow) -> Int { drop.share_at(x_of(hollow), y_of(hollow)) }
 
+pub proof fn a_splash_is_round(drop: Drop, hollow: Hollow) {
+  require share_of(drop, hollow) > 0
+  claim drop.spot().distance_to(center_of(hollow)) <= F64(drop.spread)
+}
+
 pub fn is_sheltered(hollow: Hollow, figures: [Figure]) -> Bool {
   center = center_of(hollow)
   figures.any(figure => figure.covers(center))

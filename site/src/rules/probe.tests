@@ -30,16 +30,6 @@ test "a probe that comes too late still goes home" (seed: u8) {
   expect not states[30].is_down() and states[999].is_at_ease()
 }
 
-test "the widest splash from outside the splash range can't touch a fallen probe" {
-  widest_splash = 33.0
-  for character in Character.all {
-    for fall in Fall.all {
-      stance = Stance { hips: xy(0, 0), facing: :right, pose: pose.sprawl(fall) }
-      expect figure_of(character, stance).reach + widest_splash < splash_range
-    }
-  }
-}
-
 test "a probe overshoots on a lake, and falls" {
   var lake = Ground()
   lake.catch_drop(Drop { ..rain_at(560, 400, 0)[0], spread: 255, weight: 255 }, [])

@@ -1,6 +1,6 @@
 // Everything that Undo restores is in one value, which only time and the artist's deeds change.
 import ./crew { Crew, are_crisp, have_time_to_fall, have_kept_still }
-import ./drop { Drop }
+import ./drop { Drop, widest_spread }
 import ./forecast { in_view }
 import ./probe { tumble_ticks }
 import ./vector { Vector, xy }
@@ -18,7 +18,7 @@ pub type World {
   pub readonly crew: Crew,
   unclaimed_peels: List<Vector> = [],
 }
-  claim every drop in @sky { drop.lands > @tick }
+  claim every drop in @sky { drop.lands > @tick and drop.spread <= widest_spread }
   // It's never too late for a probe to be lying down when the rain reaches it.
   claim have_time_to_fall(@crew.probes, @sky, @tick)
 
@@ -31,8 +31,11 @@ pub fn World.new(take picture: Ground, take crew: Crew) -> World {
 }
 
 pub fn World.apply(edit self, deed: Deed) {
-  // New rain has to hang for longer than a fall takes.
-  require if deed is :rain(drops) { drops.all(drop => drop.lands > @tick + tumble_ticks) }
+  // New rain has to hang for longer than a fall takes, and mustn't splash further than a probe
+  // looks.
+  require if deed is :rain(drops) {
+    drops.all(drop => drop.lands > @tick + tumble_ticks and drop.spread <= widest_spread)
+  }
 
   match deed {
     :rain(drops) => @sky.extend(drops)

@@ -87,6 +87,7 @@ pub fn History.film(self) -> List<World> {
   var world = stroke.before, frames: List<World> = [stroke.before], done = 0
   loop {
     while stroke.deeds.get(done) is some((tick, deed)) and tick == world.tick {
+      // allow(slow-guard): It looks once at each drop that the deed is about to copy anyway.
       world.apply(deed)
       done += 1
     }

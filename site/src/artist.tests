@@ -41,6 +41,12 @@ pub fn sweep(tab: BrowserTab, from_x: F64, to_x: F64, y: F64) {
 // There's a hollow wherever x and y are both 2 more than a multiple of 8.
 pub fn is_inked(tab: BrowserTab, x: F64, y: F64) -> Bool { color_at(tab, x, y).r < 40 }
 
+// The same, for the proof of the front page.
+pub fn is_printed(tab: BrowserTab, x: F64, y: F64) -> Bool {
+  scale = tab.bounding_box(css("#proof")).width / 1200.0
+  tab.color_at(css("#proof"), (x + 40.0) * scale, (y + 416.0) * scale).r < 40
+}
+
 pub fn color_at(tab: BrowserTab, x: F64, y: F64) -> TestColor {
   (across, down) = on_screen(tab, x, y)
   tab.color_at(canvas(), across, down)

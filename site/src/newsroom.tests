@@ -1,12 +1,7 @@
 import test_tabs { BrowserTab, becomes_true, css, wait }
-import ./artist { dab, open_studio, sweep }
+import ./artist { dab, is_printed, open_studio, sweep }
 
 with test_tabs
-
-fn is_printed(tab: BrowserTab, x: F64, y: F64) -> Bool {
-  scale = tab.bounding_box(css("#proof")).width / 1200.0
-  tab.color_at(css("#proof"), (x + 40.0) * scale, (y + 416.0) * scale).r < 40
-}
 
 fn saved_picture(tab: BrowserTab) -> List<u8> {
   earlier = tab.downloads().size

@@ -1,0 +1,48 @@
+// A dot's size shows its rain, wherever it's painted.
+import test_tabs { BrowserTab, css, wait }
+import ./artist { is_inked, is_printed, open_picture }
+
+with test_tabs
+
+// The test card has a lone dot of each level. They're 24 apart, so they meet the edges of the
+// stage's tiles in every way.
+fn spot_of(level: Int) -> (Int, Int) { (42 + 24 * (level % 32), 42 + 24 * (level / 32)) }
+
+fn open_test_card() -> BrowserTab {
+  var levels = List.filled(21_000, u8(0))
+  for level in 0..=255 {
+    (x, y) = spot_of(level)
+    levels[y / 4 * 140 + x / 8] = u8(level)
+  }
+
+  open_picture(levels)
+}
+
+// A full hollow's dot has a radius of 4.2, and area goes with rain.
+fn expect_true_dots(has_ink: fn(F64, F64) -> Bool) {
+  for level in 15..=255 by 12 {
+    (x, y) = spot_of(level)
+    radius = 4.2 * (F64(level) / 255.0).sqrt()
+    for (across, down) in [(1.0, 0.0), (-1.0, 0.0), (0.0, 1.0), (0.0, -1.0)] {
+      expect has_ink(F64(x) + across * (radius - 0.4), F64(y) + down * (radius - 0.4))
+      expect not has_ink(F64(x) + across * (radius + 0.2), F64(y) + down * (radius + 0.2))
+    }
+  }
+}
+
+test "the stage paints all of each dot, even one that lies across two tiles" {
+  set_time_limit(120s)
+  tab = open_test_card()
+  tab.resize(3800, 2600)
+  wait(500ms)
+  expect_true_dots((x, y) => is_inked(tab, x, y))
+}
+
+test "the front page's proof paints each dot at the size of its rain" {
+  set_time_limit(120s)
+  tab = open_test_card()
+  tab.resize(1280, 800, pixel_ratio: 5.0)
+  tab.click("Make the front page")
+  wait(500ms)
+  expect_true_dots((x, y) => is_printed(tab, x, y))
+}

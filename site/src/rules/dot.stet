@@ -10,6 +10,10 @@ const radii: List<F64> =
 
 pub fn radius(level: u8) -> F64 { radii[level] }
 
+pub proof fn area_goes_with_rain(level: u8) {
+  claim (radius(level) * radius(level) / (full_radius * full_radius) - F64(level) / F64(capacity)).abs() <= 1e-9
+}
+
 pub proof fn more_rain_makes_a_larger_dot(less: u8, more: u8) {
   claim radius(0) == 0.0
   claim if less < more { radius(less) < radius(more) }

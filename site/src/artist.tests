@@ -1,6 +1,6 @@
 // Helpers for page tests. Their coordinates are the ground's, which is 1120 by 600.
 import codec
-import test_tabs { BrowserTab, TestColor, css, open_blank_tab, wait }
+import test_tabs { BrowserTab, TestColor, becomes_true, css, open_blank_tab, wait }
 
 pub fn canvas() -> Text { css("#stage") }
 
@@ -61,4 +61,12 @@ pub fn glance(tab: BrowserTab) -> List<TestColor> {
     across = (F64(index) * 0.618).floor_mod(1.0)
     tab.color_at(canvas(), across * (size.width - 1.0), F64(index) / 150.0 * size.height)
   })
+}
+
+pub fn saved_picture(tab: BrowserTab) -> List<u8> {
+  earlier = tab.downloads().size
+  tab.click("Save the photograph")
+  expect becomes_true(10s, () => tab.downloads().size == earlier + 1)
+  expect tab.downloads()[earlier].name == "titan-tribune.png"
+  tab.downloads()[earlier].body
 }

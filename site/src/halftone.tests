@@ -1,6 +1,8 @@
 // A dot's size shows its rain, wherever it's painted.
-import test_tabs { BrowserTab, css, wait }
-import ./artist { is_inked, is_printed, open_picture }
+import math
+import test_tabs { BrowserTab, wait }
+import ./artist { is_inked, is_printed, open_picture, saved_picture }
+import ./photograph { Photograph }
 
 with test_tabs
 
@@ -19,10 +21,12 @@ fn open_test_card() -> BrowserTab {
 }
 
 // A full hollow's dot has a radius of 4.2, and area goes with rain.
+fn true_radius(level: Int) -> F64 { 4.2 * (F64(level) / 255.0).sqrt() }
+
 fn expect_true_dots(has_ink: fn(F64, F64) -> Bool) {
   for level in 15..=255 by 12 {
     (x, y) = spot_of(level)
-    radius = 4.2 * (F64(level) / 255.0).sqrt()
+    radius = true_radius(level)
     for (across, down) in [(1.0, 0.0), (-1.0, 0.0), (0.0, 1.0), (0.0, -1.0)] {
       expect has_ink(F64(x) + across * (radius - 0.4), F64(y) + down * (radius - 0.4))
       expect not has_ink(F64(x) + across * (radius + 0.2), F64(y) + down * (radius + 0.2))
@@ -45,4 +49,28 @@ test "the front page's proof paints each dot at the size of its rain" {
   tab.click("Make the front page")
   wait(500ms)
   expect_true_dots((x, y) => is_printed(tab, x, y))
+}
+
+// The radius of a disc that has all the ink within 8 of a spot. The photograph has two pixels to a
+// unit, and its ground starts at (40, 416). Paper has a red of 246, and ink of 23.
+fn printed_radius(photograph: Photograph, x: Int, y: Int) -> F64 {
+  var darkness = 0
+  for down in -16..16 {
+    for across in -16..16 {
+      darkness += 246 - photograph.red_at(2 * (x + 40) + across, 2 * (y + 416) + down)
+    }
+  }
+
+  (F64(darkness) / F64(246 - 23) / 4.0 / math.pi).sqrt()
+}
+
+test "in the saved photograph, every dot's area goes with its rain" {
+  set_time_limit(120s)
+  tab = open_test_card()
+  tab.click("Make the front page")
+  photograph = Photograph(saved_picture(tab))
+  for level in 0..=255 {
+    (x, y) = spot_of(level)
+    expect (printed_radius(photograph, x, y) - true_radius(level)).abs() < 0.1
+  }
 }

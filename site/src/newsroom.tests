@@ -1,15 +1,7 @@
-import test_tabs { BrowserTab, becomes_true, css, wait }
-import ./artist { dab, is_printed, open_studio, sweep }
+import test_tabs { css, wait }
+import ./artist { dab, is_printed, open_studio, saved_picture, sweep }
 
 with test_tabs
-
-fn saved_picture(tab: BrowserTab) -> List<u8> {
-  earlier = tab.downloads().size
-  tab.click("Save the photograph")
-  expect becomes_true(10s, () => tab.downloads().size == earlier + 1)
-  expect tab.downloads()[earlier].name == "titan-tribune.png"
-  tab.downloads()[earlier].body
-}
 
 test "the photograph includes rain that hasn't landed yet" {
   set_time_limit(120s)
@@ -65,4 +57,18 @@ test "the proof shows the headline as it's typed" {
   expect not along.any(x => is_printed(tab, x, -235))
   tab.type("Headline", "Mammoth monsoon")
   expect along.count(x => is_printed(tab, x, -235)) >= 5
+}
+
+test "a photograph that's taken while rain hangs is the same as one that's taken afterward" {
+  set_time_limit(120s)
+  tab = open_studio()
+  sweep(tab, 100, 1000, 300)
+  tab.click("Make the front page")
+  tab.type("Caption", "All went well.")
+  early = saved_picture(tab)
+  tab.click("Back to Titan")
+  wait(14s)
+  expect tab.has_text(css("figcaption"), "Everything went according to plan.")
+  tab.click("Make the front page")
+  expect saved_picture(tab) == early
 }

@@ -1,4 +1,4 @@
-import test_tabs { css, wait }
+import test_tabs { BrowserTab, css, wait }
 import ./artist { canvas, color_at, dab, glance, is_inked, move_to, on_screen, open_studio, sweep }
 
 with test_tabs
@@ -38,6 +38,33 @@ test "Undo plays a stroke backward to the picture before it, and Redo brings it 
   tab.press("ctrl+shift+z")
   wait(4s)
   expect glance(tab) == second and tab.is_disabled("Redo")
+}
+
+type Scene = dry | wet
+
+// What a stroke along y = 298 looks like for as long as a film's label shows, without the repeats.
+fn scenes_under(tab: BrowserTab, label: Str) -> List<Scene> {
+  along = List.filled_by(22, step => F64(122 + 40 * step))
+  var scenes = List<Scene>()
+  for _ in 0..40 {
+    wait(250ms)
+    if not tab.is_visible(label) { return scenes }
+    scene: Scene = if along.count(x => is_inked(tab, x, 370)) > 11 { :wet } else { :dry }
+    if scenes.last() != scene { scenes.push(scene) }
+  }
+
+  panic("the film didn't end")
+}
+
+test "Undo's film takes the rain back up, and Redo's brings it down again" {
+  set_time_limit(120s)
+  tab = open_studio()
+  sweep(tab, 100, 1000, 298)
+  wait(14s)
+  tab.click("Undo")
+  expect scenes_under(tab, "◀◀ That never happened") == [:wet, :dry]
+  tab.click("Redo")
+  expect scenes_under(tab, "▶▶ As we were saying") == [:dry, :wet]
 }
 
 test "Dry out clears the picture, and can be undone" {

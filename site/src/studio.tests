@@ -17,6 +17,26 @@ test "a first visit opens with a stroke that ignores the pointer, and can be und
   expect tab.is_disabled("Dry out")
 }
 
+test "Undo and Redo restore every hollow of the picture that's kept" {
+  set_time_limit(120s)
+  tab = open_studio()
+  sweep(tab, 100, 1000, 200)
+  wait(7s)
+  first = tab.stored(:local, "picture")
+  sweep(tab, 1000, 100, 300)
+  wait(14s)
+  second = tab.stored(:local, "picture")
+  expect second != first
+
+  tab.click("Undo")
+  wait(1s)
+  expect tab.stored(:local, "picture") == first
+  wait(10s)
+  tab.click("Redo")
+  wait(1s)
+  expect tab.stored(:local, "picture") == second
+}
+
 test "the picture outlasts a reload, even with an idle tab open" {
   set_time_limit(120s)
   _ = open_studio()

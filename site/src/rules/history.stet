@@ -56,13 +56,23 @@ pub fn History.undo(edit self) {
   claim identical(@world, (old @takes)[old @takes.size - 1].before)
   claim identical(@takes[..], (old @takes)[..old @takes.size - 1])
 
+  // It keeps all that it took for Redo, on top of what earlier Undos took.
+  claim @undone.size == old @undone.size + 1
+    and identical(@undone[..old @undone.size], (old @undone)[..])
+  claim identical(@undone[old @undone.size].after, old @world)
+  claim identical(@undone[old @undone.size].stroke, (old @takes)[@takes.size])
+
   stroke = @takes.remove(@takes.size - 1)
   after = replace(edit @world, stroke.before)
   @undone.push(Undone { stroke, after })
 }
 
+// Puts back what the latest Undo took, however much time has passed since.
 pub fn History.redo(edit self) {
   require @can_redo()
+  spec latest = (old @undone)[old @undone.size - 1]
+  claim identical(@world, latest.after) and identical(@takes[..], old @takes + [latest.stroke])
+  claim identical(@undone[..], (old @undone)[..old @undone.size - 1])
 
   Undone { stroke, after } = @undone.remove(@undone.size - 1)
   @takes.push(stroke)
@@ -82,6 +92,12 @@ fn undone_and_redone(take history: History) -> History {
 // Stills of the latest step, from its start until now. They aren't stored, since the world has no
 // luck but its own, and so the same deeds bring about the same accident again.
 pub fn History.film(self) -> List<World> {
+  claim if @can_undo() {
+    result.size > 0 and identical(result[0], @takes[@takes.size - 1].before)
+  }
+
+  claim every index in 1..result.size { result[index - 1].tick <= result[index].tick }
+
   stroke = @takes.last() else return []
   stride = max((@world.tick - stroke.before.tick).ceil_div(film_frames), 2)
   var world = stroke.before, frames: List<World> = [stroke.before], done = 0

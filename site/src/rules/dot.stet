@@ -11,7 +11,9 @@ const radii: List<F64> =
 pub fn radius(level: u8) -> F64 { radii[level] }
 
 pub proof fn area_goes_with_rain(level: u8) {
-  claim (radius(level) * radius(level) / (full_radius * full_radius) - F64(level) / F64(capacity)).abs() <= 1e-9
+  claim (
+    radius(level) * radius(level) / (full_radius * full_radius) - F64(level) / F64(capacity)
+  ).abs() <= 1e-9
 }
 
 pub proof fn more_rain_makes_a_larger_dot(less: u8, more: u8) {

@@ -8,7 +8,8 @@ pub type Reel { pub readonly direction: Direction = :forward, remaining: List<Wo
 
 // Whether this is the frame that shows after `count` advances.
 spec fn shows(reel: Reel, count: Int, still: World) -> Bool {
-  0 <= count < reel.remaining.size and identical(reel.remaining[reel.remaining.size - 1 - count], still)
+  0 <= count < reel.remaining.size
+    and identical(reel.remaining[reel.remaining.size - 1 - count], still)
 }
 
 pub fn Reel.empty() -> Reel { Reel {} }
@@ -16,7 +17,11 @@ pub fn Reel.empty() -> Reel { Reel {} }
 pub fn Reel.new(take film: List<World>, direction: Direction) -> Reel {
   claim result.direction == direction and result.remaining.size == old film.size
   claim every count in 0..old film.size {
-    shows(result, count, (old film)[if direction == :forward { count } else { old film.size - 1 - count }])
+    shows(
+      result,
+      count,
+      (old film)[if direction == :forward { count } else { old film.size - 1 - count }],
+    )
   }
 
   if direction == :forward { film.reverse() }

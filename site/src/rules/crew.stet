@@ -1,5 +1,6 @@
 // The landing party as a whole.
 import random
+import ./anatomy { figure_of }
 import ./cast { Character }
 import ./drop { Drop }
 import ./figure { Figure }
@@ -19,7 +20,14 @@ pub fn Crew.new(seed: Int) -> Crew {
   Crew { probes: Character.all.map(character => Probe(character)), seed }
 }
 
-pub fn Crew.figures(self) -> List<Figure> { @probes.map(probe => probe.figure()) }
+pub fn Crew.figures(self) -> List<Figure> {
+  claim result.size == @probes.size
+  claim every index, probe in @probes {
+    identical(result[index], figure_of(probe.character, probe.stance))
+  }
+
+  @probes.map(probe => probe.figure())
+}
 
 // A probe that has no count in the list gets a clean record.
 pub fn Crew.set_falls(edit self, counts: [u32]) {

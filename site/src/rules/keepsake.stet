@@ -23,3 +23,9 @@ pub fn Keepsake.world(self, seed: Int) -> World? {
   crew.set_falls(@falls)
   World(ground, crew)
 }
+
+pub proof fn a_keepsake_has_every_puddle(kept: World, seed: Int) {
+  claim if Keepsake.of(kept) returns keepsake {
+    keepsake.world(seed) is some(restored) and restored.ground == kept.ground
+  }
+}

@@ -37,6 +37,13 @@ pub fn World.apply(edit self, deed: Deed) {
     drops.all(drop => drop.lands > @tick + tumble_ticks and drop.spread <= widest_spread)
   }
 
+  // A stroke's drops all go into the sky, and only drying out takes anything away.
+  claim match deed {
+    :rain(drops) => @sky == old @sky + drops and @ground == old @ground
+    :peel(_) => @sky == old @sky and @ground == old @ground
+    :dry_out => @is_blank()
+  }
+
   match deed {
     :rain(drops) => @sky.extend(drops)
     :peel(spot) => @unclaimed_peels.push(within_reach(spot))
@@ -110,6 +117,9 @@ fn missed_peels(chased: [Vector?], crew: Crew) -> List<Vector> {
 
 // The world as it will be once the last drop has landed.
 pub fn World.after_the_rain(self) -> World {
+  claim result.sky.is_empty()
+  claim every hollow in 0..hollow_count { result.ground.levels[hollow] >= @ground.levels[hollow] }
+
   var later = self
   while not later.sky.is_empty() { later.step() }
   later

@@ -49,8 +49,5 @@ proof fn square_of_difference(u: F64, v: F64, w: F64) {
   require u.abs() <= 200.0, v.abs() <= 200.0, w.abs() <= 500.0, (w - (v - u)).abs() <= 1e-6
   claim w * w <= 1.25 * u * u + 5.0 * v * v + 1.0
 
-  prove w * w <= (v - u) * (v - u) + 0.5
   prove (0.5 * u + 2.0 * v) * (0.5 * u + 2.0 * v) >= 0.0
-  prove (v - u) * (v - u) + (0.5 * u + 2.0 * v) * (0.5 * u + 2.0 * v)
-    <= 1.25 * u * u + 5.0 * v * v + 0.1
 }

@@ -1,6 +1,6 @@
 // A probe is painted right up to the edge of what blocks the rain, and no further.
-import test_tabs { BrowserTab, css, wait }
-import ./artist { canvas, color_at, is_inked, open_studio }
+import test_tabs { BrowserTab, TestColor, css, wait }
+import ./artist { canvas, color_at, dab, is_inked, open_studio }
 import ./rules/figure { Figure, Part }
 import ./rules/scenes { dry_world, run_for }
 import ./rules/vector { Vector, xy }
@@ -46,6 +46,10 @@ fn is_scenery(tab: BrowserTab, point: Vector) -> Bool {
   color.r > 150 and color.r > color.g + 20 and color.g > color.b
 }
 
+fn is_sand(tab: BrowserTab, point: Vector) -> Bool {
+  color_at(tab, point.x, point.y) == TestColor { r: 243, g: 217, b: 164, a: 255 }
+}
+
 fn expect_painted_exactly(tab: BrowserTab, figures: [Figure]) {
   for figure in figures {
     edge = crossings(figure)
@@ -88,4 +92,40 @@ test "each probe is painted to the edge of its figure, upside down and in mid-ki
   run_for(edit world, 180)
   expect world.crew.probes.all(probe => probe.activity is :kicking(_))
   expect_painted_exactly(tab, world.crew.figures())
+}
+
+// A drizzle's dots are so small that sand shows round them, which tells them from a probe's
+// outline.
+test "a probe that's frozen in the rain hides just the hollows that it keeps dry" {
+  set_time_limit(5m)
+  tab = open_studio()
+  tab.click("Banana")
+  dab(tab, 562, 360)
+  tab.click("Drizzle")
+  tab.type("Cloud size", "130")
+  dab(tab, 562, 298)
+  tab.hover(css("h1"))
+
+  // The last drop has landed, and nobody has stirred yet.
+  wait(7250ms)
+  tab.resize(3800, 2600)
+  wait(500ms)
+  hollows = List.filled_by(121, index => xy(482, 218) + xy(F64(index % 11), F64(index / 11)) * 16.0)
+  sand_seen = hollows.map(hollow => {
+    [xy(2, 0), xy(-2, 0), xy(0, 2), xy(0, -2)].count(offset => is_sand(tab, hollow + offset))
+  })
+
+  tab.resize(1280, 800)
+  wait(8s)
+  tab.resize(3800, 2600)
+  wait(500ms)
+  for index, hollow in hollows {
+    expect if is_inked(tab, hollow.x, hollow.y) {
+      sand_seen[index] > 0
+    } else {
+      sand_seen[index] < 4
+    }
+  }
+
+  expect sand_seen.count(seen => seen == 0) >= 20 and sand_seen.count(seen => seen == 4) >= 20
 }

@@ -21,21 +21,25 @@ A first visit opens with a stroke that draws itself, unless the device asks for 
 
 ## Its rules
 
-The proofs are about the rules in site/src/rules, and cover calls that return. All of the painting and the handlers are only tested, mostly by reading pixels back from the canvas.
+The proofs are about the rules in site/src/rules, and cover calls that return. They stop there: all of the painting and the handlers are only tested, mostly by reading pixels back from the canvas or the saved PNG.
 
 **A dot's size shows how much rain it holds.** Its area goes with its rain. A hollow holds 255 measures, and any more soaks away.
-- Proved: an empty hollow has no dot, and more rain always makes a larger one. A drop hangs until its time and lands once. Each hollow in the open gets its share of every drop, up to the brim, and the passing of time never takes rain out of one.
-- Only tested: that the area is in proportion, how a drop is shared among the hollows, and that a dot is painted at its size.
+- Proved: an empty hollow has no dot, more rain always makes a larger one, and its area is in proportion. A cloud's drops hang for three to ten seconds, and each lands once, unless you dry out or undo first. Each hollow in the open gets its share of every drop, up to the brim. Neither time, more rain nor a banana takes rain out of one.
+- Only tested: that a cloud lays an even coat, how a splash thins toward its rim, and that a dot is painted at its size on the stage, on the front page's preview and in the saved PNG.
 
-**Each silhouette matches the pose that blocked the drops.** One figure is both painted and held up against the rain. A probe blocks only new rain. One that's late falls short, so as not to be moving when the rain lands, and any banana that it was after waits for the next.
-- Proved: in each tick, a hollow under a probe's figure gets no rain. A fallen probe doesn't move while rain lands near it, even if another runs into it.
-- Only tested: which points a figure covers, that they're the ones that are painted, that "near" takes in every splash that can touch it, and that probes fall in time.
+**Each silhouette matches the pose that blocked the drops.** One figure is both painted and held up against the rain. A probe blocks only new rain, so one that falls on wet ground leaves a paler shape and not a dry one. One that's late falls short, so as not to be moving when the rain lands, and any banana that it was after waits for the next.
+- Proved: in each tick, a hollow under a probe's figure gets no rain. Whenever a drop lands near a probe, that probe has already finished falling, and doesn't move. It then keeps still for as long as any drop hangs near it, even if another probe runs into it.
+- Proved too: "near" takes in every splash that could touch a probe, from any size of cloud, provided that its figure reaches no more than 120 units from its hips.
+- Checked at run time: that rain which enters the world hangs for longer than a fall takes and splashes no further than a probe allows for, and that a new world has no probe in mid-fall. A cloud's drops are proved to hang that long and be that narrow.
+- Only tested: that no pose reaches past those 120 units, which points a figure covers, and that they're the ones that are painted. It's also only tested that probes get under the rain at all, and that they get up and go home afterward.
 
 **Undo restores every puddle and probe exactly.** It goes back to the moment when the stroke began, so earlier rain that was hanging then falls again.
-- Proved: Undo brings back the whole world as it was when the latest stroke began, and drawing or waiting never alters such a moment. Redo straight after Undo puts everything back.
-- Only tested: Redo after a wait, and that the film which plays backward shows what really happened.
+- Proved: Undo brings back the whole world as it was when the latest stroke began, and drawing or waiting never alters such a moment. Redo puts back all that Undo took, even after a wait. A stroke's film starts at that moment and is in order of time, and a reel that's told to go backward gives every frame from last to first.
+- Only tested: that the film shows what really happened, and that the page plays it backward for Undo and forward for Redo.
 
-The decoy, the bananas, the collisions, the figures in the captions and the saving are only tested.
+**The picture is kept between visits.** It's proved that the record which is made of a picture gives back every puddle. Storing that record, and its counts of falls, are only tested.
+
+The decoy, the bananas, the collisions, the figures in the captions and the saving of the front page are only tested.
 
 ## The code
 

@@ -48,3 +48,13 @@ test "every drop hangs for several seconds" {
   drops = cloud.move_to(xy(300, 300), 1000)
   expect drops.size > 0 and drops.all(drop => ticks <= drop.lands - 1000 < ticks + 30)
 }
+
+// A mouse that's moved slowly goes a pixel across, and then a pixel down.
+test "a slow diagonal stroke has no blots along its edges" {
+  var cloud = Cloud(Brush { rain: :shower, radius: 100 }, 0, 1), ground = Ground()
+  for step in 0..=700 {
+    ground.catch_drops(cloud.move_to(xy(F64(200 + (step + 1) / 2), F64(100 + step / 2)), 0), [])
+  }
+
+  expect 75 <= (ground.levels.max() else 0) <= 100
+}

@@ -1,3 +1,4 @@
+import random
 import ./ground { Ground, center_of }
 
 // Draws from (100, 300) to (700, 300), and gives the levels along the middle of that stroke.
@@ -57,4 +58,31 @@ test "a slow diagonal stroke has no blots along its edges" {
   }
 
   expect 75 <= (ground.levels.max() else 0) <= 100
+}
+
+// Draws 300 units from (500, 300). Each point is up to 3 out, both across and down, which is about
+// a pixel on a phone.
+fn unsteady_line(seed: Int) -> List<Vector> {
+  var rng = random.new(seed)
+  heading = rng.float() * 360.0
+  List.filled_by(150, step => {
+    wobble = xy(rng.float() - 0.5, rng.float() - 0.5) * 6.0
+    xy(500, 300) + xy(2.0 * F64(step), 0).rotated(heading) + wobble
+  })
+}
+
+test "an unsteady hand lays one coat on each pass" (brush: Brush, seed: u16) {
+  var cloud = Cloud(brush, 0, seed), there = List<Drop>(), back = List<Drop>()
+  line = unsteady_line(seed)
+  for point in line { there.append(cloud.move_to(point, 0)) }
+  for point in reverse line { back.append(cloud.move_to(point, 0)) }
+  for coat in [there, back] {
+    expect Set.of(coat.map(drop => (drop.x, drop.y))).size == coat.size
+  }
+
+  // The way back adds a second coat to all that the cloud had left well behind.
+  turn = line[line.size - 1]
+  left_behind = there.filter(drop => drop.spot().distance_to(turn) > F64(brush.radius) + 12.0)
+  expect left_behind.size > 20
+  expect left_behind.all(drop => back.any(again => again.spot() == drop.spot()))
 }

@@ -29,17 +29,23 @@ const ticks_per_coat = 100.0
 // The lattice is askew, or a stroke that's nearly level would have steps in its edge.
 const lattice_angle = 31.7
 
+// No hand is steady, so ground at a cloud's rim keeps slipping out from under it and back. The
+// cloud has only left a point once it's this far clear.
+const wobble = 10.0
+
 const golden_angle = 137.507764
 const silver_ratio = 2.41421356
 
 // One stroke. Drops that were scattered at random would give blotches, so a cloud lays a lattice
-// over the ground, and lets go of a drop at each point that it comes to.
+// over the ground, and lets go of a drop at each point that it comes to. `coated` has those
+// that it hasn't left since.
 pub type Cloud {
   pub readonly brush: Brush,
   stroke: Int,
   rng: random.Rng,
   lattice_origin: Vector,
   pub readonly position: Vector? = none,
+  coated: List<Vector> = [],
   drips: Int = 0,
   drips_owed: F64 = 0.0,
 }
@@ -56,21 +62,21 @@ spec fn is_slow_rain(drop: Drop, tick: Int) -> Bool {
     and drop.spread <= widest_spread
 }
 
-// Moves in a straight line, and rains on all that it wasn't over already.
+// Moves in a straight line, and rains on all that it comes to.
 pub fn Cloud.move_to(edit self, to: Vector, tick: Int) -> List<Drop> {
   claim every drop in result { is_slow_rain(drop, tick) }
 
-  previous = replace(edit @position, to)
-  from = previous else to
+  from = replace(edit @position, to) else to
   radius = F64(@brush.radius)
   var drops = List<Drop>()
   for point in @lattice_around(from, to) {
-    was_over = previous is not none and point.distance_to(from) <= radius
-    if point.distance_to_segment(from, to) <= radius and not was_over {
+    if point.distance_to_segment(from, to) <= radius and not @coated.has(point) {
+      @coated.push(point)
       drops.push(@release(point, tick))
     }
   }
 
+  @coated.retain(point => point.distance_to(to) <= radius + wobble)
   drops
 }
 

@@ -212,3 +212,14 @@ test "drops show in the air until they land" {
   wait(14s)
   expect along.all(x => color_at(tab, x, 350).r > 220)
 }
+
+test "Dry out takes away a banana that a probe is running for" {
+  tab = open_studio()
+  tab.click("Banana")
+  dab(tab, 380, 550)
+  wait(500ms)
+  expect tab.is_enabled("Dry out")
+  tab.click("Dry out")
+  wait(3s)
+  expect tab.texts(css(".falls")) == ["0 falls", "0 falls", "0 falls", "0 falls", "0 falls"]
+}

@@ -125,7 +125,12 @@ pub fn World.after_the_rain(self) -> World {
   later
 }
 
+// Whether drying out has nothing to take away. `peels` is the list that's painted.
 pub fn World.is_blank(self) -> Bool {
+  spec has_no_rain = @sky.is_empty() and every level in @ground.levels { level == 0 }
+  spec has_no_falls = every probe in @crew.probes { probe.falls == 0 }
+  claim result == (has_no_rain and has_no_falls and @peels().is_empty())
+
   @sky.is_empty() and @unclaimed_peels.is_empty() and @ground.is_dry()
 }
 

@@ -122,6 +122,12 @@ pub fn Crew.send_after_peel(edit self, peel: Vector) -> Bool {
   true
 }
 
+pub fn Crew.forget_peels(edit self) {
+  for edit probe in @probes {
+    if probe.peel() is not none { probe.begin(:going_home) }
+  }
+}
+
 // A probe chooses its spot as it sets off, by when more of the stroke has been drawn.
 fn Crew.send_after_rain(edit self, sky: [Drop], tick: Int) {
   claim only_change_plans(old @probes, @probes)

@@ -51,6 +51,7 @@ pub fn World.apply(edit self, deed: Deed) {
       @ground = Ground()
       @sky.clear()
       @unclaimed_peels.clear()
+      @crew.forget_peels()
       @crew.set_falls([])
     }
   }
@@ -131,7 +132,7 @@ pub fn World.is_blank(self) -> Bool {
   spec has_no_falls = every probe in @crew.probes { probe.falls == 0 }
   claim result == (has_no_rain and has_no_falls and @peels().is_empty())
 
-  @sky.is_empty() and @unclaimed_peels.is_empty() and @ground.is_dry()
+  @sky.is_empty() and @peels().is_empty() and @ground.is_dry() and @crew.probes.all(probe => probe.falls == 0)
 }
 
 // Whether nothing more will happen until the artist does something.

@@ -50,3 +50,13 @@ test "the picture outlasts a reload, even with an idle tab open" {
   expect glance(tab)[40..] == colors[40..] and tab.texts(css(".falls")) == falls
   expect tab.is_enabled("Dry out") and tab.is_disabled("Undo")
 }
+
+test "a stroke outlasts a reload that comes before it has landed" {
+  set_time_limit(120s)
+  tab = open_studio()
+  sweep(tab, 100, 1000, 298)
+  wait(3s)
+  tab.reload()
+  wait(4s)
+  expect List.filled_by(22, step => F64(122 + 40 * step)).count(x => is_inked(tab, x, 338)) >= 12
+}

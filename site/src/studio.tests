@@ -1,5 +1,9 @@
-import test_tabs { css, open_tab, wait }
+import codec
+import json
+import test_tabs { BrowserTab, css, open_blank_tab, open_tab, wait }
 import ./artist { dab, glance, is_inked, move_to, open_studio, sweep }
+import ./rules/ground { center_of }
+import ./rules/keepsake { Keepsake }
 
 with test_tabs
 
@@ -59,4 +63,44 @@ test "a stroke outlasts a reload that comes before it has landed" {
   tab.reload()
   wait(4s)
   expect List.filled_by(22, step => F64(122 + 40 * step)).count(x => is_inked(tab, x, 338)) >= 12
+}
+
+// Dabs at these places are too far apart to touch.
+const places = [140.0, 420.0, 700.0, 980.0]
+
+// The places at which the next visit would find a dab. The probes never keep all of one dry.
+fn dabs_kept(tab: BrowserTab) -> List<Int> {
+  stored = tab.stored(:local, "picture") else panic("no picture is kept")
+  keepsake = json.try_decode<Keepsake>(stored) else panic("it isn't a keepsake")
+  levels = codec.from_base64(keepsake.levels) else panic("its levels are damaged")
+  var puddles = [0; 4]
+  for hollow, level in levels {
+    if level > 0 { puddles[center_of(hollow).x.to_int_clamped() / 280] += 1 }
+  }
+
+  [0, 1, 2, 3].filter(place => puddles[place] > 0)
+}
+
+type Exit = reload | close | hide
+
+test "every stroke that wasn't undone is kept, however and whenever the artist leaves" {
+  set_time_limit(5m)
+  exit = each(Exit.reload, Exit.close, Exit.hide)
+  (pause, is_undone) = each((0s, false), (4750ms, false), (0s, true), (7s, true))
+  (witness, tab) = (open_blank_tab(), open_studio())
+  dab(tab, places[0], 300)
+  wait(1s)
+  dab(tab, places[3], 300)
+  wait(pause)
+  if is_undone { tab.click("Undo") }
+  match exit {
+    :reload => tab.reload()
+    :close => tab.close()
+
+    // A phone may discard a hidden tab without telling it.
+    :hide => tab.hide()
+  }
+
+  expected: List<Int> = if is_undone { [0] } else { [0, 3] }
+  expect dabs_kept(witness) == expected
 }

@@ -1,4 +1,5 @@
 // The page's state: the picture, the brush, and whatever the artist is in the middle of.
+import browser
 import storage
 import ./rules/cloud { Brush, Cloud, Radius, Rain, largest_radius, smallest_radius }
 import ./rules/crew { Crew }
@@ -27,6 +28,9 @@ pub var stroke: Cloud? = none
 var is_opening = false
 
 live saved = storage.slot("picture", Keepsake {})
+
+// The picture as this tab last read or saved it.
+var kept = Keepsake {}
 
 // While this plays, the world waits.
 pub var replay = Reel.empty()
@@ -118,14 +122,28 @@ task keep_picture {
     @is_opening = true
   }
 
-  // It saves only after a change of its own, so an idle tab never overwrites a busy one.
-  var kept = Keepsake.of(@timeline.world)
+  @kept = Keepsake.of(@timeline.world)
+  window.on_pagehide(_ => leave())
+  document.on_visibilitychange(_ => if document.hidden { leave() })
   loop {
     await sleep(500ms)
-    current = Keepsake.of(@timeline.world)
-    if current != kept { @saved.set(current) }
-    kept = current
+    save()
   }
+}
+
+// It saves only after a change of its own, so an idle tab never overwrites a busy one.
+fn save() {
+  current = Keepsake.of(@timeline.world)
+  if current != @kept { @saved.set(current) }
+  @kept = current
+}
+
+// Only puddles are kept, and a page that's out of sight may never get another frame.
+fn leave() {
+  lift()
+  @replay = Reel.empty()
+  @timeline.finish_rain()
+  save()
 }
 
 task keep_time {

@@ -50,6 +50,14 @@ pub fn History.step(edit self) {
   if not @world.is_at_rest() { @world.step() }
 }
 
+// Skips ahead to when the last drop has landed.
+pub fn History.finish_rain(edit self) {
+  claim @world.sky.is_empty()
+  claim identical(@takes, old @takes) and identical(@undone, old @undone)
+
+  @world = @world.after_the_rain()
+}
+
 // Puts every puddle, drop and probe back as it was when the latest step began.
 pub fn History.undo(edit self) {
   require @can_undo()

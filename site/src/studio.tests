@@ -104,3 +104,14 @@ test "every stroke that wasn't undone is kept, however and whenever the artist l
   expected: List<Int> = if is_undone { [0] } else { [0, 3] }
   expect dabs_kept(witness) == expected
 }
+
+test "a banana in a forgotten tab doesn't wipe out what was drawn in another" {
+  set_time_limit(120s)
+  (forgotten, tab) = (open_studio(), open_studio())
+  dab(tab, places[0], 300)
+  tab.close()
+  forgotten.click("Banana")
+  dab(forgotten, 380, 100)
+  wait(2s)
+  expect dabs_kept(forgotten) == [0]
+}

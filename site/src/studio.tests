@@ -1,5 +1,6 @@
 import codec
 import json
+import random
 import test_tabs { BrowserTab, css, open_blank_tab, open_tab, wait }
 import ./artist { dab, glance, is_inked, move_to, open_studio, sweep }
 import ./rules/ground { center_of }
@@ -114,4 +115,39 @@ test "a banana in a forgotten tab doesn't wipe out what was drawn in another" {
   dab(forgotten, 380, 100)
   wait(2s)
   expect dabs_kept(forgotten) == [0]
+}
+
+test "two tabs keep each other's strokes, however their showers overlap" {
+  set_time_limit(5m)
+  var rng = random.new(each(0..4))
+  tabs = [open_studio(), open_studio()]
+  var turns = [0, 0, 1, 1]
+  rng.shuffle(edit turns)
+  for place, turn in turns {
+    dab(tabs[turn], places[place], 300)
+    wait([0s, 0s, 250ms, 5250ms][rng.below(4)])
+  }
+
+  wait(6s)
+  expect dabs_kept(tabs[0]) == [0, 1, 2, 3]
+
+  // Whatever Undo still reaches in one tab, it isn't the other's work.
+  for _ in 0..2 { tabs[0].press("ctrl+z") }
+  tabs[0].close()
+  for place, turn in turns {
+    if turn == 1 { expect dabs_kept(tabs[1]).has(place) }
+  }
+}
+
+test "a tab that slept through another's save keeps both pictures" {
+  set_time_limit(120s)
+  (sleeper, other) = (open_studio(), open_tab("/", browser: "other"))
+  other.set_frame_rate(4)
+  other.click("Undo")
+  dab(other, places[0], 300)
+  other.hide()
+  sleeper.store(:local, "picture", other.stored(:local, "picture"), is_heard: false)
+  dab(sleeper, places[3], 300)
+  sleeper.hide()
+  expect dabs_kept(sleeper) == [0, 3]
 }

@@ -27,7 +27,7 @@ pub var stroke: Cloud? = none
 // Whether that's the opening stroke, which pays no heed to the pointer.
 var is_opening = false
 
-live saved = storage.slot("picture", Keepsake {})
+live saved = storage.slot("picture", Keepsake {}, on.outside_change: catch_up())
 
 // The picture as this tab last read or saved it.
 var kept = Keepsake {}
@@ -131,11 +131,25 @@ task keep_picture {
   }
 }
 
-// It saves only after a change of its own, so an idle tab never overwrites a busy one.
 fn save() {
+  if Keepsake.of(@timeline.world) == @kept { return }
+
+  // This catches up with any save that was missed while the browser had the tab frozen.
+  @saved.read_again()
   current = Keepsake.of(@timeline.world)
-  if current != @kept { @saved.set(current) }
-  @kept = current
+  @saved.set(current)
+  if not @saved.has_failed { @kept = current }
+}
+
+// Takes in whatever another tab has saved. The history starts afresh, or Undo would erase that.
+fn catch_up() {
+  before = @kept.world(0) else return
+  after = @saved.value.world(0) else return
+  if after == before { return }
+  @kept = Keepsake.of(after)
+  @timeline = History(@timeline.world.with_change(before, after))
+  if @is_opening { lift() }
+  if @stroke is not none { @timeline.begin() }
 }
 
 // Only puddles are kept, and a page that's out of sight may never get another frame.

@@ -151,3 +151,37 @@ test "a tab that slept through another's save keeps both pictures" {
   sleeper.hide()
   expect dabs_kept(sleeper) == [0, 3]
 }
+
+test "a stroke goes on while another tab's rain lands, and only its own part can be undone" {
+  set_time_limit(120s)
+  (tab, other) = (open_studio(), open_studio())
+  dab(other, places[0], 300)
+  move_to(tab, places[2], 300)
+  tab.pointer_down()
+  other.close()
+  move_to(tab, places[3], 300)
+  tab.pointer_up()
+  tab.hide()
+  expect dabs_kept(tab) == [0, 2, 3]
+  tab.show()
+  tab.click("Undo")
+  tab.hide()
+  expect dabs_kept(tab) == [0, 2]
+}
+
+test "a picture that couldn't be saved is kept once there's room" {
+  set_time_limit(120s)
+  tab = open_tab("/")
+  tab.set_frame_rate(4)
+  tab.click("Undo")
+  tab.set_storage_full(true)
+  dab(tab, places[0], 300)
+  wait(7s)
+  expect tab.stored(:local, "picture") is none and tab.is_enabled("Undo")
+  tab.click("Dismiss")
+  wait(1s)
+  expect not tab.is_visible("Dismiss")
+  tab.set_storage_full(false)
+  tab.reload()
+  expect dabs_kept(tab) == [0]
+}

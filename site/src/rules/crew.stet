@@ -34,6 +34,14 @@ pub fn Crew.set_falls(edit self, counts: [u32]) {
   for index in 0..@probes.size { @probes[index].falls = counts.get(index) else 0 }
 }
 
+// Changes the counts of falls by as much as they differ from `before` to `after`.
+pub fn Crew.take_in(edit self, before: Crew, after: Crew) {
+  for index in 0..@probes.size {
+    change = after.probes[index].falls - before.probes[index].falls
+    @probes[index].falls = max(@probes[index].falls + change, 0)
+  }
+}
+
 pub fn Crew.step(edit self, sky: [Drop], ground: Ground, tick: Int) {
   // Not even a collision disturbs a fallen probe while its silhouette is being printed.
   claim have_kept_still(old @probes, @probes, sky, tick)

@@ -131,6 +131,26 @@ pub spec fn level_after_all(level: u8, hollow: Hollow, drops: [Drop], figures: [
   min(drops.sum(drop => share_of(drop, hollow)) + level, capacity)
 }
 
+// Adds and takes away the rain that turned `before` into `after`.
+pub fn Ground.take_in(edit self, before: Ground, after: Ground) {
+  claim every hollow in 0..hollow_count {
+    (ours, was, theirs) = (old @levels[hollow], before.levels[hollow], after.levels[hollow])
+    keeps_both(was, ours, theirs, @levels[hollow])
+  }
+
+  for hollow in 0..hollow_count {
+    change = Int(after.levels[hollow]) - before.levels[hollow]
+    @levels[hollow] = u8((change + @levels[hollow]).clamp(0, capacity))
+  }
+}
+
+// If just one side changed a hollow, it's as that side left it. If both rained, it has all the rain.
+spec fn keeps_both(was: Int, ours: Int, theirs: Int, merged: Int) -> Bool {
+  if ours == was { return merged == theirs }
+  if theirs == was { return merged == ours }
+  if ours > was and theirs > was { merged == min(ours + theirs - was, capacity) }
+}
+
 pub fn Ground.is_dry(self) -> Bool { @levels.all(level => level == 0) }
 
 pub fn Ground.is_lake_at(self, point: Vector) -> Bool {

@@ -55,7 +55,7 @@ pub fn History.finish_rain(edit self) {
   claim @world.sky.is_empty()
   claim identical(@takes, old @takes) and identical(@undone, old @undone)
 
-  @world = @world.after_the_rain()
+  while not @world.sky.is_empty() { @world.step() }
 }
 
 // Puts every puddle, drop and probe back as it was when the latest step began.

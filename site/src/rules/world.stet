@@ -126,13 +126,24 @@ pub fn World.after_the_rain(self) -> World {
   later
 }
 
+// This world, with the change that was made elsewhere to the puddles and the counts of falls.
+pub fn World.with_change(self, before: World, after: World) -> World {
+  var merged = self
+  merged.ground.take_in(before.ground, after.ground)
+  merged.crew.take_in(before.crew, after.crew)
+  merged
+}
+
 // Whether drying out has nothing to take away. `peels` is the list that's painted.
 pub fn World.is_blank(self) -> Bool {
   spec has_no_rain = @sky.is_empty() and every level in @ground.levels { level == 0 }
   spec has_no_falls = every probe in @crew.probes { probe.falls == 0 }
   claim result == (has_no_rain and has_no_falls and @peels().is_empty())
 
-  @sky.is_empty() and @peels().is_empty() and @ground.is_dry() and @crew.probes.all(probe => probe.falls == 0)
+  @sky.is_empty()
+    and @peels().is_empty()
+    and @ground.is_dry()
+    and @crew.probes.all(probe => probe.falls == 0)
 }
 
 // Whether nothing more will happen until the artist does something.

@@ -176,3 +176,15 @@ test "a peel waits for another probe if rain knocks down the one that was after 
   expect world.peels().is_empty()
   expect world.crew.probes.count(probe => probe.feet().distance_to(peel) < 8.0) == 1
 }
+
+fn with_falls(counts: [u32]) -> World {
+  var crew = Crew(1)
+  crew.set_falls(counts)
+  World(Ground(), crew)
+}
+
+test "falls that were added or struck out elsewhere count here too" {
+  ours = with_falls([2, 3, 5, 2, 0])
+  merged = ours.with_change(with_falls([2, 2, 2, 2, 2]), with_falls([4, 2, 3, 0, 0]))
+  expect merged.crew.probes.map(probe => probe.falls) == [4, 3, 6, 0, 0]
+}

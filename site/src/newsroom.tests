@@ -72,3 +72,13 @@ test "a photograph that's taken while rain hangs is the same as one that's taken
   tab.click("Make the front page")
   expect saved_picture(tab) == early
 }
+
+test "typing a headline doesn't leave a wet picture with a dry one's caption" {
+  tab = open_studio()
+  tab.click("Make the front page")
+  tab.type("Headline", "Hello")
+  tab.click("Back to Titan")
+  dab(tab, 500, 300)
+  tab.click("Make the front page")
+  expect tab.value("Headline") == "Hello" and tab.value("Caption").contains("puddles")
+}

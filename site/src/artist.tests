@@ -1,6 +1,9 @@
 // Helpers for page tests. Their coordinates are the ground's, which is 1120 by 600.
 import codec
+import json
 import test_tabs { BrowserTab, TestColor, becomes_true, css, open_blank_tab, wait }
+import ./rules/keepsake { Keepsake }
+import ./rules/world { World }
 
 pub fn canvas() -> Text { css("#stage") }
 
@@ -69,4 +72,11 @@ pub fn saved_picture(tab: BrowserTab) -> List<u8> {
   expect becomes_true(10s, () => tab.downloads().size == earlier + 1)
   expect tab.downloads()[earlier].name == "titan-tribune.png"
   tab.downloads()[earlier].body
+}
+
+// The world that the next visit would open with.
+pub fn kept_world(tab: BrowserTab) -> World {
+  stored = tab.stored(:local, "picture") else panic("no picture is kept")
+  keepsake = json.try_decode<Keepsake>(stored) else panic("it isn't a keepsake")
+  keepsake.world(0) else panic("its levels are damaged")
 }

@@ -1,5 +1,6 @@
 import test_tabs { css, wait }
-import ./artist { dab, is_printed, open_studio, saved_picture, sweep }
+import ./artist { dab, is_printed, kept_world, open_studio, saved_picture, sweep }
+import ./rules/story { stories }
 
 with test_tabs
 
@@ -81,4 +82,22 @@ test "typing a headline doesn't leave a wet picture with a dry one's caption" {
   dab(tab, 500, 300)
   tab.click("Make the front page")
   expect tab.value("Headline") == "Hello" and tab.value("Caption").contains("puddles")
+}
+
+test "whatever the artist hasn't typed is about the picture as it is now" {
+  set_time_limit(120s)
+  (typed, change) = (each("Headline", "Caption"), each("Downpour", "Undo", "Dry out"))
+  tab = open_studio()
+  dab(tab, 200, 300)
+  tab.click("Make the front page")
+  tab.type(typed, "Hello")
+  tab.click("Back to Titan")
+  tab.click(change)
+  if change == "Downpour" { dab(tab, 900, 300) }
+  tab.click("Make the front page")
+  tab.hide()
+  news = stories(kept_world(tab))[0]
+  for (field, fresh) in [("Headline", news.headline), ("Caption", news.caption)] {
+    expect tab.value(field) == if field == typed { "Hello" } else { fresh }
+  }
 }

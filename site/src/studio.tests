@@ -1,10 +1,7 @@
-import codec
-import json
 import random
 import test_tabs { BrowserTab, css, open_blank_tab, open_tab, wait }
-import ./artist { dab, glance, is_inked, move_to, open_studio, sweep }
+import ./artist { dab, glance, is_inked, kept_world, move_to, open_studio, sweep }
 import ./rules/ground { center_of }
-import ./rules/keepsake { Keepsake }
 
 with test_tabs
 
@@ -71,11 +68,8 @@ const places = [140.0, 420.0, 700.0, 980.0]
 
 // The places at which the next visit would find a dab. The probes never keep all of one dry.
 fn dabs_kept(tab: BrowserTab) -> List<Int> {
-  stored = tab.stored(:local, "picture") else panic("no picture is kept")
-  keepsake = json.try_decode<Keepsake>(stored) else panic("it isn't a keepsake")
-  levels = codec.from_base64(keepsake.levels) else panic("its levels are damaged")
   var puddles = [0; 4]
-  for hollow, level in levels {
+  for hollow, level in kept_world(tab).ground.levels {
     if level > 0 { puddles[center_of(hollow).x.to_int_clamped() / 280] += 1 }
   }
 

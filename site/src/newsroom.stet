@@ -4,24 +4,24 @@ import icons { Icon }
 import widgets/dialog
 import ./paint/front_page { page_width, paint_front_page, paint_story }
 import ./paint/pen { blank_sheet, pixel_width }
-import ./rules/story { Story, stories }
+import ./rules/story { OwnWords, stories }
 import ./studio
 
 // Words that the artist has typed outlast the dialog, which a stray click can close.
-var own_story: Story? = none
+var own_words = OwnWords {}
 
 pub view Newsroom(on.close) {
   // The photographer waits for any rain that's still in the air.
   var scene = studio.timeline.world.after_the_rain()
   var drafts = stories(@scene)
   var draft_number = 0
-  var story = @own_story else @drafts[0]
+  var story = @own_words.over(@drafts[0])
   var notice = ""
 
   fn spin() {
     @draft_number = (@draft_number + 1) % @drafts.size
     @story = @drafts[@draft_number]
-    @own_story = none
+    @own_words = OwnWords {}
   }
 
   fn keep_proof_painted(canvas: HTMLCanvasElement) {
@@ -55,11 +55,20 @@ pub view Newsroom(on.close) {
       aria-label="The front page"
       on.mount={await keep_proof_painted(element)}
     ></canvas>
-    <form on.input={@own_story = @story} on.submit={await save()}>
+    <form on.submit={await save()}>
       <h2 id="newsroom">"Hold the front page"</h2>
-      <label>"Headline" <input maxlength="50" value={edit @story.headline}/></label>
       <label>
-        "Caption" <textarea maxlength="260" rows="6" value={edit @story.caption}></textarea>
+        "Headline"
+        <input maxlength="50" value={edit @story.headline} on.input={@own_words.headline = value}/>
+      </label>
+      <label>
+        "Caption"
+        <textarea
+          maxlength="260"
+          rows="6"
+          value={edit @story.caption}
+          on.input={@own_words.caption = value}
+        ></textarea>
       </label>
       <button type="button" class="spin" on.click={spin()}>
         <Icon name={icons.refresh_cw}/>"Spin it another way"

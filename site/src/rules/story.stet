@@ -6,6 +6,13 @@ import ./world { World }
 
 pub data Story { headline: Text, caption: Text }
 
+// What the artist has typed. A part that's none is left to the newsroom.
+pub data OwnWords { headline: Text? = none, caption: Text? = none }
+
+pub fn OwnWords.over(self, draft: Story) -> Story {
+  Story { headline: @headline else draft.headline, caption: @caption else draft.caption }
+}
+
 // There's always at least one story to choose from.
 pub fn stories(world: World) -> List<Story> {
   claim not result.is_empty()

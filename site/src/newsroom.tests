@@ -101,3 +101,11 @@ test "whatever the artist hasn't typed is about the picture as it is now" {
     expect tab.value(field) == if field == typed { "Hello" } else { fresh }
   }
 }
+
+test "a caption that was typed comes round again after a spin" {
+  tab = open_studio()
+  tab.click("Make the front page")
+  tab.type("Caption", "All went well.")
+  for _ in 0..3 { tab.click("Spin it another way") }
+  expect tab.value("Caption") == "All went well."
+}

@@ -109,3 +109,32 @@ test "a caption that was typed comes round again after a spin" {
   for _ in 0..3 { tab.click("Spin it another way") }
   expect tab.value("Caption") == "All went well."
 }
+
+type Detour = spin | reopen | reload
+
+test "typed words are never more than a round of spins away, whatever comes between" {
+  set_time_limit(120s)
+  detours = List.filled_by(2, _ => each(Detour.spin, Detour.reopen, Detour.reload))
+  tab = open_studio()
+  tab.click("Make the front page")
+  tab.type("Headline", "Hi")
+  tab.type("Caption", "Bye")
+  for detour in detours {
+    match detour {
+      :spin => tab.click("Spin it another way")
+      :reopen => tab.press("escape")
+      :reload => tab.reload()
+    }
+
+    if detour != :spin { tab.click("Make the front page") }
+  }
+
+  // A dry picture has two stories of its own. The artist's comes first, unless it was spun away.
+  var is_own = List<Bool>()
+  for _ in 0..3 {
+    is_own.push(tab.value("Headline") == "Hi" and tab.value("Caption") == "Bye")
+    tab.click("Spin it another way")
+  }
+
+  expect is_own.count(it => it) == 1 and is_own[0] == not detours.has(:spin)
+}

@@ -15,7 +15,7 @@ It's written in Stet, whose pages are experimental. It has only been tried in Ch
 - **Use a decoy.** Probes run to the oldest rain in the sky, and drizzle hangs longest.
 - **Drop a banana,** and the nearest probe that's on its feet ends up on its head there. It waits twelve seconds for you to rain on it. Five along the bottom edge make a border of legs.
 - **Undo** plays the latest stroke backward, and Redo plays it forward. Dry out clears the picture and the counts of falls, and can be undone too.
-- **Make the front page** saves a PNG with a headline and a caption, which you can rewrite. It shows the ground as it will be once the last drop is down.
+- **Make the front page** saves a PNG with a headline and a caption, which you can rewrite. It shows the ground as it will be once the last drop is down. The latest headline and caption that you typed are kept between visits, and come round again if you spin past them.
 
 A first visit opens with a stroke that draws itself, unless the device asks for reduced motion. The browser keeps the puddles and the counts of falls between visits, but not the history. Rain that's in the air lands at once when the tab is hidden, closed or reloaded, so it's kept too. Tabs share one picture: each takes in what the others draw or dry out, and can't undo past that.
 

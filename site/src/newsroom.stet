@@ -1,27 +1,47 @@
 // The dialog in which the picture gets its caption, and is saved.
 import browser
 import icons { Icon }
+import storage
 import widgets/dialog
 import ./paint/front_page { page_width, paint_front_page, paint_story }
 import ./paint/pen { blank_sheet, pixel_width }
-import ./rules/story { OwnWords, stories }
+import ./rules/story { OwnWords, Story, stories }
 import ./studio
 
-// Words that the artist has typed outlast the dialog, which a stray click can close.
-var own_words = OwnWords {}
+live own_words = storage.slot("words", OwnWords {})
+
+fn story_at(turn: Int, drafts: [Story]) -> Story {
+  if turn < drafts.size { drafts[turn] } else { @own_words.value.over(drafts[0]) }
+}
 
 pub view Newsroom(on.close) {
   // The photographer waits for any rain that's still in the air.
   var scene = studio.timeline.world.after_the_rain()
   var drafts = stories(@scene)
-  var draft_number = 0
-  var story = @own_words.over(@drafts[0])
+
+  // The stories go round, and the artist's own has its turn after the last draft.
+  var turn = if @own_words.value.is_empty() or @own_words.value.are_set_aside {
+    0
+  } else {
+    @drafts.size
+  }
+
+  var story = story_at(@turn, @drafts)
   var notice = ""
 
   fn spin() {
-    @draft_number = (@draft_number + 1) % @drafts.size
-    @story = @drafts[@draft_number]
-    @own_words = OwnWords {}
+    @turn = (@turn + 1) % (@drafts.size + if @own_words.value.is_empty() { 0 } else { 1 })
+    @story = story_at(@turn, @drafts)
+    is_draft = @turn < @drafts.size
+    @own_words.change(it => it.are_set_aside = is_draft)
+  }
+
+  fn keep_words(typed: OwnWords) {
+    @turn = @drafts.size
+    @own_words.change(it => it = OwnWords {
+      headline: typed.headline else it.headline,
+      caption: typed.caption else it.caption,
+    })
   }
 
   fn keep_proof_painted(canvas: HTMLCanvasElement) {
@@ -59,7 +79,11 @@ pub view Newsroom(on.close) {
       <h2 id="newsroom">"Hold the front page"</h2>
       <label>
         "Headline"
-        <input maxlength="50" value={edit @story.headline} on.input={@own_words.headline = value}/>
+        <input
+          maxlength="50"
+          value={edit @story.headline}
+          on.input={keep_words(OwnWords { headline: value })}
+        />
       </label>
       <label>
         "Caption"
@@ -67,7 +91,7 @@ pub view Newsroom(on.close) {
           maxlength="260"
           rows="6"
           value={edit @story.caption}
-          on.input={@own_words.caption = value}
+          on.input={keep_words(OwnWords { caption: value })}
         ></textarea>
       </label>
       <button type="button" class="spin" on.click={spin()}>

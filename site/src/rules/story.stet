@@ -1,4 +1,5 @@
 // The words that go with a photograph. The figures in them are true, if nothing else is.
+import json { Json }
 import ./bulletin { maneuver }
 import ./ground { Ground, hollow_count, lake_level }
 import ./probe { Probe }
@@ -6,8 +7,12 @@ import ./world { World }
 
 pub data Story { headline: Text, caption: Text }
 
-// What the artist has typed. A part that's none is left to the newsroom.
-pub data OwnWords { headline: Text? = none, caption: Text? = none }
+// What the artist has typed. A part that's none is left to the newsroom. They're set aside while
+// another story has been chosen.
+pub data OwnWords { headline: Text? = none, caption: Text? = none, are_set_aside: Bool = false }
+pub OwnWords is Json
+
+pub fn OwnWords.is_empty(self) -> Bool { @headline is none and @caption is none }
 
 pub fn OwnWords.over(self, draft: Story) -> Story {
   Story { headline: @headline else draft.headline, caption: @caption else draft.caption }

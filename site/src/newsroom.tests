@@ -138,3 +138,14 @@ test "typed words are never more than a round of spins away, whatever comes betw
 
   expect is_own.count(it => it) == 1 and is_own[0] == not detours.has(:spin)
 }
+
+test "a long caption with no spaces goes on to a second line" {
+  set_time_limit(120s)
+  tab = open_studio()
+  tab.resize(1280, 800, pixel_ratio: 2.0)
+  tab.click("Make the front page")
+  tab.type("Caption", "")
+  tab.paste("Caption", "WHUMP-".repeat(20))
+  wait(500ms)
+  expect List.filled_by(60, step => F64(20 + step)).any(x => is_printed(tab, x, 668))
+}

@@ -144,7 +144,8 @@ pub fn Ground.take_in(edit self, before: Ground, after: Ground) {
   }
 }
 
-// If just one side changed a hollow, it's as that side left it. If both rained, it has all the rain.
+// If just one side changed a hollow, it's as that side left it. If both rained, it has all the
+// rain.
 spec fn keeps_both(was: Int, ours: Int, theirs: Int, merged: Int) -> Bool {
   if ours == was { return merged == theirs }
   if theirs == was { return merged == ours }

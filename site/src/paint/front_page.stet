@@ -4,6 +4,7 @@ import ../rules/cast { Character }
 import ../rules/ground { Ground }
 import ../rules/probe { Probe }
 import ../rules/story { Story }
+import ../rules/typesetting { wrap }
 import ../rules/vector { xy }
 import ./dots { paint_dot }
 import ./pen { Pen, fill_circle, ink, paper, serif }
@@ -95,26 +96,13 @@ fn paint_headline(pen: Pen, headline: Str) {
 fn paint_caption(pen: Pen, caption: Str) {
   for size in reverse 8..=28 {
     pen.font = "italic {size}px {serif}"
-    if wrap(pen, caption).size <= 3 { break }
+    if wrap(caption, words => fits(pen, words)).size <= 3 { break }
   }
 
   pen.text_align = :left
-  for index, line in wrap(pen, caption) {
+  for index, line in wrap(caption, words => fits(pen, words)) {
     pen.fill_text(line, margin, photo_bottom + 42 + 35 * index, max_width: ground.width)
   }
 }
 
 fn fits(pen: Pen, line: Str) -> Bool { pen.measure_text(line).width <= F64(ground.width) }
-
-fn wrap(pen: Pen, text: Str) -> List<Text> {
-  var lines = List<Text>()
-  for word in text.words() {
-    if lines.last() is some(line) and fits(pen, "{line} {word}") {
-      lines[lines.size - 1].add(" {word}")
-    } else {
-      lines.push(word)
-    }
-  }
-
-  lines
-}

@@ -1,5 +1,5 @@
-import test_tabs { css, wait }
-import ./artist { canvas, glance, is_inked, move_to, open_picture, open_studio, sweep }
+import test_tabs { BrowserTab, TestColor, css, wait }
+import ./artist { canvas, color_at, glance, is_inked, move_to, open_picture, open_studio, sweep }
 
 with test_tabs
 
@@ -71,4 +71,35 @@ test "each dot is painted at the size of its rain" {
         and not is_inked(tab, x + side * (radius + 0.2), 42)
     }
   }
+}
+
+// The colors across a banana that's held over a point.
+fn colors_around(tab: BrowserTab, x: F64, y: F64) -> List<TestColor> {
+  wait(250ms)
+  List.filled_by(30, step => color_at(tab, x + F64(step - 15), y + F64(step - 15)))
+}
+
+// The keys start from the middle, at (560, 300). An arrow goes 20, or 1 with Shift.
+fn expect_keys_reach(x: Int, y: Int) {
+  tab = open_studio()
+
+  // In this window, a pixel is one unit.
+  tab.resize(1600, 924)
+  tab.click("Banana")
+  tab.hover(css("h1"))
+  tab.focus(canvas())
+  for (distance, back, onward) in [(x - 560, "left", "right"), (y - 300, "up", "down")] {
+    arrow = if distance < 0 { back } else { onward }
+    for _ in 0..distance.abs() / 20 { tab.press(arrow) }
+    for _ in 0..distance.abs() % 20 { tab.press("shift+{arrow}") }
+  }
+
+  by_keys = colors_around(tab, F64(x), F64(y))
+  move_to(tab, F64(x), F64(y))
+  expect by_keys == colors_around(tab, F64(x), F64(y)) and by_keys.any(color => color.r < 40)
+}
+
+test "the keyboard can aim between two of the arrows' steps" {
+  set_time_limit(120s)
+  expect_keys_reach(570, 300)
 }

@@ -1,3 +1,4 @@
+import random
 import test_tabs { BrowserTab, TestColor, css, wait }
 import ./artist { canvas, color_at, glance, is_inked, move_to, open_picture, open_studio, sweep }
 
@@ -102,4 +103,10 @@ fn expect_keys_reach(x: Int, y: Int) {
 test "the keyboard can aim between two of the arrows' steps" {
   set_time_limit(120s)
   expect_keys_reach(570, 300)
+}
+
+test "the keyboard can aim wherever the mouse can" {
+  set_time_limit(120s)
+  var rng = random.new(each(0..3))
+  expect_keys_reach(20 + rng.below(1080), 20 + rng.below(560))
 }

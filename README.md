@@ -11,7 +11,7 @@ It's written in Stet, whose pages are experimental. It has only been tried in Ch
 
 ## Using it
 
-- **Drag across the ground** with Drizzle, Shower or Downpour. Hold still to make a lake. From the keyboard, Tab to the picture, steer with the arrows and hold Space.
+- **Drag across the ground** with Drizzle, Shower or Downpour. Hold still to make a lake. From the keyboard, Tab to the picture, steer with the arrows and hold Space. Shift makes the steps small.
 - **Use a decoy.** Probes run to the oldest rain in the sky, and drizzle hangs longest.
 - **Drop a banana,** and the nearest probe that's on its feet ends up on its head there. It waits twelve seconds for you to rain on it. Five along the bottom edge make a border of legs.
 - **Undo** plays the latest stroke backward, and Redo plays it forward. Dry out clears the picture and the counts of falls, and can be undone too.

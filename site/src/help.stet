@@ -21,7 +21,10 @@ pub view Help(on.close) {
       "A probe only blocks new rain. Drizzle over a silhouette later, and it fades into the distance."
     </p>
     <h2>"Keys"</h2>
-    <p>"Tab to the picture, steer with the arrow keys, and hold Space to rain."</p>
+    <p>
+      "Tab to the picture, steer with the arrow keys, and hold Space to rain. "
+      "Add Shift for small steps."
+    </p>
     <shortcuts.Sheet commands={commands}/>
     <button on.click={on.close()}>"Back to Titan"</button>
   </dialog.Dialog>

@@ -10,6 +10,7 @@ import ./rules/vector { Vector, xy }
 import ./studio
 
 const arrow_step = 20.0
+const fine_step = 1.0
 
 // The pointer that's drawing. Any other finger is ignored until this one lifts.
 var drawing_pointer: Int? = none
@@ -76,7 +77,7 @@ fn steer(event: KeyEvent) {
   aim = studio.aim else ground.middle
   if arrow_direction(event.key) is some(direction) {
     event.prevent_default()
-    studio.aim_at(aim + direction * arrow_step)
+    studio.aim_at(aim + direction * if event.shift { fine_step } else { arrow_step })
   } else if event.key == " " {
     event.prevent_default()
     if not event.repeat { studio.press(aim) }

@@ -15,3 +15,10 @@ test "a keepsake brings back the puddles and the counts of falls" {
 test "a damaged keepsake is refused" {
   expect Keepsake { levels: each("", "AAAA", "not base64!") }.world(1) is none
 }
+
+test "a picture can still be kept after a count of falls has reached its limit" {
+  worn = Keepsake { ..Keepsake.of(dry_world(1)), falls: List.filled(5, u32.max_value()) }
+  var world = worn.world(1) else panic("it wasn't restored")
+  world.apply(:rain(stroke(:shower, 100, xy(100, 300), xy(1000, 300), 0)))
+  expect Keepsake.of(world.after_the_rain()).falls == worn.falls
+}

@@ -10,6 +10,9 @@ pub data Keepsake { levels: Text = "", falls: List<u32> = [] }
 pub Keepsake is Json
 
 pub fn Keepsake.of(world: World) -> Keepsake {
+  // A panic here would end all saving.
+  claim never panics
+
   Keepsake {
     levels: codec.base64(world.ground.levels),
     falls: world.crew.probes.map(probe => u32(probe.falls)),

@@ -15,7 +15,7 @@ pub fn Keepsake.of(world: World) -> Keepsake {
 
   Keepsake {
     levels: codec.base64(world.ground.levels),
-    falls: world.crew.probes.map(probe => u32(probe.falls)),
+    falls: world.crew.probes.map(probe => u32(probe.falls.clamp(0, u32.max_value()))),
   }
 }
 

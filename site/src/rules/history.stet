@@ -38,6 +38,7 @@ pub fn History.begin(edit self) {
 pub fn History.act(edit self, take deed: Deed) {
   require @can_undo()
   claim @takes.size == old @takes.size and have_same_starts(@takes, old @takes, @takes.size)
+  claim if old deed is :rain(drops) { @world.sky == old @world.sky + drops }
 
   @world.apply(deed)
   @takes[@takes.size - 1].deeds.push((@world.tick, deed))
@@ -47,12 +48,16 @@ pub fn History.act(edit self, take deed: Deed) {
 pub fn History.step(edit self) {
   claim identical(@takes, old @takes) and identical(@undone, old @undone)
 
+  // It never stops with rain in the air.
+  claim if not old @world.sky.is_empty() { @world.tick == old @world.tick + 1 }
+
   if not @world.is_at_rest() { @world.step() }
 }
 
 // Skips ahead to when the last drop has landed.
 pub fn History.finish_rain(edit self) {
   claim @world.sky.is_empty()
+  claim every hollow, level in old @world.ground.levels { @world.ground.levels[hollow] >= level }
   claim identical(@takes, old @takes) and identical(@undone, old @undone)
 
   while not @world.sky.is_empty() { @world.step() }

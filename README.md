@@ -9,12 +9,20 @@ It's written in Stet, whose pages are experimental. It has only been tried in Ch
     stet prove
     stet release        # writes the site to site/dist
 
+## Open questions
+
+- Should each tab have a picture of its own? They share one, so Dry out in one tab clears them all, and only that tab can undo it.
+- Should the history outlast a reload? It doesn't, so a picture that's been dried out is then gone.
+- Should a probe that falls on wet ground blot it dry? It only blocks new rain, so on a lake it leaves no mark.
+- Should a moving cloud drip, as a still one does? It does, which mottles a stroke with darker spots, and makes a slow one darker.
+- Should Undo play all of a very long stroke? It works the film out again first, which stops the page for over two seconds after half a minute's hard scribbling.
+
 ## Using it
 
 - **Drag across the ground** with Drizzle, Shower or Downpour. Hold still to make a lake. From the keyboard, Tab to the picture, steer with the arrows and hold Space. Shift makes the steps small.
 - **Use a decoy.** Probes run to the oldest rain in the sky, and drizzle hangs longest.
 - **Drop a banana,** and the nearest probe that's on its feet ends up on its head there. It waits twelve seconds for you to rain on it. Five along the bottom edge make a border of legs.
-- **Undo** plays the latest stroke backward, and Redo plays it forward. Dry out clears the picture and the counts of falls, and can be undone too.
+- **Undo** plays the latest stroke backward, and Redo plays it forward. Dry out clears the picture, the bananas and the counts of falls, and can be undone too.
 - **Make the front page** saves a PNG with a headline and a caption, which you can rewrite. It shows the ground as it will be once the last drop is down. The latest headline and caption that you typed are kept between visits, and come round again if you spin past them.
 
 A first visit opens with a stroke that draws itself, unless the device asks for reduced motion. The browser keeps the puddles and the counts of falls between visits, but not the history. Rain that's in the air lands at once when the tab is hidden, closed or reloaded, so it's kept too. Tabs share one picture: each takes in what the others draw or dry out, and can't undo past that.
@@ -25,7 +33,7 @@ The proofs are about the rules in site/src/rules, and cover calls that return. T
 
 **A dot's size shows how much rain it holds.** Its area goes with its rain. A hollow holds 255 measures, and any more soaks away.
 - Proved: an empty hollow has no dot, more rain always makes a larger one, and its area is in proportion. A cloud's drops hang for three to ten seconds, and each lands once, unless you dry out or undo first. Each hollow in the open gets its share of every drop, up to the brim. Neither time, more rain nor a banana takes rain out of one.
-- Only tested: that a cloud lays an even coat, how a splash thins toward its rim, and that a dot is painted at its size on the stage, on the front page's preview and in the saved PNG.
+- Only tested: that a cloud lets go of drops at all, that each pass lays an even coat under its drips, even from an unsteady hand, how a splash thins toward its rim, and that a dot is painted at its size on the stage, on the front page's preview and in the saved PNG.
 
 **Each silhouette matches the pose that blocked the drops.** One figure is both painted and held up against the rain. A probe blocks only new rain, so one that falls on wet ground leaves a paler shape and not a dry one. One that's late falls short, so as not to be moving when the rain lands, and any banana that it was after waits for the next.
 - Proved: in each tick, a hollow under a probe's figure gets no rain. Whenever a drop lands near a probe, that probe has already finished falling, and doesn't move. It then keeps still for as long as any drop hangs near it, even if another probe runs into it.
@@ -37,9 +45,11 @@ The proofs are about the rules in site/src/rules, and cover calls that return. T
 - Proved: Undo brings back the whole world as it was when the latest stroke began, and drawing or waiting never alters such a moment. Redo puts back all that Undo took, even after a wait. A stroke's film starts at that moment and is in order of time, and a reel that's told to go backward gives every frame from last to first.
 - Only tested: that the film shows what really happened, and that the page plays it backward for Undo and forward for Redo.
 
-**The picture is kept between visits.** It's proved that the record which is made of a picture gives back every puddle. Storing that record, and its counts of falls, are only tested.
+**The picture is kept between visits.** It's proved that the record which is made of a picture gives back every puddle. It's proved too that merging another tab's change keeps the rain that each has added, up to the brim. Storing that record, doing so as the page is left, noticing another tab's change and the counts of falls are only tested. A browser that crashes can lose its latest saves, and if two tabs save within a few milliseconds, one of those saves may be lost.
 
-The decoy, the bananas, the collisions, the figures in the captions and the saving of the front page are only tested.
+**Dry out leaves a blank picture.** It's proved to leave no puddle, hanging drop, banana or count of falls. A probe that's in mid-gallop may still fall afterward.
+
+The decoy, the bananas, the collisions, the figures in the captions, their line breaks, the keeping of typed words and the saving of the front page are only tested.
 
 ## The code
 
@@ -47,4 +57,4 @@ The decoy, the bananas, the collisions, the figures in the captions and the savi
 - site/src/paint draws it on a canvas. Only about a thousand hanging drops are painted at once, though all of them land.
 - site/src/studio.stet has the page's state, and the files beside it have the views.
 
-It uses Stet's look, icons, dialog, shortcuts and storage. It leaves out extra/undo, which keeps only copies, since a step here also keeps its deeds so that it can be filmed again. It leaves out toasts and tooltips too. The one notice belongs beside the Save button, and a tool's advice is always on show, so that it can be read on a touch screen.
+It uses Stet's look, icons, dialog, shortcuts and storage. It leaves out extra/undo, which keeps only copies, since a step here also keeps its deeds so that it can be filmed again. It leaves out toasts and tooltips too. The one notice belongs beside the Save button, and a tool's advice is always on show, so that it can be read on a touch screen. It breaks a caption's lines itself, since unicode/wrapping can't split a word.

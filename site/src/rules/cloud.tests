@@ -86,3 +86,44 @@ test "an unsteady hand lays one coat on each pass" (brush: Brush, seed: u16) {
   expect left_behind.size > 20
   expect left_behind.all(drop => back.any(again => again.spot() == drop.spot()))
 }
+
+const shower = Brush { rain: :shower, radius: 100 }
+
+// The drops of a cloud that spends a tick at each point in turn.
+fn rain_along(brush: Brush, path: [Vector], seed: Int) -> List<Drop> {
+  var cloud = Cloud(brush, 0, seed), drops = List<Drop>()
+  for tick, point in path {
+    drops.append(cloud.move_to(point, tick))
+    drops.append(cloud.linger(tick))
+  }
+
+  drops
+}
+
+// Where a steady hand is at each tick. `speed` is in units a second.
+fn glide(from: Vector, to: Vector, speed: F64) -> List<Vector> {
+  ticks = (from.distance_to(to) / speed * 60.0).ceil().to_int_clamped()
+  List.filled_by(ticks, tick => from + (to - from).with_length(speed * F64(tick) / 60.0)) + [to]
+}
+
+// What the drops leave in each hollow that's within `reach` of a line.
+fn levels_near(drops: [Drop], from: Vector, to: Vector, reach: F64) -> List<Int> {
+  var ground = Ground(), levels = List<Int>()
+  ground.catch_drops(drops, [])
+  for hollow, level in ground.levels {
+    if center_of(hollow).distance_to_segment(from, to) <= reach { levels.push(level) }
+  }
+
+  levels
+}
+
+fn expect_one_coat(drops: [Drop], from: Vector, to: Vector) {
+  levels = levels_near(drops, from, to, 3)
+  expect (levels.min() else 0) >= 75 and (levels.max() else 0) <= 100
+}
+
+test "a stroke gets one coat, whether it's slow or quick" {
+  (from, to) = (xy(200, 300), xy(800, 300))
+  path = glide(from, to, each(30.0, 200.0, 600.0))
+  expect_one_coat(rain_along(shower, path, each(0..10)), from, to)
+}

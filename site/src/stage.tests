@@ -1,6 +1,9 @@
 import random
 import test_tabs { BrowserTab, TestColor, css, wait }
-import ./artist { canvas, color_at, glance, is_inked, move_to, open_picture, open_studio, sweep }
+import ./artist {
+  canvas, color_at, glance, is_inked, kept_world, move_to, on_screen, open_picture, open_studio,
+  sweep,
+}
 
 with test_tabs
 
@@ -109,4 +112,38 @@ test "the keyboard can aim wherever the mouse can" {
   set_time_limit(120s)
   var rng = random.new(each(0..3))
   expect_keys_reach(20 + rng.below(1080), 20 + rng.below(560))
+}
+
+type Hand = mouse | finger | keyboard
+
+// Draws a Shower from (560, 300) to (760, 300) at 80 units a second, and then rests before lifting.
+// Gives the levels that it leaves.
+fn draw_carefully(hand: Hand, rest: Duration) -> List<u8> {
+  tab = open_studio()
+  tab.focus(canvas())
+  for x in 560..=760 by 20 {
+    (across, down) = on_screen(tab, F64(x), 300)
+    match hand {
+      :mouse => {
+        tab.point_at(canvas(), across, down)
+        if x == 560 { tab.pointer_down() }
+      }
+      :finger if x == 560 => tab.finger_down(canvas(), across, down)
+      :finger => tab.finger_move(canvas(), across, down)
+      :keyboard => if x == 560 { tab.key_down("space") } else { tab.press("right") }
+    }
+
+    wait(250ms)
+  }
+
+  wait(rest)
+  tab.hide()
+  kept_world(tab).ground.levels
+}
+
+test "a cloud drips only when it's held still, by a mouse, a finger or the keyboard" {
+  set_time_limit(120s)
+  hand = each(Hand.mouse, Hand.finger, Hand.keyboard)
+  expect 75 <= (draw_carefully(hand, 0s).max() else 0) <= 100
+  expect draw_carefully(hand, 6s).has(255)
 }

@@ -19,6 +19,14 @@ test "a first visit opens with a stroke that ignores the pointer, and can be und
   expect tab.is_disabled("Dry out")
 }
 
+test "the opening stroke is one even coat" {
+  tab = open_tab("/")
+  tab.set_frame_rate(4)
+  wait(2s)
+  tab.hide()
+  expect 75 <= (kept_world(tab).ground.levels.max() else 0) <= 100
+}
+
 test "Undo and Redo restore every hollow of the picture that's kept" {
   set_time_limit(120s)
   tab = open_studio()

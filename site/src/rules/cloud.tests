@@ -127,3 +127,19 @@ test "a stroke gets one coat, whether it's slow or quick" {
   path = glide(from, to, each(30.0, 200.0, 600.0))
   expect_one_coat(rain_along(shower, path, each(0..10)), from, to)
 }
+
+// Anything quicker than a crawl, in units a second.
+type Speed = Int where 21 <= it <= 3000
+
+test "a pass at any speed lets go of the same drops as an instant one" (
+  brush: Brush,
+  speed: Speed,
+  heading: u16,
+) {
+  from = xy(560, 300)
+  to = from + xy(250, 0).rotated(F64(heading))
+  instant = rain_along(brush, [from, to], heading)
+  timed = rain_along(brush, glide(from, to, F64(speed)), heading)
+  expect timed.size == instant.size
+  expect timed.all(drop => instant.any(same => same.spot() == drop.spot()))
+}

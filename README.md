@@ -14,7 +14,6 @@ It's written in Stet, whose pages are experimental. It has only been tried in Ch
 - Should each tab have a picture of its own? They share one, so Dry out in one tab clears them all, and only that tab can undo it.
 - Should the history outlast a reload? It doesn't, so a picture that's been dried out is then gone.
 - Should a probe that falls on wet ground blot it dry? It only blocks new rain, so on a lake it leaves no mark.
-- Should a moving cloud drip, as a still one does? It does, which mottles a stroke with darker spots, and makes a slow one darker.
 - Should Undo play all of a very long stroke? It works the film out again first, which stops the page for over two seconds after half a minute's hard scribbling.
 
 ## Using it
@@ -33,7 +32,11 @@ The proofs are about the rules in site/src/rules, and cover calls that return. T
 
 **A dot's size shows how much rain it holds.** Its area goes with its rain. A hollow holds 255 measures, and any more soaks away.
 - Proved: an empty hollow has no dot, more rain always makes a larger one, and its area is in proportion. A cloud's drops hang for three to ten seconds, and each lands once, unless you dry out or undo first. Each hollow in the open gets its share of every drop, up to the brim. Neither time, more rain nor a banana takes rain out of one.
-- Only tested: that a cloud lets go of drops at all, that each pass lays an even coat under its drips, even from an unsteady hand, how a splash thins toward its rim, and that a dot is painted at its size on the stage, on the front page's preview and in the saved PNG.
+- Only tested: that a cloud lets go of drops at all, how a splash thins toward its rim, and that a dot is painted at its size on the stage, on the front page's preview and in the saved PNG.
+
+**One pass of a moving cloud leaves one even coat,** whatever its speed, and going back over ground adds another. A cloud only drips while it's held still, which is once it has stayed for half a second within 10 units of where it stopped. A hand never quite stops, so any point that it came to in that half second can count as the place. It then adds a coat every 1⅔ seconds, until it goes further, and it can be held still again later in the stroke. A crawl of about 20 units a second or less can't be told from holding still, so it drips too.
+- Proved: a cloud that isn't held still doesn't drip, and nothing is owed for the wait.
+- Only tested: telling when it's held still, the rate of its drips, and that each pass lays an even coat, even from an unsteady hand.
 
 **Each silhouette matches the pose that blocked the drops.** One figure is both painted and held up against the rain. A probe blocks only new rain, so one that falls on wet ground leaves a paler shape and not a dry one. One that's late falls short, so as not to be moving when the rain lands, and any banana that it was after waits for the next.
 - Proved: in each tick, a hollow under a probe's figure gets no rain. Whenever a drop lands near a probe, that probe has already finished falling, and doesn't move. It then keeps still for as long as any drop hangs near it, even if another probe runs into it.

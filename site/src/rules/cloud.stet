@@ -23,7 +23,11 @@ fn Brush.spread(self) -> u8 { u8(7 + @radius / 5) }
 // At this spacing, the splashes add up to an almost level coat.
 fn Brush.spacing(self) -> F64 { F64(@spread()) * 0.75 }
 
-// A cloud that stays in one place adds another coat of rain in this many ticks.
+// A cloud is held still once it has stayed this long within `tremble` of where it stopped.
+const ticks_to_settle = ticks_per_second / 2
+const tremble = 10.0
+
+// A cloud that's held still adds another coat of rain in this many ticks.
 const ticks_per_coat = 100.0
 
 // The lattice is askew, or a stroke that's nearly level would have steps in its edge.
@@ -36,6 +40,9 @@ const wobble = 10.0
 const golden_angle = 137.507764
 const silver_ratio = 2.41421356
 
+// A point where a cloud may have stopped, and the ticks that it has stayed near there since.
+type Stop { spot: Vector, ticks: Int = 0 }
+
 // One stroke. Drops that were scattered at random would give blotches, so a cloud lays a lattice
 // over the ground, and lets go of a drop at each point that it comes to. `coated` has those
 // that it hasn't left since.
@@ -46,9 +53,12 @@ pub type Cloud {
   lattice_origin: Vector,
   pub readonly position: Vector? = none,
   coated: List<Vector> = [],
+  stops: List<Stop> = [],
   drips: Int = 0,
   drips_owed: F64 = 0.0,
 }
+
+fn Cloud.is_held_still(self) -> Bool { @stops.any(stop => stop.ticks >= ticks_to_settle) }
 
 pub fn Cloud.new(brush: Brush, tick: Int, seed: Int) -> Cloud {
   var rng = random.new(seed)
@@ -77,12 +87,26 @@ pub fn Cloud.move_to(edit self, to: Vector, tick: Int) -> List<Drop> {
   }
 
   @coated.retain(point => point.distance_to(to) <= radius + wobble)
+
+  // A hand never quite stops, so until the cloud is held still, any point may prove to be the one.
+  @stops.retain(stop => stop.spot.distance_to(to) <= tremble)
+  if not @is_held_still() { @stops.push(Stop { spot: to }) }
   drops
 }
 
-// Rains for one tick where it is. The drops spiral like a sunflower's seeds, to fall evenly.
+// Lets one tick pass, and drips if it's held still. The drops spiral like a sunflower's seeds, to
+// fall evenly.
 pub fn Cloud.linger(edit self, tick: Int) -> List<Drop> {
   claim every drop in result { is_slow_rain(drop, tick) }
+
+  // Until it's held still it doesn't drip, and nothing is owed for the wait.
+  claim if not old @is_held_still() {
+    result.is_empty() and identical(@drips_owed, old @drips_owed)
+  }
+
+  is_dripping = @is_held_still()
+  for edit stop in @stops { stop.ticks += 1 }
+  if not is_dripping { return [] }
 
   center = @position else return []
   radius = F64(@brush.radius)

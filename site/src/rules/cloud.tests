@@ -34,11 +34,12 @@ test "one quick flick leaves the same coat as many small moves" {
   expect shading(brush, 1) == shading(brush, 200)
 }
 
-test "a cloud that's held still adds a coat in a hundred ticks, and only under itself" {
+test "a cloud that's held still for half a second then adds a coat in a hundred ticks, under itself" {
   var cloud = Cloud(Brush { rain: :shower, radius: 100 }, 0, 1)
   first_coat = cloud.move_to(xy(300, 300), 0)
   var drips = List<Drop>()
-  for tick in 0..100 { drips.append(cloud.linger(tick)) }
+  for tick in 0..30 { expect cloud.linger(tick).is_empty() }
+  for tick in 30..130 { drips.append(cloud.linger(tick)) }
   expect (drips.size - first_coat.size).abs() <= 4
   expect drips.all(drop => drop.spot().distance_to(xy(300, 300)) <= 101.0)
 }
@@ -142,4 +143,66 @@ test "a pass at any speed lets go of the same drops as an instant one" (
   timed = rain_along(brush, glide(from, to, F64(speed)), heading)
   expect timed.size == instant.size
   expect timed.all(drop => instant.any(same => same.spot() == drop.spot()))
+}
+
+test "a short press lets go of no more than a tap does" {
+  spot = xy(500, 300)
+  var tap = Cloud(shower, 0, 1)
+  expect rain_along(shower, List.filled(each(15, 30), spot), 1) == tap.move_to(spot, 0)
+}
+
+// Where a hand is at each tick, if it's up to `reach` out, both across and down.
+fn trembling(spot: Vector, reach: F64, ticks: Int, seed: Int) -> List<Vector> {
+  var rng = random.new(seed)
+  List.filled_by(ticks, _ => spot + xy(rng.float() - 0.5, rng.float() - 0.5) * (2.0 * reach))
+}
+
+fn expect_lake(drops: [Drop], spot: Vector) {
+  expect (levels_near(drops, spot, spot, 30).min() else 0) >= 240
+}
+
+test "a trembling hand makes a lake in six seconds" (seed: u16) {
+  spot = xy(500, 300)
+  expect_lake(rain_along(shower, trembling(spot, 3, 360, seed), seed), spot)
+}
+
+test "a stroke that stops has a lake there, and one coat on either side" (seed: u16) {
+  (from, stop, to) = (xy(200, 300), xy(500, 300), xy(800, 300))
+  path = glide(from, stop, 200) + List.filled(360, stop) + glide(stop, to, 200)
+  drops = rain_along(shower, path, seed)
+  expect_lake(drops, stop)
+  expect_one_coat(drops, from, xy(350, 300))
+  expect_one_coat(drops, xy(650, 300), to)
+}
+
+// Whether a cloud is held still in each tick of a path.
+fn stillness_along(path: [Vector]) -> List<Bool> {
+  var cloud = Cloud(shower, 0, 1), stillness = List<Bool>()
+  for tick, point in path {
+    _ = cloud.move_to(point, tick)
+    stillness.push(cloud.is_held_still())
+    _ = cloud.linger(tick)
+  }
+
+  stillness
+}
+
+test "a cloud that goes more than 10 from its stop has to wait another half second" {
+  (distance, wait) = each((10.0, 0), (10.5, 30), (300.0, 30))
+  path = List.filled(60, xy(500, 300)) + List.filled(60, xy(500.0 + distance, 300))
+  expect stillness_along(path) == List.filled_by(120, tick => 30 <= tick < 60 or tick >= 60 + wait)
+}
+
+// Seven both across and down is just within 10.
+test "however it arrives, a cloud is held still for as long as it trembles near its stop" (
+  speed: Speed,
+  seed: u16,
+) {
+  stop = xy(500, 300)
+  arrival = glide(xy(400, 300), stop, F64(speed))
+  departure = glide(xy(518, 300), xy(600, 300), F64(speed))
+  stillness = stillness_along(arrival + trembling(stop, 7, 120, seed) + departure)
+  expect not stillness[..arrival.size].has(true)
+  expect not stillness[arrival.size + 29..arrival.size + 120].has(false)
+  expect not stillness[arrival.size + 120..].has(true)
 }

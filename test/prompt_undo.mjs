@@ -8,9 +8,13 @@ const longestStall = 0.5;
 
 const scribble = seconds => ({ size: 130, seconds, crossingsPerSecond: 4 });
 
-// Each case's strokes are drawn without a pause, and the last of them is undone.
+// Each case's strokes are drawn without a pause, and then each is undone and redone.
 const cases = {
   "half a minute's scribble": [scribble(30)],
+  "two minutes' scribble": [scribble(120)],
+  "three frantic seconds": [{ size: 130, seconds: 3, crossingsPerSecond: 12 }],
+  "a dab under a scribble's rain": [scribble(8), { size: 10, seconds: 0, crossingsPerSecond: 0 }],
+  "five minutes held still": [{ size: 130, seconds: 300, crossingsPerSecond: 0 }],
 };
 
 // Presses a button, and gives the seconds until each frame of its film, from the one before.
@@ -40,12 +44,15 @@ for (const [name, strokes] of Object.entries(cases)) {
     assert.ok(finished !== first, `${name}: nothing was drawn`);
 
     for (const [button, picture] of [["Undo", first], ["Redo", finished]]) {
-      const stalls = await stallsAfter(tab, button);
-      const worst = Math.max(...stalls);
-      const report = `${name}: ${button} stalls for ${worst.toFixed(2)} s`;
-      console.log(report);
-      assert.ok(stalls.length > 4, `${name}: ${button} plays no film`);
-      assert.ok(worst <= longestStall, report);
+      for (const _ of strokes) {
+        const stalls = await stallsAfter(tab, button);
+        const worst = Math.max(...stalls);
+        const report = `${name}: ${button} stalls for ${worst.toFixed(2)} s`;
+        console.log(report);
+        assert.ok(stalls.length > 4, `${name}: ${button} plays no film`);
+        assert.ok(worst <= longestStall, report);
+      }
+
       assert.ok(await tab.run("artist.keptPicture()") === picture, `${name}: ${button} isn't exact`);
     }
   });

@@ -6,6 +6,7 @@ It's written in Stet, whose pages are experimental. It has only been tried in Ch
 
     stet run --watch    # serves it at http://127.0.0.1:8080, and needs Node 22.15 or later
     stet test           # the page tests need Chromium
+    stet test --scripts # also times Undo in the built site
     stet prove
     stet release        # writes the site to site/dist
 
@@ -14,7 +15,6 @@ It's written in Stet, whose pages are experimental. It has only been tried in Ch
 - Should each tab have a picture of its own? They share one, so Dry out in one tab clears them all, and only that tab can undo it.
 - Should the history outlast a reload? It doesn't, so a picture that's been dried out is then gone.
 - Should a probe that falls on wet ground blot it dry? It only blocks new rain, so on a lake it leaves no mark.
-- Should Undo play all of a very long stroke? It works the film out again first, which stops the page for over two seconds after half a minute's hard scribbling.
 
 ## Using it
 
@@ -45,8 +45,12 @@ The proofs are about the rules in site/src/rules, and cover calls that return. T
 - Only tested: that no pose reaches past those 120 units, which points a figure covers, and that they're the ones that are painted. It's also only tested that probes get under the rain at all, and that they get up and go home afterward.
 
 **Undo restores every puddle and probe exactly.** It goes back to the moment when the stroke began, so earlier rain that was hanging then falls again.
-- Proved: Undo brings back the whole world as it was when the latest stroke began, and drawing or waiting never alters such a moment. Redo puts back all that Undo took, even after a wait. A stroke's film starts at that moment and is in order of time, and a reel that's told to go backward gives every frame from last to first.
-- Only tested: that the film shows what really happened, and that the page plays it backward for Undo and forward for Redo.
+- Proved: Undo brings back the whole world as it was when the latest stroke began, and drawing or waiting never alters such a moment. Redo puts back all that Undo took, even after a wait.
+
+**Its film begins within half a second,** as does Redo's, and never stalls the page for longer. It's worked out again a short shot at a time, as it plays. A stroke that took up to eight seconds to draw is shown whole. A longer one is still one step, but its film may cut from after those eight seconds to before the stroke's end. So it still has the last of the rain going back up, and the probes getting back on their feet.
+- Proved: a film's shots are in order of time, and run from the moment when the stroke began to the finished picture. A reel gives every frame of every shot, from last to first if it's told to go backward.
+- Checked at run time: that the finished picture is no earlier than the stroke's start.
+- Only tested: that each frame really happened, where a film is cut, that an ordinary stroke stores just one copy of the world, and that the page plays the film backward for Undo and forward for Redo. The half second is timed by scripts, in Chromium on a desktop's processor.
 
 **The picture is kept between visits.** It's proved that the record which is made of a picture gives back every puddle. It's proved too that merging another tab's change keeps the rain that each has added, up to the brim. Storing that record, doing so as the page is left, noticing another tab's change and the counts of falls are only tested. A browser that crashes can lose its latest saves, and if two tabs save within a few milliseconds, one of those saves may be lost.
 

@@ -171,6 +171,9 @@ task keep_time {
     while ticks_owed >= 1.0 {
       tick()
       ticks_owed -= 1.0
+
+      // A film that's behind stays behind, so that no frame has more than one shot to work out.
+      if @replay.is_between_shots() { ticks_owed = ticks_owed.floor_mod(1.0) }
     }
   }
 }

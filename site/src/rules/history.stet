@@ -1,11 +1,6 @@
 // The world, and the strokes that led to it.
+import ./film { Shot, Take, runs_between }
 import ./world { Deed, World }
-
-// A film has at most about this many frames, so a longer accident plays faster.
-const film_frames = 200
-
-// One stroke, or any other step that can be undone. Each deed has the tick at which it was done.
-type Take { before: World, deeds: List<(Int, Deed)> = [] }
 
 type Undone { stroke: Take, after: World }
 
@@ -21,16 +16,16 @@ pub fn History.can_redo(self) -> Bool { not @undone.is_empty() }
 spec fn have_same_starts(a: [Take], b: [Take], count: Int) -> Bool {
   count <= a.size
     and count <= b.size
-    and every i in 0..count { identical(a[i].before, b[i].before) }
+    and every i in 0..count { identical(a[i].before(), b[i].before()) }
 }
 
 // Starts a step that Undo can take back.
 pub fn History.begin(edit self) {
   claim @takes.size == old @takes.size + 1 and have_same_starts(@takes, old @takes, old @takes.size)
-  claim identical(@takes[@takes.size - 1].before, old @world) and identical(@world, old @world)
+  claim identical(@takes[@takes.size - 1].before(), old @world) and identical(@world, old @world)
   claim not @can_redo()
 
-  @takes.push(Take { before: @world })
+  @takes.push(Take(@world))
   @undone.clear()
 }
 
@@ -41,32 +36,48 @@ pub fn History.act(edit self, take deed: Deed) {
   claim if old deed is :rain(drops) { @world.sky == old @world.sky + drops }
 
   @world.apply(deed)
-  @takes[@takes.size - 1].deeds.push((@world.tick, deed))
+  @takes[@takes.size - 1].record_deed(@world.tick, deed)
+}
+
+// Waiting adds to the latest step's film, and changes nothing else that Undo and Redo rely on.
+spec fn has_only_waited(before: History, after: History) -> Bool {
+  after.takes.size == before.takes.size
+    and have_same_starts(after.takes, before.takes, after.takes.size)
+    and (every i in 0..after.takes.size - 1 { identical(after.takes[i], before.takes[i]) })
+    and identical(after.undone, before.undone)
+}
+
+fn History.pass_tick(edit self) {
+  hanging = @world.sky.size
+  @world.step()
+  if @can_undo() {
+    @takes[@takes.size - 1].record_tick(@world, hanging - @world.sky.size)
+  }
 }
 
 // The clock stops while the world is at rest, so a long pause adds nothing to a film.
 pub fn History.step(edit self) {
-  claim identical(@takes, old @takes) and identical(@undone, old @undone)
+  claim has_only_waited(old self, self)
 
   // It never stops with rain in the air.
   claim if not old @world.sky.is_empty() { @world.tick == old @world.tick + 1 }
 
-  if not @world.is_at_rest() { @world.step() }
+  if not @world.is_at_rest() { @pass_tick() }
 }
 
 // Skips ahead to when the last drop has landed.
 pub fn History.finish_rain(edit self) {
   claim @world.sky.is_empty()
   claim every hollow, level in old @world.ground.levels { @world.ground.levels[hollow] >= level }
-  claim identical(@takes, old @takes) and identical(@undone, old @undone)
+  claim has_only_waited(old self, self)
 
-  while not @world.sky.is_empty() { @world.step() }
+  while not @world.sky.is_empty() { @pass_tick() }
 }
 
 // Puts every puddle, drop and probe back as it was when the latest step began.
 pub fn History.undo(edit self) {
   require @can_undo()
-  claim identical(@world, (old @takes)[old @takes.size - 1].before)
+  claim identical(@world, (old @takes)[old @takes.size - 1].before())
   claim identical(@takes[..], (old @takes)[..old @takes.size - 1])
 
   // It keeps all that it took for Redo, on top of what earlier Undos took.
@@ -76,7 +87,7 @@ pub fn History.undo(edit self) {
   claim identical(@undone[old @undone.size].stroke, (old @takes)[@takes.size])
 
   stroke = @takes.remove(@takes.size - 1)
-  after = replace(edit @world, stroke.before)
+  after = replace(edit @world, stroke.before())
   @undone.push(Undone { stroke, after })
 }
 
@@ -102,35 +113,12 @@ fn undone_and_redone(take history: History) -> History {
   history
 }
 
-// Stills of the latest step, from its start until now. They aren't stored, since the world has no
-// luck but its own, and so the same deeds bring about the same accident again.
-pub fn History.film(self) -> List<World> {
+// The film of the latest step, from its start until now.
+pub fn History.film(self) -> List<Shot> {
   claim if @can_undo() {
-    result.size > 0 and identical(result[0], @takes[@takes.size - 1].before)
+    runs_between(result, @takes[@takes.size - 1].before(), @world)
   }
-
-  claim every index in 1..result.size { result[index - 1].tick <= result[index].tick }
 
   stroke = @takes.last() else return []
-  stride = max((@world.tick - stroke.before.tick).ceil_div(film_frames), 2)
-  var world = stroke.before, frames: List<World> = [stroke.before], done = 0
-  loop {
-    while stroke.deeds.get(done) is some((tick, deed)) and tick == world.tick {
-      // allow(slow-guard): It looks once at each drop that the deed is about to copy anyway.
-      world.apply(deed)
-      done += 1
-    }
-
-    if world.tick >= @world.tick { break }
-
-    // The walk home under a clear sky is the dull part, so it goes by twice as fast.
-    if world.tick % (if world.sky.is_empty() { stride * 2 } else { stride }) == 0 {
-      frames.push(world)
-    }
-
-    world.step()
-  }
-
-  frames.push(world)
-  frames
+  stroke.film(@world)
 }

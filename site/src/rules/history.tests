@@ -1,4 +1,4 @@
-import ./scenes { dry_world, stroke }
+import ./scenes { dry_world, frames_of, stroke }
 import ./vector { xy }
 
 fn rain_on(edit history: History, x: u8, y: u8) {
@@ -37,7 +37,7 @@ test "undo, redo and the film agree with plain lists of worlds" (moves: List<Mov
       :dry_out => history.act(:dry_out)
       :pause(ticks) => pass(edit history, Int(ticks) * 3)
       :undo => if starts.pop() is some(start) {
-        film = history.film()
+        film = frames_of(history.film(), :forward)
         expect film.first() == start and film.last() == history.world
         redos.push((start, history.world))
         history.undo()
@@ -64,8 +64,8 @@ test "every still of the film is a moment that really happened, in order" {
   }
 
   seen.push(history.world)
-  film = history.film()
-  expect 100 < film.size <= film_frames + 2
+  film = frames_of(history.film(), :forward)
+  expect 100 < film.size <= 202
   for index in 1..film.size {
     expect film[index] == seen[film[index].tick] and film[index - 1].tick <= film[index].tick
   }

@@ -1,21 +1,17 @@
-import ./scenes { dry_world, run_for }
+import ./film { Take }
+import ./scenes { dry_world, frames_of }
 
 fn ticks_shown(direction: Direction) -> List<Int> {
-  film = List.filled_by(3, ticks => {
-    var world = dry_world(1)
-    run_for(edit world, ticks)
-    world
-  })
-
-  var reel = Reel(film, direction)
-  var shown = List<Int>()
-  while reel.frame()?.tick is some(tick) {
-    shown.push(tick)
-    reel.advance()
+  var world = dry_world(1)
+  world.step()
+  var step = Take(world)
+  for _ in 0..9 {
+    world.step()
+    step.record_tick(world, 0)
   }
 
-  shown
+  frames_of(step.film(world), direction).map(still => still.tick)
 }
 
-expect ticks_shown(:backward) == [2, 1, 0]
-expect ticks_shown(:forward) == [0, 1, 2]
+expect ticks_shown(:backward) == [10, 8, 4, 1]
+expect ticks_shown(:forward) == [1, 4, 8, 10]

@@ -2,7 +2,9 @@
 import ./cloud { Brush, Cloud, Radius, Rain }
 import ./crew { Crew }
 import ./drop { Drop }
+import ./film { Shot }
 import ./ground { Ground }
+import ./reel { Direction, Reel }
 import ./vector { Vector }
 import ./world { World }
 
@@ -18,4 +20,15 @@ pub fn stroke(rain: Rain, radius: Radius, from: Vector, to: Vector, tick: Int) -
 
 pub fn run_for(edit world: World, ticks: Int) {
   for _ in 0..ticks { world.step() }
+}
+
+// Plays a film through, and gives each frame that shows.
+pub fn frames_of(film: List<Shot>, direction: Direction) -> List<World> {
+  var reel = Reel(film, direction), frames = List<World>()
+  while reel.frame() is some(still) {
+    frames.push(still)
+    reel.advance()
+  }
+
+  frames
 }

@@ -10,6 +10,8 @@ It's written in Stet, whose pages are experimental. It has only been tried in Ch
     stet prove
     stet release        # writes the site to site/dist
 
+To time Undo after very long strokes, run `stet build && SITE=site/tmp/site slow/prompt_undo.mjs`.
+
 ## Open questions
 
 - Should each tab have a picture of its own? They share one, so Dry out in one tab clears them all, and only that tab can undo it.

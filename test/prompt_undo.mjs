@@ -1,59 +1,7 @@
 #!/usr/bin/env node
-// Undo and Redo begin their film within half a second, and never stall the page for longer.
-import assert from "node:assert/strict";
-import { readFile } from "node:fs/promises";
-import { withTab } from "./support/chromium.mjs";
+// Times Undo and Redo in the built site. slow/prompt_undo.mjs has longer strokes.
+import { expectPromptFilms, hold, scribble } from "./support/stalls.mjs";
 
-const longestStall = 0.5;
-
-const scribble = seconds => ({ size: 130, seconds, crossingsPerSecond: 4 });
-
-// Each case's strokes are drawn without a pause, and then each is undone and redone.
-const cases = {
-  "half a minute's scribble": [scribble(30)],
-  "two minutes' scribble": [scribble(120)],
-  "three frantic seconds": [{ size: 130, seconds: 3, crossingsPerSecond: 12 }],
-  "a dab under a scribble's rain": [scribble(8), { size: 10, seconds: 0, crossingsPerSecond: 0 }],
-  "five minutes held still": [{ size: 130, seconds: 300, crossingsPerSecond: 0 }],
-};
-
-// Presses a button, and gives the seconds until each frame of its film, from the one before.
-async function stallsAfter(tab, button) {
-  const stalls = [];
-  let before = await tab.busySeconds();
-  await tab.run(`artist.click("${button}")`);
-  while (await tab.run("artist.isFilmPlaying()")) {
-    await tab.run("artist.frame({ isShown: true })");
-    const after = await tab.busySeconds();
-    stalls.push(after - before);
-    before = after;
-  }
-
-  return stalls;
-}
-
-const artist = await readFile(new URL("support/artist.js", import.meta.url), "utf8");
-for (const [name, strokes] of Object.entries(cases)) {
-  await withTab(artist, async tab => {
-    // The opening stroke lands first.
-    await tab.run("artist.ready().then(() => artist.wait(15))");
-    const first = await tab.run("artist.keptPicture()");
-    for (const stroke of strokes) await tab.run(`artist.draw(${JSON.stringify(stroke)})`);
-    await tab.run("artist.wait(15)");
-    const finished = await tab.run("artist.keptPicture()");
-    assert.ok(finished !== first, `${name}: nothing was drawn`);
-
-    for (const [button, picture] of [["Undo", first], ["Redo", finished]]) {
-      for (const _ of strokes) {
-        const stalls = await stallsAfter(tab, button);
-        const worst = Math.max(...stalls);
-        const report = `${name}: ${button} stalls for ${worst.toFixed(2)} s`;
-        console.log(report);
-        assert.ok(stalls.length > 4, `${name}: ${button} plays no film`);
-        assert.ok(worst <= longestStall, report);
-      }
-
-      assert.ok(await tab.run("artist.keptPicture()") === picture, `${name}: ${button} isn't exact`);
-    }
-  });
-}
+await expectPromptFilms("half a minute's scribble", scribble(30));
+await expectPromptFilms("three frantic seconds", scribble(3, 12));
+await expectPromptFilms("a dab under a scribble's rain", scribble(8), hold(0));

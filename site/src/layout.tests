@@ -1,0 +1,46 @@
+import test_tabs { BrowserTab, TestColor, css, open_blank_tab, wait }
+import ./artist { canvas, on_screen }
+
+with test_tabs
+
+fn open_phone(width: Int, height: Int) -> BrowserTab {
+  tab = open_blank_tab()
+  tab.add_touch_screen()
+  tab.set_reduced_motion(true)
+  tab.resize(width, height, pixel_ratio: 2.0)
+  tab.visit("/")
+  tab.set_frame_rate(4)
+  tab
+}
+
+fn expect_studio_fits(width: Int, height: Int) {
+  tab = open_phone(width, height)
+  for target in [canvas(), "Drizzle", "Shower", "Downpour", "Banana", "Undo"] {
+    box = tab.bounding_box(target)
+    expect box.x >= 0.0 and box.x + box.width <= F64(width)
+    expect box.y >= 0.0 and box.y + box.height <= F64(height)
+  }
+
+  picture = tab.bounding_box(canvas())
+  expect picture.height >= 280.0 and (picture.width * 784.0 / 1120.0 - picture.height).abs() < 0.5
+  expect not tab.overflows_horizontally(css("html"))
+}
+
+test "the picture, the tools and Undo fit a phone that's held sideways" {
+  (width, height) = each((844, 390), (667, 375))
+  expect_studio_fits(width, height)
+}
+
+test "on such a phone, a banana at the bottom edge appears under the finger" {
+  (width, height) = each((844, 390), (667, 375))
+  tab = open_phone(width, height)
+  (across, down) = on_screen(tab, 560, 590)
+  expect tab.bounding_box(canvas()).y + down < F64(height)
+  wait(250ms)
+  expect tab.color_at(canvas(), across, down - 2.0).b > 130
+  tab.finger_down(canvas(), across, down)
+  tab.finger_up()
+  wait(250ms)
+  expect tab.color_at(canvas(), across, down - 2.0) == TestColor { r: 255, g: 221, b: 51, a: 255 }
+  expect tab.is_enabled("Undo")
+}

@@ -44,3 +44,10 @@ test "on such a phone, a banana at the bottom edge appears under the finger" {
   expect tab.color_at(canvas(), across, down - 2.0) == TestColor { r: 255, g: 221, b: 51, a: 255 }
   expect tab.is_enabled("Undo")
 }
+
+test "they fit any window that's wider than it's high, from a small phone's up" {
+  set_time_limit(120s)
+  width = each(640, 740, 800, 801, 932, 1280)
+  height = min(each(300, 360, 430, 500, 501, 600, 720), width - 1)
+  expect_studio_fits(width, height)
+}

@@ -58,6 +58,8 @@ The proofs are about the rules in site/src/rules, and cover calls that return. T
 
 **Dry out leaves a blank picture.** It's proved to leave no puddle, hanging drop, banana or count of falls. A probe that's in mid-gallop may still fall afterward.
 
+**The picture fits a phone that's held sideways.** All of the sky and the ground show without scrolling, beside the four tools and Undo. That's only tested, in windows from 640 by 300 up.
+
 The decoy, the bananas, the collisions, the figures in the captions, their line breaks, the keeping of typed words and the saving of the front page are only tested.
 
 ## The code

@@ -85,3 +85,18 @@ figcaption b { margin-right: 0.4rem; color: #a33c0a; font-size: 0.8rem; letter-s
   /* The controls are below the bulletin here, and mustn't jump as it changes. */
   figcaption { height: 3lh; font-size: 0.95rem; }
 }
+
+/* A phone that's held sideways has no height to spare, so the title goes over the tools. */
+@media (min-width: 34rem) and (orientation: landscape) and ((max-width: 50rem) or (max-height: 31.25rem)) {
+  main {
+    grid-template-columns: minmax(0, calc((100svh - 1rem) * 1120 / 784)) 13rem;
+    grid-template-rows: auto 1fr;
+    gap: 0.4rem 0.75rem;
+    padding: 0.5rem;
+  }
+
+  figure { grid-area: 1 / 1 / 3; }
+  main > header { grid-column: 2; }
+  main > header p { display: none; }
+  h1 { font-size: 1.2rem; }
+}

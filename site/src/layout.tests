@@ -34,6 +34,7 @@ test "the picture, the tools and Undo fit a phone that's held sideways" {
 test "on such a phone, a banana at the bottom edge appears under the finger" {
   (width, height) = each((844, 390), (667, 375))
   tab = open_phone(width, height)
+  tab.tap("Banana")
   (across, down) = on_screen(tab, 560, 590)
   expect tab.bounding_box(canvas()).y + down < F64(height)
   wait(250ms)

@@ -1,4 +1,4 @@
-section { display: grid; gap: 0.5rem; }
+section { display: grid; gap: 0.5rem; container-type: inline-size; }
 
 .tools, .edits { display: flex; gap: 0.25rem; }
 
@@ -12,3 +12,15 @@ section { display: grid; gap: 0.5rem; }
 
 label { display: flex; align-items: center; gap: 0.75rem; white-space: nowrap; }
 input { flex: 1; min-width: 0; }
+
+/* The column is this narrow on a phone that's held sideways. */
+@container (max-width: 15rem) {
+  .tools { display: grid; grid-template-columns: auto auto; }
+  .tools button { flex-direction: row; gap: 0.3rem; padding-block: 0.5rem; }
+  .tools :global(svg) { width: 1.2rem; height: 1.2rem; }
+  .edits { flex-wrap: wrap; }
+  .edits button { font-size: 0.75rem; }
+
+  /* Down here, it can take as many lines as it likes without moving Undo. */
+  .advice { order: 1; }
+}

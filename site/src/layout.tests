@@ -13,8 +13,7 @@ fn open_phone(width: Int, height: Int) -> BrowserTab {
   tab
 }
 
-fn expect_studio_fits(width: Int, height: Int) {
-  tab = open_phone(width, height)
+fn expect_studio_fits(tab: BrowserTab, width: Int, height: Int) {
   for target in [canvas(), "Drizzle", "Shower", "Downpour", "Banana", "Undo"] {
     box = tab.bounding_box(target)
     expect box.x >= 0.0 and box.x + box.width <= F64(width)
@@ -28,7 +27,7 @@ fn expect_studio_fits(width: Int, height: Int) {
 
 test "the picture, the tools and Undo fit a phone that's held sideways" {
   (width, height) = each((844, 390), (667, 375))
-  expect_studio_fits(width, height)
+  expect_studio_fits(open_phone(width, height), width, height)
 }
 
 test "on such a phone, a banana at the bottom edge appears under the finger" {
@@ -49,6 +48,10 @@ test "on such a phone, a banana at the bottom edge appears under the finger" {
 test "they fit any window that's wider than it's high, from a small phone's up" {
   set_time_limit(120s)
   width = each(640, 740, 800, 801, 932, 1280)
-  height = min(each(300, 360, 430, 500, 501, 600, 720), width - 1)
-  expect_studio_fits(width, height)
+  tab = open_phone(width, 300)
+  for tallest in [300, 360, 430, 500, 501, 600, 720] {
+    height = min(tallest, width - 1)
+    tab.resize(width, height)
+    expect_studio_fits(tab, width, height)
+  }
 }

@@ -12,12 +12,6 @@ It's written in Stet, whose pages are experimental. It has only been tried in Ch
 
 To time Undo after very long strokes, run `stet build && SITE=site/tmp/site slow/prompt_undo.mjs`.
 
-## Open questions
-
-- Should each tab have a picture of its own? They share one, so Dry out in one tab clears them all, and only that tab can undo it.
-- Should the history outlast a reload? It doesn't, so a picture that's been dried out is then gone.
-- Should a probe that falls on wet ground blot it dry? It only blocks new rain, so on a lake it leaves no mark.
-
 ## Using it
 
 - **Drag across the ground** with Drizzle, Shower or Downpour. Hold still to make a lake. From the keyboard, Tab to the picture, steer with the arrows and hold Space. Shift makes the steps small.
@@ -26,7 +20,7 @@ To time Undo after very long strokes, run `stet build && SITE=site/tmp/site slow
 - **Undo** plays the latest stroke backward, and Redo plays it forward. Dry out clears the picture, the bananas and the counts of falls, and can be undone too.
 - **Make the front page** saves a PNG with a headline and a caption, which you can rewrite. It shows the ground as it will be once the last drop is down. The latest headline and caption that you typed are kept between visits, and come round again if you spin past them.
 
-A first visit opens with a stroke that draws itself, unless the device asks for reduced motion. The browser keeps the puddles and the counts of falls between visits, but not the history. Rain that's in the air lands at once when the tab is hidden, closed or reloaded, so it's kept too. Tabs share one picture: each takes in what the others draw or dry out, and can't undo past that.
+A first visit opens with a stroke that draws itself, unless the device asks for reduced motion. The browser keeps the puddles and the counts of falls between visits. History ends with the visit, so a picture that's been dried out is gone after a reload. Rain that's in the air lands at once when the tab is hidden, closed or reloaded, so it's kept too. Tabs share one picture: each takes in what the others draw or dry out, and can't undo past that. So Dry out in one tab clears them all, and only that tab can undo it.
 
 ## Its rules
 
@@ -40,7 +34,7 @@ The proofs are about the rules in site/src/rules, and cover calls that return. T
 - Proved: a cloud that isn't held still doesn't drip, and nothing is owed for the wait.
 - Only tested: telling when it's held still, the rate of its drips, and that each pass lays an even coat, even from an unsteady hand.
 
-**Each silhouette matches the pose that blocked the drops.** One figure is both painted and held up against the rain. A probe blocks only new rain, so one that falls on wet ground leaves a paler shape and not a dry one. One that's late falls short, so as not to be moving when the rain lands, and any banana that it was after waits for the next.
+**Each silhouette matches the pose that blocked the drops.** One figure is both painted and held up against the rain. A probe only blocks new rain, and never blots wet ground dry. So on wet ground it leaves a paler shape, and on a full lake no mark. One that's late falls short, so as not to be moving when the rain lands, and any banana that it was after waits for the next.
 - Proved: in each tick, a hollow under a probe's figure gets no rain. Whenever a drop lands near a probe, that probe has already finished falling, and doesn't move. It then keeps still for as long as any drop hangs near it, even if another probe runs into it.
 - Proved too: "near" takes in every splash that could touch a probe, from any size of cloud, provided that its figure reaches no more than 120 units from its hips.
 - Checked at run time: that rain which enters the world hangs for longer than a fall takes and splashes no further than a probe allows for, and that a new world has no probe in mid-fall. A cloud's drops are proved to hang that long and be that narrow.
@@ -64,7 +58,7 @@ The decoy, the bananas, the collisions, the figures in the captions, their line 
 
 ## The code
 
-- site/src/rules has the world, with no vars or views. Start at world.stet.
+- site/src/rules has the world, with no vars or views. Start at world.stet. Undo is in history.stet, which records each step with film.stet, for reel.stet to play.
 - site/src/paint draws it on a canvas. Only about a thousand hanging drops are painted at once, though all of them land.
 - site/src/studio.stet has the page's state, and the files beside it have the views.
 

@@ -15,12 +15,15 @@ To time Undo after very long strokes, run `stet build && SITE=site/tmp/site slow
 ## Using it
 
 - **Drag across the ground** with Drizzle, Shower or Downpour. Hold still to make a lake. From the keyboard, Tab to the picture, steer with the arrows and hold Space. Shift makes the steps small.
-- **Use a decoy.** Probes run to the oldest rain in the sky, and drizzle hangs longest.
-- **Drop a banana,** and the nearest probe that's on its feet ends up on its head there. It waits twelve seconds for you to rain on it. Five along the bottom edge make a border of legs.
+- **Dry the ground** with the Sunbeam, down to a tone: Gray is 75 measures, Pale is 20 and Dry is 0. It shares the clouds' size, and choosing a tone takes up the Sunbeam.
+- **Make a shadow print.** Trip a probe on a lake, and dab a large Dry Sunbeam on it. Its shade stays black.
+- **Lay an even wash.** Cover the ground with overlapping Showers, let them land, and go over them with a Gray or Pale Sunbeam. The bands vanish, and dry silhouettes stay dry.
+- **Use a decoy.** Probes run to the oldest stroke in the sky, whether it's rain or light, and drizzle hangs longest.
+- **Drop a banana,** and the nearest probe that's on its feet ends up on its head there. It waits twelve seconds for you to rain or shine on it. Five along the bottom edge make a border of legs.
 - **Undo** plays the latest stroke backward, and Redo plays it forward. Dry out clears the picture, the bananas and the counts of falls, and can be undone too.
-- **Make the front page** saves a PNG with a headline and a caption, which you can rewrite. It shows the ground as it will be once the last drop is down. The latest headline and caption that you typed are kept between visits, and come round again if you spin past them.
+- **Make the front page** saves a PNG with a headline and a caption, which you can rewrite. It shows the ground as it will be once all rain and light have arrived. The latest headline and caption that you typed are kept between visits, and come round again if you spin past them.
 
-A first visit opens with a stroke that draws itself, unless the device asks for reduced motion. The browser keeps the puddles and the counts of falls between visits. History ends with the visit, so a picture that's been dried out is gone after a reload. Rain that's in the air lands at once when the tab is hidden, closed or reloaded, so it's kept too. Tabs share one picture: each takes in what the others draw or dry out, and can't undo past that. So Dry out in one tab clears them all, and only that tab can undo it.
+A first visit opens with a stroke that draws itself, unless the device asks for reduced motion. The browser keeps the puddles and the counts of falls between visits. History ends with the visit, so a picture that's been dried out is gone after a reload. Rain and light that are in the air come down at once, in their proper order, when the tab is hidden, closed or reloaded, so they're kept too. Tabs share one picture: each takes in what the others draw or dry out, and can't undo past that. So Dry out in one tab clears them all, and only that tab can undo it.
 
 ## Its rules
 
@@ -34,13 +37,17 @@ The proofs are about the rules in site/src/rules, and cover calls that return. T
 - Proved: a cloud that isn't held still doesn't drip, and nothing is owed for the wait.
 - Only tested: telling when it's held still, the rate of its drips, and that each pass lays an even coat, even from an unsteady hand.
 
-**Each silhouette matches the pose that blocked the drops.** One figure is both painted and held up against the rain. A probe only blocks new rain, and never blots wet ground dry. So on wet ground it leaves a paler shape, and on a full lake no mark. One that's late falls short, so as not to be moving when the rain lands, and any banana that it was after waits for the next.
+**Light dries a hollow to its tone, and no further.** A Sunbeam lights the hollows within its size of its path, give or take 5 units, and keeps the tone and size that it began with. Each part of the stroke hangs as glints for five to five and a half seconds. Holding still sends no more light, but coming back to ground that the beam had left does. Rain and light take effect in the order that they arrive, and in a tie the rain is first. Light never adds rain, and never changes a hollow that's unlit or shaded.
+
+**Probes make for spots where they'd lie whole in the picture,** if the stroke has any. Bananas place them anywhere.
+
+**Each silhouette, dark or dry, matches the pose that blocked the light or the drops.** One figure is both painted and held up against the rain. A probe only blocks new rain, and never blots wet ground dry. So on wet ground it leaves a paler shape, and on a full lake no mark. One that's late falls short, so as not to be moving when the rain lands, and any banana that it was after waits for the next.
 - Proved: in each tick, a hollow under a probe's figure gets no rain. Whenever a drop lands near a probe, that probe has already finished falling, and doesn't move. It then keeps still for as long as any drop hangs near it, even if another probe runs into it.
 - Proved too: "near" takes in every splash that could touch a probe, from any size of cloud, provided that its figure reaches no more than 120 units from its hips.
 - Checked at run time: that rain which enters the world hangs for longer than a fall takes and splashes no further than a probe allows for, and that a new world has no probe in mid-fall. A cloud's drops are proved to hang that long and be that narrow.
 - Only tested: that no pose reaches past those 120 units, which points a figure covers, and that they're the ones that are painted. It's also only tested that probes get under the rain at all, and that they get up and go home afterward.
 
-**Undo restores every puddle and probe exactly.** It goes back to the moment when the stroke began, so earlier rain that was hanging then falls again.
+**Undo restores every puddle and probe exactly.** It goes back to the moment when the stroke began, so earlier rain or light that was hanging then comes down again.
 - Proved: Undo brings back the whole world as it was when the latest stroke began, and drawing or waiting never alters such a moment. Redo puts back all that Undo took, even after a wait.
 
 **Its film begins within half a second,** as does Redo's, and never stalls the page for longer. It's worked out again a short shot at a time, as it plays. A stroke that took up to eight seconds to draw is shown whole. A longer one is still one step, but its film may cut from after those eight seconds to before the stroke's end. So it still has the last of the rain going back up, and the probes getting back on their feet.
@@ -48,11 +55,11 @@ The proofs are about the rules in site/src/rules, and cover calls that return. T
 - Checked at run time: that the finished picture is no earlier than the stroke's start.
 - Only tested: that each frame really happened, where a film is cut, that an ordinary stroke stores just one copy of the world, and that the page plays the film backward for Undo and forward for Redo. The half second is timed by scripts, in Chromium on a desktop's processor.
 
-**The picture is kept between visits.** It's proved that the record which is made of a picture gives back every puddle. It's proved too that merging another tab's change keeps the rain that each has added, up to the brim. Storing that record, doing so as the page is left, noticing another tab's change and the counts of falls are only tested. A browser that crashes can lose its latest saves, and if two tabs save within a few milliseconds, one of those saves may be lost.
+**The picture is kept between visits.** If two tabs dry a hollow before hearing from each other, it keeps the lesser amount. If one dries it while the other rains, that rain goes on top of what was left. It's proved that the record which is made of a picture gives back every puddle. It's proved too that merging another tab's change keeps the rain that each has added, up to the brim. Storing that record, doing so as the page is left, noticing another tab's change and the counts of falls are only tested. A browser that crashes can lose its latest saves, and if two tabs save within a few milliseconds, one of those saves may be lost.
 
 **Dry out leaves a blank picture.** It's proved to leave no puddle, hanging drop, banana or count of falls. A probe that's in mid-gallop may still fall afterward.
 
-**The picture fits a phone that's held sideways.** All of the sky and the ground show without scrolling, beside the four tools and Undo. That's only tested, in windows from 640 by 300 up.
+**The picture fits a phone that's held sideways.** All of the sky and the ground show without scrolling, beside the five tools, the tones and Undo. That's only tested, in windows from 640 by 300 up.
 
 The decoy, the bananas, the collisions, the figures in the captions, their line breaks, the keeping of typed words and the saving of the front page are only tested.
 

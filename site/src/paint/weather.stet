@@ -25,7 +25,10 @@ fn height_of(drop: Drop, tick: Int) -> F64 {
 }
 
 fn size_of(drop: Drop) -> F64 {
-  (1.0 + F64(drop.spread) * 0.1) * F64(drop.weight).sqrt().sqrt()
+  match drop.load {
+    :rain(weight) => (1.0 + F64(drop.spread) * 0.1) * F64(weight).sqrt().sqrt()
+    :light(_) => 6.0 + F64(drop.spread) * 0.2
+  }
 }
 
 // A wild scribble can put many thousands of drops in the air. They all land, but only about

@@ -150,7 +150,7 @@ fn Cloud.release(edit self, point: Vector, tick: Int) -> Drop {
     x: i16(point.x.round().to_int_clamped()),
     y: i16(point.y.round().to_int_clamped()),
     spread: @brush.spread(),
-    weight: @brush.rain.weight,
+    load: :rain(@brush.rain.weight),
     born: tick,
     lands: tick + @brush.rain.hang_seconds * ticks_per_second + @rng.below(ticks_per_second / 2),
     stroke: @stroke,

@@ -1,5 +1,5 @@
 fn drop_at(x: i16, y: i16, lands: Int = 300, stroke: Int = 0) -> Drop {
-  Drop { x, y, spread: 10, weight: 10, born: 0, lands, stroke }
+  Drop { x, y, spread: 10, load: :rain(10), born: 0, lands, stroke }
 }
 
 test "the next landing ignores rain that's elsewhere" {

@@ -64,8 +64,17 @@ pub fn hollows_around(x: i16, y: i16, reach: u8) -> List<Hollow> {
 
 pub fn share_of(drop: Drop, hollow: Hollow) -> Int { drop.share_at(x_of(hollow), y_of(hollow)) }
 
+pub fn ceiling_of(drop: Drop, hollow: Hollow) -> u8 { drop.ceiling_at(x_of(hollow), y_of(hollow)) }
+
+pub fn is_lit(drop: Drop, hollow: Hollow) -> Bool { ceiling_of(drop, hollow) < capacity }
+
+// Whether a drop would wet or dry a hollow, with nothing in its way.
+pub fn reaches(drop: Drop, hollow: Hollow) -> Bool {
+  share_of(drop, hollow) > 0 or is_lit(drop, hollow)
+}
+
 pub proof fn a_splash_is_round(drop: Drop, hollow: Hollow) {
-  require share_of(drop, hollow) > 0
+  require reaches(drop, hollow)
   claim drop.spot().distance_to(center_of(hollow)) <= F64(drop.spread)
 }
 
@@ -100,6 +109,7 @@ pub fn Ground.catch_drop(edit self, drop: Drop, figures: [Figure]) {
     @levels[hollow] == level_after(old @levels[hollow], hollow, drop, figures)
   }
 
+  if drop.is_glint() { return }
   nearby = hollows_around(drop.x, drop.y, drop.spread)
   for done, hollow in nearby {
     invariant every other in 0..hollow_count {
@@ -129,6 +139,65 @@ pub fn Ground.catch_drops(edit self, drops: [Drop], figures: [Figure]) {
 pub spec fn level_after_all(level: u8, hollow: Hollow, drops: [Drop], figures: [Figure]) -> Int {
   if is_sheltered(hollow, figures) { return level }
   min(drops.sum(drop => share_of(drop, hollow)) + level, capacity)
+}
+
+// Dries what a glint lights, wherever the figures don't shade it.
+fn Ground.catch_glint(edit self, glint: Drop, figures: [Figure]) {
+  claim every hollow in 0..hollow_count {
+    @levels[hollow] == level_under(old @levels[hollow], hollow, glint, figures)
+  }
+
+  if not glint.is_glint() { return }
+  nearby = hollows_around(glint.x, glint.y, glint.spread)
+  for done, hollow in nearby {
+    invariant every other in 0..hollow_count {
+      if nearby[..done].has(other) {
+        @levels[other] == level_under(old @levels[other], other, glint, figures)
+      } else {
+        @levels[other] == old @levels[other]
+      }
+    }
+
+    ceiling = ceiling_of(glint, hollow)
+    if @levels[hollow] > ceiling and not is_sheltered(hollow, figures) { @levels[hollow] = ceiling }
+  }
+}
+
+spec fn level_under(level: u8, hollow: Hollow, glint: Drop, figures: [Figure]) -> Int {
+  if is_sheltered(hollow, figures) { level } else { min(level, ceiling_of(glint, hollow)) }
+}
+
+// Lets the glints among these drops arrive.
+pub fn Ground.catch_light(edit self, drops: [Drop], figures: [Figure]) {
+  claim every hollow in 0..hollow_count {
+    is_dried(old @levels[hollow], @levels[hollow], hollow, drops, figures)
+  }
+
+  for drop in drops { @catch_glint(drop, figures) }
+}
+
+// A hollow in a figure's shade keeps all its rain. Any other drops to exactly the palest tone that
+// lights it, if it held more.
+pub spec fn is_dried(
+  before: Int,
+  after: Int,
+  hollow: Hollow,
+  drops: [Drop],
+  figures: [Figure],
+) -> Bool {
+  if is_sheltered(hollow, figures) { return after == before }
+  after <= before
+    and (every drop in drops { after <= ceiling_of(drop, hollow) })
+    and (after == before or any drop in drops { after == ceiling_of(drop, hollow) })
+}
+
+// No hollow has lost rain, unless one of these drops lights it, and then it still has that tone.
+pub spec fn only_light_dries(before: Ground, after: Ground, drops: [Drop]) -> Bool {
+  every hollow in 0..hollow_count {
+    after.levels[hollow] >= before.levels[hollow] or any drop in drops {
+      is_lit(drop, hollow) and after.levels[hollow] >= ceiling_of(drop, hollow)
+    }
+  }
 }
 
 // Adds and takes away the rain that turned `before` into `after`.

@@ -1,5 +1,6 @@
 // The world, and the strokes that led to it.
 import ./film { Shot, Take, runs_between }
+import ./ground { only_light_dries }
 import ./world { Deed, World }
 
 type Undone { stroke: Take, after: World }
@@ -65,10 +66,10 @@ pub fn History.step(edit self) {
   if not @world.is_at_rest() { @pass_tick() }
 }
 
-// Skips ahead to when the last drop has landed.
+// Skips ahead to when the last drop of rain or light has landed.
 pub fn History.finish_rain(edit self) {
   claim @world.sky.is_empty()
-  claim every hollow, level in old @world.ground.levels { @world.ground.levels[hollow] >= level }
+  claim only_light_dries(old @world.ground, @world.ground, old @world.sky)
   claim has_only_waited(old self, self)
 
   while not @world.sky.is_empty() { @pass_tick() }

@@ -1,7 +1,7 @@
 import random
 
 fn rain_at(x: i16, y: i16, lands: Int) -> List<Drop> {
-  [Drop { x, y, spread: 20, weight: 30, born: 0, lands, stroke: 0 }]
+  [Drop { x, y, spread: 20, load: :rain(30), born: 0, lands, stroke: 0 }]
 }
 
 // Sends a probe after one drop, and gives its state at each tick.
@@ -32,7 +32,7 @@ test "a probe that comes too late still goes home" (seed: u8) {
 
 test "a probe overshoots on a lake, and falls" {
   var lake = Ground()
-  lake.catch_drop(Drop { ..rain_at(560, 400, 0)[0], spread: 255, weight: 255 }, [])
+  lake.catch_drop(Drop { ..rain_at(560, 400, 0)[0], spread: 255, load: :rain(255) }, [])
   sky = rain_at(560, 350, 300)
   (on_sand, on_lake) = (errand(:major, sky, 1), errand(:major, sky, 1, ground: lake))
   expect on_lake[300].last_mishap?.cause == :lake and on_sand[300].last_mishap?.cause != :lake

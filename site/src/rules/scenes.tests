@@ -3,12 +3,18 @@ import ./cloud { Brush, Cloud, Radius, Rain }
 import ./crew { Crew }
 import ./drop { Drop }
 import ./film { Shot }
-import ./ground { Ground }
+import ./ground { Ground, hollow_count }
 import ./reel { Direction, Reel }
 import ./vector { Vector }
 import ./world { World }
 
 pub fn dry_world(seed: Int) -> World { World(Ground(), Crew(seed)) }
+
+pub fn wet_ground(level: u8) -> Ground {
+  Ground.from_levels(List.filled(hollow_count, level)) else panic("it has every hollow")
+}
+
+pub fn wet_world(seed: Int, level: u8 = 255) -> World { World(wet_ground(level), Crew(seed)) }
 
 // The drops of a straight stroke that's drawn in an instant.
 pub fn stroke(rain: Rain, radius: Radius, from: Vector, to: Vector, tick: Int) -> List<Drop> {

@@ -3,18 +3,18 @@
 import ./anatomy { longest_reach }
 import ./drop { Drop, widest_spread }
 import ./forecast { is_near }
-import ./ground { Hollow, center_of, share_of }
+import ./ground { Hollow, center_of, reaches }
 import ./probe { Probe, splash_range }
 import ./vector { Vector }
 
 pub proof fn a_probe_only_blocks_drops_that_are_near(probe: Probe, drop: Drop, hollow: Hollow) {
   require drop.spread <= widest_spread and probe.figure().reach <= longest_reach
-  claim if share_of(drop, hollow) > 0 and probe.figure().covers(center_of(hollow)) {
+  claim if reaches(drop, hollow) and probe.figure().covers(center_of(hollow)) {
     is_near(drop, probe.stance.hips, splash_range)
   }
 
   (hips, center) = (probe.stance.hips, center_of(hollow))
-  if share_of(drop, hollow) > 0 and probe.figure().covers(center) {
+  if reaches(drop, hollow) and probe.figure().covers(center) {
     prove hips.distance_to(center) <= longest_reach
     ground.a_splash_is_round(drop, hollow)
     reach_and_spread_are_in_range(hips, center, drop.spot())

@@ -4,7 +4,10 @@ import ./vector { xy }
 
 fn wet(edit world: World, spread: u8, weight: u8) {
   var picture = world.ground
-  picture.catch_drop(Drop { x: 562, y: 298, spread, weight, born: 0, lands: 0, stroke: 0 }, [])
+  picture.catch_drop(
+    Drop { x: 562, y: 298, spread, load: :rain(weight), born: 0, lands: 0, stroke: 0 },
+    [],
+  )
   world = World(picture, world.crew)
 }
 

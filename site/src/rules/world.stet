@@ -4,9 +4,9 @@ import ./drop { Drop, widest_spread }
 import ./forecast { in_view }
 import ./probe { tumble_ticks }
 import ./vector { Vector, xy }
-import ./ground { Ground, hollow_count, level_after_all }
+import ./ground { Ground, hollow_count, is_dried, is_sheltered, level_after_all, only_light_dries }
 
-// Something that the artist does.
+// Something that the artist does. A sunbeam rains glints.
 pub type Deed = rain(List<Drop>) | peel(Vector) | dry_out
 
 // A peel is in `unclaimed_peels` until a probe goes after it, and then it's in that probe's
@@ -75,14 +75,24 @@ pub fn World.step(edit self) {
   // A drop hangs until its time, and then it's gone.
   claim @sky == (old @sky).filter(drop => drop.lands > @tick)
 
-  // A hollow under a probe gets nothing, and any other gets all that's due, up to its brim.
+  // A hollow in the open gets all the rain that's due, up to its brim, and then all the light.
   claim every hollow in 0..hollow_count {
-    @ground.levels[hollow]
-      == level_after_all(old @ground.levels[hollow], hollow, due, @crew.figures())
+    wetted = level_after_all(old @ground.levels[hollow], hollow, due, @crew.figures())
+    is_dried(wetted, @ground.levels[hollow], hollow, due, @crew.figures())
   }
 
-  // Neither time nor a probe ever takes away what has been drawn.
-  claim every hollow in 0..hollow_count { @ground.levels[hollow] >= old @ground.levels[hollow] }
+  // Neither time, rain nor a probe ever takes away what has been drawn.
+  claim only_light_dries(old @ground, @ground, old @sky)
+
+  // Nothing changes under a probe, and light never adds rain.
+  claim every hollow in 0..hollow_count {
+    (before, after) = (old @ground.levels[hollow], @ground.levels[hollow])
+    if is_sheltered(hollow, @crew.figures()) {
+      after == before
+    } else if due.all(drop => drop.is_glint()) {
+      after <= before
+    }
+  }
 
   // Nothing makes a fallen probe stir, from the first drop of a shower to the last.
   claim have_kept_still(old @crew.probes, @crew.probes, old @sky, @tick)
@@ -101,7 +111,9 @@ pub fn World.step(edit self) {
   landing = @sky.filter(drop => drop.lands <= @tick)
   if landing.is_empty() { return }
   @sky.retain(drop => drop.lands > @tick)
-  @ground.catch_drops(landing, @crew.figures())
+  figures = @crew.figures()
+  @ground.catch_drops(landing, figures)
+  @ground.catch_light(landing, figures)
 }
 
 // The peels whose probes the rain has knocked down on their way. `chased` has the one that each
@@ -116,10 +128,10 @@ fn missed_peels(chased: [Vector?], crew: Crew) -> List<Vector> {
   missed
 }
 
-// The world as it will be once the last drop has landed.
+// The world as it will be once the last drop of rain or light has landed.
 pub fn World.after_the_rain(self) -> World {
   claim result.sky.is_empty()
-  claim every hollow in 0..hollow_count { result.ground.levels[hollow] >= @ground.levels[hollow] }
+  claim only_light_dries(@ground, result.ground, @sky)
 
   var later = self
   while not later.sky.is_empty() { later.step() }

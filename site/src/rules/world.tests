@@ -1,8 +1,9 @@
 import random
 import ./cloud { Brush, Cloud, Radius, Rain }
+import ./drop { Load }
 import ./ground { center_of, hollows_around, share_of }
 import ./probe { Probe }
-import ./scenes { dry_world, run_for, stroke }
+import ./scenes { dry_world, run_for, stroke, wet_world }
 import ./vector { xy }
 
 // What the drops would leave if there were no probes.
@@ -167,7 +168,7 @@ test "a peel waits for another probe if rain knocks down the one that was after 
   peel = xy(200, 560)
   world.apply(:peel(peel))
   world.apply(:rain([
-    Drop { x: 200, y: 300, spread: 20, weight: 30, born: 0, lands: 60, stroke: 0 },
+    Drop { x: 200, y: 300, spread: 20, load: :rain(30), born: 0, lands: 60, stroke: 0 },
   ]))
   run_for(edit world, 60)
   expect world.crew.probes[0].last_mishap?.cause == :looking_up and world.peels() == [peel]
@@ -187,4 +188,18 @@ test "falls that were added or struck out elsewhere count here too" {
   ours = with_falls([2, 3, 5, 2, 0])
   merged = ours.with_change(with_falls([2, 2, 2, 2, 2]), with_falls([4, 2, 3, 0, 0]))
   expect merged.crew.probes.map(probe => probe.falls) == [4, 3, 6, 0, 0]
+}
+
+// It hangs over the first hollow, in a corner that no probe gets to in time.
+fn in_the_corner(load: Load, lands: Int) -> Drop {
+  Drop { x: 2, y: 2, spread: 10, load, born: 0, lands, stroke: 0 }
+}
+
+test "rain and light take effect as they arrive, and in a tie the rain is first" {
+  (rain_lands, left) = each((39, 75), (40, 75), (41, 105))
+  var drops: List<Drop> = [in_the_corner(:light(75), 40), in_the_corner(:rain(30), rain_lands)]
+  if each(false, true) { drops.reverse() }
+  var world = wet_world(1, level: 200)
+  world.apply(:rain(drops))
+  expect world.after_the_rain().ground.levels[0] == left
 }

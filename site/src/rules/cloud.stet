@@ -18,10 +18,10 @@ pub type Radius = Int where smallest_radius <= it <= largest_radius
 pub data Brush { rain: Rain, radius: Radius }
 
 // A small cloud has small drops, so that it can draw a fine line.
-fn Brush.spread(self) -> u8 { u8(7 + @radius / 5) }
+pub fn spread_of(radius: Radius) -> u8 { u8(7 + radius / 5) }
 
 // At this spacing, the splashes add up to an almost level coat.
-fn Brush.spacing(self) -> F64 { F64(@spread()) * 0.75 }
+fn Brush.spacing(self) -> F64 { F64(spread_of(@radius)) * 0.75 }
 
 // A cloud is held still once it has stayed this long within `tremble` of where it stopped.
 const ticks_to_settle = ticks_per_second / 2
@@ -35,7 +35,7 @@ const lattice_angle = 31.7
 
 // No hand is steady, so ground at a cloud's rim keeps slipping out from under it and back. The
 // cloud has only left a point once it's this far clear.
-const wobble = 10.0
+pub const wobble = 10.0
 
 const golden_angle = 137.507764
 const silver_ratio = 2.41421356
@@ -146,10 +146,11 @@ fn Cloud.lattice_span(self, from: F64, to: F64) -> (Int, Int) {
 }
 
 fn Cloud.release(edit self, point: Vector, tick: Int) -> Drop {
+  (x, y) = point.rounded()
   Drop {
-    x: i16(point.x.round().to_int_clamped()),
-    y: i16(point.y.round().to_int_clamped()),
-    spread: @brush.spread(),
+    x,
+    y,
+    spread: spread_of(@brush.radius),
     load: :rain(@brush.rain.weight),
     born: tick,
     lands: tick + @brush.rain.hang_seconds * ticks_per_second + @rng.below(ticks_per_second / 2),

@@ -1,5 +1,6 @@
 import random
 import ./ground { Ground, center_of }
+import ./scenes { glide }
 
 // Draws from (100, 300) to (700, 300), and gives the levels along the middle of that stroke.
 fn shading(brush: Brush, moves: Int) -> List<Int> {
@@ -99,12 +100,6 @@ fn rain_along(brush: Brush, path: [Vector], seed: Int) -> List<Drop> {
   }
 
   drops
-}
-
-// Where a steady hand is at each tick. `speed` is in units a second.
-fn glide(from: Vector, to: Vector, speed: F64) -> List<Vector> {
-  ticks = (from.distance_to(to) / speed * 60.0).ceil().to_int_clamped()
-  List.filled_by(ticks, tick => from + (to - from).with_length(speed * F64(tick) / 60.0)) + [to]
 }
 
 // What the drops leave in each hollow that's within `reach` of a line.

@@ -5,6 +5,7 @@ import ./drop { Drop }
 import ./film { Shot }
 import ./ground { Ground, hollow_count }
 import ./reel { Direction, Reel }
+import ./sunbeam { Sunbeam, Tone }
 import ./vector { Vector }
 import ./world { World }
 
@@ -22,6 +23,19 @@ pub fn stroke(rain: Rain, radius: Radius, from: Vector, to: Vector, tick: Int) -
   var drops = cloud.move_to(from, tick)
   drops.append(cloud.move_to(to, tick))
   drops
+}
+
+// Where a steady hand is at each tick. `speed` is in units a second.
+pub fn glide(from: Vector, to: Vector, speed: F64) -> List<Vector> {
+  ticks = (from.distance_to(to) / speed * 60.0).ceil().to_int_clamped()
+  List.filled_by(ticks, tick => from + (to - from).with_length(speed * F64(tick) / 60.0)) + [to]
+}
+
+// The glints of a sunbeam that spends a tick at each point in turn, from the tick `start`.
+pub fn light_along(tone: Tone, radius: Radius, path: [Vector], start: Int = 0) -> List<Drop> {
+  var beam = Sunbeam(tone, radius, start, 1), glints = List<Drop>()
+  for done, point in path { glints.append(beam.move_to(point, start + done)) }
+  glints
 }
 
 pub fn run_for(edit world: World, ticks: Int) {

@@ -42,6 +42,15 @@ pub fn run_for(edit world: World, ticks: Int) {
   for _ in 0..ticks { world.step() }
 }
 
+// Releases each drop in the tick that it was born, as the page does.
+pub fn draw(edit world: World, drops: [Drop]) {
+  last = drops.last() else return
+  for tick in world.tick..=last.born {
+    world.apply(:rain(drops.filter(drop => drop.born == tick)))
+    world.step()
+  }
+}
+
 // Plays a film through, and gives each frame that shows.
 pub fn frames_of(film: List<Shot>, direction: Direction) -> List<World> {
   var reel = Reel(film, direction), frames = List<World>()

@@ -1,9 +1,10 @@
 import random
 import ./cloud { Brush, Cloud, Radius, Rain }
 import ./drop { Load }
-import ./ground { center_of, hollows_around, share_of }
+import ./ground { center_of, hollows_around, reaches }
 import ./probe { Probe }
-import ./scenes { dry_world, run_for, stroke, wet_world }
+import ./scenes { dry_world, light_along, run_for, stroke, wet_world }
+import ./sunbeam { Tone }
 import ./vector { xy }
 
 // What the drops would leave if there were no probes.
@@ -116,7 +117,7 @@ fn is_splashed(probe: Probe, drops: [Drop]) -> Bool {
   figure = probe.figure()
   drops.any(drop => {
     hollows_around(drop.x, drop.y, drop.spread)
-      .any(hollow => share_of(drop, hollow) > 0 and figure.covers(center_of(hollow)))
+      .any(hollow => reaches(drop, hollow) and figure.covers(center_of(hollow)))
   })
 }
 
@@ -133,7 +134,12 @@ fn step_crisply(edit world: World) {
 }
 
 // Where a gesture goes is left to the seed, since generated numbers would crowd into a corner.
-type Gesture = flick(Rain, Radius) | hold(Rain, Radius, ticks: u8) | peel | pause(ticks: u8)
+type Gesture =
+  | flick(Rain, Radius)
+  | hold(Rain, Radius, ticks: u8)
+  | shine(Tone, Radius)
+  | peel
+  | pause(ticks: u8)
 
 test "whatever is drawn, only a probe that lies still blocks rain" (
   gestures: List<Gesture>,
@@ -154,6 +160,8 @@ test "whatever is drawn, only a probe that lies still blocks rain" (
           step_crisply(edit world)
         }
       }
+      :shine(tone, radius) =>
+        world.apply(:rain(light_along(tone, radius, spots, start: world.tick)))
       :peel => world.apply(:peel(spots[0]))
       :pause(ticks) => for _ in 0..ticks { step_crisply(edit world) }
     }

@@ -208,17 +208,27 @@ pub fn Ground.take_in(edit self, before: Ground, after: Ground) {
   }
 
   for hollow in 0..hollow_count {
-    change = Int(after.levels[hollow]) - before.levels[hollow]
-    @levels[hollow] = u8((change + @levels[hollow]).clamp(0, capacity))
+    @levels[hollow] = merge(before.levels[hollow], @levels[hollow], after.levels[hollow])
   }
 }
 
+fn merge(was: u8, ours: u8, theirs: u8) -> u8 {
+  // No hollow ends up drier than both sides left it.
+  claim result >= min(ours, theirs)
+
+  if ours < was and theirs < was { return min(ours, theirs) }
+  u8(min(Int(ours) + theirs - was, capacity))
+}
+
 // If just one side changed a hollow, it's as that side left it. If both rained, it has all the
-// rain.
+// rain, and if both dried it, it has the lesser amount. One's rain goes on top of what the other
+// dried.
 spec fn keeps_both(was: Int, ours: Int, theirs: Int, merged: Int) -> Bool {
   if ours == was { return merged == theirs }
   if theirs == was { return merged == ours }
-  if ours > was and theirs > was { merged == min(ours + theirs - was, capacity) }
+  if ours > was { return merged == min(theirs + (ours - was), capacity) }
+  if theirs > was { return merged == min(ours + (theirs - was), capacity) }
+  merged == min(ours, theirs)
 }
 
 pub fn Ground.is_dry(self) -> Bool { @levels.all(level => level == 0) }

@@ -64,3 +64,12 @@ test "a figure's shade keeps all its rain" {
   expect ground.levels[target] == 200
   expect ground.levels.filter(level => level != 200) == [20, 20, 20, 20]
 }
+
+test "two dryings leave the lesser amount, and rain goes on top of a drying" {
+  (one, other, merged) = each((75, 75, 75), (75, 20, 20), (75, 230, 105), (0, 75, 0))
+  for (ours, theirs) in [(one, other), (other, one)] {
+    var ground = wet_ground(u8(ours))
+    ground.take_in(wet_ground(200), wet_ground(u8(theirs)))
+    expect ground == wet_ground(u8(merged))
+  }
+}

@@ -1,4 +1,5 @@
 // What a probe can tell by looking at the sky.
+import ./anatomy { longest_reach }
 import ./drop { Drop }
 import ./ground
 import ./vector { Vector, xy }
@@ -8,6 +9,9 @@ const elbow_room = 190.0
 
 // A probe wants to arrive this many ticks early.
 const head_start = 70.0
+
+// With its hips this far from the edge, a probe is whole in many poses, and nearly so in the rest.
+pub const usual_reach = 80.0
 
 // The tick at which rain next lands within `reach` of a point, or none if none is hanging there.
 pub fn next_landing(sky: [Drop], point: Vector, reach: F64) -> Int? {
@@ -31,19 +35,49 @@ pub fn is_near(drop: Drop, point: Vector, reach: F64) -> Bool {
 }
 
 // Chooses where to run. It's always under the oldest stroke that's still in the air, which is what
-// makes a decoy work. There it prefers a spot that it can reach in time, then one that's away from
-// those that are `taken`, and then one that's well inside the shower.
+// makes a decoy work. There it prefers a spot where it would lie whole in the picture, then one
+// that it can reach in time, then one that's away from those that are `taken`, and then one that's
+// well inside the shower.
 pub fn best_spot(sky: [Drop], tick: Int, from: Vector, speed: F64, taken: [Vector]) -> Vector? {
   oldest = try sky.min_by(drop => drop.stroke)
   shower = sky.filter(drop => drop.stroke == oldest.stroke)
-  best = try sample(shower, 40).max_by(drop => {
-    spot = drop.spot()
+  best = try sample(clear_of_edges(shower), 40).max_by(drop => {
+    spot = spot_under(drop)
     is_in_time = from.distance_to(spot) / speed + head_start <= F64(drop.lands - tick)
     room = min(taken.map(other => other.distance_to(spot)).min() else elbow_room, elbow_room)
     (is_in_time, room.to_int_clamped() / 50, shower.count(other => is_near(other, spot, 90)))
   })
 
-  in_view(best.spot())
+  in_view(spot_under(best))
+}
+
+// Where a probe would lie to catch a drop. Light is at full strength beyond the middles of its
+// outermost glints, so a probe takes the side of one that's away from the picture's edge.
+fn spot_under(drop: Drop) -> Vector {
+  spot = drop.spot()
+  if not drop.is_glint() { return spot }
+  whole = xy(
+    spot.x.clamp(longest_reach, F64(ground.width) - longest_reach),
+    spot.y.clamp(longest_reach, F64(ground.height) - longest_reach),
+  )
+
+  spread = F64(drop.spread)
+  if spot.distance_to(whole) <= spread { whole } else { spot + (whole - spot).with_length(spread) }
+}
+
+// The drops that a probe would lie whole under, or all of them if there are none.
+fn clear_of_edges(shower: [Drop]) -> List<Drop> {
+  for margin in [longest_reach, usual_reach] {
+    clear = shower.filter(drop => distance_to_edge(spot_under(drop)) >= margin)
+    if not clear.is_empty() { return clear }
+  }
+
+  shower
+}
+
+// It's negative for a point that's off the ground.
+fn distance_to_edge(point: Vector) -> F64 {
+  min(min(point.x, F64(ground.width) - point.x), min(point.y, F64(ground.height) - point.y))
 }
 
 // Picks about `count` drops from all through a shower.

@@ -1,3 +1,7 @@
+import ./cloud { Brush, Cloud }
+import ./scenes { draw, glide, light_along, wet_world }
+import ./world { World }
+
 fn drop_at(x: i16, y: i16, lands: Int = 300, stroke: Int = 0) -> Drop {
   Drop { x, y, spread: 10, load: :rain(10), born: 0, lands, stroke }
 }
@@ -18,4 +22,50 @@ test "a probe picks a spot of its own, if it can get there in time" {
   sky = [drop_at(100, 100), drop_at(900, 100)]
   expect best_spot(sky, 0, xy(100, 0), 6, [xy(110, 100)]) == xy(900, 100)
   expect best_spot(sky, 150, xy(100, 0), 6, [xy(110, 100)]) == xy(100, 100)
+}
+
+test "a probe would rather lie whole in a crowd than be cut off by any edge" {
+  (x, y) = each((560, 20), (560, 100), (560, 590), (30, 300), (1090, 300))
+  sky = List.filled(100, drop_at(i16(x), i16(y))) + [drop_at(800, 120)]
+  expect best_spot(sky, 0, xy(560, 0), 6, [xy(800, 120)]) == xy(800, 120)
+}
+
+test "a probe settles for lying nearly whole, or else for whatever the stroke has" {
+  expect best_spot([drop_at(500, 20), drop_at(900, 90)], 0, xy(500, 0), 6, [xy(900, 90)])
+    == xy(900, 90)
+  expect best_spot([drop_at(500, 20)], 0, xy(500, 0), 6, []) == xy(500, 20)
+}
+
+test "a probe goes to the far rim of a sunbeam on the horizon" {
+  spot = best_spot(light_along(:dry, 130, [xy(0, 0), xy(1120, 0)]), 0, xy(560, 0), 6, [])
+    else panic("it has a spot")
+  expect 120.0 <= spot.y <= 135.0
+}
+
+// A stroke of size 100 right across the ground, in one second.
+fn across(y: F64, is_light: Bool, seed: Int) -> List<Drop> {
+  path = glide(xy(0, y), xy(1120, y), 1120)
+  if is_light { return light_along(:dry, 100, path) }
+  var cloud = Cloud(Brush { rain: :shower, radius: 100 }, 0, seed), drops = List<Drop>()
+  for tick, point in path { drops.append(cloud.move_to(point, tick)) }
+  drops
+}
+
+// How many probes lie 80 or more from every edge as a stroke's last drops land.
+fn count_lying_inside(take world: World, drops: [Drop]) -> Int {
+  draw(edit world, drops)
+  world.after_the_rain().crew.probes.count(probe => {
+    hips = probe.stance.hips
+    probe.is_down() and 80.0 <= hips.x <= 1040.0 and 80.0 <= hips.y <= 520.0
+  })
+}
+
+test "under a stroke along the top, three probes in five lie well inside the picture" {
+  set_time_limit(120s)
+  (is_light, level) = (each(false, true), u8(each(0, 255)))
+  counts = List.filled_by(
+    40,
+    seed => count_lying_inside(wet_world(seed, level: level), across(80, is_light, seed)),
+  )
+  expect counts.sum() >= 120
 }

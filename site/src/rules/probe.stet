@@ -5,7 +5,7 @@ import ./anatomy { Stance, figure_of, hip_height }
 import ./cast { Character, repertoire }
 import ./drop { Drop }
 import ./figure { Figure }
-import ./forecast { in_view, is_near, next_landing }
+import ./forecast { in_view, is_near, next_landing, usual_reach }
 import ./ground { Ground }
 import ./pose { Fall, Pose }
 import ./vector { Vector, xy }
@@ -282,8 +282,16 @@ fn Probe.run_toward(edit self, goal: Vector) {
   @ease_into(pose.galloping(@age))
 }
 
+// One that's bound for a spot in the picture gets clear of the horizon before it turns sideways.
+// Otherwise it would often collide, and stay lying, where the horizon cuts it in half.
+fn Probe.way_to(self, goal: Vector) -> Vector {
+  if not (@stance.hips.y < usual_reach <= goal.y) { return goal }
+  ahead = goal - @stance.hips
+  xy(@stance.hips.x + max(-ahead.y, min(ahead.x, ahead.y)), goal.y)
+}
+
 fn Probe.gallop(edit self, goal: Vector) {
-  @run_toward(goal)
+  @run_toward(@way_to(goal))
   stopping_distance = @velocity.length().powi(2) / (2.0 * @character.grip)
   if @stance.hips.distance_to(goal) <= stopping_distance + 10.0 { @begin(:skidding(goal)) }
 }

@@ -14,7 +14,10 @@ fn open_phone(width: Int, height: Int) -> BrowserTab {
 }
 
 fn expect_studio_fits(tab: BrowserTab, width: Int, height: Int) {
-  for target in [canvas(), "Drizzle", "Shower", "Downpour", "Banana", "Undo"] {
+  controls: List<Text> = [
+    "Drizzle", "Shower", "Downpour", "Banana", "Sunbeam", "Gray", "Pale", "Dry", "Undo",
+  ]
+  for target in controls + [canvas()] {
     box = tab.bounding_box(target)
     expect box.x >= 0.0 and box.x + box.width <= F64(width)
     expect box.y >= 0.0 and box.y + box.height <= F64(height)

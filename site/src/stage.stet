@@ -3,6 +3,7 @@ import browser
 import ./paint/painter { Painter }
 import ./paint/pen { pixel_width }
 import ./paint/scenery { paint_peel, sky_height }
+import ./paint/sunlight { paint_sunbeam }
 import ./paint/weather
 import ./rules/cloud { Brush }
 import ./rules/ground
@@ -20,7 +21,7 @@ pub view Stage() {
     id="stage"
     role="application"
     tabindex="0"
-    aria-label="The surface of Titan. The arrow keys move the cloud, and Space makes it rain."
+    aria-label="The surface of Titan. The arrow keys move the cloud or the sunbeam, and Space makes it rain or shine."
     on.mount={await keep_painted(element)}
     on.pointerdown={start_drawing(event)}
     on.pointermove={if is_heard(event) { studio.aim_at(ground_point(event)) }}
@@ -113,13 +114,18 @@ fn keep_painted(canvas: HTMLCanvasElement) {
 }
 
 fn paint_cursor(pen: CanvasRenderingContext2D) {
-  if studio.stroke is some(cloud) and cloud.position is some(position) {
+  if studio.stroke is some(:cloud(cloud)) and cloud.position is some(position) {
     return weather.paint_raining_cloud(pen, position, cloud.brush, studio.timeline.world.tick)
+  }
+
+  if studio.stroke is some(:sunbeam(beam)) and beam.position is some(position) {
+    return paint_sunbeam(pen, position, beam.radius, is_shining: true)
   }
 
   aim = studio.aim else return
   match studio.tool {
     :cloud(rain) => weather.paint_idle_cloud(pen, aim, Brush { rain, radius: studio.radius })
     :peel => paint_peel(pen, aim)
+    :sunbeam => paint_sunbeam(pen, aim, studio.radius)
   }
 }

@@ -9,20 +9,23 @@ import ./rules/history { History }
 import ./rules/keepsake { Keepsake }
 import ./rules/opening
 import ./rules/reel { Reel }
+import ./rules/stroke { Stroke }
+import ./rules/sunbeam { Sunbeam, Tone }
 import ./rules/vector { Vector, xy }
 import ./rules/world { World }
 
-pub type Tool = cloud(Rain) | peel
+pub type Tool = cloud(Rain) | peel | sunbeam
 
 pub var timeline = History(World(Ground(), Crew(new_seed())))
 pub var tool = Tool.cloud(:shower)
 pub var radius: Radius = 100
+pub var tone = Tone.dry
 
-// The point of the ground that the cloud is over, if it's showing.
+// The point of the ground that the brush is over, if it's showing.
 pub var aim: Vector? = none
 
 // The stroke that's being drawn.
-pub var stroke: Cloud? = none
+pub var stroke: Stroke? = none
 
 // Whether that's the opening stroke, which pays no heed to the pointer.
 var is_opening = false
@@ -41,16 +44,22 @@ fn new_seed() -> Int { Random.below(1_000_000_000) }
 
 pub fn choose(chosen: Tool) { @tool = chosen }
 
+// Only the sunbeam has a tone, so choosing one takes it up.
+pub fn choose_tone(chosen: Tone) {
+  @tone = chosen
+  @tool = :sunbeam
+}
+
 pub fn resize_cloud(wanted: Int) { @radius = wanted.clamp(smallest_radius, largest_radius) }
 
 pub fn aim_at(point: Vector) {
   spot = xy(point.x.clamp(0.0, F64(ground.width)), point.y.clamp(0.0, F64(ground.height)))
   @aim = spot
-  if not @is_opening { move_cloud(spot) }
+  if not @is_opening { move_brush(spot) }
 }
 
-fn move_cloud(spot: Vector) {
-  if edit @stroke is some(cloud) { release(cloud.move_to(spot, @timeline.world.tick)) }
+fn move_brush(spot: Vector) {
+  if edit @stroke is some(stroke) { release(stroke.move_to(spot, @timeline.world.tick)) }
 }
 
 // A stroke from the keyboard needs its aim even if the mouse wanders off.
@@ -58,12 +67,13 @@ pub fn stop_aiming() {
   if @stroke is none or @is_opening { @aim = none }
 }
 
-// Starts to rain, or drops a peel.
+// Starts to rain or shine, or drops a peel.
 pub fn press(point: Vector) {
   begin_step()
   match @tool {
     :cloud(rain) =>
-      @stroke = Cloud(Brush { rain, radius: @radius }, @timeline.world.tick, new_seed())
+      @stroke = :cloud(Cloud(Brush { rain, radius: @radius }, @timeline.world.tick, new_seed()))
+    :sunbeam => @stroke = :sunbeam(Sunbeam(@tone, @radius, @timeline.world.tick, new_seed()))
     :peel => @timeline.act(:peel(point))
   }
 
@@ -106,10 +116,10 @@ fn release(take drops: List<Drop>) {
 fn tick() {
   if @replay.is_playing() { return @replay.advance() }
   if @is_opening {
-    if opening.position(@timeline.world.tick) is some(spot) { move_cloud(spot) } else { lift() }
+    if opening.position(@timeline.world.tick) is some(spot) { move_brush(spot) } else { lift() }
   }
 
-  if edit @stroke is some(cloud) { release(cloud.linger(@timeline.world.tick)) }
+  if edit @stroke is some(stroke) { release(stroke.linger(@timeline.world.tick)) }
   @timeline.step()
 }
 
@@ -118,7 +128,7 @@ task keep_picture {
     @timeline = History(world)
   } else if not Window.matches_media("(prefers-reduced-motion: reduce)") {
     begin_step()
-    @stroke = Cloud(opening.brush, 0, new_seed())
+    @stroke = :cloud(Cloud(opening.brush, 0, new_seed()))
     @is_opening = true
   }
 

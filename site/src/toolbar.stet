@@ -1,6 +1,9 @@
 // The controls for the brush and for Undo.
+import browser
 import icons { Icon }
+import ./paint/dots { paint_swatch }
 import ./rules/cloud { largest_radius, smallest_radius }
+import ./rules/sunbeam { Tone }
 import ./studio { Tool }
 
 table advice(tool: Tool) -> Str {
@@ -8,6 +11,7 @@ table advice(tool: Tool) -> Str {
   :cloud(:shower)   => "Drag across the ground to shade it. Hold still to make a lake."
   :cloud(:downpour) => "Black in one coat, for bold lines and the crispest silhouettes."
   :peel             => "Click to trip a probe, then rain on it. A row makes a border."
+  :sunbeam          => "Dries the ground down to your tone. A probe's shadow stays dark."
 }
 
 pub view Toolbar() {
@@ -20,6 +24,10 @@ pub view Toolbar() {
         <Icon name={icons.cloud_rain_wind}/>"Downpour"
       </ToolButton>
       <ToolButton tool={:peel}><Icon name={icons.banana}/>"Banana"</ToolButton>
+      <ToolButton tool={:sunbeam}><Icon name={icons.sparkles}/>"Sunbeam"</ToolButton>
+      <div class="tones" role="group" aria-label="The Sunbeam's tone">
+        for tone in Tone.all { <ToneButton tone={tone}/> }
+      </div>
     </div>
     <p class="advice">{advice(studio.tool)}</p>
     <label>
@@ -49,4 +57,15 @@ pub view Toolbar() {
 
 view ToolButton(tool: Tool, children: view()) {
   <button aria-pressed={studio.tool == tool} on.click={studio.choose(tool)}>children()</button>
+}
+
+view ToneButton(tone: Tone) {
+  <button aria-pressed={studio.tone == tone} on.click={studio.choose_tone(tone)}>
+    <canvas width="48" height="48" aria-hidden="true" on.mount={paint_tone(element, tone)}></canvas>
+    {tone.title}
+  </button>
+}
+
+fn paint_tone(canvas: HTMLCanvasElement, tone: Tone) {
+  if canvas.get_context("2d") is some(pen) { paint_swatch(pen, tone.level, 24) }
 }

@@ -6,11 +6,26 @@ import ./pen { Pen, blank_sheet, fill_circle, ink }
 
 const sand = "#f3d9a4"
 const dry_hollow = "#e9c98c"
+const dry_radius = 1.5
 const tile_size = 20
 
 // Paints one hollow's dot, in whatever color the pen has.
 pub fn paint_dot(pen: Pen, hollow: Hollow, level: u8) {
   if level > 0 { fill_circle(pen, center_of(hollow), dot.radius(level)) }
+}
+
+// Fills a small canvas with a corner of the ground, where every hollow holds `level`. `size` is the
+// number of units that it shows each way.
+pub fn paint_swatch(pen: Pen, level: u8, size: u8) {
+  scale = F64(pen.canvas.width) / F64(size)
+  pen.scale(scale, scale)
+  pen.fill_style = sand
+  pen.fill_rect(0, 0, size, size)
+  pen.fill_style = if level == 0 { dry_hollow } else { ink }
+  for hollow in hollows_around(0, 0, size) {
+    if level == 0 { fill_circle(pen, center_of(hollow), dry_radius) }
+    paint_dot(pen, hollow, level)
+  }
 }
 
 // There are too many dots to paint in every frame. So they're kept on a sheet of their own, where
@@ -67,7 +82,7 @@ fn DotSheet.paint_tile(self, left: Int, top: Int) {
   hollows = hollows_around(i16(left + half), i16(top + half), u8(half + 4))
   pen.fill_style = dry_hollow
   for hollow in hollows {
-    if @shown[hollow] == 0 { fill_circle(pen, center_of(hollow), 1.5) }
+    if @shown[hollow] == 0 { fill_circle(pen, center_of(hollow), dry_radius) }
   }
 
   pen.fill_style = ink

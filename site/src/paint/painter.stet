@@ -8,14 +8,27 @@ import ./dots { DotSheet }
 import ./pen { Pen }
 import ./probes { paint_crew }
 import ./scenery { paint_peel, paint_sky, sky_height }
+import ./sunlight
 import ./weather
 
 // A painter suits the size that its canvas had when it was made.
-pub type Painter { pen: Pen, scale: F64, dots: DotSheet, drop_sprite: HTMLCanvasElement }
+pub type Painter {
+  pen: Pen,
+  scale: F64,
+  dots: DotSheet,
+  drop_sprite: HTMLCanvasElement,
+  glint_sprite: HTMLCanvasElement,
+}
 
 pub fn Painter.new(pen: Pen) -> Painter {
   scale = F64(pen.canvas.width) / F64(ground.width)
-  Painter { pen, scale, dots: DotSheet(scale), drop_sprite: weather.drop_sprite() }
+  Painter {
+    pen,
+    scale,
+    dots: DotSheet(scale),
+    drop_sprite: weather.drop_sprite(),
+    glint_sprite: sunlight.glint_sprite(),
+  }
 }
 
 // The probes watch `aim`. This leaves the pen in the ground's units, for whatever goes on top.
@@ -31,5 +44,6 @@ pub fn Painter.paint(edit self, world: World, aim: Vector?) {
   for peel in world.peels() { paint_peel(@pen, peel) }
   paint_crew(@pen, world.crew.probes, aim else ground.middle)
   weather.paint_drops(@pen, @drop_sprite, world.sky, world.tick)
+  weather.paint_glints(@pen, @glint_sprite, world.sky, world.tick)
   for probe in world.crew.probes { antics.paint_remark(@pen, probe) }
 }

@@ -1,4 +1,4 @@
-// Paints the cloud and the rain that's still in the air.
+// Paints the cloud, and the rain and light that are still in the air.
 import browser
 import math
 import ../rules/cloud { Brush, Rain }
@@ -6,7 +6,7 @@ import ../rules/drop { Drop }
 import ../rules/vector { Vector, xy }
 import ./pen { Pen, blank_sheet, fill_ellipse, ink, stroke_circle }
 
-const cloud_height = 135.0
+pub const cloud_height = 135.0
 
 // A drop spends its last few ticks flattening out, before it runs into the hollows.
 const splat_ticks = 8
@@ -42,11 +42,11 @@ fn phase_of(drop: Drop) -> F64 {
   F64(drop.x) * 1.7549 + F64(drop.y) * 2.5698 + F64(drop.lands)
 }
 
-// The shadows show where a stroke is going to land.
+// The shadows show where rain is going to land.
 pub fn paint_shadows(pen: Pen, sky: [Drop], tick: Int) {
   pen.fill_style = "rgb(150 84 24 / 0.16)"
   for drop in sky {
-    if drop.y < 0 or not is_shown(drop, sky.size) { continue }
+    if drop.is_glint() or drop.y < 0 or not is_shown(drop, sky.size) { continue }
     size = size_of(drop) * (0.6 + 0.5 * progress(drop, tick))
     fill_ellipse(pen, drop.spot(), size, size * 0.6)
   }
@@ -72,7 +72,7 @@ pub fn drop_sprite() -> HTMLCanvasElement {
 
 pub fn paint_drops(pen: Pen, sprite: HTMLCanvasElement, sky: [Drop], tick: Int) {
   for drop in sky {
-    if not is_shown(drop, sky.size) { continue }
+    if drop.is_glint() or not is_shown(drop, sky.size) { continue }
     (height, phase) = (height_of(drop, tick), phase_of(drop))
     sway = (F64(tick) * 0.045 + phase).sin() * height * 0.06
     center = drop.spot() + xy(sway, -height * (1.0 + 0.1 * phase.cos()))
@@ -84,15 +84,26 @@ pub fn paint_drops(pen: Pen, sprite: HTMLCanvasElement, sky: [Drop], tick: Int) 
   }
 }
 
-// Rings the ground that the cloud would rain on. The ring is in two colors, to show on a lake too.
-fn paint_footprint(pen: Pen, aim: Vector, brush: Brush) {
+// A glint twinkles where a drop would wobble, and comes straight down.
+pub fn paint_glints(pen: Pen, sprite: HTMLCanvasElement, sky: [Drop], tick: Int) {
+  for glint in sky {
+    if not glint.is_glint() or not is_shown(glint, sky.size) { continue }
+    phase = phase_of(glint)
+    center = glint.spot() - xy(0, height_of(glint, tick) * (1.0 + 0.25 * phase.cos()))
+    size = size_of(glint) * (0.75 + 0.35 * (F64(tick) * 0.1 + phase * 3.0).sin())
+    pen.draw_image(sprite, center.x - size, center.y - size, 2.0 * size, 2.0 * size)
+  }
+}
+
+// Rings the ground that's under the brush. The ring is in two colors, to show on a lake too.
+pub fn paint_footprint(pen: Pen, aim: Vector, radius: Int) {
   pen.save()
   pen.line_width = 2
   pen.stroke_style = "#fff6e0"
-  stroke_circle(pen, aim, F64(brush.radius))
+  stroke_circle(pen, aim, F64(radius))
   pen.set_line_dash([5, 7])
   pen.stroke_style = "#8a4514"
-  stroke_circle(pen, aim, F64(brush.radius))
+  stroke_circle(pen, aim, F64(radius))
   pen.restore()
 }
 
@@ -115,7 +126,7 @@ const puffs: List<(Vector, F64)> = [
 
 // A cloud that isn't raining is see-through, so as not to hide the picture.
 pub fn paint_idle_cloud(pen: Pen, aim: Vector, brush: Brush) {
-  paint_footprint(pen, aim, brush)
+  paint_footprint(pen, aim, brush.radius)
   pen.save()
   pen.global_alpha = 0.6
   pen.fill_style = cloud_color(brush.rain)
@@ -124,7 +135,7 @@ pub fn paint_idle_cloud(pen: Pen, aim: Vector, brush: Brush) {
 }
 
 pub fn paint_raining_cloud(pen: Pen, aim: Vector, brush: Brush, tick: Int) {
-  paint_footprint(pen, aim, brush)
+  paint_footprint(pen, aim, brush.radius)
   outline = cloud_outline(aim, brush, tick)
   pen.stroke_style = ink
   pen.line_width = 5

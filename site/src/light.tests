@@ -1,0 +1,110 @@
+// The Sunbeam, as the artist uses it.
+import test_tabs { BrowserTab, TestColor, css, wait }
+import ./artist { canvas, color_at, dab, kept_world, move_to, on_screen, open_picture, sweep }
+import ./rules/ground { center_of }
+import ./rules/vector { xy }
+
+with test_tabs
+
+fn open_lake(level: u8 = 255) -> BrowserTab {
+  tab = open_picture(List.filled(21_000, level))
+  tab.press("5")
+  tab
+}
+
+// The kept picture is a lake with a stripe along y = 300, whose only marks are probes' shadows.
+fn expect_stripe(tab: BrowserTab, from_x: F64, to_x: F64, tone: u8) {
+  var inside = List<u8>()
+  for hollow, level in kept_world(tab).ground.levels {
+    distance = center_of(hollow).distance_to_segment(xy(from_x, 300), xy(to_x, 300))
+    if distance <= 95.0 { inside.push(level) }
+    if distance > 105.0 { expect level == 255 }
+  }
+
+  expect inside.all(level => level == tone or level == 255)
+  expect inside.count(level => level == 255) < 5 * 300
+}
+
+fn is_golden(color: TestColor) -> Bool { color.r > 150 and color.b < 60 }
+
+// Whether any gold shows over a stroke from (200, 300) to (800, 300).
+fn shows_glints(tab: BrowserTab) -> Bool {
+  tab.hover(css("h1"))
+  wait(250ms)
+  List.filled_by(100, step => F64(200 + 6 * step)).count(x => is_golden(color_at(tab, x, 230))) >= 3
+}
+
+test "key 5 takes up a Dry Sunbeam, and each tone has a swatch of its dots" {
+  tab = open_lake()
+  expect tab.attribute("Sunbeam", "aria-pressed") == "true"
+  expect tab.has_text(css(".advice"), "shadow") and tab.attribute("Dry", "aria-pressed") == "true"
+  tab.press("2")
+  tab.click("Pale")
+  expect tab.texts(css("[aria-pressed=true]")) == ["Sunbeam", "Pale"]
+
+  // There's a hollow at (10, 10). Gray's dot has a radius of 2.3, and Pale's of 1.2.
+  for (place, inked) in [(1, 2), (2, 1), (3, 0)] {
+    swatch = css(".tones button:nth-child({place}) canvas")
+    expect [10.0, 11.6, 12.8].count(x => tab.color_at(swatch, x, 10).r < 40) == inked
+  }
+}
+
+type Hand = mouse | finger | keyboard
+
+test "a stroke by any hand keeps the tone and the size that it began with" {
+  set_time_limit(120s)
+  (hand, title, tone) =
+    each((Hand.mouse, "Dry", 0), (Hand.finger, "Pale", 20), (Hand.keyboard, "Gray", 75))
+  tab = open_lake()
+  tab.click(title)
+  tab.focus(canvas())
+  (start, end) = (on_screen(tab, 560, 300), on_screen(tab, 960, 300))
+  match hand {
+    :mouse => {
+      move_to(tab, 560, 300)
+      tab.pointer_down()
+    }
+    :finger => tab.finger_down(canvas(), start.0, start.1)
+    :keyboard => tab.key_down("space")
+  }
+
+  tab.press("]")
+  if hand != :keyboard { tab.press_in("Gray", "enter") }
+  expect tab.value("Cloud size") == "110" and tab.attribute("Gray", "aria-pressed") == "true"
+  match hand {
+    :mouse => move_to(tab, 960, 300)
+    :finger => tab.finger_move(canvas(), end.0, end.1)
+    :keyboard => for _ in 0..20 { tab.press("right") }
+  }
+
+  tab.hide()
+  expect_stripe(tab, 560, 960, u8(tone))
+}
+
+test "the Sunbeam's cursor is a sun, and its light hangs as golden glints, which rain doesn't" {
+  set_time_limit(120s)
+  (key, is_light) = each(("5", true), ("2", false))
+  tab = open_lake()
+  tab.press(key)
+  move_to(tab, 200, 300)
+  wait(250ms)
+  expect is_golden(color_at(tab, 200, 150)) == is_light
+  sweep(tab, 200, 800, 300)
+  expect shows_glints(tab) == is_light
+}
+
+test "hiding the page brings rain and light down in their proper order" {
+  (cloud, stays) = each(("Downpour", false), ("Drizzle", true))
+  tab = open_lake(level: 0)
+  var strokes: List<(Text, Text)> = [("Sunbeam", "130"), (cloud, "50")]
+  if stays { strokes.reverse() }
+  for (tool, size) in strokes {
+    tab.click(tool)
+    tab.type("Cloud size", size)
+    dab(tab, 500, 300)
+    wait(250ms)
+  }
+
+  tab.hide()
+  expect kept_world(tab).ground.is_dry() != stays
+}

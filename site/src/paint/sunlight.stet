@@ -1,0 +1,57 @@
+// Paints the sunbeam and its light.
+import browser
+import math
+import ../rules/vector { Vector, xy }
+import ./pen { Pen, blank_sheet, fill_circle, ink }
+import ./weather { cloud_height, paint_footprint }
+
+const gold = "#ffc81e"
+
+// It has a dark edge to show on sand, and a bright heart to show on a lake.
+pub fn glint_sprite() -> HTMLCanvasElement {
+  pen = blank_sheet(60, 60)
+  outline = Path2D("M30 2 Q34 26 58 30 Q34 34 30 58 Q26 34 2 30 Q26 26 30 2 Z")
+  pen.stroke_style = "#b86a00"
+  pen.line_width = 4
+  pen.line_join = :round
+  pen.stroke(outline)
+  pen.fill_style = gold
+  pen.fill(outline)
+  pen.fill_style = "#fffbe0"
+  fill_circle(pen, xy(30, 30), 4)
+  pen.canvas
+}
+
+// A small sun, whose beam widens to the ground that it lights. Until it shines it's see-through,
+// so as not to hide the picture.
+pub fn paint_sunbeam(pen: Pen, aim: Vector, radius: Int, is_shining: Bool = false) {
+  (sun, reach) = (aim - xy(0, cloud_height + 15.0), F64(radius))
+  pen.save()
+  pen.global_alpha = if is_shining { 1.0 } else { 0.6 }
+
+  // The beam's sides just touch the footprint.
+  touch = (reach / sun.distance_to(aim)).asin()
+  pen.begin_path()
+  pen.move_to(sun.x, sun.y)
+  pen.arc(aim.x, aim.y, reach, -touch, math.pi + touch)
+  pen.fill_style = "rgb(255 200 30 / 0.25)"
+  pen.fill()
+  paint_sun(pen, sun)
+  pen.restore()
+  paint_footprint(pen, aim, radius)
+}
+
+fn paint_sun(pen: Pen, center: Vector) {
+  pen.begin_path()
+  for corner in 0..24 {
+    point = center + xy(if corner % 2 == 0 { 30.0 } else { 20.0 }, 0).rotated(15.0 * F64(corner))
+    pen.line_to(point.x, point.y)
+  }
+
+  pen.close_path()
+  pen.stroke_style = ink
+  pen.line_width = 4
+  pen.stroke()
+  pen.fill_style = gold
+  pen.fill()
+}

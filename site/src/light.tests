@@ -108,3 +108,21 @@ test "hiding the page brings rain and light down in their proper order" {
   tab.hide()
   expect kept_world(tab).ground.is_dry() != stays
 }
+
+// Counts pale points just over the stripe's top edge, where no probe lies.
+fn count_wisps(tab: BrowserTab) -> Int {
+  List.filled_by(100, step => F64(650 + 4 * step)).count(x => color_at(tab, x, 190).b > 150)
+}
+
+test "wisps rise from a stripe as it dries" {
+  set_time_limit(120s)
+  tab = open_lake()
+  dab(tab, 60, 540)
+  wait(2s)
+  sweep(tab, 650, 1050, 300)
+  tab.hover(css("h1"))
+  wait(5750ms)
+  expect count_wisps(tab) >= 5
+  wait(1s)
+  expect count_wisps(tab) == 0
+}

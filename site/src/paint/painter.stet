@@ -18,6 +18,7 @@ pub type Painter {
   dots: DotSheet,
   drop_sprite: HTMLCanvasElement,
   glint_sprite: HTMLCanvasElement,
+  wisp_sprite: HTMLCanvasElement,
 }
 
 pub fn Painter.new(pen: Pen) -> Painter {
@@ -28,6 +29,7 @@ pub fn Painter.new(pen: Pen) -> Painter {
     dots: DotSheet(scale),
     drop_sprite: weather.drop_sprite(),
     glint_sprite: sunlight.glint_sprite(),
+    wisp_sprite: sunlight.wisp_sprite(),
   }
 }
 
@@ -43,6 +45,7 @@ pub fn Painter.paint(edit self, world: World, aim: Vector?) {
   for probe in world.crew.probes { antics.paint_underfoot(@pen, probe) }
   for peel in world.peels() { paint_peel(@pen, peel) }
   paint_crew(@pen, world.crew.probes, aim else ground.middle)
+  sunlight.paint_wisps(@pen, @wisp_sprite, world.wisps, world.tick)
   weather.paint_drops(@pen, @drop_sprite, world.sky, world.tick)
   weather.paint_glints(@pen, @glint_sprite, world.sky, world.tick)
   for probe in world.crew.probes { antics.paint_remark(@pen, probe) }

@@ -1,7 +1,8 @@
-// Paints the sunbeam and its light.
+// Paints the sunbeam and its light, and the wisps that it raises.
 import browser
 import math
 import ../rules/vector { Vector, xy }
+import ../rules/wisp { Wisp, wisp_ticks }
 import ./pen { Pen, blank_sheet, fill_circle, ink }
 import ./weather { cloud_height, paint_footprint }
 
@@ -54,4 +55,30 @@ fn paint_sun(pen: Pen, center: Vector) {
   pen.stroke()
   pen.fill_style = gold
   pen.fill()
+}
+
+// It's white with a gray edge, to show on both a lake and sand.
+pub fn wisp_sprite() -> HTMLCanvasElement {
+  pen = blank_sheet(40, 80)
+  curl = Path2D("M20 73 C44 56 14 48 14 38 C14 26 34 22 18 7")
+  pen.line_cap = :round
+  pen.stroke_style = "#a8987c"
+  pen.line_width = 12
+  pen.stroke(curl)
+  pen.stroke_style = "white"
+  pen.line_width = 7
+  pen.stroke(curl)
+  pen.canvas
+}
+
+pub fn paint_wisps(pen: Pen, sprite: HTMLCanvasElement, wisps: [Wisp], tick: Int) {
+  pen.save()
+  for wisp in wisps {
+    progress = F64(tick - wisp.born) / F64(wisp_ticks)
+    sway = 6.0 * (progress * 5.0 + wisp.spot.x).sin()
+    pen.global_alpha = 1.0 - progress * progress
+    pen.draw_image(sprite, wisp.spot.x + sway - 10.0, wisp.spot.y - 20.0 - 70.0 * progress, 20, 40)
+  }
+
+  pen.restore()
 }

@@ -141,6 +141,10 @@ pub spec fn level_after_all(level: u8, hollow: Hollow, drops: [Drop], figures: [
   min(drops.sum(drop => share_of(drop, hollow)) + level, capacity)
 }
 
+pub fn Ground.would_dry(self, hollow: Hollow, glint: Drop, figures: [Figure]) -> Bool {
+  @levels[hollow] > ceiling_of(glint, hollow) and not is_sheltered(hollow, figures)
+}
+
 // Dries what a glint lights, wherever the figures don't shade it.
 fn Ground.catch_glint(edit self, glint: Drop, figures: [Figure]) {
   claim every hollow in 0..hollow_count {
@@ -158,8 +162,7 @@ fn Ground.catch_glint(edit self, glint: Drop, figures: [Figure]) {
       }
     }
 
-    ceiling = ceiling_of(glint, hollow)
-    if @levels[hollow] > ceiling and not is_sheltered(hollow, figures) { @levels[hollow] = ceiling }
+    if @would_dry(hollow, glint, figures) { @levels[hollow] = ceiling_of(glint, hollow) }
   }
 }
 

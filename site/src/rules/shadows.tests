@@ -145,3 +145,21 @@ test "a decoy of light keeps the probes out of a later shower" {
   unhindered.catch_drops(shower, [])
   expect world.after_the_rain().ground == unhindered
 }
+
+test "wisps rise only from hollows that have just dried, and then fade" {
+  level = u8(each(75, 76))
+  var world = wet_world(1, level: level), risen = 0
+  shine(edit world, :gray, 130, [xy(560, 300)])
+  while not world.is_at_rest() {
+    before = copy world.ground.levels
+    world.step()
+    for wisp in world.wisps.filter(wisp => wisp.born == world.tick) {
+      (x, y) = wisp.spot.rounded()
+      hollow = Int(y) / 4 * 140 + x / 8
+      expect world.ground.levels[hollow] < before[hollow]
+      risen += 1
+    }
+  }
+
+  expect world.wisps.is_empty() and if level == 75 { risen == 0 } else { risen > 20 }
+}

@@ -4,6 +4,7 @@ import ./drop { Drop, widest_spread }
 import ./forecast { in_view }
 import ./probe { tumble_ticks }
 import ./vector { Vector, xy }
+import ./wisp { Wisp, wisp_ticks, wisps_from }
 import ./ground { Ground, hollow_count, is_dried, is_sheltered, level_after_all, only_light_dries }
 
 // Something that the artist does. A sunbeam rains glints.
@@ -15,6 +16,7 @@ pub type World {
   pub readonly tick: Int = 0,
   pub readonly ground: Ground,
   pub readonly sky: List<Drop> = [],
+  pub readonly wisps: List<Wisp> = [],
   pub readonly crew: Crew,
   unclaimed_peels: List<Vector> = [],
 }
@@ -50,6 +52,7 @@ pub fn World.apply(edit self, deed: Deed) {
     :dry_out => {
       @ground = Ground()
       @sky.clear()
+      @wisps.clear()
       @unclaimed_peels.clear()
       @crew.forget_peels()
       @crew.set_falls([])
@@ -101,6 +104,7 @@ pub fn World.step(edit self) {
   claim are_crisp(old @crew.probes, @crew.probes, old @sky, @tick)
 
   @tick += 1
+  @wisps.retain(wisp => @tick - wisp.born < wisp_ticks)
   if @unclaimed_peels is [peel, ..] and @crew.send_after_peel(peel) {
     _ = @unclaimed_peels.remove(0)
   }
@@ -113,6 +117,7 @@ pub fn World.step(edit self) {
   @sky.retain(drop => drop.lands > @tick)
   figures = @crew.figures()
   @ground.catch_drops(landing, figures)
+  @wisps.append(wisps_from(landing, @ground, figures, @tick))
   @ground.catch_light(landing, figures)
 }
 
@@ -160,5 +165,5 @@ pub fn World.is_blank(self) -> Bool {
 
 // Whether nothing more will happen until the artist does something.
 pub fn World.is_at_rest(self) -> Bool {
-  @sky.is_empty() and @unclaimed_peels.is_empty() and @crew.probes.all(probe => probe.is_at_ease())
+  @sky.is_empty() and @wisps.is_empty() and @unclaimed_peels.is_empty() and @crew.probes.all(probe => probe.is_at_ease())
 }

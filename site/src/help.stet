@@ -8,7 +8,7 @@ pub view Help(on.close) {
     <h2 id="tricks">"Tricks of the trade"</h2>
     <p>
       <b>"The decoy. "</b>
-      "Probes run to the oldest rain in the sky. Dab some drizzle in a far corner, "
+      "Probes run to the oldest rain or light in the sky. Dab some drizzle in a far corner, "
       "and they'll be lying there while your real stroke lands."
     </p>
     <p>
@@ -18,11 +18,22 @@ pub view Help(on.close) {
     </p>
     <p>
       <b>"The ghost. "</b>
-      "A probe only blocks new rain. Drizzle over a silhouette later, and it fades into the distance."
+      "A probe only shelters the ground while it lies there. "
+      "Drizzle over a silhouette later, and it fades into the distance."
+    </p>
+    <p>
+      <b>"The shadow print. "</b>
+      "Make a lake, and drop a banana in it. Dab a large Dry Sunbeam on whoever trips, "
+      "and their shadow stays black."
+    </p>
+    <p>
+      <b>"The even wash. "</b>
+      "Cover the ground with overlapping showers. Once they've landed, "
+      "a Gray or Pale Sunbeam takes out all the bands."
     </p>
     <h2>"Keys"</h2>
     <p>
-      "Tab to the picture, steer with the arrow keys, and hold Space to rain. "
+      "Tab to the picture, steer with the arrow keys, and hold Space to rain or shine. "
       "Add Shift for small steps."
     </p>
     <shortcuts.Sheet commands={commands}/>

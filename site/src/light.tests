@@ -126,3 +126,10 @@ test "wisps rise from a stripe as it dries" {
   wait(1s)
   expect count_wisps(tab) == 0
 }
+
+test "Tricks of the trade teaches the shadow print and the even wash, and lists key 5" {
+  tab = open_lake()
+  tab.click("Tricks of the trade")
+  expect tab.is_visible("The shadow print.") and tab.is_visible("The even wash.")
+  expect tab.texts(css("dialog kbd")).has("5")
+}

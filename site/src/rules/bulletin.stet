@@ -35,6 +35,10 @@ pub fn bulletin(world: World) -> Text {
     return "Organic matter sighted. A specialist is approaching with care."
   }
 
+  if world.sky.any(drop => drop.is_glint()) {
+    return "Liquid sunshine sighted! Our experts are confident that it's the wettest kind."
+  }
+
   if not world.sky.is_empty() {
     return "Liquid sighted! The landing party is advancing in good order."
   }

@@ -1,4 +1,4 @@
-import ./scenes { dry_world, run_for, stroke }
+import ./scenes { dry_world, light_along, run_for, stroke }
 import ./vector { xy }
 
 test "the bulletin follows a peel from start to finish" {
@@ -22,4 +22,10 @@ test "the bulletin follows a shower" {
   expect bulletin(world).contains("is taking a reading")
   run_for(edit world, 600)
   expect bulletin(world).starts_with("Everything went according to plan")
+}
+
+test "the bulletin takes light for a liquid" {
+  var world = dry_world(1)
+  world.apply(:rain(light_along(:dry, 100, [xy(500, 300)])))
+  expect bulletin(world).starts_with("Liquid sunshine sighted!")
 }

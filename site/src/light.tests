@@ -1,7 +1,14 @@
 // The Sunbeam, as the artist uses it.
+import json
 import test_tabs { BrowserTab, TestColor, css, wait }
-import ./artist { canvas, color_at, dab, kept_world, move_to, on_screen, open_picture, sweep }
+import ./artist {
+  canvas, color_at, dab, is_inked, is_printed, kept_world, move_to, on_screen, open_picture,
+  saved_picture, sweep,
+}
+import ./photograph { Photograph }
 import ./rules/ground { center_of }
+import ./rules/keepsake { Keepsake }
+import ./rules/scenes { wet_ground, wet_world }
 import ./rules/vector { xy }
 
 with test_tabs
@@ -132,4 +139,112 @@ test "Tricks of the trade teaches the shadow print and the even wash, and lists 
   tab.click("Tricks of the trade")
   expect tab.is_visible("The shadow print.") and tab.is_visible("The even wash.")
   expect tab.texts(css("dialog kbd")).has("5")
+}
+
+test "a shadow print is on the saved front page, and is one step for Undo and Redo" {
+  set_time_limit(120s)
+  tab = open_lake()
+  tab.click("Banana")
+  dab(tab, 560, 300)
+  wait(3s)
+  tab.click("Sunbeam")
+  tab.type("Cloud size", "130")
+  dab(tab, 560, 300)
+  wait(7s)
+  print = kept_world(tab).ground
+
+  // The photograph has two pixels to a unit, and its ground starts at (40, 416).
+  tab.click("Make the front page")
+  photograph = Photograph(saved_picture(tab))
+  var dark = 0, dry = 0
+  for hollow, level in print.levels {
+    if center_of(hollow).distance_to(xy(560, 300)) > 125.0 { continue }
+    (x, y) = center_of(hollow).rounded()
+    expect (photograph.red_at(2 * (x + 40), 2 * (y + 416)) < 40) == (level == 255)
+    if level == 255 { dark += 1 } else { dry += 1 }
+  }
+
+  expect dark > 200 and dry > 200
+  tab.click("Back to Titan")
+  tab.click("Undo")
+  wait(1s)
+  expect kept_world(tab).ground == wet_ground(255)
+  expect tab.has_text(css("figcaption"), "The Major has begun an inverted calibration")
+  tab.click("Redo")
+  wait(1s)
+  expect kept_world(tab).ground == print
+}
+
+// Some hollows along the top of a stripe from (200, 300) to (800, 300).
+fn count_dark(is_dark: fn(F64, F64) -> Bool) -> Int {
+  List.filled_by(16, step => F64(202 + 40 * step)).count(x => is_dark(x, 218))
+}
+
+test "light that's still hanging is on the front page, and outlasts a reload" {
+  set_time_limit(120s)
+  tab = open_lake()
+  sweep(tab, 200, 800, 300)
+  wait(1s)
+  tab.click("Make the front page")
+  wait(250ms)
+  expect count_dark((x, y) => is_printed(tab, x, y)) < 8 and is_printed(tab, 202, 98)
+  caption = tab.value("Caption")
+  tab.reload()
+  expect_stripe(tab, 200, 800, 0)
+  puddles = kept_world(tab).ground.levels.count(level => level > 0)
+  expect caption.contains(" {puddles.with_commas()} puddles")
+}
+
+test "Dry out clears hanging light, and Undo brings it back to dry its stripe" {
+  set_time_limit(120s)
+  tab = open_lake()
+  sweep(tab, 200, 800, 300)
+  wait(1s)
+  tab.click("Dry out")
+  expect tab.is_disabled("Dry out") and not tab.has_text(css("figcaption"), "sunshine")
+  tab.click("Undo")
+  expect tab.has_text(css("figcaption"), "sunshine") and shows_glints(tab)
+  wait(1s)
+  expect kept_world(tab).ground == wet_ground(255)
+  wait(5s)
+  expect_stripe(tab, 200, 800, 0)
+}
+
+test "Undo's film shows the puddles swelling back" {
+  set_time_limit(120s)
+  tab = open_lake()
+  sweep(tab, 200, 800, 300)
+  wait(8s)
+  tab.click("Undo")
+  wait(250ms)
+  expect count_dark((x, y) => is_inked(tab, x, y)) < 8
+
+  // The film's 135 frames last two and a quarter seconds.
+  wait(1750ms)
+  expect count_dark((x, y) => is_inked(tab, x, y + 160.0)) == 16
+  expect tab.is_visible("◀◀ That never happened")
+}
+
+test "drying reaches another tab" {
+  set_time_limit(120s)
+  (other, tab) = (open_lake(), open_lake())
+  sweep(tab, 200, 800, 300)
+  tab.close()
+  wait(1s)
+  expect count_dark((x, y) => is_inked(other, x, y)) < 8 and is_inked(other, 202, 98)
+  expect_stripe(other, 200, 800, 0)
+}
+
+test "a tab that dries to Gray before it hears from another keeps both changes" {
+  set_time_limit(120s)
+  (theirs, merged) = each((75, 75), (20, 20), (230, 105))
+  tab = open_lake(level: 200)
+  tab.click("Gray")
+  sweep(tab, 200, 800, 300)
+  picture = json.encode(Keepsake.of(wet_world(1, level: u8(theirs))))
+  tab.store(:local, "picture", picture, is_heard: false)
+  tab.hide()
+  levels = kept_world(tab).ground.levels
+  expect levels.all(level => level == theirs or level == merged) and levels[0] == theirs
+  expect levels.count(level => level == merged) > 3000
 }

@@ -1,4 +1,5 @@
-import ./scenes { dry_world, frames_of, stroke }
+import ./scenes { dry_world, frames_of, light_along, stroke }
+import ./sunbeam { Tone }
 import ./vector { xy }
 
 fn rain_on(edit history: History, x: u8, y: u8) {
@@ -12,6 +13,7 @@ fn pass(edit history: History, ticks: Int) {
 
 type Move =
   | draw(x: u8, y: u8, ticks: u8)
+  | shine(Tone, x: u8, y: u8)
   | peel(x: u8, y: u8)
   | dry_out
   | pause(ticks: u8)
@@ -21,7 +23,7 @@ type Move =
 test "undo, redo and the film agree with plain lists of worlds" (moves: List<Move>) {
   var history = History(dry_world(3)), starts = List<World>(), redos = List<(World, World)>()
   for move in moves[..min(moves.size, 16)] {
-    if move is :draw(_, _, _) | :peel(_, _) | :dry_out {
+    if move is :draw(_, _, _) | :shine(_, _, _) | :peel(_, _) | :dry_out {
       starts.push(history.world)
       redos.clear()
       history.begin()
@@ -32,6 +34,10 @@ test "undo, redo and the film agree with plain lists of worlds" (moves: List<Mov
         rain_on(edit history, x, y)
         pass(edit history, ticks)
         rain_on(edit history, y, x)
+      }
+      :shine(tone, x, y) => {
+        spot = xy(F64(x) * 4.4, F64(y) * 2.4)
+        history.act(:rain(light_along(tone, 60, [spot], start: history.world.tick)))
       }
       :peel(x, y) => history.act(:peel(xy(F64(x) * 4.4, F64(y) * 2.4)))
       :dry_out => history.act(:dry_out)

@@ -41,8 +41,9 @@ window.artist = (() => {
       await settle();
     },
 
-    // Goes from side to side without lifting. With no crossings, it holds the cloud still.
-    async draw({ size, seconds, crossingsPerSecond }) {
+    // Goes from side to side without lifting. With no crossings, it holds the brush still.
+    async draw({ tool, size, seconds, crossingsPerSecond }) {
+      await this.click(tool);
       const slider = document.querySelector("input");
       slider.value = size;
       slider.dispatchEvent(new Event("input", { bubbles: true }));

@@ -7,9 +7,11 @@ const longestStall = 0.5;
 const artist = await readFile(new URL("artist.js", import.meta.url), "utf8");
 
 export const scribble = (seconds, crossingsPerSecond = 4) =>
-  ({ size: 130, seconds, crossingsPerSecond });
+  ({ tool: "Shower", size: 130, seconds, crossingsPerSecond });
 
 export const hold = seconds => scribble(seconds, 0);
+
+export const inLight = stroke => ({ ...stroke, tool: "Sunbeam" });
 
 // Presses a button, and gives the seconds until each frame of its film, from the one before.
 async function stallsAfter(tab, button) {

@@ -121,7 +121,7 @@ pub fn Ground.catch_drop(edit self, drop: Drop, figures: [Figure]) {
     }
 
     share = share_of(drop, hollow)
-    if share > 0 and not is_sheltered(hollow, figures) {
+    if share > 0 and @levels[hollow] < capacity and not is_sheltered(hollow, figures) {
       @levels[hollow] = u8(min(share + @levels[hollow], capacity))
     }
   }

@@ -24,8 +24,13 @@ pub fn Vector.rotated(self, degrees: F64) -> Vector {
   xy(@x * cos - @y * sin, @x * sin + @y * cos)
 }
 
+// Landing rain spends most of its time here, and calling `offset_from_segment` would slow it.
 pub fn Vector.distance_to_segment(self, from: Vector, to: Vector) -> F64 {
-  @offset_from_segment(from, to).length()
+  (along, offset) = (to - from, self - from)
+  length_squared = along.x * along.x + along.y * along.y
+  if length_squared == 0.0 { return offset.length() }
+  share = (offset.x * along.x + offset.y * along.y) / length_squared
+  offset.distance_to(along * share.clamp(0.0, 1.0))
 }
 
 // The way to here from the segment's nearest point.

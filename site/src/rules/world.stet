@@ -165,5 +165,8 @@ pub fn World.is_blank(self) -> Bool {
 
 // Whether nothing more will happen until the artist does something.
 pub fn World.is_at_rest(self) -> Bool {
-  @sky.is_empty() and @wisps.is_empty() and @unclaimed_peels.is_empty() and @crew.probes.all(probe => probe.is_at_ease())
+  @sky.is_empty()
+    and @wisps.is_empty()
+    and @unclaimed_peels.is_empty()
+    and @crew.probes.all(probe => probe.is_at_ease())
 }

@@ -76,6 +76,10 @@ pub fn reaches(drop: Drop, hollow: Hollow) -> Bool {
 pub proof fn a_splash_is_round(drop: Drop, hollow: Hollow) {
   require reaches(drop, hollow)
   claim drop.spot().distance_to(center_of(hollow)) <= F64(drop.spread)
+
+  (across, down) = (Int(x_of(hollow)) - drop.x, Int(y_of(hollow)) - drop.y)
+  prove across.abs() < drop.spread and down.abs() < drop.spread
+  prove across * across + down * down < Int(drop.spread) * drop.spread
 }
 
 pub fn is_sheltered(hollow: Hollow, figures: [Figure]) -> Bool {

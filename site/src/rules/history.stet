@@ -72,7 +72,12 @@ pub fn History.finish_rain(edit self) {
   claim only_light_dries(old @world.ground, @world.ground, old @world.sky)
   claim has_only_waited(old self, self)
 
-  while not @world.sky.is_empty() { @pass_tick() }
+  while not @world.sky.is_empty() {
+    invariant every drop in @world.sky { (old @world.sky).has(drop) }
+    invariant only_light_dries(old @world.ground, @world.ground, old @world.sky)
+
+    @pass_tick()
+  }
 }
 
 // Puts every puddle, drop and probe back as it was when the latest step began.

@@ -139,7 +139,13 @@ pub fn World.after_the_rain(self) -> World {
   claim only_light_dries(@ground, result.ground, @sky)
 
   var later = self
-  while not later.sky.is_empty() { later.step() }
+  while not later.sky.is_empty() {
+    invariant every drop in later.sky { @sky.has(drop) }
+    invariant only_light_dries(@ground, later.ground, @sky)
+
+    later.step()
+  }
+
   later
 }
 

@@ -1,6 +1,6 @@
 # Slow Rain on Titan
 
-A drawing toy in a web page. Your brush is a cloud, and its methane hangs in the air for several seconds before it lands as halftone dots. That's long enough for five top-heavy probes to gallop over and fall flat, so they leave dry silhouettes in your shading.
+A drawing toy in a web page. Your brush is a cloud, and its methane hangs in the air for several seconds before it lands as halftone dots. That's long enough for five top-heavy probes to gallop over and fall flat, so they leave dry silhouettes in your shading. A sunbeam is just as slow, and dries the ground, so there they leave dark ones.
 
 It's written in Stet, whose pages are experimental. It has only been tried in Chromium.
 
@@ -30,7 +30,7 @@ A first visit opens with a stroke that draws itself, unless the device asks for 
 The proofs are about the rules in site/src/rules, and cover calls that return. They stop there: all of the painting and the handlers are only tested, mostly by reading pixels back from the canvas or the saved PNG.
 
 **A dot's size shows how much rain it holds.** Its area goes with its rain. A hollow holds 255 measures, and any more soaks away.
-- Proved: an empty hollow has no dot, more rain always makes a larger one, and its area is in proportion. A cloud's drops hang for three to ten seconds, and each lands once, unless you dry out or undo first. Each hollow in the open gets its share of every drop, up to the brim. Neither time, more rain nor a banana takes rain out of one.
+- Proved: an empty hollow has no dot, more rain always makes a larger one, and its area is in proportion. A cloud's drops hang for three to ten seconds, and each lands once, unless you dry out or undo first. Each hollow in the open gets its share of every drop, up to the brim. Neither time, more rain, a probe nor a banana takes rain out of one.
 - Only tested: that a cloud lets go of drops at all, how a splash thins toward its rim, and that a dot is painted at its size on the stage, on the front page's preview and in the saved PNG.
 
 **One pass of a moving cloud leaves one even coat,** whatever its speed, and going back over ground adds another. A cloud only drips while it's held still, which is once it has stayed for half a second within 10 units of where it stopped. A hand never quite stops, so any point that it came to in that half second can count as the place. It then adds a coat every 1⅔ seconds, until it goes further, and it can be held still again later in the stroke. A crawl of about 20 units a second or less can't be told from holding still, so it drips too.
@@ -38,13 +38,15 @@ The proofs are about the rules in site/src/rules, and cover calls that return. T
 - Only tested: telling when it's held still, the rate of its drips, and that each pass lays an even coat, even from an unsteady hand.
 
 **Light dries a hollow to its tone, and no further.** A Sunbeam lights the hollows within its size of its path, give or take 5 units, and keeps the tone and size that it began with. Each part of the stroke hangs as glints for five to five and a half seconds. Holding still sends no more light, but coming back to ground that the beam had left does. Rain and light take effect in the order that they arrive, and in a tie the rain is first. Light never adds rain, and never changes a hollow that's unlit or shaded.
+- Proved: every glint of a stroke has the stroke's tone, hangs for that long, and arrives once, unless you dry out or undo first. In each tick the rain lands first, and then a hollow in the open drops to exactly the palest tone that lights it, if it held more. Light changes no other hollow, and no hanging drop. When everything is brought down at once, a hollow only loses rain to a glint that lights it, and keeps at least that tone.
+- Only tested: the three tones' amounts, that a stroke's glints light its path and nothing beyond, that light leaves bananas alone, and the wisps.
 
-**Probes make for spots where they'd lie whole in the picture,** if the stroke has any. Bananas place them anywhere.
+**Probes make for spots where they'd lie whole in the picture,** if the stroke has any. That's 120 units or more from every edge, or failing that 80, and it matters more to them than elbow room or being early. Each chooses as it sets off, from as much as has been drawn, and gets clear of the horizon before it turns sideways. A collision or a skid on a lake can still leave one over an edge, and bananas place them anywhere. This is only tested: under a Shower along the top, about four in five lie 80 units or more inside.
 
-**Each silhouette, dark or dry, matches the pose that blocked the light or the drops.** One figure is both painted and held up against the rain. A probe only blocks new rain, and never blots wet ground dry. So on wet ground it leaves a paler shape, and on a full lake no mark. One that's late falls short, so as not to be moving when the rain lands, and any banana that it was after waits for the next.
-- Proved: in each tick, a hollow under a probe's figure gets no rain. Whenever a drop lands near a probe, that probe has already finished falling, and doesn't move. It then keeps still for as long as any drop hangs near it, even if another probe runs into it.
-- Proved too: "near" takes in every splash that could touch a probe, from any size of cloud, provided that its figure reaches no more than 120 units from its hips.
-- Checked at run time: that rain which enters the world hangs for longer than a fall takes and splashes no further than a probe allows for, and that a new world has no probe in mid-fall. A cloud's drops are proved to hang that long and be that narrow.
+**Each silhouette, dark or dry, matches the pose that blocked the light or the drops.** One figure is both painted and held up against the rain and the light. A probe only blocks what's new, and never blots wet ground dry. So when rain falls on wet ground it leaves a paler shape, and on a full lake no mark. One that's late falls short, so as not to be moving when the rain lands, and any banana that it was after waits for the next. To a probe a glint is just a drop, so all of this goes for light too.
+- Proved: in each tick, a hollow under a probe's figure neither gains nor loses rain. Whenever a drop lands near a probe, that probe has already finished falling, and doesn't move. It then keeps still for as long as any drop hangs near it, even if another probe runs into it.
+- Proved too: "near" takes in every splash that could touch a probe, from any size of cloud or sunbeam, provided that its figure reaches no more than 120 units from its hips.
+- Checked at run time: that rain which enters the world hangs for longer than a fall takes and splashes no further than a probe allows for, and that a new world has no probe in mid-fall. A cloud's drops and a sunbeam's glints are proved to hang that long and be that narrow.
 - Only tested: that no pose reaches past those 120 units, which points a figure covers, and that they're the ones that are painted. It's also only tested that probes get under the rain at all, and that they get up and go home afterward.
 
 **Undo restores every puddle and probe exactly.** It goes back to the moment when the stroke began, so earlier rain or light that was hanging then comes down again.
@@ -53,11 +55,11 @@ The proofs are about the rules in site/src/rules, and cover calls that return. T
 **Its film begins within half a second,** as does Redo's, and never stalls the page for longer. It's worked out again a short shot at a time, as it plays. A stroke that took up to eight seconds to draw is shown whole. A longer one is still one step, but its film may cut from after those eight seconds to before the stroke's end. So it still has the last of the rain going back up, and the probes getting back on their feet.
 - Proved: a film's shots are in order of time, and run from the moment when the stroke began to the finished picture. A reel gives every frame of every shot, from last to first if it's told to go backward.
 - Checked at run time: that the finished picture is no earlier than the stroke's start.
-- Only tested: that each frame really happened, where a film is cut, that an ordinary stroke stores just one copy of the world, and that the page plays the film backward for Undo and forward for Redo. The half second is timed by scripts, in Chromium on a desktop's processor.
+- Only tested: that each frame really happened, where a film is cut, that an ordinary stroke of rain stores just one copy of the world, and that the page plays the film backward for Undo and forward for Redo. The half second is timed by scripts, in Chromium on a desktop's processor.
 
-**The picture is kept between visits.** If two tabs dry a hollow before hearing from each other, it keeps the lesser amount. If one dries it while the other rains, that rain goes on top of what was left. It's proved that the record which is made of a picture gives back every puddle. It's proved too that merging another tab's change keeps the rain that each has added, up to the brim. Storing that record, doing so as the page is left, noticing another tab's change and the counts of falls are only tested. A browser that crashes can lose its latest saves, and if two tabs save within a few milliseconds, one of those saves may be lost.
+**The picture is kept between visits.** If two tabs dry a hollow before hearing from each other, it keeps the lesser amount. If one dries it while the other rains, that rain goes on top of what was left. It's proved that the record which is made of a picture gives back every puddle. It's proved too that merging another tab's change follows those two rules, and keeps the rain that each has added, up to the brim. Storing that record, doing so as the page is left, noticing another tab's change and the counts of falls are only tested. A browser that crashes can lose its latest saves, and if two tabs save within a few milliseconds, one of those saves may be lost.
 
-**Dry out leaves a blank picture.** It's proved to leave no puddle, hanging drop, banana or count of falls. A probe that's in mid-gallop may still fall afterward.
+**Dry out leaves a blank picture.** It's proved to leave no puddle, hanging drop or glint, banana or count of falls. A probe that's in mid-gallop may still fall afterward.
 
 **The picture fits a phone that's held sideways.** All of the sky and the ground show without scrolling, beside the five tools, the tones and Undo. That's only tested, in windows from 640 by 300 up.
 
@@ -65,8 +67,8 @@ The decoy, the bananas, the collisions, the figures in the captions, their line 
 
 ## The code
 
-- site/src/rules has the world, with no vars or views. Start at world.stet. Undo is in history.stet, which records each step with film.stet, for reel.stet to play.
-- site/src/paint draws it on a canvas. Only about a thousand hanging drops are painted at once, though all of them land.
+- site/src/rules has the world, with no vars or views. Start at world.stet. A glint is a `Drop` whose load is light, so the sky, the probes and the films treat both alike. Undo is in history.stet, which records each step with film.stet, for reel.stet to play.
+- site/src/paint draws it on a canvas. Only about a thousand hanging drops and glints are painted at once, though all of them land.
 - site/src/studio.stet has the page's state, and the files beside it have the views.
 
 It uses Stet's look, icons, dialog, shortcuts and storage. It leaves out extra/undo, which keeps only copies, since a step here also keeps its deeds so that it can be filmed again. It leaves out toasts and tooltips too. The one notice belongs beside the Save button, and a tool's advice is always on show, so that it can be read on a touch screen. It breaks a caption's lines itself, since unicode/wrapping can't split a word.

@@ -19,6 +19,7 @@ To time Undo after very long strokes, run `stet build && SITE=site/tmp/site slow
 - **Make a shadow print.** Trip a probe on a lake, and dab a large Dry Sunbeam on it. Its shade stays black.
 - **Lay an even wash.** Cover the ground with overlapping Showers, let them land, and go over them with a Gray or Pale Sunbeam. The bands vanish, and dry silhouettes stay dry.
 - **Use a decoy.** Probes run to the oldest stroke in the sky, whether it's rain or light, and drizzle hangs longest.
+- **Blow the Whistle,** or press W, when you want strokes to land whole. The probes hurry home and stand at attention until you press it again. A banana still tempts one out, so you can place a single silhouette.
 - **Drop a banana,** and the nearest probe that's on its feet ends up on its head there. It waits twelve seconds for you to rain or shine on it. Five along the bottom edge make a border of legs.
 - **Undo** plays the latest stroke backward, and Redo plays it forward. Dry out clears the picture, the bananas and the counts of falls, and can be undone too.
 - **Make the front page** saves a PNG with a headline and a caption, which you can rewrite. It shows the ground as it will be once all rain and light have arrived. The latest headline and caption that you typed are kept between visits, and come round again if you spin past them.
@@ -48,6 +49,10 @@ The proofs are about the rules in site/src/rules, and cover calls that return. T
 - Proved too: "near" takes in every splash that could touch a probe, from any size of cloud or sunbeam, provided that its figure reaches no more than 120 units from its hips.
 - Checked at run time: that rain which enters the world hangs for longer than a fall takes and splashes no further than a probe allows for, and that a new world has no probe in mid-fall. A cloud's drops and a sunbeam's glints are proved to hang that long and be that narrow.
 - Only tested: that no pose reaches past those 120 units, which points a figure covers, and that they're the ones that are painted. It's also only tested that probes get under the rain at all, and that they get up and go home afterward.
+
+**The whistle calls the probes home, where they leave no mark.** Each drops what it's doing, gets up and is at its post within eight seconds, and stays there whatever hangs or lands. Dismissed, they chase whatever is hanging. The whistle itself never changes a puddle, a drop or a glint. Each press is one step for Undo and ends any stroke, and holding W down is one press. It leaves the chosen tool as it is, and Dry out leaves the whistle as it is. Each tab has its own, and a new visit starts without it. Two things outrank it:
+- Bananas. The nearest probe goes after one, trips and waits to be printed just as it would without the whistle, and then goes home.
+- Crisp silhouettes, since a probe that ran through landing rain or light would smear it. So one that's down stays down for a stroke that's already printing it, or that will land on it within about a second and a quarter. On its way home it waits for rain that would land across its path, and if it's caught anyway, it falls flat as usual. It can then take longer than eight seconds. Nor does a probe leave its post, for a banana or when dismissed, while rain is landing beside it.
 
 **Undo restores every puddle and probe exactly.** It goes back to the moment when the stroke began, so earlier rain or light that was hanging then comes down again.
 - Proved: Undo brings back the whole world as it was when the latest stroke began, and drawing or waiting never alters such a moment. Redo puts back all that Undo took, even after a wait.

@@ -13,20 +13,30 @@ const body_width = 70.0
 const bounce_speed = 3.5
 
 // The crew carries its own luck, so the same rain always brings the same accident.
-pub type Crew { pub readonly probes: List<Probe>, seed: Int }
+// It `is_called` from when the whistle is blown until it's dismissed.
+pub type Crew { pub readonly probes: List<Probe>, pub readonly is_called: Bool = false, seed: Int }
 pub Crew is Equal
 
 pub fn Crew.new(seed: Int) -> Crew {
   Crew { probes: Character.all.map(character => Probe(character)), seed }
 }
 
+// The figures that are held up against the rain. One that's at attention is off the ground.
 pub fn Crew.figures(self) -> List<Figure> {
-  claim result.size == @probes.size
-  claim every index, probe in @probes {
+  spec afield = @probes.filter(probe => not probe.is_at_attention())
+  claim result.size == afield.size
+  claim every index, probe in afield {
     identical(result[index], figure_of(probe.character, probe.stance))
   }
 
-  @probes.map(probe => probe.figure())
+  @probes.filter(probe => not probe.is_at_attention()).map(probe => probe.figure())
+}
+
+pub fn Crew.whistle(edit self) { @is_called = not @is_called }
+
+// Whether they're all at their posts, and standing as they've been told to.
+pub fn Crew.is_settled(self) -> Bool {
+  @probes.all(probe => if @is_called { probe.is_at_attention() } else { probe.is_at_ease() })
 }
 
 // A probe that has no count in the list gets a clean record.
@@ -44,17 +54,20 @@ pub fn Crew.take_in(edit self, before: Crew, after: Crew) {
 
 pub fn Crew.step(edit self, sky: [Drop], ground: Ground, tick: Int) {
   // Not even a collision disturbs a fallen probe while its silhouette is being printed.
-  claim have_kept_still(old @probes, @probes, sky, tick)
+  claim have_kept_still(old @probes, @probes, sky, tick, old @is_called)
 
   // The rain never catches one on its feet, or in mid-air.
   claim if have_time_to_fall(old @probes, sky, tick - 1) {
     have_time_to_fall(@probes, sky, tick) and are_crisp(old @probes, @probes, sky, tick)
   }
 
-  @send_after_rain(sky, tick)
+  if not @is_called { @send_after_rain(sky, tick) }
   var rng = random.stream(@seed, tick)
   spec sent = @probes
-  for edit probe in @probes { probe.step(sky, ground, tick, edit rng) }
+  for edit probe in @probes {
+    probe.step(sky, ground, tick, edit rng, is_called: @is_called)
+  }
+
   prove if have_time_to_fall(sent, sky, tick - 1) { are_crisp(sent, @probes, sky, tick) }
   @find_collisions(sky, tick, edit rng)
 }
@@ -72,9 +85,15 @@ fn Crew.find_collisions(edit self, sky: [Drop], tick: Int, edit rng: random.Rng)
   }
 }
 
-pub spec fn have_kept_still(before: [Probe], after: [Probe], sky: [Drop], tick: Int) -> Bool {
+pub spec fn have_kept_still(
+  before: [Probe],
+  after: [Probe],
+  sky: [Drop],
+  tick: Int,
+  is_called: Bool,
+) -> Bool {
   after.size == before.size and every index, probe in before {
-    if must_keep_still(probe, sky, tick) { has_kept_still(probe, after[index]) }
+    if must_keep_still(probe, sky, tick, is_called) { has_kept_still(probe, after[index]) }
   }
 }
 
@@ -121,12 +140,15 @@ fn Crew.collide(edit self, first: Int, second: Int, sky: [Drop], tick: Int, edit
   }
 }
 
-// Sends the nearest probe that's on its feet. Returns false if they're all busy.
-pub fn Crew.send_after_peel(edit self, peel: Vector) -> Bool {
+// Sends the nearest probe that's on its feet. Returns false if they're all busy, or if that one
+// can't leave its post yet for the rain that's landing beside it.
+pub fn Crew.send_after_peel(edit self, peel: Vector, sky: [Drop], tick: Int) -> Bool {
   tempted =
     List.filled_by(@probes.size, index => index).filter(index => @probes[index].can_be_tempted())
   nearest = tempted.min_by(index => @probes[index].feet().distance_to(peel)) else return false
-  @probes[nearest].begin(:chasing_peel(peel))
+  edit probe = @probes[nearest]
+  if probe.is_at_attention() and not probe.can_fall_in_time(sky, tick) { return false }
+  probe.begin(:chasing_peel(peel))
   true
 }
 

@@ -19,6 +19,9 @@ pub fn Drop.spot(self) -> Vector { xy(F64(@x), F64(@y)) }
 
 pub fn Drop.is_glint(self) -> Bool { @load is :light(_) }
 
+// When the start of its stroke lands, to within half a second.
+pub fn Drop.stroke_lands(self) -> Int { @stroke + (@lands - @born) }
+
 // The rain that this drop brings to a point, which thins out toward the rim of its splash.
 pub fn Drop.share_at(self, x: i16, y: i16) -> Int {
   claim result >= 0

@@ -47,6 +47,11 @@ pub fn standing() -> Pose {
   pose(0, (limb(-16, 12), limb(18, -14)), (limb(-38, 24), limb(38, -16)))
 }
 
+// Its heels are together, and it holds its dipstick upright like a sword.
+pub fn saluting() -> Pose {
+  pose(0, (limb(12, -12), limb(-12, 12)), (limb(-24, 24), limb(90, 90)))
+}
+
 pub fn startled() -> Pose {
   pose(-12, (limb(-50, 60), limb(55, -60)), (limb(-125, -25), limb(125, 25)))
 }

@@ -1,5 +1,5 @@
 // One probe, and the round that it makes. It spots rain, gallops over, skids, falls, lies there,
-// gets up, measures the puddle and trots home.
+// gets up, measures the puddle and trots home. The whistle cuts all that short.
 import random { Rng }
 import ./anatomy { Stance, figure_of, hip_height }
 import ./cast { Character, repertoire }
@@ -35,7 +35,13 @@ const tumble_slide = 9.6
 // A fall begins this long before the first drop, so that it's over just in time.
 const warning_ticks = tumble_ticks + 14
 
+// With rain due this soon, one that got up would only be knocked flat again.
+const getaway_ticks = rise_ticks + warning_ticks
+
 const trot_speed = 3.2
+
+// At this speed it's home from anywhere before a stroke that's drawn after the whistle can land.
+const hurry_speed = 8.0
 
 // Where the hips are of a probe that stands on the horizon.
 const post_y = -hip_height - 1.0
@@ -57,6 +63,8 @@ pub type Activity =
   | rising
   | measuring
   | going_home
+  | hurrying_home
+  | at_attention
 
 // `age` is the number of ticks that it has spent on its activity. In a tumble, `velocity` is the
 // one that it began with.
@@ -89,6 +97,12 @@ pub fn Probe.feet(self) -> Vector { @stance.hips + xy(0, hip_height) }
 
 pub fn Probe.is_down(self) -> Bool { @activity is :kicking(_) | :playing_dead(_) }
 
+// It's then wholly above the horizon, so rain and light are nothing to it.
+pub fn Probe.is_at_attention(self) -> Bool { @activity == :at_attention }
+
+// Whether its latest fall was on a peel.
+fn Probe.was_tripped(self) -> Bool { @last_mishap?.cause == :peel }
+
 // One that has only just fallen is spared, or two could keep knocking each other down.
 pub fn Probe.can_collide(self, tick: Int) -> Bool {
   if @last_mishap is some(mishap) and tick - mishap.tick < wary_ticks { return false }
@@ -98,7 +112,9 @@ pub fn Probe.can_collide(self, tick: Int) -> Bool {
 pub fn Probe.is_free(self) -> Bool { @activity is :watching | :going_home }
 
 pub fn Probe.can_be_tempted(self) -> Bool {
-  @is_free() or @activity is :startled | :galloping(_) | :gawking | :measuring
+  @is_free()
+    or @activity is :startled | :galloping(_) | :gawking | :measuring
+    or @activity is :hurrying_home | :at_attention
 }
 
 pub fn Probe.is_ready_to_run(self) -> Bool {
@@ -112,7 +128,7 @@ pub fn Probe.is_at_ease(self) -> Bool { @activity == :watching and @age >= rise_
 pub fn Probe.claimed_spot(self) -> Vector? {
   match @activity {
     :galloping(goal) | :skidding(goal) | :chasing_peel(goal) => goal
-    :watching | :startled | :going_home => none
+    :watching | :startled | :going_home | :hurrying_home | :at_attention => none
     else => @stance.hips
   }
 }
@@ -176,20 +192,57 @@ fn is_tumble_dry(start: Vector, velocity: Vector, start_tick: Int, sky: [Drop]) 
 }
 
 // Acts for one tick. Rain would blur a probe that's moving, so it makes no move that would leave it
-// too little time to fall. It falls over instead, or stays down.
-pub fn Probe.step(edit self, sky: [Drop], ground: Ground, tick: Int, edit rng: Rng) {
-  claim if must_keep_still(old self, sky, tick) { has_kept_still(old self, self) }
+// too little time to fall. It falls over instead, or stays down, or stays at attention.
+pub fn Probe.step(
+  edit self,
+  sky: [Drop],
+  ground: Ground,
+  tick: Int,
+  edit rng: Rng,
+  is_called: Bool = false,
+) {
+  claim if must_keep_still(old self, sky, tick, is_called) { has_kept_still(old self, self) }
   claim if has_time_to_fall(old self, sky, tick - 1) {
     has_time_to_fall(self, sky, tick) and is_crisp(old self, self, sky, tick)
   }
 
   var next = self
+  if is_called { next.obey_whistle(sky, tick) } else { next.stand_easy() }
   next.carry_on(sky, ground, tick, edit rng)
-  if @activity is :tumbling(_, _) or next.can_fall_in_time(sky, tick) {
+  if @activity is :tumbling(_, _) or next.is_at_attention() or next.can_fall_in_time(sky, tick) {
     self = next
-  } else if not @is_down() {
+  } else if not @is_down() and not @is_at_attention() {
     @topple(:looking_up, tick, edit rng)
     @carry_on(sky, ground, tick, edit rng)
+  }
+}
+
+// A peel outranks the whistle, from the chase until the probe gets up by itself.
+fn Probe.obey_whistle(edit self, sky: [Drop], tick: Int) {
+  match @activity {
+    :chasing_peel(_) | :tumbling(_, _) | :hurrying_home | :at_attention => {}
+    :kicking(_) | :playing_dead(_) => if not @was_tripped()
+        and not sky.any(drop => @is_pinned_by(drop, tick)) {
+      @get_up()
+    }
+    :rising => @has_puddle_to_measure = false
+    else => @begin(:hurrying_home)
+  }
+}
+
+// Whether a drop keeps it down in spite of the whistle. If it left in the middle of a stroke that's
+// printing it, only part of its silhouette would come out.
+fn Probe.is_pinned_by(self, drop: Drop, tick: Int) -> Bool {
+  is_due = drop.lands - tick <= getaway_ticks
+  is_printing = @activity is :playing_dead(_) and drop.stroke_lands() - tick <= getaway_ticks
+  (is_due or is_printing) and is_near(drop, @stance.hips, splash_range)
+}
+
+fn Probe.stand_easy(edit self) {
+  match @activity {
+    :hurrying_home => @begin(:going_home)
+    :at_attention => @begin(:watching)
+    else => {}
   }
 }
 
@@ -211,24 +264,30 @@ fn Probe.carry_on(edit self, sky: [Drop], ground: Ground, tick: Int, edit rng: R
     :rising => @rise()
     :measuring => @measure()
     :going_home => @go_home()
+    :hurrying_home => @hurry_home()
+    :at_attention => {}
   }
 
   if @is_about_to_get_wet(sky, tick) { @topple(:looking_up, tick, edit rng) }
 }
 
 // Silhouettes are crisp because a fallen probe plays dead from the first drop that lands near it,
-// for as long as another hangs there.
-pub spec fn must_keep_still(probe: Probe, sky: [Drop], tick: Int) -> Bool {
+// for as long as another hangs there. The whistle only excuses it from a stroke that has yet to
+// begin landing, and not even from that if it was tripped.
+pub spec fn must_keep_still(probe: Probe, sky: [Drop], tick: Int, is_called: Bool) -> Bool {
   probe.is_down() and any drop in sky {
+    is_excused =
+      is_called and not probe.was_tripped() and drop.stroke_lands() - tick > getaway_ticks
     is_near(drop, probe.stance.hips, splash_range)
-      and (drop.lands <= tick or probe.activity is :playing_dead(_))
+      and (drop.lands <= tick or (probe.activity is :playing_dead(_) and not is_excused))
   }
 }
 
-// No drop would land near it before it's down, if it fell over now or went on falling.
+// No drop would land near it before it's down, if it fell over now or went on falling. One that's
+// at attention has no need to fall.
 pub spec fn has_time_to_fall(probe: Probe, sky: [Drop], tick: Int) -> Bool {
   match probe.activity {
-    :kicking(_) | :playing_dead(_) => true
+    :kicking(_) | :playing_dead(_) | :at_attention => true
     :tumbling(_, from) => 0 <= probe.age < tumble_ticks and every drop in sky {
       misses_tumble(drop, from.hips, probe.velocity, probe.age + drop.lands - tick)
     }
@@ -245,9 +304,10 @@ spec fn misses_tumble(drop: Drop, start: Vector, velocity: Vector, age: Int) -> 
   }
 }
 
-// If any rain lands near a probe at this tick, it was lying there already, and hasn't stirred.
+// If any rain lands near a probe at this tick, it was lying there already, and hasn't stirred. One
+// that's at attention blocks none.
 pub spec fn is_crisp(before: Probe, after: Probe, sky: [Drop], tick: Int) -> Bool {
-  every drop in sky {
+  after.is_at_attention() or every drop in sky {
     if drop.lands == tick and is_near(drop, after.stance.hips, splash_range) {
       before.is_down() and has_kept_still(before, after)
     }
@@ -269,6 +329,7 @@ fn Probe.is_about_to_get_wet(self, sky: [Drop], tick: Int) -> Bool {
     :skidding(_) | :gawking => splash_range
     :startled | :galloping(_) | :rising | :measuring | :going_home => overhead_range
     :watching | :chasing_peel(_) | :tumbling(_, _) | :kicking(_) | :playing_dead(_) => return false
+    :hurrying_home | :at_attention => return false
   }
 
   sky.any(drop => drop.lands - tick <= warning_ticks and is_near(drop, @stance.hips, range))
@@ -348,15 +409,13 @@ fn Probe.tumble(edit self, fall: Fall, from: Stance) {
 // It kicks until the rain is upon it, and then freezes in mid-kick.
 fn Probe.kick(edit self, fall: Fall, sky: [Drop], tick: Int) {
   wait = @ticks_to_rain(sky, tick)
-  is_posing = @last_mishap?.cause == :peel and not @has_puddle_to_measure
+  is_posing = @was_tripped() and not @has_puddle_to_measure
   patience = if is_posing { tripped_ticks } else { sprawl_ticks }
   if wait is some(ticks) and ticks <= 6 {
     @has_puddle_to_measure = true
     @begin(:playing_dead(fall))
   } else if wait is none and @age >= patience {
-    // After a cartwheel, it gets up the short way round.
-    @stance.pose.tilt = (@stance.pose.tilt + 180.0).floor_mod(360.0) - 180.0
-    @begin(:rising)
+    @get_up()
   } else {
     @ease_into(pose.sprawl(fall).flailing(@age, 15))
   }
@@ -366,6 +425,12 @@ fn Probe.kick(edit self, fall: Fall, sky: [Drop], tick: Int) {
 fn Probe.play_dead(edit self, fall: Fall, sky: [Drop]) {
   if sky.any(drop => is_near(drop, @stance.hips, splash_range)) { @age = 0 }
   if @age >= caution_ticks { @begin(:kicking(fall)) }
+}
+
+// After a cartwheel, it gets up the short way round.
+fn Probe.get_up(edit self) {
+  @stance.pose.tilt = (@stance.pose.tilt + 180.0).floor_mod(360.0) - 180.0
+  @begin(:rising)
 }
 
 fn Probe.rise(edit self) {
@@ -394,6 +459,21 @@ fn Probe.go_home(edit self) {
   @face(post)
   @coast()
   @ease_into(pose.trotting(@age))
+}
+
+fn Probe.hurry_home(edit self) {
+  post = post_of(@character)
+  if @stance.hips.distance_to(post) <= hurry_speed {
+    @stance = Stance { hips: post, facing: :right, pose: pose.saluting() }
+    @velocity = Vector {}
+    @begin(:at_attention)
+    return
+  }
+
+  @velocity = (post - @stance.hips).with_length(hurry_speed)
+  @face(post)
+  @coast()
+  @ease_into(pose.galloping(@age))
 }
 
 fn Probe.face(edit self, point: Vector) {

@@ -38,6 +38,13 @@ pub fn light_along(tone: Tone, radius: Radius, path: [Vector], start: Int = 0) -
   glints
 }
 
+// What the drops would leave if there were no probes.
+pub fn unhindered(drops: [Drop]) -> Ground {
+  var ground = Ground()
+  ground.catch_drops(drops, [])
+  ground
+}
+
 pub fn run_for(edit world: World, ticks: Int) {
   for _ in 0..ticks { world.step() }
 }

@@ -7,8 +7,9 @@ import ./vector { Vector, xy }
 import ./wisp { Wisp, wisp_ticks, wisps_from }
 import ./ground { Ground, hollow_count, is_dried, is_sheltered, level_after_all, only_light_dries }
 
-// Something that the artist does. A sunbeam rains glints.
-pub type Deed = rain(List<Drop>) | peel(Vector) | dry_out
+// Something that the artist does. A sunbeam rains glints. The whistle calls the probes home, or
+// dismisses them if they've been called.
+pub type Deed = rain(List<Drop>) | peel(Vector) | whistle | dry_out
 
 // A peel is in `unclaimed_peels` until a probe goes after it, and then it's in that probe's
 // activity.
@@ -42,13 +43,14 @@ pub fn World.apply(edit self, deed: Deed) {
   // A stroke's drops all go into the sky, and only drying out takes anything away.
   claim match deed {
     :rain(drops) => @sky == old @sky + drops and @ground == old @ground
-    :peel(_) => @sky == old @sky and @ground == old @ground
+    :peel(_) | :whistle => @sky == old @sky and @ground == old @ground
     :dry_out => @is_blank()
   }
 
   match deed {
     :rain(drops) => @sky.extend(drops)
     :peel(spot) => @unclaimed_peels.push(within_reach(spot))
+    :whistle => @crew.whistle()
     :dry_out => {
       @ground = Ground()
       @sky.clear()
@@ -98,17 +100,17 @@ pub fn World.step(edit self) {
   }
 
   // Nothing makes a fallen probe stir, from the first drop of a shower to the last.
-  claim have_kept_still(old @crew.probes, @crew.probes, old @sky, @tick)
+  claim have_kept_still(old @crew.probes, @crew.probes, old @sky, @tick, old @crew.is_called)
 
   // Every probe that rain lands near has fallen in time.
   claim are_crisp(old @crew.probes, @crew.probes, old @sky, @tick)
 
-  @tick += 1
-  @wisps.retain(wisp => @tick - wisp.born < wisp_ticks)
-  if @unclaimed_peels is [peel, ..] and @crew.send_after_peel(peel) {
+  if @unclaimed_peels is [peel, ..] and @crew.send_after_peel(peel, @sky, @tick) {
     _ = @unclaimed_peels.remove(0)
   }
 
+  @tick += 1
+  @wisps.retain(wisp => @tick - wisp.born < wisp_ticks)
   chased = @crew.probes.map(probe => probe.peel())
   @crew.step(@sky, @ground, @tick)
   @unclaimed_peels.append(missed_peels(chased, @crew))
@@ -171,8 +173,5 @@ pub fn World.is_blank(self) -> Bool {
 
 // Whether nothing more will happen until the artist does something.
 pub fn World.is_at_rest(self) -> Bool {
-  @sky.is_empty()
-    and @wisps.is_empty()
-    and @unclaimed_peels.is_empty()
-    and @crew.probes.all(probe => probe.is_at_ease())
+  @sky.is_empty() and @wisps.is_empty() and @unclaimed_peels.is_empty() and @crew.is_settled()
 }

@@ -3,16 +3,9 @@ import ./cloud { Brush, Cloud, Radius, Rain }
 import ./drop { Load }
 import ./ground { center_of, hollows_around, reaches }
 import ./probe { Probe }
-import ./scenes { dry_world, light_along, run_for, stroke, wet_world }
+import ./scenes { dry_world, light_along, run_for, stroke, unhindered, wet_world }
 import ./sunbeam { Tone }
 import ./vector { xy }
-
-// What the drops would leave if there were no probes.
-fn unhindered(drops: [Drop]) -> Ground {
-  var ground = Ground()
-  ground.catch_drops(drops, [])
-  ground
-}
 
 test "a shower prints each fallen probe's outline, and is untouched everywhere else" {
   var world = dry_world(each(0..6))
@@ -139,6 +132,7 @@ type Gesture =
   | hold(Rain, Radius, ticks: u8)
   | shine(Tone, Radius)
   | peel
+  | whistle
   | pause(ticks: u8)
 
 test "whatever is drawn, only a probe that lies still blocks rain" (
@@ -163,6 +157,7 @@ test "whatever is drawn, only a probe that lies still blocks rain" (
       :shine(tone, radius) =>
         world.apply(:rain(light_along(tone, radius, spots, start: world.tick)))
       :peel => world.apply(:peel(spots[0]))
+      :whistle => world.apply(:whistle)
       :pause(ticks) => for _ in 0..ticks { step_crisply(edit world) }
     }
   }

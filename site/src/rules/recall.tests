@@ -1,0 +1,188 @@
+// The whistle, which calls the probes home.
+import ./cloud { Radius, Rain }
+import ./drop { Drop }
+import ./ground { is_sheltered }
+import ./history { History }
+import ./probe { Probe }
+import ./scenes { draw, dry_world, glide, light_along, run_for, stroke, unhindered }
+import ./vector { Vector, xy }
+import ./world { World }
+
+const middle = xy(560, 300)
+
+fn called_world(seed: Int) -> World {
+  var world = dry_world(seed)
+  world.apply(:whistle)
+  world
+}
+
+// Releases a dab, and gives its drops.
+fn dab(edit world: World, rain: Rain, radius: Radius, spot: Vector = middle) -> List<Drop> {
+  drops = stroke(rain, radius, spot, spot, world.tick)
+  world.apply(:rain(drops))
+  drops
+}
+
+fn is_home(probe: Probe) -> Bool {
+  probe.is_at_attention() and probe.stance.hips == Probe(probe.character).stance.hips
+}
+
+fn are_home(world: World) -> Bool { world.crew.probes.all(probe => is_home(probe)) }
+
+fn falls_in(world: World) -> List<Int> { world.crew.probes.map(probe => probe.falls) }
+
+test "a probe at attention is wholly above the horizon" {
+  var world = called_world(1)
+  world.step()
+  expect are_home(world) and world.is_at_rest()
+  for part in world.crew.probes.flat_map(probe => probe.figure().parts) {
+    expect part.corners.all(corner => corner.y + part.radius <= 0.0)
+  }
+}
+
+test "an H lands whole, and no probe leaves its post" {
+  var world = called_world(each(0..3)), drops = List<Drop>()
+  for (from, to) in [
+    (xy(150, 150), xy(150, 450)), (xy(150, 300), xy(300, 300)), (xy(300, 150), xy(300, 450)),
+  ] {
+    drops += stroke(:downpour, 20, from, to, 0)
+  }
+
+  world.apply(:rain(drops))
+  while not world.is_at_rest() {
+    world.step()
+    expect are_home(world)
+  }
+
+  expect world.ground == unhindered(drops) and falls_in(world) == [0, 0, 0, 0, 0]
+}
+
+test "a wash is even right up to the horizon" {
+  var world = called_world(1)
+  lines = [0.0, 150.0, 300.0, 450.0, 600.0]
+  for y in lines {
+    draw(edit world, stroke(:shower, 100, xy(0, y), xy(1120, y), world.tick))
+  }
+
+  world = world.after_the_rain()
+  for y in lines {
+    draw(edit world, light_along(:gray, 100, glide(xy(0, y), xy(1120, y), 2000), start: world.tick))
+  }
+
+  world = world.after_the_rain()
+  expect world.ground.levels.all(level => level == 75)
+  expect are_home(world) and falls_in(world) == [0, 0, 0, 0, 0]
+}
+
+test "probes that are sprawled under a drizzle get up at once, and it lands whole" {
+  var world = dry_world(each(0..12))
+  drops = dab(edit world, :drizzle, 60)
+  run_for(edit world, 180)
+  expect world.crew.probes.count(probe => probe.falls > 0) >= 3
+  falls = falls_in(world)
+  world.apply(:whistle)
+  world.step()
+  expect not world.crew.probes.any(probe => probe.is_down())
+  world = world.after_the_rain()
+  expect world.ground == unhindered(drops) and are_home(world) and falls_in(world) == falls
+}
+
+test "a stroke that's drawn right after the whistle lands whole, wherever the probes were" {
+  var world = dry_world(each(0..3))
+  _ = dab(edit world, :drizzle, 60, spot: each(xy(1120, 600), xy(0, 600)))
+  run_for(edit world, each(150, 200, 250))
+  world.apply(:dry_out)
+  world.apply(:whistle)
+  drops = stroke(:downpour, 130, xy(0, 50), xy(1120, 50), world.tick)
+  world.apply(:rain(drops))
+  expect world.after_the_rain().ground == unhindered(drops)
+}
+
+test "Undo puts the probes back as they were at the whistle, and Redo has them on their way" {
+  var world = dry_world(1)
+  _ = dab(edit world, :drizzle, 60)
+  run_for(edit world, 180)
+  var history = History(world)
+  history.begin()
+  history.act(:whistle)
+  for _ in 0..60 { history.step() }
+  history.undo()
+  expect history.world == world
+  history.redo()
+  expect history.world.crew.is_called
+  expect history.world.crew.probes.any(probe => probe.activity == :hurrying_home)
+}
+
+test "a banana outranks the whistle, and places just one silhouette" {
+  var world = dry_world(each(0..3))
+
+  // The whistle comes first, or as the Major runs, or once he's on his head.
+  whistle_tick = each(0, 20, 200)
+  for tick in 0..600 {
+    if tick == whistle_tick { world.apply(:whistle) }
+    if tick == 5 { world.apply(:peel(middle)) }
+    world.step()
+  }
+
+  drops = dab(edit world, :downpour, 130)
+  run_for(edit world, 240)
+  major = copy world.crew.probes[2]
+  expect major.activity == :playing_dead(:headstand) and major.feet().distance_to(middle) < 8.0
+  run_for(edit world, 480)
+  figure = major.figure()
+  for hollow, due in unhindered(drops).levels {
+    expect world.ground.levels[hollow] == if is_sheltered(hollow, [figure]) { 0 } else { due }
+  }
+
+  expect are_home(world) and world.is_at_rest() and falls_in(world) == [0, 0, 1, 0, 0]
+}
+
+test "a tripped probe that's never printed goes home after its twelve seconds" {
+  var world = called_world(1)
+  world.apply(:peel(middle))
+  run_for(edit world, 780)
+  expect world.crew.probes[2].activity == :kicking(:headstand)
+  run_for(edit world, 240)
+  expect are_home(world)
+}
+
+test "the nearest probe goes after a banana once the rain beside its post has landed" {
+  var world = called_world(1)
+  drops = dab(edit world, :shower, 60, spot: xy(560, 0))
+  run_for(edit world, 295)
+  world.apply(:peel(middle))
+  run_for(edit world, 300)
+  expect world.ground == unhindered(drops) and falls_in(world) == [0, 0, 1, 0, 0]
+  expect world.crew.probes[2].activity == :kicking(:headstand)
+}
+
+test "dismissed probes chase what's hanging" {
+  var world = called_world(each(0..6))
+  drops = dab(edit world, :drizzle, 60)
+  run_for(edit world, 60)
+  world.apply(:whistle)
+  levels = world.after_the_rain().ground.levels
+  expect unhindered(drops).levels.count(level => level > 0) > levels.count(level => level > 0) + 200
+}
+
+test "Dry out leaves the whistle blown, and a probe that was after a banana goes home" {
+  var world = called_world(1)
+  world.apply(:peel(middle))
+  run_for(edit world, 30)
+  world.apply(:dry_out)
+  run_for(edit world, 60)
+  expect world.crew.is_called and are_home(world) and world.is_blank()
+}
+
+// The figures are from the program as it was before it had a whistle.
+test "until the whistle is blown, the probes do as they always did" {
+  (seed, rain) = each((0, 427_387), (1, 424_189), (2, 424_227), (3, 413_190))
+  var world = dry_world(seed)
+  world.apply(:rain(stroke(:shower, 100, xy(100, 40), xy(1000, 400), 0)))
+  run_for(edit world, 30)
+  world.apply(:peel(xy(200, 560)))
+  run_for(edit world, 270)
+  world.apply(:rain(light_along(:pale, 80, [xy(900, 100), xy(300, 300)], start: world.tick)))
+  while not world.is_at_rest() { world.step() }
+  expect world.tick == 1098 and world.ground.levels.sum(level => Int(level)) == rain
+}

@@ -32,6 +32,9 @@ const tumble_drag = 0.91
 // A tumble carries a probe as far as this many ticks at the speed that it began with.
 const tumble_slide = 9.6
 
+// It rises no further than this on the way.
+const highest_hop = 34.0
+
 // A fall begins this long before the first drop, so that it's over just in time.
 const warning_ticks = tumble_ticks + 14
 
@@ -264,7 +267,7 @@ fn Probe.carry_on(edit self, sky: [Drop], ground: Ground, tick: Int, edit rng: R
     :rising => @rise()
     :measuring => @measure()
     :going_home => @go_home()
-    :hurrying_home => @hurry_home()
+    :hurrying_home => @hurry_home(sky, tick)
     :at_attention => {}
   }
 
@@ -461,7 +464,8 @@ fn Probe.go_home(edit self) {
   @ease_into(pose.trotting(@age))
 }
 
-fn Probe.hurry_home(edit self) {
+// It waits for rain that would land across its way, unless it's about to get wet where it stands.
+fn Probe.hurry_home(edit self, sky: [Drop], tick: Int) {
   post = post_of(@character)
   if @stance.hips.distance_to(post) <= hurry_speed {
     @stance = Stance { hips: post, facing: :right, pose: pose.saluting() }
@@ -470,10 +474,32 @@ fn Probe.hurry_home(edit self) {
     return
   }
 
-  @velocity = (post - @stance.hips).with_length(hurry_speed)
   @face(post)
+  can_wait = not sky.any(drop => @is_pinned_by(drop, tick))
+  if can_wait and @would_run_into_rain(post, sky, tick) {
+    @velocity = Vector {}
+    @ease_into(pose.trotting(@age))
+    return
+  }
+
+  @velocity = (post - @stance.hips).with_length(hurry_speed)
   @coast()
   @ease_into(pose.galloping(@age))
+}
+
+// Whether it would have to fall flat on the way, if it hurried straight to its post. That's so if a
+// drop lands near anywhere that it would have been within a tumble's time.
+fn Probe.would_run_into_rain(self, post: Vector, sky: [Drop], tick: Int) -> Bool {
+  way = post - @stance.hips
+  (length, heading) = (way.length(), way.with_length(1.0))
+  sky.any(drop => {
+    latest = hurry_speed * F64(drop.lands - tick)
+    earliest = max(latest - hurry_speed * F64(tumble_ticks), 0.0)
+    if earliest > length { return false }
+    from = @stance.hips + heading * earliest
+    to = @stance.hips + heading * min(latest, length + hurry_speed * tumble_slide)
+    drop.spot().distance_to_segment(from, to) <= splash_range + highest_hop
+  })
 }
 
 fn Probe.face(edit self, point: Vector) {

@@ -1,5 +1,6 @@
 // The whistle, which calls the probes home.
-import ./cloud { Radius, Rain }
+import random
+import ./cloud { Brush, Cloud, Radius, Rain }
 import ./drop { Drop }
 import ./ground { is_sheltered }
 import ./history { History }
@@ -96,6 +97,73 @@ test "a stroke that's drawn right after the whistle lands whole, wherever the pr
   drops = stroke(:downpour, 130, xy(0, 50), xy(1120, 50), world.tick)
   world.apply(:rain(drops))
   expect world.after_the_rain().ground == unhindered(drops)
+}
+
+fn ticks_to_get_home(edit world: World) -> Int {
+  start = copy world.tick
+  while not are_home(world) and world.tick < start + 2000 { world.step() }
+  world.tick - start
+}
+
+test "whenever the whistle comes after a few strokes, all are home within eight seconds" {
+  set_time_limit(120s)
+  seed = each(0..40)
+  var world = dry_world(seed), rng = random.new(seed)
+  for _ in 0..=seed % 4 {
+    ends = List.filled_by(2, _ => xy(rng.float() * 1120.0, rng.float() * 600.0))
+    brush = Brush { rain: Rain.all[rng.below(3)], radius: 20 + rng.below(100) }
+    var cloud = Cloud(brush, world.tick, seed)
+    for spot in glide(ends[0], ends[1], 600) {
+      world.apply(:rain(cloud.move_to(spot, world.tick)))
+      world.step()
+    }
+  }
+
+  run_for(edit world, rng.below(400))
+  world.apply(:whistle)
+  expect ticks_to_get_home(edit world) <= 480
+}
+
+test "a whistle in the middle of a print spoils no silhouette" {
+  var world = dry_world(each(0..3))
+
+  // The stroke comes back over the probes after a pause that's long enough to get away in.
+  var cloud = Cloud(Brush { rain: :shower, radius: 100 }, 0, 1)
+  var drops = cloud.move_to(middle, 0) + cloud.move_to(xy(1100, 580), 20)
+  drops += cloud.move_to(middle, 200)
+  draw(edit world, drops)
+  run_for(edit world, each(301, 315, 400) - world.tick)
+  unwhistled = world.after_the_rain()
+  world.apply(:whistle)
+  expect ticks_to_get_home(edit world) <= 480
+  expect world.after_the_rain().ground == unwhistled.ground and world.ground != unhindered(drops)
+}
+
+test "a probe that has been printed gets up under a later stroke, which lands whole" {
+  var world = dry_world(each(0..6))
+  _ = dab(edit world, :shower, 130)
+  run_for(edit world, 310)
+  is_drawn_first = each(true, false)
+  if not is_drawn_first { world.apply(:whistle) }
+  drops = dab(edit world, :drizzle, 130)
+  run_for(edit world, 30)
+  if is_drawn_first { world.apply(:whistle) }
+  var expected = copy world.ground
+  expected.catch_drops(drops, [])
+  expect ticks_to_get_home(edit world) <= 180 and world.after_the_rain().ground == expected
+}
+
+test "a probe on its way home from a banana waits for rain that's landing across its way" {
+  var world = called_world(1)
+  world.apply(:peel(xy(560, 580)))
+
+  // It gets up at about tick 860, and one of these lands as it would be passing.
+  run_for(edit world, each(560, 600, 640, 680))
+  drops = stroke(:shower, 100, xy(0, 100), xy(1120, 100), world.tick)
+  world.apply(:rain(drops))
+  run_for(edit world, 600)
+  expect world.ground == unhindered(drops)
+  expect are_home(world) and falls_in(world) == [0, 0, 1, 0, 0]
 }
 
 test "Undo puts the probes back as they were at the whistle, and Redo has them on their way" {

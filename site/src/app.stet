@@ -17,7 +17,7 @@ view Page() {
 
   <main
     class="light"
-    on.keydown={if @listener.press(event, commands) is some(chosen) { run(chosen) }}
+    on.keydown={if @listener.press(event, commands) is some(chosen) { run(chosen, event.repeat) }}
   >
     <header>
       <h1>"Slow Rain on Titan"</h1>

@@ -2,7 +2,7 @@
 import widgets/shortcuts { Command }
 import ./studio { Tool }
 
-pub type Action = choose(Tool) | resize(change: Int) | undo | redo
+pub type Action = choose(Tool) | resize(change: Int) | whistle | undo | redo
 
 pub const commands: List<Command<Action>> = [
   Command { id: :choose(:cloud(:drizzle)), label: "Drizzle", keys: "1" },
@@ -12,14 +12,17 @@ pub const commands: List<Command<Action>> = [
   Command { id: :choose(:sunbeam), label: "Sunbeam", keys: "5" },
   Command { id: :resize(-10), label: "Smaller cloud", keys: "[" },
   Command { id: :resize(10), label: "Larger cloud", keys: "]" },
+  Command { id: :whistle, label: "Whistle", keys: "w" },
   Command { id: :undo, label: "Undo", keys: "mod+z" },
   Command { id: :redo, label: "Redo", keys: "mod+shift+z" },
 ]
 
-pub fn run(chosen: Action) {
+// A key that's held down repeats, which mustn't keep the whistle going on and off.
+pub fn run(chosen: Action, is_repeat: Bool) {
   match chosen {
     :choose(tool) => studio.choose(tool)
     :resize(change) => studio.resize_cloud(studio.radius + change)
+    :whistle => if not is_repeat { studio.whistle() }
     :undo => studio.undo()
     :redo => studio.redo()
   }

@@ -15,7 +15,8 @@ fn open_phone(width: Int, height: Int) -> BrowserTab {
 
 fn expect_studio_fits(tab: BrowserTab, width: Int, height: Int) {
   controls: List<Text> = [
-    "Drizzle", "Shower", "Downpour", "Banana", "Sunbeam", "Gray", "Pale", "Dry", "Undo",
+    "Drizzle", "Shower", "Downpour", "Banana", "Sunbeam", "Gray", "Pale", "Dry", "Whistle",
+    "Cloud size", "Undo", "Redo", "Dry out",
   ]
   for target in controls + [canvas()] {
     box = tab.bounding_box(target)

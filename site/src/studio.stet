@@ -85,6 +85,12 @@ pub fn lift() {
   @is_opening = false
 }
 
+// Calls the probes home, or dismisses them.
+pub fn whistle() {
+  begin_step()
+  @timeline.act(:whistle)
+}
+
 pub fn dry_out() {
   begin_step()
   @timeline.act(:dry_out)

@@ -12,6 +12,10 @@ section { display: grid; gap: 0.5rem; container-type: inline-size; }
 .tools .tones button[aria-pressed="true"] { background: #ffdf7e; color: var(--ink); box-shadow: inset 0 0 0 1px var(--ink); }
 .tones canvas { width: 24px; height: 24px; box-shadow: 0 0 0 1px var(--ink); }
 
+/* The whistle is a switch and not a tool, so it has a shape and a color of its own. */
+.tools .whistle { grid-column: 1 / -1; flex-direction: row; gap: 0.4rem; padding: 0.15rem; border-radius: 1.5rem; }
+.tools .whistle[aria-pressed="true"] { background: #a33c0a; }
+
 .edits button { flex: 1 1 auto; gap: 0.3rem; padding-inline: 0.3rem; }
 
 .advice { min-height: 2lh; margin: 0; font-size: 0.95rem; line-height: 1.25; }
@@ -23,7 +27,7 @@ input { flex: 1; min-width: 0; }
 @container (max-width: 15rem) {
   .tools { grid-template-columns: repeat(6, auto); }
   .tools button { grid-column: span 2; gap: 0; padding: 0.25rem 0; font-size: 0.7rem; }
-  .tools > button:nth-child(n + 4) { grid-column: span 3; }
+  .tools .whistle { grid-area: 2 / 5 / auto / -1; flex-direction: column; gap: 0; }
   .tones { grid-column: 1 / -1; }
   .tones button { flex-direction: row; gap: 0.3rem; }
   .tools :global(svg) { width: 1.2rem; height: 1.2rem; }

@@ -1,4 +1,4 @@
-// The controls for the brush and for Undo.
+// The controls for the brush, the whistle and Undo.
 import browser
 import icons { Icon }
 import ./paint/dots { paint_swatch }
@@ -28,6 +28,13 @@ pub view Toolbar() {
       <div class="tones" role="group" aria-label="The Sunbeam's tone">
         for tone in Tone.all { <ToneButton tone={tone}/> }
       </div>
+      <button
+        class="whistle"
+        aria-pressed={studio.timeline.world.crew.is_called}
+        on.click={studio.whistle()}
+      >
+        <Icon name={icons.whistle}/>"Whistle"
+      </button>
     </div>
     <p class="advice">{advice(studio.tool)}</p>
     <label>

@@ -5,11 +5,17 @@ import ./commands { commands }
 
 pub view Help(on.close) {
   <dialog.Dialog aria-labelledby="tricks" on.close={on.close()}>
-    <h2 id="tricks">"Tricks of the trade"</h2>
+    // With the focus on its one button, a dialog this long would open scrolled to the end.
+    <h2 id="tricks" tabindex="-1" autofocus>"Tricks of the trade"</h2>
     <p>
       <b>"The decoy. "</b>
       "Probes run to the oldest rain or light in the sky. Dab some drizzle in a far corner, "
       "and they'll be lying there while your real stroke lands."
+    </p>
+    <p>
+      <b>"The whistle. "</b>
+      "Blow it, and the probes stand at attention until you press it again, so strokes land whole. "
+      "A banana still tempts one out, for a single silhouette."
     </p>
     <p>
       <b>"The border of legs. "</b>

@@ -1,6 +1,6 @@
 // The Whistle, as the artist uses it.
-import test_tabs { BrowserTab, css, open_tab, wait }
-import ./artist { canvas, dab, glance, kept_world, move_to, open_studio, sweep }
+import test_tabs { BrowserTab, css, wait }
+import ./artist { dab, glance, kept_world, move_to, open_studio, sweep }
 import ./rules/ground { center_of }
 import ./rules/vector { Vector, xy }
 
@@ -132,4 +132,22 @@ test "each tab has its own whistle, even as it takes in the other's rain" {
   expect is_blown(blown) and not is_blown(other)
   expect count_dry(blown, xy(200, 300), xy(200, 300), 90) == 0
   expect count_dry(blown, xy(900, 300), xy(900, 300), 90) > 0
+}
+
+test "called probes look different, and Mission Control takes the credit" {
+  set_time_limit(120s)
+  tab = open_studio()
+  at_ease = glance(tab)
+  tab.click("Whistle")
+  expect glance(tab) != at_ease and tab.has_text(css("figcaption"), "thanks to our training")
+  tab.click("Whistle")
+  wait(1s)
+  expect glance(tab) == at_ease and tab.has_text(css("figcaption"), "No liquid found")
+}
+
+test "Tricks of the trade teaches the whistle, and lists its key" {
+  tab = open_studio()
+  tab.click("Tricks of the trade")
+  expect tab.is_visible("The whistle.") and tab.texts(css("dialog kbd")).has("W")
+  expect tab.bounding_box(css("dialog b", text: "The whistle.")).y > 0.0
 }

@@ -15,6 +15,14 @@ table battle_cry(character: Character) -> Str {
   :brolly  => "Wait for me!"
 }
 
+table answer_to_whistle(character: Character) -> Str {
+  :huggins => "Fall in!"
+  :doris   => "Coming!"
+  :major   => "Sir, yes, sir!"
+  :spud    => "Is it dinner?"
+  :brolly  => "Present!"
+}
+
 table finding(character: Character) -> Str {
   :huggins => "Dry here. Odd."
   :doris   => "Just missed it."
@@ -31,12 +39,13 @@ table noise(cause: Cause) -> Str {
   :collision(_) => "CLONK!"
 }
 
-// A shadow under one that's upright, and dust behind one that's in a hurry.
+// A shadow under one that's upright, and dust behind one that's in a hurry. One that's at attention
+// keeps even its shadow off the ground.
 pub fn paint_underfoot(pen: Pen, probe: Probe) {
-  if probe.is_down() or probe.activity is :tumbling(_, _) | :rising { return }
+  if probe.is_down() or probe.activity is :tumbling(_, _) | :rising | :at_attention { return }
   pen.fill_style = "rgb(110 58 14 / 0.25)"
   fill_ellipse(pen, probe.feet(), 44, 7)
-  if probe.activity is not :galloping(_) | :chasing_peel(_) | :skidding(_) { return }
+  if probe.activity is not :galloping(_) | :chasing_peel(_) | :skidding(_) | :hurrying_home { return }
   for puff in 0..4 {
     age = F64(probe.age % 5 + 5 * puff)
     pen.fill_style = "rgb(255 246 224 / {0.9 - age / 22.0})"
@@ -49,6 +58,8 @@ pub fn paint_remark(pen: Pen, probe: Probe) {
   match probe.activity {
     :galloping(_) if probe.age < 50 =>
       paint_bubble(pen, battle_cry(probe.character), hips - xy(0, 130))
+    :hurrying_home if probe.age < 50 =>
+      paint_bubble(pen, answer_to_whistle(probe.character), hips - xy(0, 130))
     :measuring if probe.age > 8 => paint_bubble(pen, finding(probe.character), hips - xy(0, 115))
     :tumbling(_, _) => if probe.last_mishap is some(mishap) {
       paint_noise(

@@ -27,7 +27,7 @@ pub fn paint_crew(pen: Pen, probes: [Probe], interest: Vector) {
   }
 }
 
-// Its eyes follow `interest`.
+// Its eyes follow `interest`, unless it's at attention.
 pub fn paint_probe(pen: Pen, probe: Probe, interest: Vector) {
   pen.line_join = :round
   pen.line_cap = :round
@@ -52,6 +52,8 @@ pub fn paint_probe(pen: Pen, probe: Probe, interest: Vector) {
     } else {
       gaze = if probe.is_down() {
         xy(1, 0).rotated(F64(probe.age) * 14.0 + center.x * 9.0)
+      } else if probe.is_at_attention() {
+        Vector {}
       } else {
         interest - eye
       }

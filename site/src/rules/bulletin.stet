@@ -35,6 +35,14 @@ pub fn bulletin(world: World) -> Text {
     return "Organic matter sighted. A specialist is approaching with care."
   }
 
+  if world.crew.is_called {
+    return if world.crew.is_settled() {
+      "Perfect discipline on the horizon, which is entirely thanks to our training."
+    } else {
+      "The landing party is falling in, and not over. We taught them that."
+    }
+  }
+
   if world.sky.any(drop => drop.is_glint()) {
     return "Liquid sunshine sighted! Our experts are confident that it's the wettest kind."
   }

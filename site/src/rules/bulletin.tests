@@ -29,3 +29,16 @@ test "the bulletin takes light for a liquid" {
   world.apply(:rain(light_along(:dry, 100, [xy(500, 300)])))
   expect bulletin(world).starts_with("Liquid sunshine sighted!")
 }
+
+test "the bulletin takes the credit for the probes' discipline, whatever is hanging" {
+  var world = dry_world(1)
+  world.apply(:rain(stroke(:drizzle, 60, xy(560, 300), xy(560, 300), 0)))
+  run_for(edit world, 180)
+  world.apply(:whistle)
+  run_for(edit world, 40)
+  expect bulletin(world).ends_with("We taught them that.")
+  run_for(edit world, 120)
+  expect bulletin(world).starts_with("Perfect discipline")
+  world.apply(:whistle)
+  expect bulletin(world).starts_with("Liquid sighted!")
+}

@@ -47,9 +47,9 @@ pub fn standing() -> Pose {
   pose(0, (limb(-16, 12), limb(18, -14)), (limb(-38, 24), limb(38, -16)))
 }
 
-// Its heels are together, and it holds its dipstick upright like a sword.
+// Its heels are together, and its dipstick is at its brow.
 pub fn saluting() -> Pose {
-  pose(0, (limb(12, -12), limb(-12, 12)), (limb(-24, 24), limb(90, 90)))
+  pose(0, (limb(12, -12), limb(-12, 12)), (limb(-24, 24), limb(104, 112)))
 }
 
 pub fn startled() -> Pose {

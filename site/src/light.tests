@@ -56,6 +56,13 @@ test "key 5 takes up a Dry Sunbeam, and each tone has a swatch of its dots" {
   }
 }
 
+test "the chosen tone only shines while the Sunbeam is the tool" {
+  tab = open_lake()
+  expect tab.texts(css(".shining [aria-pressed=true]")) == ["Dry"]
+  tab.click(each("Shower", "Banana"))
+  expect tab.count(css(".shining")) == 0 and tab.attribute("Dry", "aria-pressed") == "true"
+}
+
 type Hand = mouse | finger | keyboard
 
 test "a stroke by any hand keeps the tone and the size that it began with" {

@@ -9,7 +9,8 @@ section { display: grid; gap: 0.5rem; container-type: inline-size; }
 
 /* A tone stays chosen while a cloud is in use, so it mustn't look like a second tool. */
 .tones { grid-column: 2 / -1; }
-.tools .tones button[aria-pressed="true"] { background: #ffdf7e; color: var(--ink); box-shadow: inset 0 0 0 1px var(--ink); }
+.tools .tones button[aria-pressed="true"] { background: #fffaf0; color: var(--ink); box-shadow: inset 0 -3px 0 #a8987c; }
+.tools .shining button[aria-pressed="true"] { background: #ffdf7e; box-shadow: inset 0 0 0 1px var(--ink); }
 .tones canvas { width: 24px; height: 24px; box-shadow: 0 0 0 1px var(--ink); }
 
 /* The whistle is a switch and not a tool, so it has a shape and a color of its own. */

@@ -25,7 +25,12 @@ pub view Toolbar() {
       </ToolButton>
       <ToolButton tool={:peel}><Icon name={icons.banana}/>"Banana"</ToolButton>
       <ToolButton tool={:sunbeam}><Icon name={icons.sparkles}/>"Sunbeam"</ToolButton>
-      <div class="tones" class.shining={studio.tool == :sunbeam} role="group" aria-label="The Sunbeam's tone">
+      <div
+        class="tones"
+        class.shining={studio.tool == :sunbeam}
+        role="group"
+        aria-label="The Sunbeam's tone"
+      >
         for tone in Tone.all { <ToneButton tone={tone}/> }
       </div>
       <button

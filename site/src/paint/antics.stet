@@ -45,7 +45,10 @@ pub fn paint_underfoot(pen: Pen, probe: Probe) {
   if probe.is_down() or probe.activity is :tumbling(_, _) | :rising | :at_attention { return }
   pen.fill_style = "rgb(110 58 14 / 0.25)"
   fill_ellipse(pen, probe.feet(), 44, 7)
-  if probe.activity is not :galloping(_) | :chasing_peel(_) | :skidding(_) | :hurrying_home { return }
+  if probe.activity is not :galloping(_) | :chasing_peel(_) | :skidding(_) | :hurrying_home {
+    return
+  }
+
   for puff in 0..4 {
     age = F64(probe.age % 5 + 5 * puff)
     pen.fill_style = "rgb(255 246 224 / {0.9 - age / 22.0})"

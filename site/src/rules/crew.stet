@@ -6,7 +6,7 @@ import ./drop { Drop }
 import ./figure { Figure }
 import ./forecast { best_spot }
 import ./ground { Ground }
-import ./probe { Probe, has_kept_still, has_time_to_fall, is_crisp, must_keep_still }
+import ./probe { Probe, has_held_post, has_kept_still, has_time_to_fall, is_crisp, must_keep_still }
 import ./vector { Vector }
 
 const body_width = 70.0
@@ -61,6 +61,9 @@ pub fn Crew.step(edit self, sky: [Drop], ground: Ground, tick: Int) {
     have_time_to_fall(@probes, sky, tick) and are_crisp(old @probes, @probes, sky, tick)
   }
 
+  claim @is_called == old @is_called
+  claim if @is_called { have_held_posts(old @probes, @probes) }
+
   if not @is_called { @send_after_rain(sky, tick) }
   var rng = random.stream(@seed, tick)
   spec sent = @probes
@@ -97,6 +100,10 @@ pub spec fn have_kept_still(
   }
 }
 
+pub spec fn have_held_posts(before: [Probe], after: [Probe]) -> Bool {
+  after.size == before.size and every index, probe in before { has_held_post(probe, after[index]) }
+}
+
 pub spec fn have_time_to_fall(probes: [Probe], sky: [Drop], tick: Int) -> Bool {
   every probe in probes { has_time_to_fall(probe, sky, tick) }
 }
@@ -106,10 +113,11 @@ pub spec fn are_crisp(before: [Probe], after: [Probe], sky: [Drop], tick: Int) -
     and every index, probe in before { is_crisp(probe, after[index], sky, tick) }
 }
 
-// Nobody has moved or lain down yet, and those that were down are just as they were.
+// Nobody has moved or lain down yet, and those that were down or at attention are just as they
+// were.
 spec fn only_change_plans(before: [Probe], after: [Probe]) -> Bool {
   after.size == before.size and every index, probe in before {
-    if probe.is_down() {
+    if probe.is_down() or probe.is_at_attention() {
       identical(after[index], probe)
     } else {
       not after[index].is_down() and identical(after[index].stance, probe.stance)
@@ -143,6 +151,13 @@ fn Crew.collide(edit self, first: Int, second: Int, sky: [Drop], tick: Int, edit
 // Sends the nearest probe that's on its feet. Returns false if they're all busy, or if that one
 // can't leave its post yet for the rain that's landing beside it.
 pub fn Crew.send_after_peel(edit self, peel: Vector, sky: [Drop], tick: Int) -> Bool {
+  claim @is_called == old @is_called and @probes.size == old @probes.size
+  claim every index, probe in old @probes {
+    if probe.is_down() { identical(@probes[index], probe) } else { not @probes[index].is_down() }
+  }
+
+  claim if have_time_to_fall(old @probes, sky, tick) { have_time_to_fall(@probes, sky, tick) }
+
   tempted =
     List.filled_by(@probes.size, index => index).filter(index => @probes[index].can_be_tempted())
   nearest = tempted.min_by(index => @probes[index].feet().distance_to(peel)) else return false

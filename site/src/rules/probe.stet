@@ -209,9 +209,22 @@ pub fn Probe.step(
     has_time_to_fall(self, sky, tick) and is_crisp(old self, self, sky, tick)
   }
 
+  claim if is_called { has_held_post(old self, self) }
+
+  // It only comes to attention when it's called, and only at its post.
+  claim if @is_at_attention() and not old @is_at_attention() {
+    is_called and identical(@stance.hips, post_of(@character))
+  }
+
   var next = self
   if is_called { next.obey_whistle(sky, tick) } else { next.stand_easy() }
+  prove if next.is_down() or next.activity is :tumbling(_, _) { identical(next, self) }
+  spec ordered = next
   next.carry_on(sky, ground, tick, edit rng)
+  prove if next.is_down() {
+    identical(ordered, self) and (@is_down() or @activity is :tumbling(_, _))
+  }
+
   if @activity is :tumbling(_, _) or next.is_at_attention() or next.can_fall_in_time(sky, tick) {
     self = next
   } else if not @is_down() and not @is_at_attention() {
@@ -224,21 +237,22 @@ pub fn Probe.step(
 fn Probe.obey_whistle(edit self, sky: [Drop], tick: Int) {
   match @activity {
     :chasing_peel(_) | :tumbling(_, _) | :hurrying_home | :at_attention => {}
-    :kicking(_) | :playing_dead(_) => if not @was_tripped()
-        and not sky.any(drop => @is_pinned_by(drop, tick)) {
-      @get_up()
+    :kicking(_) | :playing_dead(_) => {
+      if not @was_tripped() and not @is_rain_due(sky, tick) { @get_up() }
     }
     :rising => @has_puddle_to_measure = false
     else => @begin(:hurrying_home)
   }
 }
 
-// Whether a drop keeps it down in spite of the whistle. If it left in the middle of a stroke that's
-// printing it, only part of its silhouette would come out.
-fn Probe.is_pinned_by(self, drop: Drop, tick: Int) -> Bool {
-  is_due = drop.lands - tick <= getaway_ticks
-  is_printing = @activity is :playing_dead(_) and drop.stroke_lands() - tick <= getaway_ticks
-  (is_due or is_printing) and is_near(drop, @stance.hips, splash_range)
+// Whether rain is about to land where it is. That goes for all of a stroke that's printing it,
+// since only part of its silhouette would come out if it left in the middle.
+fn Probe.is_rain_due(self, sky: [Drop], tick: Int) -> Bool {
+  sky.any(drop => {
+    is_printing = @activity is :playing_dead(_) and drop.stroke_lands() - tick <= getaway_ticks
+    (is_printing or drop.lands - tick <= getaway_ticks)
+      and is_near(drop, @stance.hips, splash_range)
+  })
 }
 
 fn Probe.stand_easy(edit self) {
@@ -321,6 +335,15 @@ pub spec fn has_kept_still(before: Probe, after: Probe) -> Bool {
   after.activity is :playing_dead(_)
     and after.character == before.character
     and identical(after.stance, before.stance)
+}
+
+// If it was at attention, it still is, and has neither moved nor fallen.
+pub spec fn has_held_post(before: Probe, after: Probe) -> Bool {
+  if before.is_at_attention() {
+    after.is_at_attention()
+      and identical(after.stance, before.stance)
+      and after.falls == before.falls
+  }
 }
 
 fn Probe.ticks_to_rain(self, sky: [Drop], tick: Int) -> Int? {
@@ -466,6 +489,10 @@ fn Probe.go_home(edit self) {
 
 // It waits for rain that would land across its way, unless it's about to get wet where it stands.
 fn Probe.hurry_home(edit self, sky: [Drop], tick: Int) {
+  claim @character == old @character
+  claim identical(@activity, old @activity)
+    or (@is_at_attention() and identical(@stance.hips, post_of(@character)))
+
   post = post_of(@character)
   if @stance.hips.distance_to(post) <= hurry_speed {
     @stance = Stance { hips: post, facing: :right, pose: pose.saluting() }
@@ -475,8 +502,7 @@ fn Probe.hurry_home(edit self, sky: [Drop], tick: Int) {
   }
 
   @face(post)
-  can_wait = not sky.any(drop => @is_pinned_by(drop, tick))
-  if can_wait and @would_run_into_rain(post, sky, tick) {
+  if not @is_rain_due(sky, tick) and @would_run_into_rain(post, sky, tick) {
     @velocity = Vector {}
     @ease_into(pose.trotting(@age))
     return

@@ -1,5 +1,5 @@
 // Everything that Undo restores is in one value, which only time and the artist's deeds change.
-import ./crew { Crew, are_crisp, have_time_to_fall, have_kept_still }
+import ./crew { Crew, are_crisp, have_held_posts, have_time_to_fall, have_kept_still }
 import ./drop { Drop, widest_spread }
 import ./forecast { in_view }
 import ./probe { tumble_ticks }
@@ -46,6 +46,9 @@ pub fn World.apply(edit self, deed: Deed) {
     :peel(_) | :whistle => @sky == old @sky and @ground == old @ground
     :dry_out => @is_blank()
   }
+
+  // Only the whistle calls or dismisses the probes.
+  claim (@crew.is_called != old @crew.is_called) == (deed is :whistle)
 
   match deed {
     :rain(drops) => @sky.extend(drops)
@@ -105,6 +108,12 @@ pub fn World.step(edit self) {
   // Every probe that rain lands near has fallen in time.
   claim are_crisp(old @crew.probes, @crew.probes, old @sky, @tick)
 
+  // The whistle stays as it is, and under it only a peel takes a probe from its post.
+  claim @crew.is_called == old @crew.is_called
+  claim if @crew.is_called and old @unclaimed_peels.is_empty() {
+    have_held_posts(old @crew.probes, @crew.probes)
+  }
+
   if @unclaimed_peels is [peel, ..] and @crew.send_after_peel(peel, @sky, @tick) {
     _ = @unclaimed_peels.remove(0)
   }
@@ -112,7 +121,10 @@ pub fn World.step(edit self) {
   @tick += 1
   @wisps.retain(wisp => @tick - wisp.born < wisp_ticks)
   chased = @crew.probes.map(probe => probe.peel())
+  spec sent = @crew.probes
   @crew.step(@sky, @ground, @tick)
+  prove are_crisp(sent, @crew.probes, @sky, @tick)
+  prove are_crisp(old @crew.probes, @crew.probes, @sky, @tick)
   @unclaimed_peels.append(missed_peels(chased, @crew))
   landing = @sky.filter(drop => drop.lands <= @tick)
   if landing.is_empty() { return }

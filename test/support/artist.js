@@ -44,6 +44,7 @@ window.artist = (() => {
     // Goes from side to side without lifting. With no crossings, it holds the brush still.
     async draw({ tool, size, seconds, crossingsPerSecond }) {
       await this.click(tool);
+      if (tool === "Whistle") return this.wait(seconds);
       const slider = document.querySelector("input");
       slider.value = size;
       slider.dispatchEvent(new Event("input", { bubbles: true }));

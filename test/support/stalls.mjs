@@ -13,6 +13,9 @@ export const hold = seconds => scribble(seconds, 0);
 
 export const inLight = stroke => ({ ...stroke, tool: "Sunbeam" });
 
+// This is a step too, though it draws nothing.
+export const whistle = seconds => ({ tool: "Whistle", seconds });
+
 // Presses a button, and gives the seconds until each frame of its film, from the one before.
 async function stallsAfter(tab, button) {
   const stalls = [];

@@ -487,7 +487,7 @@ fn Probe.go_home(edit self) {
   @ease_into(pose.trotting(@age))
 }
 
-// It waits for rain that would land across its way, unless it's about to get wet where it stands.
+// If there's no dry way home it waits for one, unless it's about to get wet where it stands.
 fn Probe.hurry_home(edit self, sky: [Drop], tick: Int) {
   claim @character == old @character
   claim identical(@activity, old @activity)
@@ -502,29 +502,42 @@ fn Probe.hurry_home(edit self, sky: [Drop], tick: Int) {
   }
 
   @face(post)
-  if not @is_rain_due(sky, tick) and @would_run_into_rain(post, sky, tick) {
+  goal = @dry_way_home(sky, tick)
+  if goal is none and not @is_rain_due(sky, tick) {
     @velocity = Vector {}
     @ease_into(pose.trotting(@age))
     return
   }
 
-  @velocity = (post - @stance.hips).with_length(hurry_speed)
+  @velocity = ((goal else post) - @stance.hips).with_length(hurry_speed)
   @coast()
   @ease_into(pose.galloping(@age))
 }
 
-// Whether it would have to fall flat on the way, if it hurried straight to its post. That's so if a
-// drop lands near anywhere that it would have been within a tumble's time.
-fn Probe.would_run_into_rain(self, post: Vector, sky: [Drop], tick: Int) -> Bool {
-  way = post - @stance.hips
-  (length, heading) = (way.length(), way.with_length(1.0))
-  sky.any(drop => {
-    latest = hurry_speed * F64(drop.lands - tick)
+// The point to run for. It goes straight to its post if it can, or else round by the horizon.
+fn Probe.dry_way_home(self, sky: [Drop], tick: Int) -> Vector? {
+  (here, post) = (@stance.hips, post_of(@character))
+  if is_run_dry(here, post, sky, F64(tick)) { return post }
+  corner = xy(here.x, post_y)
+  turn = F64(tick) + here.distance_to(corner) / hurry_speed
+  if is_run_dry(here, corner, sky, F64(tick)) and is_run_dry(corner, post, sky, turn) {
+    corner
+  } else {
+    none
+  }
+}
+
+// Whether a probe that hurries off at the tick `start` gets there without having to fall flat. It
+// has to if a drop lands near anywhere that it has been within a tumble's time.
+fn is_run_dry(from: Vector, to: Vector, sky: [Drop], start: F64) -> Bool {
+  (length, heading) = (from.distance_to(to), (to - from).with_length(1.0))
+  sky.all(drop => {
+    latest = hurry_speed * (F64(drop.lands) - start)
     earliest = max(latest - hurry_speed * F64(tumble_ticks), 0.0)
-    if earliest > length { return false }
-    from = @stance.hips + heading * earliest
-    to = @stance.hips + heading * min(latest, length + hurry_speed * tumble_slide)
-    drop.spot().distance_to_segment(from, to) <= splash_range + highest_hop
+    if latest < 0.0 or earliest > length { return true }
+    furthest = min(latest, length + hurry_speed * tumble_slide)
+    drop.spot().distance_to_segment(from + heading * earliest, from + heading * furthest)
+      > splash_range + highest_hop
   })
 }
 

@@ -124,6 +124,23 @@ test "whenever the whistle comes after a few strokes, all are home within eight 
   expect ticks_to_get_home(edit world) <= 480
 }
 
+test "probes go round a word that's still being written, and are home within eight seconds" {
+  set_time_limit(120s)
+  var world = dry_world(each(0..3))
+  whistle_tick = each(85, 135, 185, 235, 285, 335, 385)
+  for tick in 0..whistle_tick + 480 {
+    if tick == whistle_tick { world.apply(:whistle) }
+    if tick % 50 == 0 {
+      x = 150.0 + 60.0 * F64(tick / 50)
+      world.apply(:rain(stroke(:downpour, 20, xy(x, 150), xy(x, 450), tick)))
+    }
+
+    world.step()
+  }
+
+  expect are_home(world)
+}
+
 test "a whistle in the middle of a print spoils no silhouette" {
   var world = dry_world(each(0..3))
 

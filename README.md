@@ -15,7 +15,7 @@ To time Undo after very long strokes, run `stet build && SITE=site/tmp/site slow
 ## Using it
 
 - **Drag across the ground** with Drizzle, Shower or Downpour. Hold still to make a lake. From the keyboard, Tab to the picture, steer with the arrows and hold Space. Shift makes the steps small.
-- **Dry the ground** with the Sunbeam, down to a tone: Gray is 75 measures, Pale is 20 and Dry is 0. It shares the clouds' size, and choosing a tone takes up the Sunbeam.
+- **Dry the ground** with the Sunbeam, down to a tone: Gray is 75 measures, Pale is 20 and Dry is 0. It shares the clouds' size, and choosing a tone takes up the Sunbeam. With any other tool, the chosen tone is only underlined.
 - **Make a shadow print.** Trip a probe on a lake, and dab a large Dry Sunbeam on it. Its shade stays black.
 - **Lay an even wash.** Cover the ground with overlapping Showers, let them land, and go over them with a Gray or Pale Sunbeam. The bands vanish, and dry silhouettes stay dry.
 - **Use a decoy.** Probes run to the oldest stroke in the sky, whether it's rain or light, and drizzle hangs longest.
@@ -45,14 +45,18 @@ The proofs are about the rules in site/src/rules, and cover calls that return. T
 **Probes make for spots where they'd lie whole in the picture,** if the stroke has any. That's 120 units or more from every edge, or failing that 80, and it matters more to them than elbow room or being early. Each chooses as it sets off, from as much as has been drawn, and gets clear of the horizon before it turns sideways. A collision or a skid on a lake can still leave one over an edge, and bananas place them anywhere. This is only tested: under a Shower along the top, about four in five lie 80 units or more inside.
 
 **Each silhouette, dark or dry, matches the pose that blocked the light or the drops.** One figure is both painted and held up against the rain and the light. A probe only blocks what's new, and never blots wet ground dry. So when rain falls on wet ground it leaves a paler shape, and on a full lake no mark. One that's late falls short, so as not to be moving when the rain lands, and any banana that it was after waits for the next. To a probe a glint is just a drop, so all of this goes for light too.
-- Proved: in each tick, a hollow under a probe's figure neither gains nor loses rain. Whenever a drop lands near a probe, that probe has already finished falling, and doesn't move. It then keeps still for as long as any drop hangs near it, even if another probe runs into it.
+- Proved: in each tick, a hollow under a probe's figure neither gains nor loses rain. Whenever a drop lands near a probe, that probe has already finished falling, and doesn't move. It then keeps still for as long as any drop hangs near it, even if another probe runs into it. The whistle makes two exceptions. A probe at attention blocks nothing, and stays on its feet. One that's called, and wasn't tripped, may get up under a stroke that has yet to begin landing. Telling when a stroke begins to land is only tested.
 - Proved too: "near" takes in every splash that could touch a probe, from any size of cloud or sunbeam, provided that its figure reaches no more than 120 units from its hips.
 - Checked at run time: that rain which enters the world hangs for longer than a fall takes and splashes no further than a probe allows for, and that a new world has no probe in mid-fall. A cloud's drops and a sunbeam's glints are proved to hang that long and be that narrow.
 - Only tested: that no pose reaches past those 120 units, which points a figure covers, and that they're the ones that are painted. It's also only tested that probes get under the rain at all, and that they get up and go home afterward.
 
 **The whistle calls the probes home, where they leave no mark.** Each drops what it's doing, gets up and is at its post within eight seconds, and stays there whatever hangs or lands. Dismissed, they chase whatever is hanging. The whistle itself never changes a puddle, a drop or a glint. Each press is one step for Undo and ends any stroke, and holding W down is one press. It leaves the chosen tool as it is, and Dry out leaves the whistle as it is. Each tab has its own, and a new visit starts without it. Two things outrank it:
 - Bananas. The nearest probe goes after one, trips and waits to be printed just as it would without the whistle, and then goes home.
-- Crisp silhouettes, since a probe that ran through landing rain or light would smear it. So one that's down stays down for a stroke that's already printing it, or that will land on it within about a second and a quarter. On its way home it waits for rain that would land across its path, and if it's caught anyway, it falls flat as usual. It can then take longer than eight seconds. Nor does a probe leave its post, for a banana or when dismissed, while rain is landing beside it.
+- Crisp silhouettes, since a probe that ran through landing rain or light would smear it. So one that's down stays down for a stroke that's already printing it, or that will land on it within about a second and a quarter. If rain would land across its way home, it goes round by the horizon or waits, and if it's caught anyway, it falls flat as usual. So rain that keeps landing on it, or in its way, can hold it up for more than eight seconds. Nor does a probe leave its post, for a banana or when dismissed, while rain is landing beside it.
+
+How the whistle is checked:
+- Proved: a press changes no puddle, hanging drop or glint, and neither time, a stroke, a banana nor Dry out calls or dismisses the probes. A probe only comes to attention when it's called, and only at its post. There it shelters no hollow, and in each tick under the whistle it neither moves nor falls, unless a banana is waiting for someone.
+- Only tested: that the probes get home at all, the eight seconds, that a probe at attention is wholly above the horizon, that a banana tempts out just one, that they behave as before until the whistle is blown, and all that the button and the key do.
 
 **Undo restores every puddle and probe exactly.** It goes back to the moment when the stroke began, so earlier rain or light that was hanging then comes down again.
 - Proved: Undo brings back the whole world as it was when the latest stroke began, and drawing or waiting never alters such a moment. Redo puts back all that Undo took, even after a wait.
@@ -66,13 +70,13 @@ The proofs are about the rules in site/src/rules, and cover calls that return. T
 
 **Dry out leaves a blank picture.** It's proved to leave no puddle, hanging drop or glint, banana or count of falls. A probe that's in mid-gallop may still fall afterward.
 
-**The picture fits a phone that's held sideways.** All of the sky and the ground show without scrolling, beside the five tools, the tones and Undo. That's only tested, in windows from 640 by 300 up.
+**The picture fits a phone that's held sideways.** All of the sky and the ground show without scrolling, beside the five tools, the tones, the Whistle, the size, Undo, Redo and Dry out. That's only tested, in windows from 640 by 300 up.
 
 The decoy, the bananas, the collisions, the figures in the captions, their line breaks, the keeping of typed words and the saving of the front page are only tested.
 
 ## The code
 
-- site/src/rules has the world, with no vars or views. Start at world.stet. A glint is a `Drop` whose load is light, so the sky, the probes and the films treat both alike. Undo is in history.stet, which records each step with film.stet, for reel.stet to play.
+- site/src/rules has the world, with no vars or views. Start at world.stet. A glint is a `Drop` whose load is light, so the sky, the probes and the films treat both alike. The whistle is part of the world, in crew.stet, which is why Undo restores it. Undo is in history.stet, which records each step with film.stet, for reel.stet to play.
 - site/src/paint draws it on a canvas. Only about a thousand hanging drops and glints are painted at once, though all of them land.
 - site/src/studio.stet has the page's state, and the files beside it have the views.
 

@@ -28,14 +28,16 @@ A first visit opens with a stroke that draws itself, unless the device asks for 
 
 ## Its rules
 
-The proofs are about the rules in site/src/rules, and cover calls that return. They stop there: all of the painting and the handlers are only tested, mostly by reading pixels back from the canvas or the saved PNG.
+The proofs are about the rules in site/src/rules, and don't rule out a crash or a hang. All of the painting, and what each button, key and pointer does, is only tested. REVIEWS.md lists the known cases that break a rule.
+
+Distances are in units, and the ground is 1120 by 600. Time passes in ticks, sixty to the second. What's proved of landing is proved for one tick. So when everything is brought down at once, for the front page or as you leave the tab, it's only tested that it all lands.
 
 **A dot's size shows how much rain it holds.** Its area goes with its rain. A hollow holds 255 measures, and any more soaks away.
-- Proved: an empty hollow has no dot, more rain always makes a larger one, and its area is in proportion. A cloud's drops hang for three to ten seconds, and each lands once, unless you dry out or undo first. Each hollow in the open gets its share of every drop, up to the brim. Neither time, more rain, a probe nor a banana takes rain out of one.
+- Proved: an empty hollow has no dot, and a dot's area is in proportion to its rain. A cloud's drops hang for three to ten seconds, and each lands once, unless you dry out or undo first. Each hollow in the open gets its share of every drop, up to the brim. Neither time, more rain, a probe nor a banana takes rain out of one.
 - Only tested: that a cloud lets go of drops at all, how a splash thins toward its rim, and that a dot is painted at its size on the stage, on the front page's preview and in the saved PNG.
 
 **One pass of a moving cloud leaves one even coat,** whatever its speed, and going back over ground adds another. A cloud only drips while it's held still, which is once it has stayed for half a second within 10 units of where it stopped. A hand never quite stops, so any point that it came to in that half second can count as the place. It then adds a coat every 1⅔ seconds, until it goes further, and it can be held still again later in the stroke. A crawl of about 20 units a second or less can't be told from holding still, so it drips too.
-- Proved: a cloud that isn't held still doesn't drip, and nothing is owed for the wait.
+- Proved: a cloud that isn't held still doesn't drip, and doesn't save up drips for later.
 - Only tested: telling when it's held still, the rate of its drips, and that each pass lays an even coat, even from an unsteady hand.
 
 **Light dries a hollow to its tone, and no further.** A Sunbeam lights the hollows within its size of its path, give or take 5 units, and keeps the tone and size that it began with. Each part of the stroke hangs as glints for five to five and a half seconds. Holding still sends no more light, but coming back to ground that the beam had left does. Rain and light take effect in the order that they arrive, and in a tie the rain is first. Light never adds rain, and never changes a hollow that's unlit or shaded.
@@ -44,31 +46,34 @@ The proofs are about the rules in site/src/rules, and cover calls that return. T
 
 **Probes make for spots where they'd lie whole in the picture,** if the stroke has any. That's 120 units or more from every edge, or failing that 80, and it matters more to them than elbow room or being early. Each chooses as it sets off, from as much as has been drawn, and gets clear of the horizon before it turns sideways. A collision or a skid on a lake can still leave one over an edge, and bananas place them anywhere. This is only tested: under a Shower along the top, about four in five lie 80 units or more inside.
 
-**Each silhouette, dark or dry, matches the pose that blocked the light or the drops.** One figure is both painted and held up against the rain and the light. A probe only blocks what's new, and never blots wet ground dry. So when rain falls on wet ground it leaves a paler shape, and on a full lake no mark. One that's late falls short, so as not to be moving when the rain lands, and any banana that it was after waits for the next. To a probe a glint is just a drop, so all of this goes for light too.
-- Proved: in each tick, a hollow under a probe's figure neither gains nor loses rain. Whenever a drop lands near a probe, that probe has already finished falling, and doesn't move. It then keeps still for as long as any drop hangs near it, even if another probe runs into it. The whistle makes two exceptions. A probe at attention blocks nothing, and stays on its feet. One that's called, and wasn't tripped, may get up under a stroke that has yet to begin landing. Telling when a stroke begins to land is only tested.
-- Proved too: "near" takes in every splash that could touch a probe, from any size of cloud or sunbeam, provided that its figure reaches no more than 120 units from its hips.
-- Checked at run time: that rain which enters the world hangs for longer than a fall takes and splashes no further than a probe allows for, and that a new world has no probe in mid-fall. A cloud's drops and a sunbeam's glints are proved to hang that long and be that narrow.
-- Only tested: that no pose reaches past those 120 units, which points a figure covers, and that they're the ones that are painted. It's also only tested that probes get under the rain at all, and that they get up and go home afterward.
+**Each silhouette, dark or dry, matches the pose that blocked the light or the drops.** The same outline is both painted and held up against the rain and the light. A probe only blocks what's new, and never blots wet ground dry. So when rain falls on wet ground it leaves a paler shape, and on a full lake no mark. One that's late falls short, so as not to be moving when the rain lands, and any banana that it was after waits for the next. To a probe a glint is just a drop, so all of this goes for light too.
+- Proved: a hollow under a probe neither gains nor loses rain. Whenever a drop lands near a probe, that probe is already lying still. It stays so for as long as any drop hangs near it, even if another probe runs into it. "Near" is within 160 units of its hips, which takes in every splash that could touch it, so long as no pose reaches more than 120.
+- The whistle makes two exceptions. A probe at attention blocks nothing, and stays on its feet. One that's been called home may get up under a stroke that has yet to begin landing, unless a banana tripped it.
+- Checked at run time: that new rain gives a probe time to fall and splashes no wider than it expects, and that no probe starts a visit in mid-fall. Every cloud and sunbeam is proved to pass the check on rain.
+- Only tested: that no pose reaches past those 120 units, which hollows a probe covers, telling when a stroke begins to land, that probes get under the rain at all, and that they get up and go home afterward.
 
 **The whistle calls the probes home, where they leave no mark.** Each drops what it's doing, gets up and is at its post within eight seconds, and stays there whatever hangs or lands. Dismissed, they chase whatever is hanging. The whistle itself never changes a puddle, a drop or a glint. Each press is one step for Undo and ends any stroke, and holding W down is one press. It leaves the chosen tool as it is, and Dry out leaves the whistle as it is. Each tab has its own, and a new visit starts without it. Two things outrank it:
 - Bananas. The nearest probe goes after one, trips and waits to be printed just as it would without the whistle, and then goes home.
 - Crisp silhouettes, since a probe that ran through landing rain or light would smear it. So one that's down stays down for a stroke that's already printing it, or that will land on it within about a second and a quarter. If rain would land across its way home, it goes round by the horizon or waits, and if it's caught anyway, it falls flat as usual. So rain that keeps landing on it, or in its way, can hold it up for more than eight seconds. Nor does a probe leave its post, for a banana or when dismissed, while rain is landing beside it.
 
 How the whistle is checked:
-- Proved: a press changes no puddle, hanging drop or glint, and neither time, a stroke, a banana nor Dry out calls or dismisses the probes. A probe only comes to attention when it's called, and only at its post. There it shelters no hollow, and in each tick under the whistle it neither moves nor falls, unless a banana is waiting for someone.
-- Only tested: that the probes get home at all, the eight seconds, that a probe at attention is wholly above the horizon, that a banana tempts out just one, that they behave as before until the whistle is blown, and all that the button and the key do.
+- Proved: a press changes no puddle, hanging drop or glint, and neither time, a stroke, a banana nor Dry out calls or dismisses the probes. A probe at attention shelters no hollow. While the whistle is on and no banana is waiting, it neither moves nor falls as time passes.
+- Partly proved: that a probe only comes to attention when it's called, and only at its post. That's proved of its own moves, but not of what a banana, a collision or Dry out does to it.
+- Only tested: that the probes get home at all, the eight seconds, that a probe at attention is wholly above the horizon, that they behave as before until the whistle is blown, and that a banana tempts out just one. That last rule fails when rain is landing on the way to the banana.
 
 **Undo restores every puddle and probe exactly.** It goes back to the moment when the stroke began, so earlier rain or light that was hanging then comes down again.
 - Proved: Undo brings back the whole world as it was when the latest stroke began, and drawing or waiting never alters such a moment. Redo puts back all that Undo took, even after a wait.
 
-**Its film begins within half a second,** as does Redo's, and never stalls the page for longer. It's worked out again a short shot at a time, as it plays. A stroke that took up to eight seconds to draw is shown whole. A longer one is still one step, but its film may cut from after those eight seconds to before the stroke's end. So it still has the last of the rain going back up, and the probes getting back on their feet.
-- Proved: a film's shots are in order of time, and run from the moment when the stroke began to the finished picture. A reel gives every frame of every shot, from last to first if it's told to go backward.
+**Undo's film begins within half a second,** as does Redo's, and never stalls the page for longer. It's worked out again a short shot at a time, as it plays. A stroke that took up to eight seconds to draw is shown whole. A longer one is still one step, but its film may cut from after those eight seconds to before the stroke's end. So it still has the last of the rain going back up, and the probes getting back on their feet.
+- Proved: a film begins at the moment when the stroke began, ends on the finished picture, and has its shots in order. Played backward, it has the same frames in reverse.
 - Checked at run time: that the finished picture is no earlier than the stroke's start.
-- Only tested: that each frame really happened, where a film is cut, that an ordinary stroke of rain stores just one copy of the world, and that the page plays the film backward for Undo and forward for Redo. The half second is timed by scripts, in Chromium on a desktop's processor.
+- Only tested: that a film shows what happened between those two ends, where it's cut, that an ordinary stroke of rain stores just one copy of the world, and that the page plays the film backward for Undo and forward for Redo. The half second is timed by scripts, in Chromium on a desktop's processor.
 
-**The picture is kept between visits.** If two tabs dry a hollow before hearing from each other, it keeps the lesser amount. If one dries it while the other rains, that rain goes on top of what was left. It's proved that the record which is made of a picture gives back every puddle. It's proved too that merging another tab's change follows those two rules, and keeps the rain that each has added, up to the brim. Storing that record, doing so as the page is left, noticing another tab's change and the counts of falls are only tested. A browser that crashes can lose its latest saves, and if two tabs save within a few milliseconds, one of those saves may be lost.
+**The picture is kept between visits.** If two tabs dry a hollow before hearing from each other, it keeps the lesser amount. If one dries it while the other rains, that rain goes on top of what was left. A browser that crashes can lose its latest saves, and if two tabs save within a few milliseconds, one of those saves may be lost.
+- Proved: the saved form of a picture gives back every puddle. Merging two tabs' changes to a hollow follows those two rules, and keeps the rain that each has added, up to the brim.
+- Only tested: that the picture gets stored, even as the page is left, finding what another tab has changed, and keeping the counts of falls.
 
-**Dry out leaves a blank picture.** It's proved to leave no puddle, hanging drop or glint, banana or count of falls. A probe that's in mid-gallop may still fall afterward.
+**Dry out leaves a blank picture.** In the tab where it's pressed, it's proved to leave no puddle, hanging drop or glint, banana or count of falls. A probe that's in mid-gallop may still fall afterward. Other tabs lose their puddles too, which isn't proved, but keep their bananas and whatever is hanging.
 
 **The picture fits a phone that's held sideways.** All of the sky and the ground show without scrolling, beside the five tools, the tones, the Whistle, the size, Undo, Redo and Dry out. That's only tested, in windows from 640 by 300 up.
 

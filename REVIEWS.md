@@ -45,3 +45,39 @@ README.md admits each of these, and each can hurt.
 - A hidden tab, Back after another tab drew, full storage that's then freed, and a stored picture that's cut short.
 - Seven seconds of frantic Drizzle at size 130. Undo began in 0.1 s, leaving the page took 0.6 s, and the front page took 1 s.
 - In the rules alone: 600 random mixes of deeds all came to rest without a panic, and 24 washes over a tripped probe under the whistle felled no other.
+
+## 2027-01-08, a second look, of commit 31d9648
+
+The code is the same, so all of the above is still open. This looked elsewhere, and found two more bugs, each seen in the built site in Chromium.
+
+### Bugs, worst first
+
+**6. If the browser resets its graphics, the picture vanishes and the probes smear over the ground.**
+- Input: draw a Shower and let it land. Have the browser restart its graphics process, as it does after a driver's fault, and then dab another Shower. I sent the DevTools command `Browser.crashGpuProcess`, in a Chromium started with `--enable-gpu --use-angle=swiftshader --enable-unsafe-swiftshader --ignore-gpu-blocklist`. The browser gave every canvas back by itself.
+- Right: the picture shows as before. SPEC.md says that "a dot's size always shows how much rain it holds".
+- Seen: all 6,648 puddles disappear from the stage, and so does the sand. Every frame of the probes, their speech and the cloud stays on the ground, in a growing heap. New drops hang unseen, and the tones' swatches and the portraits are blank. The puddles are still stored, and a reload shows them, but it ends Undo. Nothing tells you that they're safe.
+
+**7. On a small phone, Make the front page opens with the front page out of sight.**
+- Input: in a window of 640 by 300, the size in TICKET.md, press Make the front page.
+- Right: it shows the photograph that's about to be saved, as it does on a desktop.
+- Seen: it opens scrolled to its end, on an empty white box and three buttons. The photograph, the headline and the caption's words are all above the screen, so Spin it another way changes only what you can't see. The photograph is also wholly hidden at 667 by 331. Upright, at 375 by 553, only its bottom 37 pixels of 317 show. Scrolling up finds it.
+
+### For the owner to decide
+
+README.md admits the first two.
+- **Two windows can lose much of a stroke, without warning.** Put two side by side, reload them together, and blow both whistles. Draw a Drizzle of size 40 right across one and then a Downpour across the other, so that they land together. In 6 of 20 tries a line had dry gaps, and at worst 109 of the 124 hollows along the Downpour's middle came up short. In each of the six, the windows had saved within 6 ms of each other. Windows that are opened at different times should seldom meet this. Is that rare enough?
+- **Changing one word of a caption carries its figures to later pictures.** Change "Our" to "My" in the first story, close it, press Dry out and make the front page again. Under "Probes rule out another place", the blank picture's caption boasts of "the 1,375 puddles that they found". Should Dry out set typed words aside?
+- **Dry out doesn't free a tripped probe.** Blow the whistle, trip the Major at (560, 300), and press Dry out. He stays on his head with 0 falls, and a Downpour that's dabbed there three seconds later prints him on the new picture. One that's still running for its banana does go home. Should he?
+- **A stroke that leaves the ground goes on along its edge.** Drag a Downpour of size 20 from (200, 300) up into the sky, across, and down to (850, 300). A black bar joins the two lines along the horizon. The same happens outside the canvas, so a shape can't run off the picture. Should it?
+- **The front page forgets some things.** Line breaks that you type in a caption are printed as spaces. A headline that you type over the lakes story has the first story's caption once you reopen it. After a reload the Medal story is gone, though the falls are kept. Do any of these matter?
+
+### Not confirmed
+
+If the release of the mouse's button is never reported, the cloud goes on raining under a pointer that has no button down. I withheld the release through DevTools, and moving the mouse drew a line of 1,057 puddles. A context menu may swallow a release like that, but I had no real desktop to try it on.
+
+### What I tried that held up
+
+- In ten random rounds of strokes, light, bananas, whistles, Undo and Redo, the front page's ground was the same, pixel for pixel, before and after the rain landed. Half of them brought the rain down at once, as leaving the page does.
+- A visit of 1,000 strokes held about 70 MB and hardly slowed. After 20 seconds of frantic Sunbeam or Downpour, Undo began within 0.25 s. Undoing Dry out or a full wash stalled for at most 0.3 s, even at 2560 by 1340 and double density.
+- Storage that the browser blocks, dark mode, forced colors, Ctrl+Z after Dry out has disabled itself or on a Russian keyboard, and closing the front page by Escape or its backdrop.
+- In the rules alone: 360 decoys all kept the real stroke whole, 60 borders of legs each had one fall a probe, and 221 bananas all over the ground each landed a probe within 5 units. After 300 single moving strokes, the whistle always had everyone home within eight seconds. In 200 tries of drawing on after a banana's print under the whistle, no other probe fell. Five times the same one fell again, but left no mark more than 125 units from its first.

@@ -187,3 +187,54 @@ test "a picture that couldn't be saved is kept once there's room" {
   tab.reload()
   expect dabs_kept(tab) == [0]
 }
+
+fn drop_banana(tab: BrowserTab) {
+  tab.click("Banana")
+  dab(tab, 100, 590)
+}
+
+// Puts one tab in front of the other, as a browser does.
+fn switch(from: BrowserTab, to: BrowserTab) {
+  from.hide()
+  to.show()
+}
+
+test "Dry out can still be undone after a probe has tripped in another tab" {
+  set_time_limit(120s)
+  is_banana_first = each(true, false)
+  first = open_studio()
+  dab(first, 562, 298)
+  wait(14s)
+  puddles = kept_world(first).ground
+  if is_banana_first { drop_banana(first) }
+  first.hide()
+  second = open_tab("/")
+  second.set_frame_rate(4)
+  second.click("Dry out")
+  switch(second, first)
+  if not is_banana_first { drop_banana(first) }
+  wait(4s)
+  switch(first, second)
+  expect kept_world(second).ground.is_dry() and second.texts(css(".falls"))[0] == "1 fall"
+  expect second.is_enabled("Undo")
+
+  second.click("Undo")
+  switch(second, first)
+  wait(1s)
+  expect kept_world(first).ground == puddles
+  expect List.filled_by(20, step => F64(482 + 8 * step)).any(x => is_inked(first, x, 298))
+}
+
+test "rain that lands in another tab ends the Undo of Dry out" {
+  set_time_limit(120s)
+  (first, second) = (open_studio(), open_studio())
+  first.click("Whistle")
+  dab(first, places[0], 298)
+  wait(7s)
+  second.click("Dry out")
+  wait(1s)
+  expect second.is_enabled("Undo")
+  dab(first, 698, 298)
+  wait(7s)
+  expect is_inked(second, 698, 298) and dabs_kept(second) == [2] and second.is_disabled("Undo")
+}

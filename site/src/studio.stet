@@ -157,13 +157,13 @@ fn save() {
   if not @saved.has_failed { @kept = current }
 }
 
-// Takes in whatever another tab has saved. The history starts afresh, or Undo would erase that.
+// Takes in whatever another tab has saved.
 fn catch_up() {
   before = @kept.world(0) else return
   after = @saved.value.world(0) else return
   if after == before { return }
   @kept = Keepsake.of(after)
-  @timeline = History(@timeline.world.with_change(before, after))
+  @timeline.take_in(before, after)
   if @is_opening { lift() }
   if @stroke is not none { @timeline.begin() }
 }

@@ -238,3 +238,50 @@ test "rain that lands in another tab ends the Undo of Dry out" {
   wait(7s)
   expect is_inked(second, 698, 298) and dabs_kept(second) == [2] and second.is_disabled("Undo")
 }
+
+// None of these changes a puddle.
+type Pastime = trip | trip_and_undo | trip_and_redo | trip_and_reload
+
+test "whatever befalls the probes in another tab, each step here can be undone and redone" {
+  set_time_limit(5m)
+  pastime = each(Pastime.all)
+  (tab, other) = (open_studio(), open_studio())
+  tab.click("Whistle")
+  for place in places[..2] {
+    dab(tab, place, 300)
+    tab.hide()
+    tab.show()
+  }
+
+  both = kept_world(tab).ground
+  tab.click("Undo")
+  switch(tab, other)
+  drop_banana(other)
+  wait(3s)
+  expect tab.texts(css(".falls"))[0] == "1 fall"
+  if pastime is :trip_and_undo | :trip_and_redo { other.click("Undo") }
+  wait(1s)
+  if pastime == :trip_and_redo { other.click("Redo") }
+  if pastime == :trip_and_reload { other.reload() }
+  switch(other, tab)
+  tab.click("Redo")
+  wait(1s)
+  expect kept_world(tab).ground == both
+  for _ in 0..2 { tab.click("Undo") }
+  wait(1s)
+  expect kept_world(tab).ground.is_dry()
+}
+
+test "a stroke is still one step if a probe falls in another tab while it's being drawn" {
+  set_time_limit(120s)
+  (tab, other) = (open_studio(), open_studio())
+  drop_banana(other)
+  move_to(tab, places[2], 300)
+  tab.pointer_down()
+  wait(3s)
+  move_to(tab, places[3], 300)
+  tab.pointer_up()
+  tab.click("Undo")
+  tab.hide()
+  expect kept_world(tab).ground.is_dry() and tab.is_disabled("Undo")
+}

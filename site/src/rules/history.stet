@@ -80,6 +80,21 @@ pub fn History.finish_rain(edit self) {
   }
 }
 
+// Takes in the change that was made elsewhere, from `before` to `after`. A change to the puddles
+// ends Undo and Redo, which would erase it.
+pub fn History.take_in(edit self, before: World, after: World) {
+  // Nothing else costs the artist a step, or a puddle.
+  claim if before.ground == after.ground {
+    identical(@takes, old @takes)
+      and identical(@undone, old @undone)
+      and @world.ground == old @world.ground
+  } else {
+    not @can_undo() and not @can_redo()
+  }
+
+  self = History(@world.with_change(before, after))
+}
+
 // Puts every puddle, drop and probe back as it was when the latest step began.
 pub fn History.undo(edit self) {
   require @can_undo()

@@ -24,7 +24,7 @@ To time Undo after very long strokes, run `stet build && SITE=site/tmp/site slow
 - **Undo** plays the latest stroke backward, and Redo plays it forward. Dry out clears the picture, the bananas and the counts of falls, and can be undone too.
 - **Make the front page** saves a PNG with a headline and a caption, which you can rewrite. It shows the ground as it will be once all rain and light have arrived. The latest headline and caption that you typed are kept between visits, and come round again if you spin past them.
 
-A first visit opens with a stroke that draws itself, unless the device asks for reduced motion. The browser keeps the puddles and the counts of falls between visits. History ends with the visit, so a picture that's been dried out is gone after a reload. Rain and light that are in the air come down at once, in their proper order, when the tab is hidden, closed or reloaded, so they're kept too. Tabs share one picture: each takes in what the others draw or dry out, and can't undo past that. So Dry out in one tab clears them all, and only that tab can undo it.
+A first visit opens with a stroke that draws itself, unless the device asks for reduced motion. The browser keeps the puddles and the counts of falls between visits. History ends with the visit, so a picture that's been dried out is gone after a reload. Rain and light that are in the air come down at once, in their proper order, when the tab is hidden, closed or reloaded, so they're kept too. Tabs share one picture: each takes in what the others draw or dry out, and a change to the puddles in one ends Undo and Redo in the rest. So Dry out in one tab clears them all, and only that tab can undo it. A probe's fall in another tab is counted here too, and ends nothing, though Undo or Redo may forget it.
 
 ## Its rules
 
@@ -62,7 +62,7 @@ How the whistle is checked:
 - Only tested: that the probes get home at all, the eight seconds, that a probe at attention is wholly above the horizon, that they behave as before until the whistle is blown, and that a banana tempts out just one. That last rule fails when rain is landing on the way to the banana.
 
 **Undo restores every puddle and probe exactly.** It goes back to the moment when the stroke began, so earlier rain or light that was hanging then comes down again.
-- Proved: Undo brings back the whole world as it was when the latest stroke began, and drawing or waiting never alters such a moment. Redo puts back all that Undo took, even after a wait.
+- Proved: Undo brings back the whole world as it was when the latest stroke began, and drawing or waiting never alters such a moment. Redo puts back all that Undo took, even after a wait. Taking in another tab's change leaves every step and every puddle as it was, unless that change was to the puddles.
 
 **Undo's film begins within half a second,** as does Redo's, and never stalls the page for longer. It's worked out again a short shot at a time, as it plays. A stroke that took up to eight seconds to draw is shown whole. A longer one is still one step, but its film may cut from after those eight seconds to before the stroke's end. So it still has the last of the rain going back up, and the probes getting back on their feet.
 - Proved: a film begins at the moment when the stroke began, ends on the finished picture, and has its shots in order. Played backward, it has the same frames in reverse.

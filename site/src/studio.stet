@@ -164,6 +164,9 @@ fn catch_up() {
   if after == before { return }
   @kept = Keepsake.of(after)
   @timeline.take_in(before, after)
+  if @timeline.can_undo() { return }
+
+  // A stroke that's being drawn has lost its step.
   if @is_opening { lift() }
   if @stroke is not none { @timeline.begin() }
 }

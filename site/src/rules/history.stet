@@ -92,7 +92,11 @@ pub fn History.take_in(edit self, before: World, after: World) {
     not @can_undo() and not @can_redo()
   }
 
-  self = History(@world.with_change(before, after))
+  @world = @world.with_change(before, after)
+  if before.ground != after.ground {
+    @takes.clear()
+    @undone.clear()
+  }
 }
 
 // Puts every puddle, drop and probe back as it was when the latest step began.

@@ -241,6 +241,26 @@ test "the nearest probe goes after a banana once the rain beside its post has la
   expect world.crew.probes[2].activity == :kicking(:headstand)
 }
 
+// Lets one tick pass, in which all but the Major stay at their posts.
+fn step_with_only_the_major(edit world: World) {
+  world.step()
+  expect world.crew.probes.all(probe => probe.character == :major or is_home(probe))
+}
+
+test "a banana beyond a Shower that's about to land brings out one probe, and it lands whole" {
+  var world = called_world(1)
+  (drops, peel) = (stroke(:shower, 100, xy(100, 250), xy(1020, 250), 0), xy(560, 520))
+  world.apply(:rain(drops))
+  run_for(edit world, each(192, 210, 240))
+  world.apply(:peel(peel))
+  for _ in 0..360 { step_with_only_the_major(edit world) }
+  major = copy world.crew.probes[2]
+  expect major.activity == :kicking(:headstand) and major.feet().distance_to(peel) < 8.0
+  for _ in 0..720 { step_with_only_the_major(edit world) }
+  expect world.ground == unhindered(drops)
+  expect are_home(world) and world.is_at_rest() and falls_in(world) == [0, 0, 1, 0, 0]
+}
+
 test "dismissed probes chase what's hanging" {
   var world = called_world(each(0..6))
   drops = dab(edit world, :drizzle, 60)

@@ -261,6 +261,37 @@ test "a banana beyond a Shower that's about to land brings out one probe, and it
   expect are_home(world) and world.is_at_rest() and falls_in(world) == [0, 0, 1, 0, 0]
 }
 
+fn anywhere(edit rng: random.Rng) -> Vector { xy(rng.float() * 1120.0, rng.float() * 600.0) }
+
+// A stroke of any rain or light, size and pace, which begins at the tick `start`.
+fn any_stroke(start: Int, edit rng: random.Rng) -> List<Drop> {
+  path = glide(anywhere(edit rng), anywhere(edit rng), 500.0 + rng.float() * 3000.0)
+  radius: Radius = 10 + rng.below(121)
+  rain = Rain.all.get(rng.below(4)) else return light_along(:dry, radius, path, start: start)
+  var cloud = Cloud(Brush { rain, radius }, start, 1), drops = List<Drop>()
+  for done, spot in path { drops.append(cloud.move_to(spot, start + done)) }
+  drops
+}
+
+test "whatever hangs, a banana takes just one probe from its post, which only falls there" {
+  set_time_limit(120s)
+  seed = each(0..120)
+  var world = called_world(seed), rng = random.new(seed), away = Set<Int>()
+  for _ in 0..=seed % 2 { draw(edit world, any_stroke(world.tick, edit rng)) }
+  run_for(edit world, 100 + rng.below(250))
+  world.apply(:peel(anywhere(edit rng)))
+  while not world.is_at_rest() and world.tick < 3000 {
+    world.step()
+    for index, probe in world.crew.probes {
+      if not is_home(probe) { away.add(index) }
+      expect probe.falls == 0 or probe.last_mishap?.cause == :peel
+    }
+  }
+
+  expect away.size == 1 and falls_in(world).sum() == 1
+  expect world.is_at_rest() and world.peels().is_empty()
+}
+
 test "dismissed probes chase what's hanging" {
   var world = called_world(each(0..6))
   drops = dab(edit world, :drizzle, 60)

@@ -2,7 +2,7 @@
 import ./crew { Crew, are_crisp, have_held_posts, have_time_to_fall, have_kept_still }
 import ./drop { Drop, widest_spread }
 import ./forecast { in_view }
-import ./probe { tumble_ticks }
+import ./probe { Probe, tumble_ticks }
 import ./vector { Vector, xy }
 import ./wisp { Wisp, wisp_ticks, wisps_from }
 import ./ground { Ground, hollow_count, is_dried, is_sheltered, level_after_all, only_light_dries }
@@ -114,6 +114,12 @@ pub fn World.step(edit self) {
     have_held_posts(old @crew.probes, @crew.probes)
   }
 
+  // Each probe that a peel calls out uses one up, so no peel ever calls out a second.
+  claim if @crew.is_called {
+    count_called_out(old @crew.probes, @crew.probes) + @unclaimed_peels.size
+      <= old @unclaimed_peels.size
+  }
+
   if @unclaimed_peels is [peel, ..] and @crew.send_after_peel(peel, @sky, @tick) {
     _ = @unclaimed_peels.remove(0)
   }
@@ -133,6 +139,11 @@ pub fn World.step(edit self) {
   @ground.catch_drops(landing, figures)
   @wisps.append(wisps_from(landing, @ground, figures, @tick))
   @ground.catch_light(landing, figures)
+}
+
+// How many were on guard at their posts, and no longer are.
+spec fn count_called_out(before: [Probe], after: [Probe]) -> Int {
+  range_list(0, before.size).count(i => before[i].is_at_attention() and not after[i].is_at_attention())
 }
 
 // The peels whose probes the rain has knocked down on their way. `chased` has the one that each

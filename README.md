@@ -46,14 +46,14 @@ Distances are in units, and the ground is 1120 by 600. Time passes in ticks, six
 
 **Probes make for spots where they'd lie whole in the picture,** if the stroke has any. That's 120 units or more from every edge, or failing that 80, and it matters more to them than elbow room or being early. Each chooses as it sets off, from as much as has been drawn, and gets clear of the horizon before it turns sideways. A collision or a skid on a lake can still leave one over an edge, and bananas place them anywhere. This is only tested: under a Shower along the top, about four in five lie 80 units or more inside.
 
-**Each silhouette, dark or dry, matches the pose that blocked the light or the drops.** The same outline is both painted and held up against the rain and the light. A probe only blocks what's new, and never blots wet ground dry. So when rain falls on wet ground it leaves a paler shape, and on a full lake no mark. One that's late falls short, so as not to be moving when the rain lands, and any banana that it was after waits for the next. To a probe a glint is just a drop, so all of this goes for light too.
+**Each silhouette, dark or dry, matches the pose that blocked the light or the drops.** The same outline is both painted and held up against the rain and the light. A probe only blocks what's new, and never blots wet ground dry. So when rain falls on wet ground it leaves a paler shape, and on a full lake no mark. One that's late falls short, so as not to be moving when the rain lands, and without the whistle, any banana that it was after waits for the next. To a probe a glint is just a drop, so all of this goes for light too.
 - Proved: a hollow under a probe neither gains nor loses rain. Whenever a drop lands near a probe, that probe is already lying still. It stays so for as long as any drop hangs near it, even if another probe runs into it. "Near" is within 160 units of its hips, which takes in every splash that could touch it, so long as no pose reaches more than 120.
 - The whistle makes two exceptions. A probe at attention blocks nothing, and stays on its feet. One that's been called home may get up under a stroke that has yet to begin landing, unless a banana tripped it.
 - Checked at run time: that new rain gives a probe time to fall and splashes no wider than it expects, and that no probe starts a visit in mid-fall. Every cloud and sunbeam is proved to pass the check on rain.
 - Only tested: that no pose reaches past those 120 units, which hollows a probe covers, telling when a stroke begins to land, that probes get under the rain at all, and that they get up and go home afterward.
 
 **The whistle calls the probes home, where they leave no mark.** Each drops what it's doing, gets up and is at its post within eight seconds, and stays there whatever hangs or lands. Dismissed, they chase whatever is hanging. The whistle itself never changes a puddle, a drop or a glint. Each press is one step for Undo and ends any stroke, and holding W down is one press. It leaves the chosen tool as it is, and Dry out leaves the whistle as it is. Each tab has its own, and a new visit starts without it. Two things outrank it:
-- Bananas. The nearest probe goes after one, trips and waits to be printed just as it would without the whistle, and then goes home.
+- Bananas. The nearest probe goes after one, trips and waits to be printed just as it would without the whistle, and then goes home. No other is sent. If rain or light would catch it on the way, it waits at its post, or turns back, until the way is dry. If it's caught anyway, it falls as usual, and goes on to the banana once it's up.
 - Crisp silhouettes, since a probe that ran through landing rain or light would smear it. So one that's down stays down for a stroke that's already printing it, or that will land on it within about a second and a quarter. If rain would land across its way home, it goes round by the horizon or waits, and if it's caught anyway, it falls flat as usual. So rain that keeps landing on it, or in its way, can hold it up for more than eight seconds. Nor does a probe leave its post, for a banana or when dismissed, while rain is landing beside it.
 
 How the whistle is checked:

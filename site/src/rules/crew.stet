@@ -163,13 +163,27 @@ pub fn Crew.send_after_peel(edit self, peel: Vector, sky: [Drop], tick: Int) -> 
   nearest = tempted.min_by(index => @probes[index].feet().distance_to(peel)) else return false
   edit probe = @probes[nearest]
   if probe.is_at_attention() and not probe.can_fall_in_time(sky, tick) { return false }
-  probe.begin(:chasing_peel(peel))
+  probe.peel = peel
+
+  // One that's called picks its own moment.
+  if not @is_called { probe.begin(:chasing_peel(peel)) }
   true
+}
+
+// Takes back each peel that isn't being chased, so that it can wait for the next probe.
+pub fn Crew.take_missed_peels(edit self) -> List<Vector> {
+  var missed = List<Vector>()
+  for edit probe in @probes {
+    if not probe.is_chasing_peel() and probe.peel.take() is some(peel) { missed.push(peel) }
+  }
+
+  missed
 }
 
 pub fn Crew.forget_peels(edit self) {
   for edit probe in @probes {
-    if probe.peel() is not none { probe.begin(:going_home) }
+    probe.peel = none
+    if probe.is_chasing_peel() { probe.begin(:going_home) }
   }
 }
 

@@ -70,13 +70,14 @@ pub type Activity =
   | at_attention
 
 // `age` is the number of ticks that it has spent on its activity. In a tumble, `velocity` is the
-// one that it began with.
+// one that it began with. `peel` is the one that it has been sent after, even if it has to wait.
 pub data Probe {
   character: Character,
   stance: Stance,
   velocity: Vector = Vector {},
   activity: Activity = :watching,
   age: Int = 0,
+  peel: Vector? = none,
   has_puddle_to_measure: Bool = false,
   falls: Int = 0,
   last_mishap: Mishap? = none,
@@ -103,6 +104,9 @@ pub fn Probe.is_down(self) -> Bool { @activity is :kicking(_) | :playing_dead(_)
 // It's then wholly above the horizon, so rain and light are nothing to it.
 pub fn Probe.is_at_attention(self) -> Bool { @activity == :at_attention }
 
+// Whether it's at attention, with no peel to go after.
+pub fn Probe.is_on_guard(self) -> Bool { @is_at_attention() and @peel is none }
+
 // Whether its latest fall was on a peel.
 fn Probe.was_tripped(self) -> Bool { @last_mishap?.cause == :peel }
 
@@ -115,6 +119,7 @@ pub fn Probe.can_collide(self, tick: Int) -> Bool {
 pub fn Probe.is_free(self) -> Bool { @activity is :watching | :going_home }
 
 pub fn Probe.can_be_tempted(self) -> Bool {
+  if @peel is not none { return false }
   @is_free()
     or @activity is :startled | :galloping(_) | :gawking | :measuring
     or @activity is :hurrying_home | :at_attention
@@ -136,10 +141,7 @@ pub fn Probe.claimed_spot(self) -> Vector? {
   }
 }
 
-pub fn Probe.peel(self) -> Vector? {
-  :chasing_peel(peel) = @activity else return none
-  peel
-}
+pub fn Probe.is_chasing_peel(self) -> Bool { @activity is :chasing_peel(_) }
 
 pub fn Probe.begin(edit self, activity: Activity) {
   @activity = activity
@@ -233,16 +235,29 @@ pub fn Probe.step(
   }
 }
 
-// A peel outranks the whistle, from the chase until the probe gets up by itself.
+// A peel outranks the whistle, from the chase until the probe gets up by itself. But the chase
+// waits until the way is dry, and meanwhile the probe goes home like the rest.
 fn Probe.obey_whistle(edit self, sky: [Drop], tick: Int) {
   match @activity {
-    :chasing_peel(_) | :tumbling(_, _) | :hurrying_home | :at_attention => {}
+    :tumbling(_, _) => {}
     :kicking(_) | :playing_dead(_) => {
       if not @was_tripped() and not @is_rain_due(sky, tick) { @get_up() }
     }
     :rising => @has_puddle_to_measure = false
-    else => @begin(:hurrying_home)
+    :chasing_peel(peel) => if not @is_chase_dry(peel, sky, tick) and @can_keep_dry(sky, tick) {
+      @begin(:hurrying_home)
+    }
+    else => if @peel is some(peel) and @is_chase_dry(peel, sky, tick) {
+      @begin(:chasing_peel(peel))
+    } else if @activity is not :hurrying_home | :at_attention {
+      @begin(:hurrying_home)
+    }
   }
+}
+
+// Whether it can wait where it is, or has a dry way home.
+fn Probe.can_keep_dry(self, sky: [Drop], tick: Int) -> Bool {
+  not @is_rain_due(sky, tick) or @dry_way_home(sky, tick) is not none
 }
 
 // Whether rain is about to land where it is. That goes for all of a stroke that's printing it,
@@ -337,10 +352,10 @@ pub spec fn has_kept_still(before: Probe, after: Probe) -> Bool {
     and identical(after.stance, before.stance)
 }
 
-// If it was at attention, it still is, and has neither moved nor fallen.
+// If it was on guard, it still is, and has neither moved nor fallen.
 pub spec fn has_held_post(before: Probe, after: Probe) -> Bool {
-  if before.is_at_attention() {
-    after.is_at_attention()
+  if before.is_on_guard() {
+    after.is_on_guard()
       and identical(after.stance, before.stance)
       and after.falls == before.falls
   }
@@ -361,9 +376,13 @@ fn Probe.is_about_to_get_wet(self, sky: [Drop], tick: Int) -> Bool {
   sky.any(drop => drop.lands - tick <= warning_ticks and is_near(drop, @stance.hips, range))
 }
 
-fn Probe.run_toward(edit self, goal: Vector) {
+fn Probe.steer_toward(edit self, goal: Vector) {
   wanted = (goal - @stance.hips).with_length(@character.speed)
   @velocity += (wanted - @velocity) * 0.09
+}
+
+fn Probe.run_toward(edit self, goal: Vector) {
+  @steer_toward(goal)
   @face(goal)
   @coast()
   @ease_into(pose.galloping(@age))
@@ -386,9 +405,30 @@ fn Probe.gallop(edit self, goal: Vector) {
 // It ends up on its head just over the peel, so that the artist can place a silhouette.
 fn Probe.chase_peel(edit self, peel: Vector, tick: Int) {
   @run_toward(peel - xy(0, hip_height))
-  if @feet().distance_to(peel) > 25.0 { return }
+  if not @treads_on(peel) { return }
   @velocity = (peel - @feet()) / tumble_slide
+  @peel = none
   @fall_over(Mishap { fall: :headstand, cause: :peel, tick })
+}
+
+fn Probe.treads_on(self, peel: Vector) -> Bool { @feet().distance_to(peel) <= 25.0 }
+
+// Whether it would be lying at the peel without having had to fall flat on the way, if it ran now.
+fn Probe.is_chase_dry(self, peel: Vector, sky: [Drop], tick: Int) -> Bool {
+  last_drop = sky.max_by(drop => drop.lands) else return true
+  var runner = self, track = List<Vector>()
+  for _ in tick..=last_drop.lands {
+    runner.steer_toward(peel - xy(0, hip_height))
+    runner.coast()
+    track.push(runner.stance.hips)
+    if runner.treads_on(peel) { break }
+  }
+
+  overshoot = runner.stance.hips + runner.velocity * tumble_slide
+  sky.all(drop => {
+    earliest = track.get(max(drop.lands - tick - tumble_ticks, 0)) else return true
+    misses_stretch(drop, earliest, track.get(drop.lands - tick) else overshoot)
+  })
 }
 
 // On a lake it slides further, and never keeps its feet.
@@ -527,8 +567,7 @@ fn Probe.dry_way_home(self, sky: [Drop], tick: Int) -> Vector? {
   }
 }
 
-// Whether a probe that hurries off at the tick `start` gets there without having to fall flat. It
-// has to if a drop lands near anywhere that it has been within a tumble's time.
+// Whether a probe that hurries off at the tick `start` gets there without having to fall flat.
 fn is_run_dry(from: Vector, to: Vector, sky: [Drop], start: F64) -> Bool {
   (length, heading) = (from.distance_to(to), (to - from).with_length(1.0))
   sky.all(drop => {
@@ -536,9 +575,14 @@ fn is_run_dry(from: Vector, to: Vector, sky: [Drop], start: F64) -> Bool {
     earliest = max(latest - hurry_speed * F64(tumble_ticks), 0.0)
     if latest < 0.0 or earliest > length { return true }
     furthest = min(latest, length + hurry_speed * tumble_slide)
-    drop.spot().distance_to_segment(from + heading * earliest, from + heading * furthest)
-      > splash_range + highest_hop
+    misses_stretch(drop, from + heading * earliest, from + heading * furthest)
   })
+}
+
+// A running probe has to fall flat if a drop lands near the stretch that it has covered within a
+// tumble's time.
+fn misses_stretch(drop: Drop, from: Vector, to: Vector) -> Bool {
+  drop.spot().distance_to_segment(from, to) > splash_range + highest_hop
 }
 
 fn Probe.face(edit self, point: Vector) {

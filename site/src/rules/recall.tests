@@ -292,6 +292,81 @@ test "whatever hangs, a banana takes just one probe from its post, which only fa
   expect world.is_at_rest() and world.peels().is_empty()
 }
 
+test "a probe that's running for a banana turns back from the rain when the whistle is blown" {
+  var world = called_world(1)
+  drops = stroke(:shower, 100, xy(100, 250), xy(1020, 250), 0)
+  world.apply(:rain(drops))
+  run_for(edit world, 210)
+  world.apply(:peel(xy(560, 520)))
+  world.apply(:whistle)
+  run_for(edit world, each(1, 10, 20, 30))
+  expect world.crew.probes[2].is_chasing_peel()
+  world.apply(:whistle)
+  run_for(edit world, 1200)
+  expect world.ground == unhindered(drops) and are_home(world) and falls_in(world)[2] == 1
+  expect world.peels().is_empty() and falls_in(world).sum() == 1
+}
+
+test "a probe that's caught on its way to a banana falls, and then goes on to it alone" {
+  var world = called_world(1)
+  peel = xy(560, 580)
+  world.apply(:peel(peel))
+  run_for(edit world, 40)
+
+  // These land all round him, sooner than any cloud's could.
+  world.apply(:rain(List.filled_by(5, row => {
+    Drop { x: 560, y: i16(100 * row), spread: 20, load: :rain(30), born: 0, lands: 75, stroke: 0 }
+  })))
+
+  for _ in 0..40 { step_with_only_the_major(edit world) }
+  expect world.crew.probes[2].last_mishap?.cause == :looking_up and world.peels() == [peel]
+  for _ in 0..1200 { step_with_only_the_major(edit world) }
+  expect world.peels().is_empty() and are_home(world) and falls_in(world) == [0, 0, 2, 0, 0]
+}
+
+// The Major is at his post, and has a banana that he's waiting to go after.
+fn waiting_world() -> World {
+  var world = called_world(1)
+  world.apply(:rain(stroke(:shower, 20, xy(560, 250), xy(560, 250), 0)))
+  run_for(edit world, 260)
+  world.apply(:peel(xy(560, 520)))
+  run_for(edit world, 5)
+  expect are_home(world) and world.peels() == [xy(560, 520)]
+  world
+}
+
+test "a probe that's waiting for a dry way doesn't hold up the next banana" {
+  var world = waiting_world()
+  world.apply(:peel(xy(1000, 100)))
+  world.step()
+  expect world.crew.probes[4].is_chasing_peel()
+}
+
+test "Dry out takes away a banana that a probe is waiting to go after" {
+  var world = waiting_world()
+  world.apply(:dry_out)
+  world.step()
+  expect are_home(world) and world.is_blank() and world.is_at_rest()
+}
+
+test "a banana that a probe was waiting to go after still trips someone once they're dismissed" {
+  var world = waiting_world()
+  world.apply(:whistle)
+  run_for(edit world, 600)
+  expect world.peels().is_empty()
+  expect world.crew.probes.count(probe => probe.last_mishap?.cause == :peel) == 1
+}
+
+test "a probe that can get to a banana in time is printed by the stroke that hangs over it" {
+  var world = called_world(1)
+  drops = dab(edit world, :downpour, 130)
+  run_for(edit world, 120)
+  world.apply(:peel(middle))
+  world = world.after_the_rain()
+  expect world.crew.probes[2].activity == :playing_dead(:headstand)
+  expect world.ground != unhindered(drops) and falls_in(world) == [0, 0, 1, 0, 0]
+}
+
 test "dismissed probes chase what's hanging" {
   var world = called_world(each(0..6))
   drops = dab(edit world, :drizzle, 60)

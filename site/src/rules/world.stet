@@ -11,8 +11,7 @@ import ./ground { Ground, hollow_count, is_dried, is_sheltered, level_after_all,
 // dismisses them if they've been called.
 pub type Deed = rain(List<Drop>) | peel(Vector) | whistle | dry_out
 
-// A peel is in `unclaimed_peels` until a probe goes after it, and then it's in that probe's
-// activity.
+// A peel is in `unclaimed_peels` until a probe is sent after it, and then that probe has it.
 pub type World {
   pub readonly tick: Int = 0,
   pub readonly ground: Ground,
@@ -71,7 +70,7 @@ fn within_reach(spot: Vector) -> Vector {
 }
 
 pub fn World.peels(self) -> List<Vector> {
-  @unclaimed_peels + @crew.probes.filter_map(probe => probe.peel())
+  @unclaimed_peels + @crew.probes.filter_map(probe => probe.peel)
 }
 
 // Lets one tick pass. The probes move first, so the pose that blocks a drop is the one that's
@@ -126,12 +125,11 @@ pub fn World.step(edit self) {
 
   @tick += 1
   @wisps.retain(wisp => @tick - wisp.born < wisp_ticks)
-  chased = @crew.probes.map(probe => probe.peel())
   spec sent = @crew.probes
   @crew.step(@sky, @ground, @tick)
   prove are_crisp(sent, @crew.probes, @sky, @tick)
   prove are_crisp(old @crew.probes, @crew.probes, @sky, @tick)
-  @unclaimed_peels.append(missed_peels(chased, @crew))
+  if not @crew.is_called { @unclaimed_peels.append(@crew.take_missed_peels()) }
   landing = @sky.filter(drop => drop.lands <= @tick)
   if landing.is_empty() { return }
   @sky.retain(drop => drop.lands > @tick)
@@ -143,19 +141,7 @@ pub fn World.step(edit self) {
 
 // How many were on guard at their posts, and no longer are.
 spec fn count_called_out(before: [Probe], after: [Probe]) -> Int {
-  range_list(0, before.size).count(i => before[i].is_at_attention() and not after[i].is_at_attention())
-}
-
-// The peels whose probes the rain has knocked down on their way. `chased` has the one that each
-// probe was after, a tick ago.
-fn missed_peels(chased: [Vector?], crew: Crew) -> List<Vector> {
-  var missed = List<Vector>()
-  for index, probe in crew.probes {
-    peel = chased[index] else continue
-    if probe.peel() is none and probe.last_mishap?.cause != :peel { missed.push(peel) }
-  }
-
-  missed
+  range_list(0, before.size).count(i => before[i].is_on_guard() and not after[i].is_on_guard())
 }
 
 // The world as it will be once the last drop of rain or light has landed.
@@ -196,5 +182,5 @@ pub fn World.is_blank(self) -> Bool {
 
 // Whether nothing more will happen until the artist does something.
 pub fn World.is_at_rest(self) -> Bool {
-  @sky.is_empty() and @wisps.is_empty() and @unclaimed_peels.is_empty() and @crew.is_settled()
+  @sky.is_empty() and @wisps.is_empty() and @peels().is_empty() and @crew.is_settled()
 }

@@ -92,7 +92,7 @@ pub fn History.take_in(edit self, before: World, after: World) {
     not @can_undo() and not @can_redo()
   }
 
-  @world = @world.with_change(before, after)
+  @world.take_in(before, after)
   if before.ground != after.ground {
     @takes.clear()
     @undone.clear()

@@ -160,12 +160,10 @@ pub fn World.after_the_rain(self) -> World {
   later
 }
 
-// This world, with the change that was made elsewhere to the puddles and the counts of falls.
-pub fn World.with_change(self, before: World, after: World) -> World {
-  var merged = self
-  merged.ground.take_in(before.ground, after.ground)
-  merged.crew.take_in(before.crew, after.crew)
-  merged
+// Takes in the change that was made elsewhere to the puddles and the counts of falls.
+pub fn World.take_in(edit self, before: World, after: World) {
+  @ground.take_in(before.ground, after.ground)
+  @crew.take_in(before.crew, after.crew)
 }
 
 // Whether drying out has nothing to take away. `peels` is the list that's painted.

@@ -188,8 +188,8 @@ fn with_falls(counts: [u32]) -> World {
 }
 
 test "falls that were added or struck out elsewhere count here too" {
-  ours = with_falls([2, 3, 5, 2, 0])
-  merged = ours.with_change(with_falls([2, 2, 2, 2, 2]), with_falls([4, 2, 3, 0, 0]))
+  var merged = with_falls([2, 3, 5, 2, 0])
+  merged.take_in(with_falls([2, 2, 2, 2, 2]), with_falls([4, 2, 3, 0, 0]))
   expect merged.crew.probes.map(probe => probe.falls) == [4, 3, 6, 0, 0]
 }
 

@@ -3,7 +3,8 @@ import ./cloud { Brush, Cloud, Radius, Rain }
 import ./crew { Crew }
 import ./drop { Drop }
 import ./film { Shot }
-import ./ground { Ground, hollow_count }
+import ./ground { Ground, center_of, hollow_count, hollows_around, reaches }
+import ./probe { Probe }
 import ./reel { Direction, Reel }
 import ./sunbeam { Sunbeam, Tone }
 import ./vector { Vector }
@@ -43,6 +44,15 @@ pub fn unhindered(drops: [Drop]) -> Ground {
   var ground = Ground()
   ground.catch_drops(drops, [])
   ground
+}
+
+// Whether any of the drops reaches a hollow that the probe covers.
+pub fn is_splashed(probe: Probe, drops: [Drop]) -> Bool {
+  figure = probe.figure()
+  drops.any(drop => {
+    hollows_around(drop.x, drop.y, drop.spread)
+      .any(hollow => reaches(drop, hollow) and figure.covers(center_of(hollow)))
+  })
 }
 
 pub fn run_for(edit world: World, ticks: Int) {

@@ -1,9 +1,8 @@
 import random
 import ./cloud { Brush, Cloud, Radius, Rain }
 import ./drop { Load }
-import ./ground { center_of, hollows_around, reaches }
-import ./probe { Probe }
-import ./scenes { dry_world, light_along, run_for, stroke, unhindered, wet_world }
+import ./ground { center_of }
+import ./scenes { dry_world, is_splashed, light_along, run_for, stroke, unhindered, wet_world }
 import ./sunbeam { Tone }
 import ./vector { xy }
 
@@ -104,14 +103,6 @@ test "strokes all over the ground get three or more silhouettes on average, and 
   }
 
   expect all_dry / 60 > 750
-}
-
-fn is_splashed(probe: Probe, drops: [Drop]) -> Bool {
-  figure = probe.figure()
-  drops.any(drop => {
-    hollows_around(drop.x, drop.y, drop.spread)
-      .any(hollow => reaches(drop, hollow) and figure.covers(center_of(hollow)))
-  })
 }
 
 // This goes by the hollows that are really sheltered, and not by `splash_range`.

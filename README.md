@@ -20,7 +20,7 @@ To time Undo after very long strokes, run `stet build && SITE=site/tmp/site slow
 - **Lay an even wash.** Cover the ground with overlapping Showers, let them land, and go over them with a Gray or Pale Sunbeam. The bands vanish, and dry silhouettes stay dry.
 - **Use a decoy.** Probes run to the oldest stroke in the sky, whether it's rain or light, and drizzle hangs longest.
 - **Blow the Whistle,** or press W, when you want strokes to land whole. The probes hurry home and stand at attention until you press it again. A banana still tempts one out, so you can place a single silhouette.
-- **Drop a banana,** and the nearest probe that's on its feet ends up on its head there. It waits twelve seconds for you to rain or shine on it. Five along the bottom edge make a border of legs.
+- **Drop a banana,** and the nearest probe that's on its feet ends up on its head there. It waits twelve seconds for you to rain or shine on it, and only what lands on the probe itself cuts that short. Five along the bottom edge make a border of legs.
 - **Undo** plays the latest stroke backward, and Redo plays it forward. Dry out clears the picture, the bananas and the counts of falls, and can be undone too.
 - **Make the front page** saves a PNG with a headline and a caption, which you can rewrite. It shows the ground as it will be once all rain and light have arrived. The latest headline and caption that you typed are kept between visits, and come round again if you spin past them.
 

@@ -3,10 +3,10 @@
 import random { Rng }
 import ./anatomy { Stance, figure_of, hip_height }
 import ./cast { Character, repertoire }
-import ./drop { Drop }
+import ./drop { Drop, ticks_per_second }
 import ./figure { Figure }
 import ./forecast { in_view, is_near, next_landing, usual_reach }
-import ./ground { Ground }
+import ./ground { Ground, center_of, hollow_count, hollows_around, reaches }
 import ./pose { Fall, Pose }
 import ./vector { Vector, xy }
 
@@ -71,6 +71,7 @@ pub type Activity =
 
 // `age` is the number of ticks that it has spent on its activity. In a tumble, `velocity` is the
 // one that it began with. `peel` is the one that it has been sent after, even if it has to wait.
+// It `awaits_print` from when it's tripped until rain or light lands on it.
 pub data Probe {
   character: Character,
   stance: Stance,
@@ -78,6 +79,7 @@ pub data Probe {
   activity: Activity = :watching,
   age: Int = 0,
   peel: Vector? = none,
+  awaits_print: Bool = false,
   has_puddle_to_measure: Bool = false,
   falls: Int = 0,
   last_mishap: Mishap? = none,
@@ -109,6 +111,11 @@ pub fn Probe.is_on_guard(self) -> Bool { @is_at_attention() and @peel is none }
 
 // Whether its latest fall was on a peel.
 fn Probe.was_tripped(self) -> Bool { @last_mishap?.cause == :peel }
+
+fn Probe.is_posing(self, tick: Int) -> Bool {
+  mishap = @last_mishap else return false
+  @awaits_print and tick - mishap.tick < tumble_ticks + tripped_ticks
+}
 
 // One that has only just fallen is spared, or two could keep knocking each other down.
 pub fn Probe.can_collide(self, tick: Int) -> Bool {
@@ -155,6 +162,7 @@ pub fn Probe.set_off(edit self, goal: Vector?) {
 
 fn Probe.fall_over(edit self, mishap: Mishap) {
   @falls += 1
+  @awaits_print = mishap.cause == :peel
   @has_puddle_to_measure = false
   @last_mishap = mishap
   @begin(:tumbling(mishap.fall, @stance))
@@ -212,6 +220,9 @@ pub fn Probe.step(
   }
 
   claim if is_called { has_held_post(old self, self) }
+  claim if must_wait_for_print(old self, sky, tick) {
+    @is_down() and @awaits_print and identical(@last_mishap, old @last_mishap)
+  }
 
   // It only comes to attention when it's called, and only at its post.
   claim if @is_at_attention() and not old @is_at_attention() {
@@ -280,6 +291,7 @@ fn Probe.stand_easy(edit self) {
 
 fn Probe.carry_on(edit self, sky: [Drop], ground: Ground, tick: Int, edit rng: Rng) {
   @age += 1
+  if @is_down() and @is_posing(tick) and @is_splashed(sky, tick) { @awaits_print = false }
   match copy @activity {
     :kicking(fall) => @kick(fall, sky, tick)
     :playing_dead(fall) => @play_dead(fall, sky)
@@ -313,6 +325,22 @@ pub spec fn must_keep_still(probe: Probe, sky: [Drop], tick: Int, is_called: Boo
     is_near(drop, probe.stance.hips, splash_range)
       and (drop.lands <= tick or (probe.activity is :playing_dead(_) and not is_excused))
   }
+}
+
+// A tripped probe stays down for twelve seconds after it has landed, unless a drop lands on it.
+spec fn must_wait_for_print(probe: Probe, sky: [Drop], tick: Int) -> Bool {
+  mishap = probe.last_mishap else return false
+  is_hit = any drop in sky {
+    drop.lands == tick and any hollow in 0..hollow_count {
+      reaches(drop, hollow) and probe.figure().covers(center_of(hollow))
+    }
+  }
+
+  probe.is_down()
+    and mishap.cause == :peel
+    and probe.awaits_print
+    and tick < mishap.tick + tumble_ticks + 12 * ticks_per_second
+    and not is_hit
 }
 
 // No drop would land near it before it's down, if it fell over now or went on falling. One that's
@@ -355,14 +383,23 @@ pub spec fn has_kept_still(before: Probe, after: Probe) -> Bool {
 // If it was on guard, it still is, and has neither moved nor fallen.
 pub spec fn has_held_post(before: Probe, after: Probe) -> Bool {
   if before.is_on_guard() {
-    after.is_on_guard()
-      and identical(after.stance, before.stance)
-      and after.falls == before.falls
+    after.is_on_guard() and identical(after.stance, before.stance) and after.falls == before.falls
   }
 }
 
 fn Probe.ticks_to_rain(self, sky: [Drop], tick: Int) -> Int? {
   (try next_landing(sky, @stance.hips, splash_range)) - tick
+}
+
+// Whether it blocks any rain or light that lands at this tick.
+fn Probe.is_splashed(self, sky: [Drop], tick: Int) -> Bool {
+  landing = sky.filter(drop => drop.lands == tick and is_near(drop, @stance.hips, splash_range))
+  if landing.is_empty() { return false }
+  figure = @figure()
+  landing.any(drop => {
+    hollows_around(drop.x, drop.y, drop.spread)
+      .any(hollow => reaches(drop, hollow) and figure.covers(center_of(hollow)))
+  })
 }
 
 fn Probe.is_about_to_get_wet(self, sky: [Drop], tick: Int) -> Bool {
@@ -475,12 +512,10 @@ fn Probe.tumble(edit self, fall: Fall, from: Stance) {
 // It kicks until the rain is upon it, and then freezes in mid-kick.
 fn Probe.kick(edit self, fall: Fall, sky: [Drop], tick: Int) {
   wait = @ticks_to_rain(sky, tick)
-  is_posing = @was_tripped() and not @has_puddle_to_measure
-  patience = if is_posing { tripped_ticks } else { sprawl_ticks }
   if wait is some(ticks) and ticks <= 6 {
     @has_puddle_to_measure = true
     @begin(:playing_dead(fall))
-  } else if wait is none and @age >= patience {
+  } else if wait is none and @age >= sprawl_ticks and not @is_posing(tick) {
     @get_up()
   } else {
     @ease_into(pose.sprawl(fall).flailing(@age, 15))

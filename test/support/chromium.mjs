@@ -1,4 +1,5 @@
-// Opens the built site in Chromium, for what a page test can't see: how long things really take.
+// Opens the built site in Chromium, for what a page test can't see: how long things really take,
+// and what a reset of the browser's graphics does.
 import { spawn } from "node:child_process";
 import { once } from "node:events";
 import { mkdtemp, readFile, rm } from "node:fs/promises";
@@ -38,12 +39,12 @@ function connect(browser) {
 }
 
 // Calls `use` with a fresh tab, in which the script `prelude` has run before the page's own.
-export async function withTab(prelude, use) {
+export async function withTab(prelude, use, flags = []) {
   const server = await serve(process.env.SITE);
   const profile = await mkdtemp(join(tmpdir(), "titan-"));
   const browser = spawn(
     process.env.CHROME ?? process.env.CHROME_PATH ?? "chromium",
-    ["--headless", "--no-sandbox", "--remote-debugging-pipe", `--user-data-dir=${profile}`],
+    ["--headless", "--no-sandbox", "--remote-debugging-pipe", `--user-data-dir=${profile}`, ...flags],
     { stdio: ["ignore", "ignore", "ignore", "pipe", "pipe"] },
   );
 
@@ -63,6 +64,12 @@ export async function withTab(prelude, use) {
       async run(expression) {
         return (await ask("Runtime.evaluate", { expression, awaitPromise: true })).result.value;
       },
+
+      async screenshot() {
+        return (await ask("Page.captureScreenshot")).data;
+      },
+
+      crashGraphics: () => send("Browser.crashGpuProcess"),
 
       // This is the processor's time, so it hardly matters what else the machine is doing.
       async busySeconds() {

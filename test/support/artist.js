@@ -10,8 +10,8 @@ window.artist = (() => {
   const settle = () => scheduler.postTask(() => {}, { priority: "background" });
 
   // A quarter of a second is the most that the page catches up on, so these are its longest frames.
-  async function frame({ isShown }) {
-    now += 250;
+  async function frame({ isShown, milliseconds = 250 }) {
+    now += milliseconds;
     for (const callback of waiting.splice(0)) callback(now);
     await settle();
     if (isShown) await new Promise(realFrame);

@@ -53,6 +53,7 @@ export async function withTab(prelude, use, flags = []) {
     const { targetId } = await send("Target.createTarget", { url: "about:blank" });
     const { sessionId } = await send("Target.attachToTarget", { targetId, flatten: true });
     const ask = (method, params) => send(method, params, sessionId);
+    await send("Browser.setDownloadBehavior", { behavior: "deny" });
     await ask("Page.enable");
     await ask("Page.addScriptToEvaluateOnNewDocument", { source: prelude });
     await ask("Emulation.setDeviceMetricsOverride", {

@@ -48,6 +48,11 @@ pub view Newsroom(on.close) {
     pen = canvas.get_context("2d") else return
     await next_draw()
     paint_front_page(pen, pixel_width(canvas), @scene.ground)
+    canvas.on_contextrestored(_ => {
+      paint_front_page(pen, pixel_width(canvas), @scene.ground)
+      paint_story(pen, @story)
+    })
+
     loop {
       shown = copy @story
       paint_story(pen, shown)

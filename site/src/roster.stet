@@ -1,5 +1,6 @@
 // The list of probes, with a portrait and a count of falls for each.
 import browser
+import ./paint/pen { Pen, paint_for_good }
 import ./paint/probes { paint_probe }
 import ./rules/cast { Character }
 import ./rules/probe { Probe }
@@ -16,7 +17,7 @@ pub view Roster() {
             width="132"
             height="120"
             aria-hidden="true"
-            on.mount={paint_portrait(element, probe.character)}
+            on.mount={await paint_for_good(element, pen => paint_portrait(pen, probe.character))}
           ></canvas>
           <div><b>{probe.character.title}</b><i>{probe.character.nature}</i></div>
           <span class="falls">{probe.falls.with_noun("fall", "falls")}</span>
@@ -26,8 +27,7 @@ pub view Roster() {
   </section>
 }
 
-fn paint_portrait(canvas: HTMLCanvasElement, character: Character) {
-  pen = canvas.get_context("2d") else return
+fn paint_portrait(pen: Pen, character: Character) {
   var sitter = Probe(character)
   sitter.stance.hips = xy(66, 116)
   paint_probe(pen, sitter, xy(400, 100))

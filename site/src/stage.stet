@@ -16,13 +16,15 @@ const fine_step = 1.0
 // The pointer that's drawing. Any other finger is ignored until this one lifts.
 var drawing_pointer: Int? = none
 
+// The stage needs a new painter whenever it's resized, or the browser has reset its graphics.
+var painters_retired = 0
+
 pub view Stage() {
   <canvas
     id="stage"
     role="application"
     tabindex="0"
     aria-label="The surface of Titan. The arrow keys move the cloud or the sunbeam, and Space makes it rain or shine."
-    on.mount={await keep_painted(element)}
     on.pointerdown={start_drawing(event)}
     on.pointermove={if is_heard(event) { studio.aim_at(ground_point(event)) }}
     on.pointerup={stop_drawing(event)}
@@ -98,19 +100,25 @@ task stop_drawing_on_blur {
   }
 }
 
-fn keep_painted(canvas: HTMLCanvasElement) {
+// Restarting also lets go of the old painter's listeners, and so of its canvases.
+task keep_painted {
+  restart on @painters_retired
+
+  await next_draw()
+  canvas = document.element("canvas#stage")
   pen = canvas.get_context("2d") else return
-  loop {
-    width = pixel_width(canvas)
-    canvas.width = width
-    canvas.height = width * (sky_height + ground.height) / ground.width
-    var painter = Painter(pen)
-    while pixel_width(canvas) == width {
-      painter.paint(studio.replay.frame() else studio.timeline.world, studio.aim)
-      paint_cursor(pen)
-      _ = await Window.next_frame()
-    }
+  width = pixel_width(canvas)
+  canvas.width = width
+  canvas.height = width * (sky_height + ground.height) / ground.width
+  var painter = Painter(pen)
+  for sheet in painter.canvases() { sheet.on_contextrestored(_ => @painters_retired += 1) }
+  while pixel_width(canvas) == width {
+    painter.paint(studio.replay.frame() else studio.timeline.world, studio.aim)
+    paint_cursor(pen)
+    _ = await Window.next_frame()
   }
+
+  @painters_retired += 1
 }
 
 fn paint_cursor(pen: CanvasRenderingContext2D) {

@@ -2,6 +2,7 @@
 import browser
 import icons { Icon }
 import ./paint/dots { paint_swatch }
+import ./paint/pen { paint_for_good }
 import ./rules/cloud { largest_radius, smallest_radius }
 import ./rules/sunbeam { Tone }
 import ./studio { Tool }
@@ -73,11 +74,12 @@ view ToolButton(tool: Tool, children: view()) {
 
 view ToneButton(tone: Tone) {
   <button aria-pressed={studio.tone == tone} on.click={studio.choose_tone(tone)}>
-    <canvas width="48" height="48" aria-hidden="true" on.mount={paint_tone(element, tone)}></canvas>
+    <canvas
+      width="48"
+      height="48"
+      aria-hidden="true"
+      on.mount={await paint_for_good(element, pen => paint_swatch(pen, tone.level, 24))}
+    ></canvas>
     {tone.title}
   </button>
-}
-
-fn paint_tone(canvas: HTMLCanvasElement, tone: Tone) {
-  if canvas.get_context("2d") is some(pen) { paint_swatch(pen, tone.level, 24) }
 }

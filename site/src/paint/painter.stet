@@ -11,7 +11,8 @@ import ./scenery { paint_peel, paint_sky, sky_height }
 import ./sunlight
 import ./weather
 
-// A painter suits the size that its canvas had when it was made.
+// A painter suits the size that its canvas had when it was made, and is no use once the browser has
+// wiped any of its `canvases`.
 pub type Painter {
   pen: Pen,
   scale: F64,
@@ -31,6 +32,10 @@ pub fn Painter.new(pen: Pen) -> Painter {
     glint_sprite: sunlight.glint_sprite(),
     wisp_sprite: sunlight.wisp_sprite(),
   }
+}
+
+pub fn Painter.canvases(self) -> List<HTMLCanvasElement> {
+  [@pen.canvas, @dots.pen.canvas, @drop_sprite, @glint_sprite, @wisp_sprite]
 }
 
 // The probes watch `aim`. This leaves the pen in the ground's units, for whatever goes on top.

@@ -18,6 +18,15 @@ pub fn blank_sheet(width: Int, height: Int) -> Pen {
   canvas.get_context("2d") else panic("a new canvas has a 2D context")
 }
 
+// Paints a canvas now, and again whenever the browser has wiped it by resetting its graphics.
+pub fn paint_for_good(canvas: HTMLCanvasElement, paint: fn(Pen)) {
+  pen = canvas.get_context("2d") else return
+  loop {
+    paint(pen)
+    _ = await canvas.next_contextrestored()
+  }
+}
+
 pub fn fill_circle(pen: Pen, center: Vector, radius: F64) {
   pen.begin_path()
   pen.arc(center.x, center.y, radius, 0, tau)

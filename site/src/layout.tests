@@ -1,5 +1,5 @@
 import test_tabs { BrowserTab, TestColor, css, open_blank_tab, wait }
-import ./artist { canvas, on_screen }
+import ./artist { canvas, is_printed, on_screen }
 
 with test_tabs
 
@@ -58,4 +58,36 @@ test "they fit any window that's wider than it's high, from a small phone's up" 
     tab.resize(width, height)
     expect_studio_fits(tab, width, height)
   }
+}
+
+fn is_in_window(tab: BrowserTab, target: Str, width: Int, height: Int) -> Bool {
+  box = tab.bounding_box(target)
+  0.0 <= box.x <= F64(width) - box.width and 0.0 <= box.y <= F64(height) - box.height
+}
+
+fn headline_ink(tab: BrowserTab) -> List<Bool> {
+  List.filled_by(40, step => is_printed(tab, F64(200 + 17 * step), -235))
+}
+
+test "the front page opens in full view, with the buttons that spin it and save it" {
+  set_time_limit(120s)
+  (width, height) = each((640, 300), (667, 331), (844, 340), (375, 553), (1280, 800))
+  tab = open_phone(width, height)
+  tab.tap("Make the front page")
+  wait(500ms)
+  for target in [css("#proof"), "Spin it another way", "Save the photograph"] {
+    expect is_in_window(tab, target, width, height)
+  }
+
+  first = headline_ink(tab)
+  tab.tap("Spin it another way")
+  wait(500ms)
+  expect headline_ink(tab) != first and is_in_window(tab, css("#proof"), width, height)
+  for field in ["Headline", "Caption"] {
+    tab.tap(field)
+    expect tab.is_focused(field)
+  }
+
+  tab.tap("Back to Titan")
+  expect not tab.is_visible("Headline")
 }

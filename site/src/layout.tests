@@ -91,3 +91,31 @@ test "the front page opens in full view, with the buttons that spin it and save 
   tab.tap("Back to Titan")
   expect not tab.is_visible("Headline")
 }
+
+test "in any window, a dialog opens at its top, and the front page is whole and large enough" {
+  set_time_limit(5m)
+  width = each(320, 375, 480, 640, 704, 705, 844, 1280)
+  tab = open_phone(width, 800)
+  for height in [300, 340, 420, 480, 544, 545, 667, 1000] {
+    // No phone is this small both ways.
+    if max(width, height) < 480 { continue }
+    tab.resize(width, height)
+    tab.click("Tricks of the trade")
+    expect is_in_window(tab, css("#tricks"), width, height)
+    tab.press("escape")
+
+    tab.click("Make the front page")
+    (frame, proof) = (tab.bounding_box(css("dialog")), tab.bounding_box(css("#proof")))
+    expect is_in_window(tab, css("dialog"), width, height)
+    for target in [css("#proof"), "Spin it another way", "Save the photograph"] {
+      box = tab.bounding_box(target)
+      expect frame.x <= box.x <= frame.x + frame.width - box.width
+      expect frame.y <= box.y <= frame.y + frame.height - box.height
+      expect target == css("#proof") or not box.overlaps(proof)
+    }
+
+    expect proof.width >= 0.45 * F64(min(width, height))
+    expect (proof.width * 1150.0 / 1200.0 - proof.height).abs() < 1.0
+    tab.press("escape")
+  }
+}

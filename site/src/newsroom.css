@@ -16,6 +16,18 @@ form > * { width: 100%; }
 textarea { min-height: 7lh; }
 p { margin: 0; font-style: italic; }
 
-@media (max-width: 44rem) {
+/* With no room for it all, the front page and its two buttons come first, and the rest scrolls. */
+@media (max-width: 44rem) or (max-height: 34rem) {
   .newsroom { grid-template-columns: minmax(0, 1fr); grid-auto-rows: max-content; gap: 1rem; padding: 0.75rem; }
+  canvas { max-width: calc((100dvh - 14rem) * 1200 / 1150); justify-self: center; }
+  form { reading-flow: flex-visual; }
+  h2, .spin, .primary { order: -2; }
+  p { order: -1; }
+  .spin { margin-bottom: 0; }
+
+  /* In a wide window they go side by side, and the front page stays put while the form scrolls. */
+  @media (min-aspect-ratio: 5 / 4) {
+    .newsroom { grid-template-columns: minmax(0, 1fr) 14rem; width: calc((100dvh - 3rem) * 1200 / 1150 + 16.75rem); }
+    canvas { position: sticky; top: 0; max-width: none; }
+  }
 }

@@ -104,6 +104,11 @@ pub spec fn have_held_posts(before: [Probe], after: [Probe]) -> Bool {
   after.size == before.size and every index, probe in before { has_held_post(probe, after[index]) }
 }
 
+// How many were on guard at their posts, and no longer are.
+pub spec fn count_called_out(before: [Probe], after: [Probe]) -> Int {
+  range_list(0, before.size).count(i => before[i].is_on_guard() and not after[i].is_on_guard())
+}
+
 pub spec fn have_time_to_fall(probes: [Probe], sky: [Drop], tick: Int) -> Bool {
   every probe in probes { has_time_to_fall(probe, sky, tick) }
 }
@@ -157,6 +162,7 @@ pub fn Crew.send_after_peel(edit self, peel: Vector, sky: [Drop], tick: Int) -> 
   }
 
   claim if have_time_to_fall(old @probes, sky, tick) { have_time_to_fall(@probes, sky, tick) }
+  claim count_called_out(old @probes, @probes) <= if result { 1 } else { 0 }
 
   tempted =
     List.filled_by(@probes.size, index => index).filter(index => @probes[index].can_be_tempted())

@@ -1,8 +1,10 @@
 // Everything that Undo restores is in one value, which only time and the artist's deeds change.
-import ./crew { Crew, are_crisp, have_held_posts, have_time_to_fall, have_kept_still }
+import ./crew {
+  Crew, are_crisp, count_called_out, have_held_posts, have_time_to_fall, have_kept_still,
+}
 import ./drop { Drop, widest_spread }
 import ./forecast { in_view }
-import ./probe { Probe, tumble_ticks }
+import ./probe { tumble_ticks }
 import ./vector { Vector, xy }
 import ./wisp { Wisp, wisp_ticks, wisps_from }
 import ./ground { Ground, hollow_count, is_dried, is_sheltered, level_after_all, only_light_dries }
@@ -127,6 +129,10 @@ pub fn World.step(edit self) {
   @wisps.retain(wisp => @tick - wisp.born < wisp_ticks)
   spec sent = @crew.probes
   @crew.step(@sky, @ground, @tick)
+  prove if @crew.is_called {
+    count_called_out(old @crew.probes, @crew.probes) <= count_called_out(old @crew.probes, sent)
+  }
+
   prove are_crisp(sent, @crew.probes, @sky, @tick)
   prove are_crisp(old @crew.probes, @crew.probes, @sky, @tick)
   if not @crew.is_called { @unclaimed_peels.append(@crew.take_missed_peels()) }
@@ -137,11 +143,6 @@ pub fn World.step(edit self) {
   @ground.catch_drops(landing, figures)
   @wisps.append(wisps_from(landing, @ground, figures, @tick))
   @ground.catch_light(landing, figures)
-}
-
-// How many were on guard at their posts, and no longer are.
-spec fn count_called_out(before: [Probe], after: [Probe]) -> Int {
-  range_list(0, before.size).count(i => before[i].is_on_guard() and not after[i].is_on_guard())
 }
 
 // The world as it will be once the last drop of rain or light has landed.

@@ -151,3 +151,39 @@ test "Tricks of the trade teaches the whistle, and lists its key" {
   expect tab.is_visible("The whistle.") and tab.texts(css("dialog kbd")).has("W")
   expect tab.bounding_box(css("dialog b", text: "The whistle.")).y > 0.0
 }
+
+test "under the whistle, a banana beyond a landing Shower puts the Major alone on his head" {
+  set_time_limit(120s)
+  tab = open_studio()
+  tab.click("Whistle")
+  sweep(tab, 100, 1020, 250)
+  wait(3500ms)
+  tab.click("Banana")
+  dab(tab, 560, 520)
+  wait(6s)
+  expect tab.has_text(css("figcaption"), "The Major has begun an inverted calibration")
+  expect count_dry(tab, xy(100, 250), xy(1020, 250), 90) == 0
+  expect tab.texts(css(".falls")) == ["0 falls", "0 falls", "1 fall", "0 falls", "0 falls"]
+}
+
+test "a line that lands beside the tripped Major doesn't keep him out of the next dab" {
+  set_time_limit(120s)
+  tab = open_studio()
+  tab.click("Whistle")
+  tab.click("Downpour")
+  tab.type("Cloud size", "20")
+  move_to(tab, 700, 150)
+  tab.pointer_down()
+  move_to(tab, 700, 450)
+  tab.pointer_up()
+  tab.click("Banana")
+  dab(tab, 560, 300)
+  wait(7s)
+  tab.click("Downpour")
+  tab.type("Cloud size", "130")
+  dab(tab, 560, 300)
+  wait(9s)
+  expect count_dry(tab, xy(700, 150), xy(700, 450), 15) == 0
+  expect count_dry(tab, xy(560, 300), xy(560, 300), 110) > 150
+  expect tab.texts(css(".falls"))[2] == "1 fall" and tab.has_text(css("figcaption"), "discipline")
+}

@@ -1,5 +1,7 @@
 # Reviews
 
+Bugs 1, 2, 4, 6 and 7 below have since been fixed. The owner has chosen to leave the rest as it is, including bugs 3 and 5.
+
 ## 2027-01-08, of commit 4a02543
 
 Five bugs, each seen in the built site in Chromium. Coordinates are the ground's. Each input starts on dry ground with the probes at their posts.

@@ -8,7 +8,7 @@ pub const commands: List<Command<Action>> = [
   Command { id: :choose(:cloud(:drizzle)), label: "Drizzle", keys: "1" },
   Command { id: :choose(:cloud(:shower)), label: "Shower", keys: "2" },
   Command { id: :choose(:cloud(:downpour)), label: "Downpour", keys: "3" },
-  Command { id: :choose(:peel), label: "Banana", keys: "4" },
+  Command { id: :choose(:banana), label: "Banana", keys: "4" },
   Command { id: :choose(:sunbeam), label: "Sunbeam", keys: "5" },
   Command { id: :resize(-10), label: "Smaller cloud", keys: "[" },
   Command { id: :resize(10), label: "Larger cloud", keys: "]" },

@@ -69,7 +69,7 @@ test "each probe is painted to the edge of its figure, as it stands on the horiz
   expect_painted_exactly(tab, dry_world(1).crew.figures())
 }
 
-// Luck plays no part in a slip on a peel, so the test's own world keeps step with the page's.
+// Luck plays no part in a slip on a banana, so the test's own world keeps step with the page's.
 test "each probe is painted to the edge of its figure, upside down and in mid-kick" {
   set_time_limit(5m)
   tab = open_studio()
@@ -82,7 +82,7 @@ test "each probe is painted to the edge of its figure, upside down and in mid-ki
     tab.point_at(canvas(), x * scale, (184.0 + 300.0) * scale)
     tab.pointer_down()
     tab.pointer_up()
-    world.apply(:peel(xy(x, 300)))
+    world.apply(:banana(xy(x, 300)))
   }
 
   tab.hover(css("h1"))

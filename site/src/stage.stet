@@ -2,7 +2,7 @@
 import browser
 import ./paint/painter { Painter }
 import ./paint/pen { pixel_width }
-import ./paint/scenery { paint_peel, sky_height }
+import ./paint/scenery { paint_banana, sky_height }
 import ./paint/sunlight { paint_sunbeam }
 import ./paint/weather
 import ./rules/cloud { Brush }
@@ -133,7 +133,7 @@ fn paint_cursor(pen: CanvasRenderingContext2D) {
   aim = studio.aim else return
   match studio.tool {
     :cloud(rain) => weather.paint_idle_cloud(pen, aim, Brush { rain, radius: studio.radius })
-    :peel => paint_peel(pen, aim)
+    :banana => paint_banana(pen, aim)
     :sunbeam => paint_sunbeam(pen, aim, studio.radius)
   }
 }

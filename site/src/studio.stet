@@ -14,7 +14,7 @@ import ./rules/sunbeam { Sunbeam, Tone }
 import ./rules/vector { Vector, xy }
 import ./rules/world { World }
 
-pub type Tool = cloud(Rain) | peel | sunbeam
+pub type Tool = cloud(Rain) | banana | sunbeam
 
 pub var timeline = History(World(Ground(), Crew(new_seed())))
 pub var tool = Tool.cloud(:shower)
@@ -67,14 +67,14 @@ pub fn stop_aiming() {
   if @stroke is none or @is_opening { @aim = none }
 }
 
-// Starts to rain or shine, or drops a peel.
+// Starts to rain or shine, or drops a banana.
 pub fn press(point: Vector) {
   begin_step()
   match @tool {
     :cloud(rain) =>
       @stroke = :cloud(Cloud(Brush { rain, radius: @radius }, @timeline.world.tick, new_seed()))
     :sunbeam => @stroke = :sunbeam(Sunbeam(@tone, @radius, @timeline.world.tick, new_seed()))
-    :peel => @timeline.act(:peel(point))
+    :banana => @timeline.act(:banana(point))
   }
 
   aim_at(point)

@@ -11,7 +11,7 @@ table advice(tool: Tool) -> Str {
   :cloud(:drizzle)  => "Pale and slow. Probes chase the oldest rain, so dab a decoy first."
   :cloud(:shower)   => "Drag across the ground to shade it. Hold still to make a lake."
   :cloud(:downpour) => "Black in one coat, for bold lines and the crispest silhouettes."
-  :peel             => "Click to trip a probe, then rain on it. A row makes a border."
+  :banana           => "Click to trip a probe, then rain on it. A row makes a border."
   :sunbeam          => "Dries the ground down to your tone. A probe's shadow stays dark."
 }
 
@@ -24,7 +24,7 @@ pub view Toolbar() {
       <ToolButton tool={:cloud(:downpour)}>
         <Icon name={icons.cloud_rain_wind}/>"Downpour"
       </ToolButton>
-      <ToolButton tool={:peel}><Icon name={icons.banana}/>"Banana"</ToolButton>
+      <ToolButton tool={:banana}><Icon name={icons.banana}/>"Banana"</ToolButton>
       <ToolButton tool={:sunbeam}><Icon name={icons.sparkles}/>"Sunbeam"</ToolButton>
       <div
         class="tones"

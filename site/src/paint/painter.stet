@@ -7,7 +7,7 @@ import ./antics
 import ./dots { DotSheet }
 import ./pen { Pen }
 import ./probes { paint_crew }
-import ./scenery { paint_peel, paint_sky, sky_height }
+import ./scenery { paint_banana, paint_sky, sky_height }
 import ./sunlight
 import ./weather
 
@@ -48,7 +48,7 @@ pub fn Painter.paint(edit self, world: World, aim: Vector?) {
   paint_sky(@pen)
   weather.paint_shadows(@pen, world.sky, world.tick)
   for probe in world.crew.probes { antics.paint_underfoot(@pen, probe) }
-  for peel in world.peels() { paint_peel(@pen, peel) }
+  for banana in world.bananas() { paint_banana(@pen, banana) }
   paint_crew(@pen, world.crew.probes, aim else ground.middle)
   sunlight.paint_wisps(@pen, @wisp_sprite, world.wisps, world.tick)
   weather.paint_drops(@pen, @drop_sprite, world.sky, world.tick)

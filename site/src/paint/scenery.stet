@@ -47,7 +47,7 @@ fn paint_hills(pen: Pen, color: Str, height: F64, phase: F64) {
   pen.fill()
 }
 
-pub fn paint_peel(pen: Pen, spot: Vector) {
+pub fn paint_banana(pen: Pen, spot: Vector) {
   skin = Path2D("M-3-30h7q1 24 26 24q-12 11-24 0q1 13-9 17q-6-8-3-17q-12 10-24-1q26 0 27-23z")
   pen.save()
   pen.translate(spot.x, spot.y)

@@ -19,7 +19,7 @@ fn excuse(cause: Cause) -> Text {
     :skid => "after a successful test of the brakes"
     :lake => "after detecting a lake by foot"
     :looking_up => "in good time for the rain"
-    :peel => "after discovering organic matter"
+    :banana => "after discovering organic matter"
     :collision(other) => "after docking with {other.title}"
   }
 }
@@ -31,7 +31,7 @@ pub fn bulletin(world: World) -> Text {
     return "{probe.character.title} has begun {maneuver(mishap.fall)}, {excuse(mishap.cause)}."
   }
 
-  if not world.peels().is_empty() {
+  if not world.bananas().is_empty() {
     return "Organic matter sighted. A specialist is approaching with care."
   }
 

@@ -1,15 +1,15 @@
 import ./scenes { dry_world, light_along, run_for, stroke }
 import ./vector { xy }
 
-test "the bulletin follows a peel from start to finish" {
+test "the bulletin follows a banana from start to finish" {
   var world = dry_world(1)
   expect bulletin(world).starts_with("No liquid found")
-  world.apply(:peel(xy(380, 300)))
+  world.apply(:banana(xy(380, 300)))
   expect bulletin(world).starts_with("Organic matter sighted")
   run_for(edit world, 200)
   expect bulletin(world)
     == "Doris has begun an inverted calibration, after discovering organic matter."
-  world.apply(:peel(xy(740, 300)))
+  world.apply(:banana(xy(740, 300)))
   run_for(edit world, 200)
   expect bulletin(world).starts_with("Spud has begun")
 }

@@ -155,7 +155,7 @@ fn Crew.collide(edit self, first: Int, second: Int, sky: [Drop], tick: Int, edit
 
 // Sends the nearest probe that's on its feet. Returns false if they're all busy, or if that one
 // can't leave its post yet for the rain that's landing beside it.
-pub fn Crew.send_after_peel(edit self, peel: Vector, sky: [Drop], tick: Int) -> Bool {
+pub fn Crew.send_after_banana(edit self, banana: Vector, sky: [Drop], tick: Int) -> Bool {
   claim @is_called == old @is_called and @probes.size == old @probes.size
   claim every index, probe in old @probes {
     if probe.is_down() { identical(@probes[index], probe) } else { not @probes[index].is_down() }
@@ -166,30 +166,30 @@ pub fn Crew.send_after_peel(edit self, peel: Vector, sky: [Drop], tick: Int) -> 
 
   tempted =
     List.filled_by(@probes.size, index => index).filter(index => @probes[index].can_be_tempted())
-  nearest = tempted.min_by(index => @probes[index].feet().distance_to(peel)) else return false
+  nearest = tempted.min_by(index => @probes[index].feet().distance_to(banana)) else return false
   edit probe = @probes[nearest]
   if probe.is_at_attention() and not probe.can_fall_in_time(sky, tick) { return false }
-  probe.peel = peel
+  probe.banana = banana
 
   // One that's called picks its own moment.
-  if not @is_called { probe.begin(:chasing_peel(peel)) }
+  if not @is_called { probe.begin(:chasing_banana(banana)) }
   true
 }
 
-// Takes back each peel that isn't being chased, so that it can wait for the next probe.
-pub fn Crew.take_missed_peels(edit self) -> List<Vector> {
+// Takes back each banana that isn't being chased, so that it can wait for the next probe.
+pub fn Crew.take_missed_bananas(edit self) -> List<Vector> {
   var missed = List<Vector>()
   for edit probe in @probes {
-    if not probe.is_chasing_peel() and probe.peel.take() is some(peel) { missed.push(peel) }
+    if not probe.is_chasing_banana() and probe.banana.take() is some(banana) { missed.push(banana) }
   }
 
   missed
 }
 
-pub fn Crew.forget_peels(edit self) {
+pub fn Crew.forget_bananas(edit self) {
   for edit probe in @probes {
-    probe.peel = none
-    if probe.is_chasing_peel() { probe.begin(:going_home) }
+    probe.banana = none
+    if probe.is_chasing_banana() { probe.begin(:going_home) }
   }
 }
 

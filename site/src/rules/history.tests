@@ -14,7 +14,7 @@ fn pass(edit history: History, ticks: Int) {
 type Move =
   | draw(x: u8, y: u8, ticks: u8)
   | shine(Tone, x: u8, y: u8)
-  | peel(x: u8, y: u8)
+  | banana(x: u8, y: u8)
   | whistle
   | dry_out
   | pause(ticks: u8)
@@ -24,7 +24,7 @@ type Move =
 test "undo, redo and the film agree with plain lists of worlds" (moves: List<Move>) {
   var history = History(dry_world(3)), starts = List<World>(), redos = List<(World, World)>()
   for move in moves[..min(moves.size, 16)] {
-    if move is :draw(_, _, _) | :shine(_, _, _) | :peel(_, _) | :whistle | :dry_out {
+    if move is :draw(_, _, _) | :shine(_, _, _) | :banana(_, _) | :whistle | :dry_out {
       starts.push(history.world)
       redos.clear()
       history.begin()
@@ -40,7 +40,7 @@ test "undo, redo and the film agree with plain lists of worlds" (moves: List<Mov
         spot = xy(F64(x) * 4.4, F64(y) * 2.4)
         history.act(:rain(light_along(tone, 60, [spot], start: history.world.tick)))
       }
-      :peel(x, y) => history.act(:peel(xy(F64(x) * 4.4, F64(y) * 2.4)))
+      :banana(x, y) => history.act(:banana(xy(F64(x) * 4.4, F64(y) * 2.4)))
       :whistle => history.act(:whistle)
       :dry_out => history.act(:dry_out)
       :pause(ticks) => pass(edit history, Int(ticks) * 3)

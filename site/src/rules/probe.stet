@@ -49,7 +49,7 @@ const hurry_speed = 8.0
 // Where the hips are of a probe that stands on the horizon.
 const post_y = -hip_height - 1.0
 
-pub type Cause = skid | lake | looking_up | peel | collision(other: Character)
+pub type Cause = skid | lake | looking_up | banana | collision(other: Character)
 
 pub data Mishap { fall: Fall, cause: Cause, tick: Int }
 
@@ -57,7 +57,7 @@ pub type Activity =
   | watching
   | startled
   | galloping(goal: Vector)
-  | chasing_peel(peel: Vector)
+  | chasing_banana(banana: Vector)
   | skidding(goal: Vector)
   | gawking
   | tumbling(fall: Fall, from: Stance)
@@ -70,7 +70,7 @@ pub type Activity =
   | at_attention
 
 // `age` is the number of ticks that it has spent on its activity. In a tumble, `velocity` is the
-// one that it began with. `peel` is the one that it has been sent after, even if it has to wait.
+// one that it began with. `banana` is the one that it has been sent after, even if it has to wait.
 // It `awaits_print` from when it's tripped until rain or light lands on it.
 pub data Probe {
   character: Character,
@@ -78,7 +78,7 @@ pub data Probe {
   velocity: Vector = Vector {},
   activity: Activity = :watching,
   age: Int = 0,
-  peel: Vector? = none,
+  banana: Vector? = none,
   awaits_print: Bool = false,
   has_puddle_to_measure: Bool = false,
   falls: Int = 0,
@@ -106,11 +106,11 @@ pub fn Probe.is_down(self) -> Bool { @activity is :kicking(_) | :playing_dead(_)
 // It's then wholly above the horizon, so rain and light are nothing to it.
 pub fn Probe.is_at_attention(self) -> Bool { @activity == :at_attention }
 
-// Whether it's at attention, with no peel to go after.
-pub fn Probe.is_on_guard(self) -> Bool { @is_at_attention() and @peel is none }
+// Whether it's at attention, with no banana to go after.
+pub fn Probe.is_on_guard(self) -> Bool { @is_at_attention() and @banana is none }
 
-// Whether its latest fall was on a peel.
-fn Probe.was_tripped(self) -> Bool { @last_mishap?.cause == :peel }
+// Whether its latest fall was on a banana.
+fn Probe.was_tripped(self) -> Bool { @last_mishap?.cause == :banana }
 
 fn Probe.is_posing(self, tick: Int) -> Bool {
   mishap = @last_mishap else return false
@@ -126,7 +126,7 @@ pub fn Probe.can_collide(self, tick: Int) -> Bool {
 pub fn Probe.is_free(self) -> Bool { @activity is :watching | :going_home }
 
 pub fn Probe.can_be_tempted(self) -> Bool {
-  if @peel is not none { return false }
+  if @banana is not none { return false }
   @is_free()
     or @activity is :startled | :galloping(_) | :gawking | :measuring
     or @activity is :hurrying_home | :at_attention
@@ -142,13 +142,13 @@ pub fn Probe.is_at_ease(self) -> Bool { @activity == :watching and @age >= rise_
 // The spot that it has, or is making for.
 pub fn Probe.claimed_spot(self) -> Vector? {
   match @activity {
-    :galloping(goal) | :skidding(goal) | :chasing_peel(goal) => goal
+    :galloping(goal) | :skidding(goal) | :chasing_banana(goal) => goal
     :watching | :startled | :going_home | :hurrying_home | :at_attention => none
     else => @stance.hips
   }
 }
 
-pub fn Probe.is_chasing_peel(self) -> Bool { @activity is :chasing_peel(_) }
+pub fn Probe.is_chasing_banana(self) -> Bool { @activity is :chasing_banana(_) }
 
 pub fn Probe.begin(edit self, activity: Activity) {
   @activity = activity
@@ -162,7 +162,7 @@ pub fn Probe.set_off(edit self, goal: Vector?) {
 
 fn Probe.fall_over(edit self, mishap: Mishap) {
   @falls += 1
-  @awaits_print = mishap.cause == :peel
+  @awaits_print = mishap.cause == :banana
   @has_puddle_to_measure = false
   @last_mishap = mishap
   @begin(:tumbling(mishap.fall, @stance))
@@ -246,7 +246,7 @@ pub fn Probe.step(
   }
 }
 
-// A peel outranks the whistle, from the chase until the probe gets up by itself. But the chase
+// A banana outranks the whistle, from the chase until the probe gets up by itself. But the chase
 // waits until the way is dry, and meanwhile the probe goes home like the rest.
 fn Probe.obey_whistle(edit self, sky: [Drop], tick: Int) {
   match @activity {
@@ -255,11 +255,12 @@ fn Probe.obey_whistle(edit self, sky: [Drop], tick: Int) {
       if not @was_tripped() and not @is_rain_due(sky, tick) { @get_up() }
     }
     :rising => @has_puddle_to_measure = false
-    :chasing_peel(peel) => if not @is_chase_dry(peel, sky, tick) and @can_keep_dry(sky, tick) {
+    :chasing_banana(banana) => if not @is_chase_dry(banana, sky, tick)
+        and @can_keep_dry(sky, tick) {
       @begin(:hurrying_home)
     }
-    else => if @peel is some(peel) and @is_chase_dry(peel, sky, tick) {
-      @begin(:chasing_peel(peel))
+    else => if @banana is some(banana) and @is_chase_dry(banana, sky, tick) {
+      @begin(:chasing_banana(banana))
     } else if @activity is not :hurrying_home | :at_attention {
       @begin(:hurrying_home)
     }
@@ -302,7 +303,7 @@ fn Probe.carry_on(edit self, sky: [Drop], ground: Ground, tick: Int, edit rng: R
       @ease_into(pose.startled().flailing(@age, 10))
     }
     :galloping(goal) => @gallop(goal)
-    :chasing_peel(peel) => @chase_peel(peel, tick)
+    :chasing_banana(banana) => @chase_banana(banana, tick)
     :skidding(_) => @skid(ground, tick, edit rng)
     :gawking => @gawk(sky, tick)
     :rising => @rise()
@@ -337,7 +338,7 @@ spec fn must_wait_for_print(probe: Probe, sky: [Drop], tick: Int) -> Bool {
   }
 
   probe.is_down()
-    and mishap.cause == :peel
+    and mishap.cause == :banana
     and probe.awaits_print
     and tick < mishap.tick + tumble_ticks + 12 * ticks_per_second
     and not is_hit
@@ -406,7 +407,8 @@ fn Probe.is_about_to_get_wet(self, sky: [Drop], tick: Int) -> Bool {
   range = match @activity {
     :skidding(_) | :gawking => splash_range
     :startled | :galloping(_) | :rising | :measuring | :going_home => overhead_range
-    :watching | :chasing_peel(_) | :tumbling(_, _) | :kicking(_) | :playing_dead(_) => return false
+    :watching | :chasing_banana(_) | :tumbling(_, _) | :kicking(_) | :playing_dead(_) =>
+      return false
     :hurrying_home | :at_attention => return false
   }
 
@@ -439,26 +441,27 @@ fn Probe.gallop(edit self, goal: Vector) {
   if @stance.hips.distance_to(goal) <= stopping_distance + 10.0 { @begin(:skidding(goal)) }
 }
 
-// It ends up on its head just over the peel, so that the artist can place a silhouette.
-fn Probe.chase_peel(edit self, peel: Vector, tick: Int) {
-  @run_toward(peel - xy(0, hip_height))
-  if not @treads_on(peel) { return }
-  @velocity = (peel - @feet()) / tumble_slide
-  @peel = none
-  @fall_over(Mishap { fall: :headstand, cause: :peel, tick })
+// It ends up on its head just over the banana, so that the artist can place a silhouette.
+fn Probe.chase_banana(edit self, banana: Vector, tick: Int) {
+  @run_toward(banana - xy(0, hip_height))
+  if not @treads_on(banana) { return }
+  @velocity = (banana - @feet()) / tumble_slide
+  @banana = none
+  @fall_over(Mishap { fall: :headstand, cause: :banana, tick })
 }
 
-fn Probe.treads_on(self, peel: Vector) -> Bool { @feet().distance_to(peel) <= 25.0 }
+fn Probe.treads_on(self, banana: Vector) -> Bool { @feet().distance_to(banana) <= 25.0 }
 
-// Whether it would be lying at the peel without having had to fall flat on the way, if it ran now.
-fn Probe.is_chase_dry(self, peel: Vector, sky: [Drop], tick: Int) -> Bool {
+// Whether it would be lying at the banana without having had to fall flat on the way, if it ran
+// now.
+fn Probe.is_chase_dry(self, banana: Vector, sky: [Drop], tick: Int) -> Bool {
   last_drop = sky.max_by(drop => drop.lands) else return true
   var runner = self, track = List<Vector>()
   for _ in tick..=last_drop.lands {
-    runner.steer_toward(peel - xy(0, hip_height))
+    runner.steer_toward(banana - xy(0, hip_height))
     runner.coast()
     track.push(runner.stance.hips)
-    if runner.treads_on(peel) { break }
+    if runner.treads_on(banana) { break }
   }
 
   overshoot = runner.stance.hips + runner.velocity * tumble_slide

@@ -172,7 +172,7 @@ test "a probe that has been printed gets up under a later stroke, which lands wh
 
 test "a probe on its way home from a banana waits for rain that's landing across its way" {
   var world = called_world(1)
-  world.apply(:peel(xy(560, 580)))
+  world.apply(:banana(xy(560, 580)))
 
   // It gets up at about tick 860, and one of these lands as it would be passing.
   run_for(edit world, each(560, 600, 640, 680))
@@ -205,7 +205,7 @@ test "a banana outranks the whistle, and places just one silhouette" {
   whistle_tick = each(0, 20, 200)
   for tick in 0..600 {
     if tick == whistle_tick { world.apply(:whistle) }
-    if tick == 5 { world.apply(:peel(middle)) }
+    if tick == 5 { world.apply(:banana(middle)) }
     world.step()
   }
 
@@ -224,7 +224,7 @@ test "a banana outranks the whistle, and places just one silhouette" {
 
 test "a tripped probe that's never printed goes home after its twelve seconds" {
   var world = called_world(1)
-  world.apply(:peel(middle))
+  world.apply(:banana(middle))
   run_for(edit world, 780)
   expect world.crew.probes[2].activity == :kicking(:headstand)
   run_for(edit world, 240)
@@ -235,7 +235,7 @@ test "the nearest probe goes after a banana once the rain beside its post has la
   var world = called_world(1)
   drops = dab(edit world, :shower, 60, spot: xy(560, 0))
   run_for(edit world, 295)
-  world.apply(:peel(middle))
+  world.apply(:banana(middle))
   run_for(edit world, 300)
   expect world.ground == unhindered(drops) and falls_in(world) == [0, 0, 1, 0, 0]
   expect world.crew.probes[2].activity == :kicking(:headstand)
@@ -249,13 +249,13 @@ fn step_with_only_the_major(edit world: World) {
 
 test "a banana beyond a Shower that's about to land brings out one probe, and it lands whole" {
   var world = called_world(1)
-  (drops, peel) = (stroke(:shower, 100, xy(100, 250), xy(1020, 250), 0), xy(560, 520))
+  (drops, banana) = (stroke(:shower, 100, xy(100, 250), xy(1020, 250), 0), xy(560, 520))
   world.apply(:rain(drops))
   run_for(edit world, each(192, 210, 240))
-  world.apply(:peel(peel))
+  world.apply(:banana(banana))
   for _ in 0..360 { step_with_only_the_major(edit world) }
   major = copy world.crew.probes[2]
-  expect major.activity == :kicking(:headstand) and major.feet().distance_to(peel) < 8.0
+  expect major.activity == :kicking(:headstand) and major.feet().distance_to(banana) < 8.0
   for _ in 0..720 { step_with_only_the_major(edit world) }
   expect world.ground == unhindered(drops)
   expect are_home(world) and world.is_at_rest() and falls_in(world) == [0, 0, 1, 0, 0]
@@ -279,17 +279,17 @@ test "whatever hangs, a banana takes just one probe from its post, which only fa
   var world = called_world(seed), rng = random.new(seed), away = Set<Int>()
   for _ in 0..=seed % 2 { draw(edit world, any_stroke(world.tick, edit rng)) }
   run_for(edit world, 100 + rng.below(250))
-  world.apply(:peel(anywhere(edit rng)))
+  world.apply(:banana(anywhere(edit rng)))
   while not world.is_at_rest() and world.tick < 3000 {
     world.step()
     for index, probe in world.crew.probes {
       if not is_home(probe) { away.add(index) }
-      expect probe.falls == 0 or probe.last_mishap?.cause == :peel
+      expect probe.falls == 0 or probe.last_mishap?.cause == :banana
     }
   }
 
   expect away.size == 1 and falls_in(world).sum() == 1
-  expect world.is_at_rest() and world.peels().is_empty()
+  expect world.is_at_rest() and world.bananas().is_empty()
 }
 
 test "a probe that's running for a banana turns back from the rain when the whistle is blown" {
@@ -297,20 +297,20 @@ test "a probe that's running for a banana turns back from the rain when the whis
   drops = stroke(:shower, 100, xy(100, 250), xy(1020, 250), 0)
   world.apply(:rain(drops))
   run_for(edit world, 210)
-  world.apply(:peel(xy(560, 520)))
+  world.apply(:banana(xy(560, 520)))
   world.apply(:whistle)
   run_for(edit world, each(1, 10, 20, 30))
-  expect world.crew.probes[2].is_chasing_peel()
+  expect world.crew.probes[2].is_chasing_banana()
   world.apply(:whistle)
   run_for(edit world, 1200)
   expect world.ground == unhindered(drops) and are_home(world) and falls_in(world)[2] == 1
-  expect world.peels().is_empty() and falls_in(world).sum() == 1
+  expect world.bananas().is_empty() and falls_in(world).sum() == 1
 }
 
 test "a probe that's caught on its way to a banana falls, and then goes on to it alone" {
   var world = called_world(1)
-  peel = xy(560, 580)
-  world.apply(:peel(peel))
+  banana = xy(560, 580)
+  world.apply(:banana(banana))
   run_for(edit world, 40)
 
   // These land all round him, sooner than any cloud's could.
@@ -319,9 +319,9 @@ test "a probe that's caught on its way to a banana falls, and then goes on to it
   })))
 
   for _ in 0..40 { step_with_only_the_major(edit world) }
-  expect world.crew.probes[2].last_mishap?.cause == :looking_up and world.peels() == [peel]
+  expect world.crew.probes[2].last_mishap?.cause == :looking_up and world.bananas() == [banana]
   for _ in 0..1200 { step_with_only_the_major(edit world) }
-  expect world.peels().is_empty() and are_home(world) and falls_in(world) == [0, 0, 2, 0, 0]
+  expect world.bananas().is_empty() and are_home(world) and falls_in(world) == [0, 0, 2, 0, 0]
 }
 
 // The Major is at his post, and has a banana that he's waiting to go after.
@@ -329,17 +329,17 @@ fn waiting_world() -> World {
   var world = called_world(1)
   world.apply(:rain(stroke(:shower, 20, xy(560, 250), xy(560, 250), 0)))
   run_for(edit world, 260)
-  world.apply(:peel(xy(560, 520)))
+  world.apply(:banana(xy(560, 520)))
   run_for(edit world, 5)
-  expect are_home(world) and world.peels() == [xy(560, 520)]
+  expect are_home(world) and world.bananas() == [xy(560, 520)]
   world
 }
 
 test "a probe that's waiting for a dry way doesn't hold up the next banana" {
   var world = waiting_world()
-  world.apply(:peel(xy(1000, 100)))
+  world.apply(:banana(xy(1000, 100)))
   world.step()
-  expect world.crew.probes[4].is_chasing_peel()
+  expect world.crew.probes[4].is_chasing_banana()
 }
 
 test "Dry out takes away a banana that a probe is waiting to go after" {
@@ -353,15 +353,15 @@ test "a banana that a probe was waiting to go after still trips someone once the
   var world = waiting_world()
   world.apply(:whistle)
   run_for(edit world, 600)
-  expect world.peels().is_empty()
-  expect world.crew.probes.count(probe => probe.last_mishap?.cause == :peel) == 1
+  expect world.bananas().is_empty()
+  expect world.crew.probes.count(probe => probe.last_mishap?.cause == :banana) == 1
 }
 
 test "a probe that can get to a banana in time is printed by the stroke that hangs over it" {
   var world = called_world(1)
   drops = dab(edit world, :downpour, 130)
   run_for(edit world, 120)
-  world.apply(:peel(middle))
+  world.apply(:banana(middle))
   world = world.after_the_rain()
   expect world.crew.probes[2].activity == :playing_dead(:headstand)
   expect world.ground != unhindered(drops) and falls_in(world) == [0, 0, 1, 0, 0]
@@ -378,7 +378,7 @@ test "dismissed probes chase what's hanging" {
 
 test "Dry out leaves the whistle blown, and a probe that was after a banana goes home" {
   var world = called_world(1)
-  world.apply(:peel(middle))
+  world.apply(:banana(middle))
   run_for(edit world, 30)
   world.apply(:dry_out)
   run_for(edit world, 60)
@@ -391,7 +391,7 @@ test "until the whistle is blown, the probes do as they always did" {
   var world = dry_world(seed)
   world.apply(:rain(stroke(:shower, 100, xy(100, 40), xy(1000, 400), 0)))
   run_for(edit world, 30)
-  world.apply(:peel(xy(200, 560)))
+  world.apply(:banana(xy(200, 560)))
   run_for(edit world, 270)
   world.apply(:rain(light_along(:pale, 80, [xy(900, 100), xy(300, 300)], start: world.tick)))
   while not world.is_at_rest() { world.step() }

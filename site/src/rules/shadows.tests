@@ -83,7 +83,7 @@ test "gray sunbeams turn banded showers into an even wash, and leave dry silhoue
 test "a tripped probe waits for the light, and leaves its dark figure" {
   var world = wet_world(each(0..4))
   spot = xy(560, 300)
-  world.apply(:peel(spot))
+  world.apply(:banana(spot))
 
   // After the longer pause, it would have got up before the light arrived.
   run_for(edit world, each(150, 700))

@@ -19,7 +19,7 @@ test "a dry picture gets no discovery, no medal and no lakes" {
 test "the stories count puddles and falls, and the medal goes to the clumsiest" {
   var world = dry_world(1)
   for x in [380.0, 740.0, 740.0] {
-    world.apply(:peel(xy(x, 100)))
+    world.apply(:banana(xy(x, 100)))
     run_for(edit world, 1200)
   }
 

@@ -24,7 +24,7 @@ fn tripping_world(drops: [Drop]) -> World {
   var world = dry_world(1)
   world.apply(:whistle)
   world.apply(:rain(drops))
-  world.apply(:peel(middle))
+  world.apply(:banana(middle))
   world
 }
 
@@ -81,7 +81,7 @@ test "only what lands on a tripped probe cuts its wait short, and only what's ne
   for seed in 0..60 {
     var world = dry_world(seed), rng = random.new(seed)
     if is_called { world.apply(:whistle) }
-    world.apply(:peel(xy(rng.float() * 1120.0, rng.float() * 600.0)))
+    world.apply(:banana(xy(rng.float() * 1120.0, rng.float() * 600.0)))
     while not world.crew.probes.any(probe => probe.is_down()) { world.step() }
     index = world.crew.probes.find_where(probe => probe.is_down()) else panic("one is down")
     fell = copy world.tick

@@ -11,16 +11,16 @@ import ./ground { Ground, hollow_count, is_dried, is_sheltered, level_after_all,
 
 // Something that the artist does. A sunbeam rains glints. The whistle calls the probes home, or
 // dismisses them if they've been called.
-pub type Deed = rain(List<Drop>) | peel(Vector) | whistle | dry_out
+pub type Deed = rain(List<Drop>) | banana(Vector) | whistle | dry_out
 
-// A peel is in `unclaimed_peels` until a probe is sent after it, and then that probe has it.
+// A banana is in `unclaimed_bananas` until a probe is sent after it, and then that probe has it.
 pub type World {
   pub readonly tick: Int = 0,
   pub readonly ground: Ground,
   pub readonly sky: List<Drop> = [],
   pub readonly wisps: List<Wisp> = [],
   pub readonly crew: Crew,
-  unclaimed_peels: List<Vector> = [],
+  unclaimed_bananas: List<Vector> = [],
 }
   claim every drop in @sky { drop.lands > @tick and drop.spread <= widest_spread }
   // It's never too late for a probe to be lying down when the rain reaches it.
@@ -44,7 +44,7 @@ pub fn World.apply(edit self, deed: Deed) {
   // A stroke's drops all go into the sky, and only drying out takes anything away.
   claim match deed {
     :rain(drops) => @sky == old @sky + drops and @ground == old @ground
-    :peel(_) | :whistle => @sky == old @sky and @ground == old @ground
+    :banana(_) | :whistle => @sky == old @sky and @ground == old @ground
     :dry_out => @is_blank()
   }
 
@@ -53,26 +53,26 @@ pub fn World.apply(edit self, deed: Deed) {
 
   match deed {
     :rain(drops) => @sky.extend(drops)
-    :peel(spot) => @unclaimed_peels.push(within_reach(spot))
+    :banana(spot) => @unclaimed_bananas.push(within_reach(spot))
     :whistle => @crew.whistle()
     :dry_out => {
       @ground = Ground()
       @sky.clear()
       @wisps.clear()
-      @unclaimed_peels.clear()
-      @crew.forget_peels()
+      @unclaimed_bananas.clear()
+      @crew.forget_bananas()
       @crew.set_falls([])
     }
   }
 }
 
-// A probe would run for ever after a peel that it couldn't step on.
+// A probe would run for ever after a banana that it couldn't step on.
 fn within_reach(spot: Vector) -> Vector {
   xy(in_view(spot).x, spot.y.clamp(0.0, F64(ground.height)))
 }
 
-pub fn World.peels(self) -> List<Vector> {
-  @unclaimed_peels + @crew.probes.filter_map(probe => probe.peel)
+pub fn World.bananas(self) -> List<Vector> {
+  @unclaimed_bananas + @crew.probes.filter_map(probe => probe.banana)
 }
 
 // Lets one tick pass. The probes move first, so the pose that blocks a drop is the one that's
@@ -109,20 +109,20 @@ pub fn World.step(edit self) {
   // Every probe that rain lands near has fallen in time.
   claim are_crisp(old @crew.probes, @crew.probes, old @sky, @tick)
 
-  // The whistle stays as it is, and under it only a peel takes a probe from its post.
+  // The whistle stays as it is, and under it only a banana takes a probe from its post.
   claim @crew.is_called == old @crew.is_called
-  claim if @crew.is_called and old @unclaimed_peels.is_empty() {
+  claim if @crew.is_called and old @unclaimed_bananas.is_empty() {
     have_held_posts(old @crew.probes, @crew.probes)
   }
 
-  // Each probe that a peel calls out uses one up, so no peel ever calls out a second.
+  // Each probe that a banana calls out uses one up, so no banana ever calls out a second.
   claim if @crew.is_called {
-    count_called_out(old @crew.probes, @crew.probes) + @unclaimed_peels.size
-      <= old @unclaimed_peels.size
+    count_called_out(old @crew.probes, @crew.probes) + @unclaimed_bananas.size
+      <= old @unclaimed_bananas.size
   }
 
-  if @unclaimed_peels is [peel, ..] and @crew.send_after_peel(peel, @sky, @tick) {
-    _ = @unclaimed_peels.remove(0)
+  if @unclaimed_bananas is [banana, ..] and @crew.send_after_banana(banana, @sky, @tick) {
+    _ = @unclaimed_bananas.remove(0)
   }
 
   @tick += 1
@@ -135,7 +135,7 @@ pub fn World.step(edit self) {
 
   prove are_crisp(sent, @crew.probes, @sky, @tick)
   prove are_crisp(old @crew.probes, @crew.probes, @sky, @tick)
-  if not @crew.is_called { @unclaimed_peels.append(@crew.take_missed_peels()) }
+  if not @crew.is_called { @unclaimed_bananas.append(@crew.take_missed_bananas()) }
   landing = @sky.filter(drop => drop.lands <= @tick)
   if landing.is_empty() { return }
   @sky.retain(drop => drop.lands > @tick)
@@ -167,19 +167,19 @@ pub fn World.take_in(edit self, before: World, after: World) {
   @crew.take_in(before.crew, after.crew)
 }
 
-// Whether drying out has nothing to take away. `peels` is the list that's painted.
+// Whether drying out has nothing to take away. `bananas` is the list that's painted.
 pub fn World.is_blank(self) -> Bool {
   spec has_no_rain = @sky.is_empty() and every level in @ground.levels { level == 0 }
   spec has_no_falls = every probe in @crew.probes { probe.falls == 0 }
-  claim result == (has_no_rain and has_no_falls and @peels().is_empty())
+  claim result == (has_no_rain and has_no_falls and @bananas().is_empty())
 
   @sky.is_empty()
-    and @peels().is_empty()
+    and @bananas().is_empty()
     and @ground.is_dry()
     and @crew.probes.all(probe => probe.falls == 0)
 }
 
 // Whether nothing more will happen until the artist does something.
 pub fn World.is_at_rest(self) -> Bool {
-  @sky.is_empty() and @wisps.is_empty() and @peels().is_empty() and @crew.is_settled()
+  @sky.is_empty() and @wisps.is_empty() and @bananas().is_empty() and @crew.is_settled()
 }

@@ -47,26 +47,26 @@ test "drying out takes the hanging rain too, and the probes give up" {
   expect world.ground.is_dry() and world.is_at_rest()
 }
 
-test "a row of peels leaves a row of probes on their heads, waiting for rain" {
+test "a row of bananas leaves a row of probes on their heads, waiting for rain" {
   var world = dry_world(each(0..3))
-  peels = List.filled_by(5, index => xy(120.0 + 220.0 * F64(index), 580))
-  for peel in peels { world.apply(:peel(peel)) }
+  bananas = List.filled_by(5, index => xy(120.0 + 220.0 * F64(index), 580))
+  for banana in bananas { world.apply(:banana(banana)) }
   run_for(edit world, 2)
-  expect world.peels().sorted_by(peel => peel.x) == peels
+  expect world.bananas().sorted_by(banana => banana.x) == bananas
 
   run_for(edit world, 700)
-  expect world.peels().is_empty()
+  expect world.bananas().is_empty()
   for index, probe in world.crew.probes.sorted_by(probe => probe.stance.hips.x) {
-    expect probe.activity == :kicking(:headstand) and probe.feet().distance_to(peels[index]) < 8.0
+    expect probe.activity == :kicking(:headstand) and probe.feet().distance_to(bananas[index]) < 8.0
   }
 }
 
-test "every peel trips someone, wherever it's dropped" (spots: List<(i16, i16)>) {
+test "every banana trips someone, wherever it's dropped" (spots: List<(i16, i16)>) {
   var world = dry_world(1)
-  peels = spots[..min(spots.size, 8)]
-  for (x, y) in peels { world.apply(:peel(xy(F64(x), F64(y)))) }
+  bananas = spots[..min(spots.size, 8)]
+  for (x, y) in bananas { world.apply(:banana(xy(F64(x), F64(y)))) }
   run_for(edit world, 2800)
-  expect world.is_at_rest() and world.crew.probes.sum(probe => probe.falls) == peels.size
+  expect world.is_at_rest() and world.crew.probes.sum(probe => probe.falls) == bananas.size
 }
 
 // Lands a stroke on dry ground. It counts the hollows that got only part of their rain, and those
@@ -122,7 +122,7 @@ type Gesture =
   | flick(Rain, Radius)
   | hold(Rain, Radius, ticks: u8)
   | shine(Tone, Radius)
-  | peel
+  | banana
   | whistle
   | pause(ticks: u8)
 
@@ -147,7 +147,7 @@ test "whatever is drawn, only a probe that lies still blocks rain" (
       }
       :shine(tone, radius) =>
         world.apply(:rain(light_along(tone, radius, spots, start: world.tick)))
-      :peel => world.apply(:peel(spots[0]))
+      :banana => world.apply(:banana(spots[0]))
       :whistle => world.apply(:whistle)
       :pause(ticks) => for _ in 0..ticks { step_crisply(edit world) }
     }
@@ -157,19 +157,19 @@ test "whatever is drawn, only a probe that lies still blocks rain" (
   expect world.is_at_rest()
 }
 
-test "a peel waits for another probe if rain knocks down the one that was after it" {
+test "a banana waits for another probe if rain knocks down the one that was after it" {
   var world = dry_world(1)
-  peel = xy(200, 560)
-  world.apply(:peel(peel))
+  banana = xy(200, 560)
+  world.apply(:banana(banana))
   world.apply(:rain([
     Drop { x: 200, y: 300, spread: 20, load: :rain(30), born: 0, lands: 60, stroke: 0 },
   ]))
   run_for(edit world, 60)
-  expect world.crew.probes[0].last_mishap?.cause == :looking_up and world.peels() == [peel]
+  expect world.crew.probes[0].last_mishap?.cause == :looking_up and world.bananas() == [banana]
 
   run_for(edit world, 600)
-  expect world.peels().is_empty()
-  expect world.crew.probes.count(probe => probe.feet().distance_to(peel) < 8.0) == 1
+  expect world.bananas().is_empty()
+  expect world.crew.probes.count(probe => probe.feet().distance_to(banana) < 8.0) == 1
 }
 
 fn with_falls(counts: [u32]) -> World {

@@ -1,24 +1,23 @@
 import random
-import ./ground { Ground, center_of }
-import ./scenes { glide }
+import ./ground { center_of }
+import ./scenes { glide, rain_along, unhindered }
 
-// Draws from (100, 300) to (700, 300), and gives the levels along the middle of that stroke.
-fn shading(brush: Brush, moves: Int) -> List<Int> {
-  var cloud = Cloud(brush, 0, 1), ground = Ground()
-  for move in 0..=moves {
-    for drop in cloud.move_to(xy(100.0 + 600.0 * F64(move) / F64(moves), 300), 0) {
-      ground.catch_drop(drop, [])
-    }
-  }
+const shower = Brush { rain: :shower, radius: 100 }
 
+// What the drops leave in each hollow that's within `reach` of a line.
+fn levels_near(drops: [Drop], from: Vector, to: Vector, reach: F64) -> List<Int> {
   var levels = List<Int>()
-  for hollow, level in ground.levels {
-    if center_of(hollow).distance_to_segment(xy(100, 300), xy(700, 300)) < 3.0 {
-      levels.push(level)
-    }
+  for hollow, level in unhindered(drops).levels {
+    if center_of(hollow).distance_to_segment(from, to) <= reach { levels.push(level) }
   }
 
   levels
+}
+
+// Draws from (100, 300) to (700, 300), and gives the levels along the middle of that stroke.
+fn shading(brush: Brush, moves: Int) -> List<Int> {
+  path = List.filled_by(moves + 1, move => xy(100.0 + 600.0 * F64(move) / F64(moves), 300))
+  levels_near(rain_along(brush, path), xy(100, 300), xy(700, 300), 3)
 }
 
 test "a stroke shades evenly, whatever the cloud's size" {
@@ -36,7 +35,7 @@ test "one quick flick leaves the same coat as many small moves" {
 }
 
 test "a cloud that's held still for half a second then adds a coat in a hundred ticks, under itself" {
-  var cloud = Cloud(Brush { rain: :shower, radius: 100 }, 0, 1)
+  var cloud = Cloud(shower, 0, 1)
   first_coat = cloud.move_to(xy(300, 300), 0)
   var drips = List<Drop>()
   for tick in 0..30 { expect cloud.linger(tick).is_empty() }
@@ -54,12 +53,8 @@ test "every drop hangs for several seconds" {
 
 // A mouse that's moved slowly goes a pixel across, and then a pixel down.
 test "a slow diagonal stroke has no blots along its edges" {
-  var cloud = Cloud(Brush { rain: :shower, radius: 100 }, 0, 1), ground = Ground()
-  for step in 0..=700 {
-    ground.catch_drops(cloud.move_to(xy(F64(200 + (step + 1) / 2), F64(100 + step / 2)), 0), [])
-  }
-
-  expect 75 <= (ground.levels.max() else 0) <= 100
+  path = List.filled_by(701, step => xy(F64(200 + (step + 1) / 2), F64(100 + step / 2)))
+  expect 75 <= (unhindered(rain_along(shower, path)).levels.max() else 0) <= 100
 }
 
 // Draws 300 units from (500, 300). Each point is up to 3 out, both across and down, which is about
@@ -89,30 +84,6 @@ test "an unsteady hand lays one coat on each pass" (brush: Brush, seed: u16) {
   expect left_behind.all(drop => back.any(again => again.spot() == drop.spot()))
 }
 
-const shower = Brush { rain: :shower, radius: 100 }
-
-// The drops of a cloud that spends a tick at each point in turn.
-fn rain_along(brush: Brush, path: [Vector], seed: Int) -> List<Drop> {
-  var cloud = Cloud(brush, 0, seed), drops = List<Drop>()
-  for tick, point in path {
-    drops.append(cloud.move_to(point, tick))
-    drops.append(cloud.linger(tick))
-  }
-
-  drops
-}
-
-// What the drops leave in each hollow that's within `reach` of a line.
-fn levels_near(drops: [Drop], from: Vector, to: Vector, reach: F64) -> List<Int> {
-  var ground = Ground(), levels = List<Int>()
-  ground.catch_drops(drops, [])
-  for hollow, level in ground.levels {
-    if center_of(hollow).distance_to_segment(from, to) <= reach { levels.push(level) }
-  }
-
-  levels
-}
-
 fn expect_one_coat(drops: [Drop], from: Vector, to: Vector) {
   levels = levels_near(drops, from, to, 3)
   expect (levels.min() else 0) >= 75 and (levels.max() else 0) <= 100
@@ -121,7 +92,7 @@ fn expect_one_coat(drops: [Drop], from: Vector, to: Vector) {
 test "a stroke gets one coat, whether it's slow or quick" {
   (from, to) = (xy(200, 300), xy(800, 300))
   path = glide(from, to, each(30.0, 200.0, 600.0))
-  expect_one_coat(rain_along(shower, path, each(0..10)), from, to)
+  expect_one_coat(rain_along(shower, path, seed: each(0..10)), from, to)
 }
 
 // Anything quicker than a crawl, in units a second.
@@ -134,8 +105,8 @@ test "a pass at any speed lets go of the same drops as an instant one" (
 ) {
   from = xy(560, 300)
   to = from + xy(250, 0).rotated(F64(heading))
-  instant = rain_along(brush, [from, to], heading)
-  timed = rain_along(brush, glide(from, to, F64(speed)), heading)
+  instant = rain_along(brush, [from, to], seed: heading)
+  timed = rain_along(brush, glide(from, to, F64(speed)), seed: heading)
   expect timed.size == instant.size
   expect timed.all(drop => instant.any(same => same.spot() == drop.spot()))
 }
@@ -143,7 +114,7 @@ test "a pass at any speed lets go of the same drops as an instant one" (
 test "a short press lets go of no more than a tap does" {
   spot = xy(500, 300)
   var tap = Cloud(shower, 0, 1)
-  expect rain_along(shower, List.filled(each(15, 30), spot), 1) == tap.move_to(spot, 0)
+  expect rain_along(shower, List.filled(each(15, 30), spot)) == tap.move_to(spot, 0)
 }
 
 // Where a hand is at each tick, if it's up to `reach` out, both across and down.
@@ -158,13 +129,13 @@ fn expect_lake(drops: [Drop], spot: Vector) {
 
 test "a trembling hand makes a lake in six seconds" (seed: u16) {
   spot = xy(500, 300)
-  expect_lake(rain_along(shower, trembling(spot, 3, 360, seed), seed), spot)
+  expect_lake(rain_along(shower, trembling(spot, 3, 360, seed), seed: seed), spot)
 }
 
 test "a stroke that stops has a lake there, and one coat on either side" (seed: u16) {
   (from, stop, to) = (xy(200, 300), xy(500, 300), xy(800, 300))
   path = glide(from, stop, 200) + List.filled(360, stop) + glide(stop, to, 200)
-  drops = rain_along(shower, path, seed)
+  drops = rain_along(shower, path, seed: seed)
   expect_lake(drops, stop)
   expect_one_coat(drops, from, xy(350, 300))
   expect_one_coat(drops, xy(650, 300), to)

@@ -1,19 +1,17 @@
-import ./cloud { Brush, Cloud }
+import ./cloud { Brush }
 import ./history { History }
-import ./scenes { dry_world, frames_of }
+import ./scenes { dry_world, frames_of, rain_by_tick }
 import ./vector { xy }
 
 const big_shower = Brush { rain: :shower, radius: 130 }
 
 // Draws one stroke from side to side, at `speed` units a tick. Gives the deed of each tick.
 fn scribble(edit history: History, brush: Brush, speed: Int, ticks: Int) -> List<Deed> {
+  path = List.filled_by(ticks, done => xy(F64(1060 - (done * speed % 2000 - 1000).abs()), 300))
+  deeds = rain_by_tick(brush, path, start: history.world.tick).map(drops => Deed.rain(drops))
   history.begin()
-  var cloud = Cloud(brush, history.world.tick, 1), deeds = List<Deed>()
-  for done in 0..ticks {
-    spot = xy(F64(1060 - (done * speed % 2000 - 1000).abs()), 300)
-    drops = cloud.move_to(spot, history.world.tick)
-    deeds.push(:rain(drops + cloud.linger(history.world.tick)))
-    history.act(deeds[done])
+  for deed in deeds {
+    history.act(deed)
     history.step()
   }
 

@@ -1,10 +1,6 @@
-import ./cloud { Brush, Cloud }
-import ./scenes { draw, glide, light_along, wet_world }
+import ./cloud { Brush }
+import ./scenes { draw, drop_at, glide, light_along, rain_along, wet_world }
 import ./world { World }
-
-fn drop_at(x: i16, y: i16, lands: Int = 300, stroke: Int = 0) -> Drop {
-  Drop { x, y, spread: 10, load: :rain(10), born: 0, lands, stroke }
-}
 
 test "the next landing ignores rain that's elsewhere" {
   sky = [drop_at(100, 100, lands: 90), drop_at(110, 100, lands: 70), drop_at(500, 100, lands: 10)]
@@ -42,15 +38,6 @@ test "a probe goes to the far rim of a sunbeam on the horizon" {
   expect 120.0 <= spot.y <= 135.0
 }
 
-// A stroke of size 100 right across the ground, in one second.
-fn across(y: F64, is_light: Bool, seed: Int) -> List<Drop> {
-  path = glide(xy(0, y), xy(1120, y), 1120)
-  if is_light { return light_along(:dry, 100, path) }
-  var cloud = Cloud(Brush { rain: :shower, radius: 100 }, 0, seed), drops = List<Drop>()
-  for tick, point in path { drops.append(cloud.move_to(point, tick)) }
-  drops
-}
-
 // How many probes lie 80 or more from every edge as a stroke's last drops land.
 fn count_lying_inside(take world: World, drops: [Drop]) -> Int {
   draw(edit world, drops)
@@ -63,9 +50,16 @@ fn count_lying_inside(take world: World, drops: [Drop]) -> Int {
 test "under a stroke along the top, three probes in five lie well inside the picture" {
   set_time_limit(120s)
   (is_light, level) = (each(false, true), u8(each(0, 255)))
-  counts = List.filled_by(
-    40,
-    seed => count_lying_inside(wet_world(seed, level: level), across(80, is_light, seed)),
-  )
+  (shower, path) = (Brush { rain: :shower, radius: 100 }, glide(xy(0, 80), xy(1120, 80), 1120))
+  counts = List.filled_by(40, seed => {
+    drops = if is_light {
+      light_along(:dry, 100, path)
+    } else {
+      rain_along(shower, path, seed: seed)
+    }
+
+    count_lying_inside(wet_world(seed, level: level), drops)
+  })
+
   expect counts.sum() >= 120
 }

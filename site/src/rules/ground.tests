@@ -1,9 +1,5 @@
 import ./figure { Part }
-import ./scenes { wet_ground }
-
-fn drop_at(x: i16, y: i16, spread: u8 = 10, weight: u8 = 100) -> Drop {
-  Drop { x, y, spread, load: :rain(weight), born: 0, lands: 0, stroke: 0 }
-}
+import ./scenes { drop_at, wet_ground }
 
 fn disc(center: Vector, radius: F64) -> Figure {
   Figure(center, [Part { corners: [center], radius, finish: :metal }])
@@ -47,12 +43,11 @@ test "a drop at the edge doesn't wrap round to the other side" {
   }
 }
 
-fn glint_of(tone: u8) -> Drop { Drop { ..drop_at(82, 42), load: :light(tone) } }
-
 test "a glint dries to exactly its tone, right to its rim, and leaves a paler hollow alone" {
   (level, left) = each((255, 75), (76, 75), (75, 75), (74, 74), (0, 0))
   var ground = wet_ground(u8(level))
-  ground.catch_light([glint_of(75), glint_of(75)], [])
+  glint = drop_at(82, 42, load: :light(75))
+  ground.catch_light([glint, glint], [])
   expect ground.levels[target] == left
   expect ground.levels.filter(other => other != level)
     == List.filled(if left < level { 9 } else { 0 }, u8(75))
@@ -60,7 +55,7 @@ test "a glint dries to exactly its tone, right to its rim, and leaves a paler ho
 
 test "a figure's shade keeps all its rain" {
   var ground = wet_ground(200)
-  ground.catch_light([glint_of(20)], [disc(xy(82, 42), 6)])
+  ground.catch_light([drop_at(82, 42, load: :light(20))], [disc(xy(82, 42), 6)])
   expect ground.levels[target] == 200
   expect ground.levels.filter(level => level != 200) == [20, 20, 20, 20]
 }

@@ -1,4 +1,4 @@
-import ./scenes { dry_world, stroke }
+import ./scenes { dry_world, falls_in, stroke }
 import ./vector { xy }
 
 test "a keepsake brings back the puddles and the counts of falls" {
@@ -9,7 +9,7 @@ test "a keepsake brings back the puddles and the counts of falls" {
   crew.set_falls([3, 0, 1, 4, 2])
   restored = Keepsake.of(World(world.ground, crew)).world(2) else panic("it wasn't restored")
   expect restored.ground == world.ground
-  expect restored.crew.probes.map(probe => probe.falls) == [3, 0, 1, 4, 2]
+  expect falls_in(restored) == [3, 0, 1, 4, 2]
 }
 
 test "a damaged keepsake is refused" {

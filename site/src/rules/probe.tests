@@ -1,8 +1,5 @@
 import random
-
-fn rain_at(x: i16, y: i16, lands: Int) -> List<Drop> {
-  [Drop { x, y, spread: 20, load: :rain(30), born: 0, lands, stroke: 0 }]
-}
+import ./scenes { drop_at }
 
 // Sends a probe after one drop, and gives its state at each tick.
 fn errand(character: Character, sky: [Drop], seed: Int, ground: Ground = Ground()) -> List<Probe> {
@@ -16,7 +13,7 @@ fn errand(character: Character, sky: [Drop], seed: Int, ground: Ground = Ground(
 
 test "a probe is flat under the rain as it lands, and then measures it and goes home" (seed: u8) {
   for character in Character.all {
-    states = errand(character, rain_at(560, 350, 300), seed)
+    states = errand(character, [drop_at(560, 350, lands: 300)], seed)
     expect states[300].activity is :playing_dead(_)
     expect states[300].stance.hips.distance_to(xy(560, 350)) < 40.0
     expect states[300..].any(probe => probe.activity == :measuring)
@@ -26,14 +23,14 @@ test "a probe is flat under the rain as it lands, and then measures it and goes 
 }
 
 test "a probe that comes too late still goes home" (seed: u8) {
-  states = errand(:huggins, rain_at(1050, 550, 30), seed)
+  states = errand(:huggins, [drop_at(1050, 550, lands: 30)], seed)
   expect not states[30].is_down() and states[999].is_at_ease()
 }
 
 test "a probe overshoots on a lake, and falls" {
   var lake = Ground()
-  lake.catch_drop(Drop { ..rain_at(560, 400, 0)[0], spread: 255, load: :rain(255) }, [])
-  sky = rain_at(560, 350, 300)
+  lake.catch_drop(drop_at(560, 400, spread: 255, load: :rain(255)), [])
+  sky = [drop_at(560, 350, lands: 300)]
   (on_sand, on_lake) = (errand(:major, sky, 1), errand(:major, sky, 1, ground: lake))
   expect on_lake[300].last_mishap?.cause == :lake and on_sand[300].last_mishap?.cause != :lake
   expect on_lake[300].stance.hips.y > on_sand[300].stance.hips.y + 30.0
@@ -49,7 +46,7 @@ test "a tumble hops, slides to a stop and stays in the picture" {
 test "a fallen probe keeps still through a long gap between two drops" {
   states = errand(
     each(Character.huggins, Character.spud),
-    rain_at(560, 350, 300) + rain_at(560, 350, 700),
+    [drop_at(560, 350, lands: 300), drop_at(560, 350, lands: 700)],
     1,
   )
   expect states[300..=700].all(probe => probe.stance == states[300].stance)

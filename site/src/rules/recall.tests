@@ -2,35 +2,14 @@
 import random
 import ./cloud { Brush, Cloud, Radius, Rain }
 import ./drop { Drop }
-import ./ground { is_sheltered }
+import ./ground { is_sheltered, middle }
 import ./history { History }
-import ./probe { Probe }
-import ./scenes { draw, dry_world, glide, light_along, run_for, stroke, unhindered }
-import ./vector { Vector, xy }
+import ./scenes {
+  anywhere, are_home, called_world, dab, draw, drop_at, dry_world, falls_in, glide, is_home,
+  light_along, major, probe_of, rain_along, rain_by_tick, run_for, stroke, unhindered,
+}
+import ./vector { xy }
 import ./world { World }
-
-const middle = xy(560, 300)
-
-fn called_world(seed: Int) -> World {
-  var world = dry_world(seed)
-  world.apply(:whistle)
-  world
-}
-
-// Releases a dab, and gives its drops.
-fn dab(edit world: World, rain: Rain, radius: Radius, spot: Vector = middle) -> List<Drop> {
-  drops = stroke(rain, radius, spot, spot, world.tick)
-  world.apply(:rain(drops))
-  drops
-}
-
-fn is_home(probe: Probe) -> Bool {
-  probe.is_at_attention() and probe.stance.hips == Probe(probe.character).stance.hips
-}
-
-fn are_home(world: World) -> Bool { world.crew.probes.all(probe => is_home(probe)) }
-
-fn falls_in(world: World) -> List<Int> { world.crew.probes.map(probe => probe.falls) }
 
 test "a probe at attention is wholly above the horizon" {
   var world = called_world(1)
@@ -110,11 +89,10 @@ test "whenever the whistle comes after a few strokes, all are home within eight 
   seed = each(0..40)
   var world = dry_world(seed), rng = random.new(seed)
   for _ in 0..=seed % 4 {
-    ends = List.filled_by(2, _ => xy(rng.float() * 1120.0, rng.float() * 600.0))
+    ends = List.filled_by(2, _ => anywhere(edit rng))
     brush = Brush { rain: Rain.all[rng.below(3)], radius: 20 + rng.below(100) }
-    var cloud = Cloud(brush, world.tick, seed)
-    for spot in glide(ends[0], ends[1], 600) {
-      world.apply(:rain(cloud.move_to(spot, world.tick)))
+    for drops in rain_by_tick(brush, glide(ends[0], ends[1], 600), start: world.tick, seed: seed) {
+      world.apply(:rain(drops))
       world.step()
     }
   }
@@ -211,10 +189,10 @@ test "a banana outranks the whistle, and places just one silhouette" {
 
   drops = dab(edit world, :downpour, 130)
   run_for(edit world, 240)
-  major = copy world.crew.probes[2]
-  expect major.activity == :playing_dead(:headstand) and major.feet().distance_to(middle) < 8.0
+  expect major(world).activity == :playing_dead(:headstand)
+    and major(world).feet().distance_to(middle) < 8.0
+  figure = major(world).figure()
   run_for(edit world, 480)
-  figure = major.figure()
   for hollow, due in unhindered(drops).levels {
     expect world.ground.levels[hollow] == if is_sheltered(hollow, [figure]) { 0 } else { due }
   }
@@ -226,7 +204,7 @@ test "a tripped probe that's never printed goes home after its twelve seconds" {
   var world = called_world(1)
   world.apply(:banana(middle))
   run_for(edit world, 780)
-  expect world.crew.probes[2].activity == :kicking(:headstand)
+  expect major(world).activity == :kicking(:headstand)
   run_for(edit world, 240)
   expect are_home(world)
 }
@@ -238,7 +216,7 @@ test "the nearest probe goes after a banana once the rain beside its post has la
   world.apply(:banana(middle))
   run_for(edit world, 300)
   expect world.ground == unhindered(drops) and falls_in(world) == [0, 0, 1, 0, 0]
-  expect world.crew.probes[2].activity == :kicking(:headstand)
+  expect major(world).activity == :kicking(:headstand)
 }
 
 // Lets one tick pass, in which all but the Major stay at their posts.
@@ -254,23 +232,19 @@ test "a banana beyond a Shower that's about to land brings out one probe, and it
   run_for(edit world, each(192, 210, 240))
   world.apply(:banana(banana))
   for _ in 0..360 { step_with_only_the_major(edit world) }
-  major = copy world.crew.probes[2]
-  expect major.activity == :kicking(:headstand) and major.feet().distance_to(banana) < 8.0
+  expect major(world).activity == :kicking(:headstand)
+    and major(world).feet().distance_to(banana) < 8.0
   for _ in 0..720 { step_with_only_the_major(edit world) }
   expect world.ground == unhindered(drops)
   expect are_home(world) and world.is_at_rest() and falls_in(world) == [0, 0, 1, 0, 0]
 }
-
-fn anywhere(edit rng: random.Rng) -> Vector { xy(rng.float() * 1120.0, rng.float() * 600.0) }
 
 // A stroke of any rain or light, size and pace, which begins at the tick `start`.
 fn any_stroke(start: Int, edit rng: random.Rng) -> List<Drop> {
   path = glide(anywhere(edit rng), anywhere(edit rng), 500.0 + rng.float() * 3000.0)
   radius: Radius = 10 + rng.below(121)
   rain = Rain.all.get(rng.below(4)) else return light_along(:dry, radius, path, start: start)
-  var cloud = Cloud(Brush { rain, radius }, start, 1), drops = List<Drop>()
-  for done, spot in path { drops.append(cloud.move_to(spot, start + done)) }
-  drops
+  rain_along(Brush { rain, radius }, path, start: start)
 }
 
 test "whatever hangs, a banana takes just one probe from its post, which only falls there" {
@@ -300,10 +274,10 @@ test "a probe that's running for a banana turns back from the rain when the whis
   world.apply(:banana(xy(560, 520)))
   world.apply(:whistle)
   run_for(edit world, each(1, 10, 20, 30))
-  expect world.crew.probes[2].is_chasing_banana()
+  expect major(world).is_chasing_banana()
   world.apply(:whistle)
   run_for(edit world, 1200)
-  expect world.ground == unhindered(drops) and are_home(world) and falls_in(world)[2] == 1
+  expect world.ground == unhindered(drops) and are_home(world) and major(world).falls == 1
   expect world.bananas().is_empty() and falls_in(world).sum() == 1
 }
 
@@ -314,12 +288,10 @@ test "a probe that's caught on its way to a banana falls, and then goes on to it
   run_for(edit world, 40)
 
   // These land all round him, sooner than any cloud's could.
-  world.apply(:rain(List.filled_by(5, row => {
-    Drop { x: 560, y: i16(100 * row), spread: 20, load: :rain(30), born: 0, lands: 75, stroke: 0 }
-  })))
+  world.apply(:rain(List.filled_by(5, row => drop_at(560, i16(100 * row), spread: 20, lands: 75))))
 
   for _ in 0..40 { step_with_only_the_major(edit world) }
-  expect world.crew.probes[2].last_mishap?.cause == :looking_up and world.bananas() == [banana]
+  expect major(world).last_mishap?.cause == :looking_up and world.bananas() == [banana]
   for _ in 0..1200 { step_with_only_the_major(edit world) }
   expect world.bananas().is_empty() and are_home(world) and falls_in(world) == [0, 0, 2, 0, 0]
 }
@@ -327,7 +299,7 @@ test "a probe that's caught on its way to a banana falls, and then goes on to it
 // The Major is at his post, and has a banana that he's waiting to go after.
 fn waiting_world() -> World {
   var world = called_world(1)
-  world.apply(:rain(stroke(:shower, 20, xy(560, 250), xy(560, 250), 0)))
+  _ = dab(edit world, :shower, 20, spot: xy(560, 250))
   run_for(edit world, 260)
   world.apply(:banana(xy(560, 520)))
   run_for(edit world, 5)
@@ -339,7 +311,7 @@ test "a probe that's waiting for a dry way doesn't hold up the next banana" {
   var world = waiting_world()
   world.apply(:banana(xy(1000, 100)))
   world.step()
-  expect world.crew.probes[4].is_chasing_banana()
+  expect probe_of(world, :brolly).is_chasing_banana()
 }
 
 test "Dry out takes away a banana that a probe is waiting to go after" {
@@ -363,7 +335,7 @@ test "a probe that can get to a banana in time is printed by the stroke that han
   run_for(edit world, 120)
   world.apply(:banana(middle))
   world = world.after_the_rain()
-  expect world.crew.probes[2].activity == :playing_dead(:headstand)
+  expect major(world).activity == :playing_dead(:headstand)
   expect world.ground != unhindered(drops) and falls_in(world) == [0, 0, 1, 0, 0]
 }
 

@@ -2,7 +2,9 @@
 import ./cloud { Radius }
 import ./figure { Figure }
 import ./ground { Ground, center_of, hollow_count, is_sheltered }
-import ./scenes { draw, dry_world, glide, light_along, run_for, stroke, wet_ground, wet_world }
+import ./scenes {
+  draw, dry_world, glide, light_along, major, run_for, stroke, unhindered, wet_ground, wet_world,
+}
 import ./sunbeam { Tone }
 import ./vector { Vector, xy }
 import ./world { World }
@@ -89,7 +91,7 @@ test "a tripped probe waits for the light, and leaves its dark figure" {
   run_for(edit world, each(150, 700))
   shine(edit world, :dry, 130, [spot])
   figures = figures_printed(edit world)
-  expect world.crew.probes[2].activity == :playing_dead(:headstand)
+  expect major(world).activity == :playing_dead(:headstand)
   expect expect_print(world.ground, spot, spot, 130, figures) > 200
 }
 
@@ -141,9 +143,7 @@ test "a decoy of light keeps the probes out of a later shower" {
   run_for(edit world, 119)
   shower = stroke(:shower, 60, xy(650, 300), xy(1050, 300), world.tick)
   draw(edit world, shower)
-  var unhindered = Ground()
-  unhindered.catch_drops(shower, [])
-  expect world.after_the_rain().ground == unhindered
+  expect world.after_the_rain().ground == unhindered(shower)
 }
 
 test "wisps rise only from hollows that have just dried, and then fade" {

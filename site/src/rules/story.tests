@@ -1,13 +1,9 @@
-import ./drop { Drop }
-import ./scenes { dry_world, run_for }
+import ./scenes { drop_at, dry_world, run_for }
 import ./vector { xy }
 
 fn wet(edit world: World, spread: u8, weight: u8) {
   var picture = world.ground
-  picture.catch_drop(
-    Drop { x: 562, y: 298, spread, load: :rain(weight), born: 0, lands: 0, stroke: 0 },
-    [],
-  )
+  picture.catch_drop(drop_at(562, 298, spread: spread, load: :rain(weight)), [])
   world = World(picture, world.crew)
 }
 

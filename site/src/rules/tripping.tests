@@ -3,15 +3,14 @@ import random
 import ./cloud { Radius, Rain }
 import ./drop { Drop }
 import ./forecast { is_near }
-import ./ground { is_sheltered }
+import ./ground { is_sheltered, middle }
 import ./probe { Probe }
-import ./scenes { dry_world, is_splashed, light_along, run_for, stroke, unhindered }
+import ./scenes {
+  anywhere, called_world, dab, dry_world, falls_in, is_splashed, light_along, major, run_for,
+  stroke, unhindered,
+}
 import ./vector { xy }
 import ./world { World }
-
-const middle = xy(560, 300)
-
-fn major(world: World) -> Probe { world.crew.probes[2] }
 
 // A fine line that lands beside the middle, and misses whoever lies there.
 fn near_miss(is_light: Bool) -> List<Drop> {
@@ -21,8 +20,7 @@ fn near_miss(is_light: Bool) -> List<Drop> {
 
 // Blows the whistle, releases these drops and drops a banana in the middle.
 fn tripping_world(drops: [Drop]) -> World {
-  var world = dry_world(1)
-  world.apply(:whistle)
+  var world = called_world(1)
   world.apply(:rain(drops))
   world.apply(:banana(middle))
   world
@@ -32,18 +30,17 @@ test "a tripped probe that a line has missed is still there to be printed" {
   line = near_miss(each(false, true))
   var world = tripping_world(line)
   run_for(edit world, 420)
-  dab = stroke(:downpour, 130, middle, middle, world.tick)
   expect world.ground == unhindered(line)
-  world.apply(:rain(dab))
+  drops = dab(edit world, :downpour, 130)
   world = world.after_the_rain()
   expect major(world).activity == :playing_dead(:headstand)
   figure = major(world).figure()
-  for hollow, due in unhindered(line + dab).levels {
+  for hollow, due in unhindered(line + drops).levels {
     expect world.ground.levels[hollow] == if is_sheltered(hollow, [figure]) { 0 } else { due }
   }
 
   run_for(edit world, 300)
-  expect world.is_at_rest() and world.crew.probes.map(probe => probe.falls) == [0, 0, 1, 0, 0]
+  expect world.is_at_rest() and falls_in(world) == [0, 0, 1, 0, 0]
 }
 
 test "if nothing else comes, it waits out its twelve seconds and goes home" {
@@ -58,10 +55,9 @@ test "if nothing else comes, it waits out its twelve seconds and goes home" {
 test "a tripped probe that has been printed gets up within three seconds" {
   var world = tripping_world([])
   while not major(world).is_down() { world.step() }
-  dab = stroke(:downpour, 130, middle, middle, world.tick)
-  world.apply(:rain(dab))
+  drops = dab(edit world, :downpour, 130)
   world = world.after_the_rain()
-  expect major(world).is_down() and world.ground != unhindered(dab)
+  expect major(world).is_down() and world.ground != unhindered(drops)
   run_for(edit world, 180)
   expect not major(world).is_down()
 }
@@ -81,7 +77,7 @@ test "only what lands on a tripped probe cuts its wait short, and only what's ne
   for seed in 0..60 {
     var world = dry_world(seed), rng = random.new(seed)
     if is_called { world.apply(:whistle) }
-    world.apply(:banana(xy(rng.float() * 1120.0, rng.float() * 600.0)))
+    world.apply(:banana(anywhere(edit rng)))
     while not world.crew.probes.any(probe => probe.is_down()) { world.step() }
     index = world.crew.probes.find_where(probe => probe.is_down()) else panic("one is down")
     fell = copy world.tick

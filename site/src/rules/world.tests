@@ -1,8 +1,10 @@
 import random
 import ./cloud { Brush, Cloud, Radius, Rain }
-import ./drop { Load }
 import ./ground { center_of }
-import ./scenes { dry_world, is_splashed, light_along, run_for, stroke, unhindered, wet_world }
+import ./scenes {
+  anywhere, dab, drop_at, dry_world, falls_in, is_splashed, light_along, probe_of, run_for, stroke,
+  unhindered, wet_world,
+}
 import ./sunbeam { Tone }
 import ./vector { xy }
 
@@ -28,7 +30,7 @@ test "a shower prints each fallen probe's outline, and is untouched everywhere e
 
 test "a decoy drizzle keeps the probes out of a later stroke" {
   var world = dry_world(each(0..12))
-  world.apply(:rain(stroke(:drizzle, 40, xy(100, 100), xy(100, 100), 0)))
+  _ = dab(edit world, :drizzle, 40, spot: xy(100, 100))
   run_for(edit world, 90)
   drops = stroke(:shower, 80, xy(600, 400), xy(1000, 400), world.tick)
   world.apply(:rain(drops))
@@ -66,7 +68,7 @@ test "every banana trips someone, wherever it's dropped" (spots: List<(i16, i16)
   bananas = spots[..min(spots.size, 8)]
   for (x, y) in bananas { world.apply(:banana(xy(F64(x), F64(y)))) }
   run_for(edit world, 2800)
-  expect world.is_at_rest() and world.crew.probes.sum(probe => probe.falls) == bananas.size
+  expect world.is_at_rest() and falls_in(world).sum() == bananas.size
 }
 
 // Lands a stroke on dry ground. It counts the hollows that got only part of their rain, and those
@@ -96,7 +98,7 @@ test "strokes all over the ground get three or more silhouettes on average, and 
   rain = each(Rain.drizzle, Rain.shower, Rain.downpour)
   var rng = random.new(5), all_dry = 0
   for seed in 0..60 {
-    ends = List.filled_by(2, _ => xy(rng.float() * 1120.0, rng.float() * 600.0))
+    ends = List.filled_by(2, _ => anywhere(edit rng))
     (blurred, dry) = blurred_and_dry(rain, ends[0], ends[1], seed)
     expect blurred == 0 and dry > 0
     all_dry += dry
@@ -133,7 +135,7 @@ test "whatever is drawn, only a probe that lies still blocks rain" (
   set_time_limit(120s)
   var world = dry_world(seed), rng = random.new(seed)
   for gesture in gestures[..min(gestures.size, 8)] {
-    spots = List.filled_by(2, _ => xy(rng.float() * 1120.0, rng.float() * 600.0))
+    spots = List.filled_by(2, _ => anywhere(edit rng))
     match gesture {
       :flick(rain, radius) =>
         world.apply(:rain(stroke(rain, radius, spots[0], spots[1], world.tick)))
@@ -161,11 +163,9 @@ test "a banana waits for another probe if rain knocks down the one that was afte
   var world = dry_world(1)
   banana = xy(200, 560)
   world.apply(:banana(banana))
-  world.apply(:rain([
-    Drop { x: 200, y: 300, spread: 20, load: :rain(30), born: 0, lands: 60, stroke: 0 },
-  ]))
+  world.apply(:rain([drop_at(200, 300, spread: 20, lands: 60)]))
   run_for(edit world, 60)
-  expect world.crew.probes[0].last_mishap?.cause == :looking_up and world.bananas() == [banana]
+  expect probe_of(world, :huggins).last_mishap?.cause == :looking_up and world.bananas() == [banana]
 
   run_for(edit world, 600)
   expect world.bananas().is_empty()
@@ -181,17 +181,17 @@ fn with_falls(counts: [u32]) -> World {
 test "falls that were added or struck out elsewhere count here too" {
   var merged = with_falls([2, 3, 5, 2, 0])
   merged.take_in(with_falls([2, 2, 2, 2, 2]), with_falls([4, 2, 3, 0, 0]))
-  expect merged.crew.probes.map(probe => probe.falls) == [4, 3, 6, 0, 0]
-}
-
-// It hangs over the first hollow, in a corner that no probe gets to in time.
-fn in_the_corner(load: Load, lands: Int) -> Drop {
-  Drop { x: 2, y: 2, spread: 10, load, born: 0, lands, stroke: 0 }
+  expect falls_in(merged) == [4, 3, 6, 0, 0]
 }
 
 test "rain and light take effect as they arrive, and in a tie the rain is first" {
   (rain_lands, left) = each((39, 75), (40, 75), (41, 105))
-  var drops: List<Drop> = [in_the_corner(:light(75), 40), in_the_corner(:rain(30), rain_lands)]
+
+  // They hang over the first hollow, in a corner that no probe gets to in time.
+  var drops: List<Drop> = [
+    drop_at(2, 2, load: :light(75), lands: 40),
+    drop_at(2, 2, load: :rain(30), lands: rain_lands),
+  ]
   if each(false, true) { drops.reverse() }
   var world = wet_world(1, level: 200)
   world.apply(:rain(drops))

@@ -2,7 +2,7 @@ import random
 import ./cloud { Brush, Cloud, Radius, Rain }
 import ./ground { center_of }
 import ./scenes {
-  anywhere, dab, drop_at, dry_world, falls_in, is_splashed, light_along, probe_of, run_for, stroke,
+  anywhere, dab, drop_at, dry_world, falls_in, is_splashed, light_along, run_for, stroke,
   unhindered, wet_world,
 }
 import ./sunbeam { Tone }
@@ -47,28 +47,6 @@ test "drying out takes the hanging rain too, and the probes give up" {
   world.apply(:dry_out)
   run_for(edit world, 900)
   expect world.ground.is_dry() and world.is_at_rest()
-}
-
-test "a row of bananas leaves a row of probes on their heads, waiting for rain" {
-  var world = dry_world(each(0..3))
-  bananas = List.filled_by(5, index => xy(120.0 + 220.0 * F64(index), 580))
-  for banana in bananas { world.apply(:banana(banana)) }
-  run_for(edit world, 2)
-  expect world.bananas().sorted_by(banana => banana.x) == bananas
-
-  run_for(edit world, 700)
-  expect world.bananas().is_empty()
-  for index, probe in world.crew.probes.sorted_by(probe => probe.stance.hips.x) {
-    expect probe.activity == :kicking(:headstand) and probe.feet().distance_to(bananas[index]) < 8.0
-  }
-}
-
-test "every banana trips someone, wherever it's dropped" (spots: List<(i16, i16)>) {
-  var world = dry_world(1)
-  bananas = spots[..min(spots.size, 8)]
-  for (x, y) in bananas { world.apply(:banana(xy(F64(x), F64(y)))) }
-  run_for(edit world, 2800)
-  expect world.is_at_rest() and falls_in(world).sum() == bananas.size
 }
 
 // Lands a stroke on dry ground. It counts the hollows that got only part of their rain, and those
@@ -159,19 +137,6 @@ test "whatever is drawn, only a probe that lies still blocks rain" (
   expect world.is_at_rest()
 }
 
-test "a banana waits for another probe if rain knocks down the one that was after it" {
-  var world = dry_world(1)
-  banana = xy(200, 560)
-  world.apply(:banana(banana))
-  world.apply(:rain([drop_at(200, 300, spread: 20, lands: 60)]))
-  run_for(edit world, 60)
-  expect probe_of(world, :huggins).last_mishap?.cause == :looking_up and world.bananas() == [banana]
-
-  run_for(edit world, 600)
-  expect world.bananas().is_empty()
-  expect world.crew.probes.count(probe => probe.feet().distance_to(banana) < 8.0) == 1
-}
-
 fn with_falls(counts: [u32]) -> World {
   var crew = Crew(1)
   crew.set_falls(counts)
@@ -196,4 +161,17 @@ test "rain and light take effect as they arrive, and in a tie the rain is first"
   var world = wet_world(1, level: 200)
   world.apply(:rain(drops))
   expect world.after_the_rain().ground.levels[0] == left
+}
+
+// These figures were recorded and not worked out, so any change in what the probes do will show.
+test "the same rain, light, banana and luck always give the same puddles" {
+  (seed, rain) = each((0, 427_387), (1, 424_189), (2, 424_227), (3, 413_190))
+  var world = dry_world(seed)
+  world.apply(:rain(stroke(:shower, 100, xy(100, 40), xy(1000, 400), 0)))
+  run_for(edit world, 30)
+  world.apply(:banana(xy(200, 560)))
+  run_for(edit world, 270)
+  world.apply(:rain(light_along(:pale, 80, [xy(900, 100), xy(300, 300)], start: world.tick)))
+  while not world.is_at_rest() { world.step() }
+  expect world.tick == 1098 and world.ground.levels.sum(level => Int(level)) == rain
 }

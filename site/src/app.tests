@@ -1,5 +1,8 @@
 import test_tabs { BrowserTab, css, wait }
-import ./artist { canvas, color_at, dab, glance, is_inked, move_to, on_screen, open_studio, sweep }
+import ./artist {
+  canvas, color_at, dab, drop_banana, falls_shown, glance, is_inked, move_to, on_screen,
+  open_studio, sweep, take_up,
+}
 
 with test_tabs
 
@@ -144,10 +147,8 @@ fn sample_hollows() -> List<(F64, F64)> {
 test "a tripped probe's silhouette is where the probe was painted" {
   set_time_limit(120s)
   tab = open_studio()
-  tab.click("Banana")
-  dab(tab, 562, 360)
-  tab.click("Shower")
-  tab.type("Cloud size", "130")
+  drop_banana(tab, 562, 360)
+  take_up(tab, "Shower", 130)
   dab(tab, 562, 298)
   tab.hover(css("h1"))
 
@@ -171,16 +172,15 @@ test "a tripped probe's silhouette is where the probe was painted" {
 
 test "the roster and the bulletin report a fall, and Undo strikes it from the record" {
   tab = open_studio()
-  tab.click("Banana")
-  dab(tab, 380, 300)
+  drop_banana(tab, 380, 300)
   wait(3s)
   expect tab.texts(css("li b")) == ["Huggins", "Doris", "The Major", "Spud", "Brolly"]
-  expect tab.texts(css(".falls")) == ["0 falls", "1 fall", "0 falls", "0 falls", "0 falls"]
+  expect falls_shown(tab) == ["0 falls", "1 fall", "0 falls", "0 falls", "0 falls"]
   expect tab.is_visible(
     "Doris has begun an inverted calibration, after discovering organic matter."
   )
   tab.click("Undo")
-  expect tab.texts(css(".falls")) == ["0 falls", "0 falls", "0 falls", "0 falls", "0 falls"]
+  expect falls_shown(tab) == ["0 falls", "0 falls", "0 falls", "0 falls", "0 falls"]
 }
 
 test "a cloud that's held still makes a lake, where a dab leaves separate dots" {
@@ -215,11 +215,10 @@ test "drops show in the air until they land" {
 
 test "Dry out takes away a banana that a probe is running for" {
   tab = open_studio()
-  tab.click("Banana")
-  dab(tab, 380, 550)
+  drop_banana(tab, 380, 550)
   wait(500ms)
   expect tab.is_enabled("Dry out")
   tab.click("Dry out")
   wait(3s)
-  expect tab.texts(css(".falls")) == ["0 falls", "0 falls", "0 falls", "0 falls", "0 falls"]
+  expect falls_shown(tab) == ["0 falls", "0 falls", "0 falls", "0 falls", "0 falls"]
 }

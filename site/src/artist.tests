@@ -7,17 +7,27 @@ import ./rules/world { World }
 
 pub fn canvas() -> Text { css("#stage") }
 
-// Opens the page on dry ground, without the opening stroke.
-pub fn open_studio() -> BrowserTab { open_picture(List.filled(21_000, u8(0))) }
-
 // The frame rate is low to keep the tests quick. The world takes the same ticks at any rate.
-pub fn open_picture(levels: [u8]) -> BrowserTab {
-  tab = open_blank_tab()
-  tab.store(:local, "picture", `{"levels":"` + codec.base64(levels) + `"}`)
+pub fn load_page(tab: BrowserTab) -> BrowserTab {
   tab.visit("/")
   tab.set_frame_rate(4)
   tab
 }
+
+// Opens the page on whatever the browser has kept. If that's nothing, it's a first visit.
+pub fn open_page() -> BrowserTab { load_page(open_blank_tab()) }
+
+pub fn open_picture(levels: [u8]) -> BrowserTab {
+  tab = open_blank_tab()
+  tab.store(:local, "picture", `{"levels":"` + codec.base64(levels) + `"}`)
+  load_page(tab)
+}
+
+// The same level for each of the ground's hollows.
+pub fn even_levels(level: u8) -> List<u8> { List.filled(21_000, level) }
+
+// Opens the page on dry ground, without the opening stroke.
+pub fn open_studio() -> BrowserTab { open_picture(even_levels(0)) }
 
 pub fn on_screen(tab: BrowserTab, x: F64, y: F64) -> (F64, F64) {
   scale = tab.bounding_box(canvas()).width / 1120.0
@@ -35,19 +45,72 @@ pub fn move_to(tab: BrowserTab, x: F64, y: F64) {
 pub fn dab(tab: BrowserTab, x: F64, y: F64) { sweep(tab, x, x, y) }
 
 pub fn sweep(tab: BrowserTab, from_x: F64, to_x: F64, y: F64) {
-  move_to(tab, from_x, y)
+  drag(tab, [(from_x, y), (to_x, y)])
+}
+
+pub fn drag(tab: BrowserTab, corners: [(F64, F64)]) {
+  move_to(tab, corners[0].0, corners[0].1)
   tab.pointer_down()
-  move_to(tab, to_x, y)
+  for (x, y) in corners[1..] { move_to(tab, x, y) }
   tab.pointer_up()
 }
+
+pub fn take_up(tab: BrowserTab, tool: Str, size: Int) {
+  tab.click(tool)
+  tab.type("Cloud size", "{size}")
+}
+
+pub fn drop_banana(tab: BrowserTab, x: F64, y: F64) {
+  tab.click("Banana")
+  dab(tab, x, y)
+}
+
+pub type Hand = mouse | finger | keyboard
+
+// Begins a stroke at (560, 300), which is where the keys start.
+pub fn put_down(tab: BrowserTab, hand: Hand) {
+  tab.focus(canvas())
+  (across, down) = on_screen(tab, 560, 300)
+  match hand {
+    :mouse => {
+      tab.point_at(canvas(), across, down)
+      tab.pointer_down()
+    }
+    :finger => tab.finger_down(canvas(), across, down)
+    :keyboard => tab.key_down("space")
+  }
+}
+
+// Takes that stroke on to the right. An arrow key goes 20 at a time.
+pub fn slide(tab: BrowserTab, hand: Hand, from_x: Int, to_x: Int) {
+  (across, down) = on_screen(tab, F64(to_x), 300)
+  match hand {
+    :mouse => tab.point_at(canvas(), across, down)
+    :finger => tab.finger_move(canvas(), across, down)
+    :keyboard => for _ in from_x..to_x by 20 { tab.press("right") }
+  }
+}
+
+// The roster's counts, from Huggins to Brolly.
+pub fn falls_shown(tab: BrowserTab) -> List<Text> { tab.texts(css(".falls")) }
 
 // There's a hollow wherever x and y are both 2 more than a multiple of 8.
 pub fn is_inked(tab: BrowserTab, x: F64, y: F64) -> Bool { color_at(tab, x, y).r < 40 }
 
-// The same, for the proof of the front page.
+// Where the ground starts on the front page, which is 1200 units wide.
+const printed_left = 40
+const printed_top = 416
+
+// Like `is_inked`, for the proof of the front page.
 pub fn is_printed(tab: BrowserTab, x: F64, y: F64) -> Bool {
   scale = tab.bounding_box(css("#proof")).width / 1200.0
-  tab.color_at(css("#proof"), (x + 40.0) * scale, (y + 416.0) * scale).r < 40
+  (across, down) = (x + F64(printed_left), y + F64(printed_top))
+  tab.color_at(css("#proof"), across * scale, down * scale).r < 40
+}
+
+// The saved photograph has two pixels to a unit.
+pub fn in_photograph(x: Int, y: Int) -> (Int, Int) {
+  (2 * (x + printed_left), 2 * (y + printed_top))
 }
 
 pub fn color_at(tab: BrowserTab, x: F64, y: F64) -> TestColor {

@@ -1,7 +1,7 @@
 // A dot's size shows its rain, wherever it's painted.
 import math
 import test_tabs { BrowserTab, wait }
-import ./artist { is_inked, is_printed, open_picture, saved_picture }
+import ./artist { even_levels, in_photograph, is_inked, is_printed, open_picture, saved_picture }
 import ./photograph { Photograph }
 
 with test_tabs
@@ -11,7 +11,7 @@ with test_tabs
 fn spot_of(level: Int) -> (Int, Int) { (42 + 24 * (level % 32), 42 + 24 * (level / 32)) }
 
 fn open_test_card() -> BrowserTab {
-  var levels = List.filled(21_000, u8(0))
+  var levels = even_levels(0)
   for level in 0..=255 {
     (x, y) = spot_of(level)
     levels[y / 4 * 140 + x / 8] = u8(level)
@@ -24,7 +24,7 @@ fn open_test_card() -> BrowserTab {
 fn true_radius(level: Int) -> F64 { 4.2 * (F64(level) / 255.0).sqrt() }
 
 fn expect_true_dots(has_ink: fn(F64, F64) -> Bool) {
-  for level in 15..=255 by 12 {
+  for level in List.filled_by(21, step => 15 + 12 * step) + [28, 113] {
     (x, y) = spot_of(level)
     radius = true_radius(level)
     for (across, down) in [(1.0, 0.0), (-1.0, 0.0), (0.0, 1.0), (0.0, -1.0)] {
@@ -51,13 +51,14 @@ test "the front page's proof paints each dot at the size of its rain" {
   expect_true_dots((x, y) => is_printed(tab, x, y))
 }
 
-// The radius of a disc that has all the ink within 8 of a spot. The photograph has two pixels to a
-// unit, and its ground starts at (40, 416). Paper has a red of 246, and ink of 23.
+// The radius of a disc that has all the ink within 8 of a spot. Paper has a red of 246, and ink
+// of 23, and there are four pixels to a square unit.
 fn printed_radius(photograph: Photograph, x: Int, y: Int) -> F64 {
+  (middle_x, middle_y) = in_photograph(x, y)
   var darkness = 0
   for down in -16..16 {
     for across in -16..16 {
-      darkness += 246 - photograph.red_at(2 * (x + 40) + across, 2 * (y + 416) + down)
+      darkness += 246 - photograph.red_at(middle_x + across, middle_y + down)
     }
   }
 

@@ -1,5 +1,5 @@
 import test_tabs { BrowserTab, TestColor, css, open_blank_tab, wait }
-import ./artist { canvas, is_printed, on_screen }
+import ./artist { canvas, is_printed, load_page, on_screen }
 
 with test_tabs
 
@@ -8,9 +8,7 @@ fn open_phone(width: Int, height: Int) -> BrowserTab {
   tab.add_touch_screen()
   tab.set_reduced_motion(true)
   tab.resize(width, height, pixel_ratio: 2.0)
-  tab.visit("/")
-  tab.set_frame_rate(4)
-  tab
+  load_page(tab)
 }
 
 fn expect_studio_fits(tab: BrowserTab, width: Int, height: Int) {

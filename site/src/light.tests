@@ -2,8 +2,8 @@
 import json
 import test_tabs { BrowserTab, TestColor, css, wait }
 import ./artist {
-  canvas, color_at, dab, is_inked, is_printed, kept_world, move_to, on_screen, open_picture,
-  saved_picture, sweep,
+  Hand, canvas, color_at, dab, drop_banana, even_levels, in_photograph, is_inked, is_printed,
+  kept_world, move_to, open_picture, put_down, saved_picture, slide, sweep, take_up,
 }
 import ./photograph { Photograph }
 import ./rules/ground { center_of }
@@ -14,7 +14,7 @@ import ./rules/vector { xy }
 with test_tabs
 
 fn open_lake(level: u8 = 255) -> BrowserTab {
-  tab = open_picture(List.filled(21_000, level))
+  tab = open_picture(even_levels(level))
   tab.press("5")
   tab
 }
@@ -63,34 +63,17 @@ test "the chosen tone only shines while the Sunbeam is the tool" {
   expect tab.count(css(".shining")) == 0 and tab.attribute("Dry", "aria-pressed") == "true"
 }
 
-type Hand = mouse | finger | keyboard
-
 test "a stroke by any hand keeps the tone and the size that it began with" {
   set_time_limit(120s)
   (hand, title, tone) =
     each((Hand.mouse, "Dry", 0), (Hand.finger, "Pale", 20), (Hand.keyboard, "Gray", 75))
   tab = open_lake()
   tab.click(title)
-  tab.focus(canvas())
-  (start, end) = (on_screen(tab, 560, 300), on_screen(tab, 960, 300))
-  match hand {
-    :mouse => {
-      move_to(tab, 560, 300)
-      tab.pointer_down()
-    }
-    :finger => tab.finger_down(canvas(), start.0, start.1)
-    :keyboard => tab.key_down("space")
-  }
-
+  put_down(tab, hand)
   tab.press("]")
   if hand != :keyboard { tab.press_in("Gray", "enter") }
   expect tab.value("Cloud size") == "110" and tab.attribute("Gray", "aria-pressed") == "true"
-  match hand {
-    :mouse => move_to(tab, 960, 300)
-    :finger => tab.finger_move(canvas(), end.0, end.1)
-    :keyboard => for _ in 0..20 { tab.press("right") }
-  }
-
+  slide(tab, hand, 560, 960)
   tab.hide()
   expect_stripe(tab, 560, 960, u8(tone))
 }
@@ -110,11 +93,10 @@ test "the Sunbeam's cursor is a sun, and its light hangs as golden glints, which
 test "hiding the page brings rain and light down in their proper order" {
   (cloud, stays) = each(("Downpour", false), ("Drizzle", true))
   tab = open_lake(level: 0)
-  var strokes: List<(Text, Text)> = [("Sunbeam", "130"), (cloud, "50")]
+  var strokes: List<(Text, Int)> = [("Sunbeam", 130), (cloud, 50)]
   if stays { strokes.reverse() }
   for (tool, size) in strokes {
-    tab.click(tool)
-    tab.type("Cloud size", size)
+    take_up(tab, tool, size)
     dab(tab, 500, 300)
     wait(250ms)
   }
@@ -151,23 +133,21 @@ test "Tricks of the trade teaches the shadow print and the even wash, and lists 
 test "a shadow print is on the saved front page, and is one step for Undo and Redo" {
   set_time_limit(120s)
   tab = open_lake()
-  tab.click("Banana")
-  dab(tab, 560, 300)
+  drop_banana(tab, 560, 300)
   wait(3s)
-  tab.click("Sunbeam")
-  tab.type("Cloud size", "130")
+  take_up(tab, "Sunbeam", 130)
   dab(tab, 560, 300)
   wait(7s)
   print = kept_world(tab).ground
 
-  // The photograph has two pixels to a unit, and its ground starts at (40, 416).
   tab.click("Make the front page")
   photograph = Photograph(saved_picture(tab))
   var dark = 0, dry = 0
   for hollow, level in print.levels {
     if center_of(hollow).distance_to(xy(560, 300)) > 125.0 { continue }
     (x, y) = center_of(hollow).rounded()
-    expect (photograph.red_at(2 * (x + 40), 2 * (y + 416)) < 40) == (level == 255)
+    (across, down) = in_photograph(x, y)
+    expect (photograph.red_at(across, down) < 40) == (level == 255)
     if level == 255 { dark += 1 } else { dry += 1 }
   }
 

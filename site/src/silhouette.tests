@@ -1,6 +1,6 @@
 // A probe is painted right up to the edge of what blocks the rain, and no further.
 import test_tabs { BrowserTab, TestColor, css, wait }
-import ./artist { canvas, color_at, dab, is_inked, open_studio }
+import ./artist { canvas, color_at, dab, drop_banana, is_inked, open_studio, take_up }
 import ./rules/figure { Figure, Part }
 import ./rules/scenes { dry_world, run_for }
 import ./rules/vector { Vector, xy }
@@ -99,10 +99,8 @@ test "each probe is painted to the edge of its figure, upside down and in mid-ki
 test "a probe that's frozen in the rain hides just the hollows that it keeps dry" {
   set_time_limit(5m)
   tab = open_studio()
-  tab.click("Banana")
-  dab(tab, 562, 360)
-  tab.click("Drizzle")
-  tab.type("Cloud size", "130")
+  drop_banana(tab, 562, 360)
+  take_up(tab, "Drizzle", 130)
   dab(tab, 562, 298)
   tab.hover(css("h1"))
 

@@ -1,7 +1,7 @@
 import random
 import test_tabs { BrowserTab, TestColor, css, wait }
 import ./artist {
-  canvas, color_at, glance, is_inked, kept_world, move_to, on_screen, open_picture, open_studio,
+  Hand, canvas, color_at, glance, is_inked, kept_world, move_to, open_studio, put_down, slide,
   sweep,
 }
 
@@ -59,24 +59,6 @@ test "a keyboard stroke goes on from where it was when the mouse leaves" {
   expect not List.filled_by(10, step => F64(482 + 32 * step)).any(x => is_inked(tab, x, 346))
 }
 
-// A full hollow's dot has a radius of 4.2, and area goes with rain.
-test "each dot is painted at the size of its rain" {
-  set_time_limit(120s)
-  dots = [(10, u8(28), 1.4), (20, u8(113), 2.8), (30, u8(255), 4.2)]
-  var levels = List.filled(21_000, u8(0))
-  for (column, level, _) in dots { levels[10 * 140 + column] = level }
-  tab = open_picture(levels)
-  tab.resize(3800, 2600)
-  wait(500ms)
-  for (column, _, radius) in dots {
-    x = F64(8 * column + 2)
-    for side in [-1.0, 1.0] {
-      expect is_inked(tab, x + side * (radius - 0.4), 42)
-        and not is_inked(tab, x + side * (radius + 0.2), 42)
-    }
-  }
-}
-
 // The colors across a banana that's held over a point.
 fn colors_around(tab: BrowserTab, x: F64, y: F64) -> List<TestColor> {
   wait(250ms)
@@ -114,25 +96,14 @@ test "the keyboard can aim wherever the mouse can" {
   expect_keys_reach(20 + rng.below(1080), 20 + rng.below(560))
 }
 
-type Hand = mouse | finger | keyboard
-
 // Draws a Shower from (560, 300) to (760, 300) at 80 units a second, and then rests before lifting.
 // Gives the levels that it leaves.
 fn draw_carefully(hand: Hand, rest: Duration) -> List<u8> {
   tab = open_studio()
-  tab.focus(canvas())
-  for x in 560..=760 by 20 {
-    (across, down) = on_screen(tab, F64(x), 300)
-    match hand {
-      :mouse => {
-        tab.point_at(canvas(), across, down)
-        if x == 560 { tab.pointer_down() }
-      }
-      :finger if x == 560 => tab.finger_down(canvas(), across, down)
-      :finger => tab.finger_move(canvas(), across, down)
-      :keyboard => if x == 560 { tab.key_down("space") } else { tab.press("right") }
-    }
-
+  put_down(tab, hand)
+  wait(250ms)
+  for x in 560..760 by 20 {
+    slide(tab, hand, x, x + 20)
     wait(250ms)
   }
 

@@ -1,27 +1,28 @@
 import random
-import test_tabs { BrowserTab, css, open_blank_tab, open_tab, wait }
-import ./artist { dab, glance, is_inked, kept_world, move_to, open_studio, sweep }
+import test_tabs { BrowserTab, css, open_blank_tab, wait }
+import ./artist {
+  dab, drop_banana, falls_shown, glance, is_inked, kept_world, load_page, move_to, open_page,
+  open_studio, sweep,
+}
 import ./rules/ground { center_of }
 
 with test_tabs
 
 test "a first visit opens with a stroke that ignores the pointer, and can be undone" {
   set_time_limit(120s)
-  tab = open_tab("/")
-  tab.set_frame_rate(4)
+  tab = open_page()
   move_to(tab, 1098, 578)
   wait(14s)
   tab.hover(css("h1"))
   wait(250ms)
-  expect not is_inked(tab, 1098, 578) and not tab.texts(css(".falls")).has("0 falls")
+  expect not is_inked(tab, 1098, 578) and not falls_shown(tab).has("0 falls")
   expect tab.is_enabled("Dry out")
   tab.click("Undo")
   expect tab.is_disabled("Dry out")
 }
 
 test "the opening stroke is one even coat" {
-  tab = open_tab("/")
-  tab.set_frame_rate(4)
+  tab = open_page()
   wait(2s)
   tab.hide()
   expect 75 <= (kept_world(tab).ground.levels.max() else 0) <= 100
@@ -55,9 +56,9 @@ test "the picture outlasts a reload, even with an idle tab open" {
   wait(14s)
 
   // The first 40 colors are of the sky, where the probes may have turned round.
-  (colors, falls) = (glance(tab), tab.texts(css(".falls")))
+  (colors, falls) = (glance(tab), falls_shown(tab))
   tab.reload()
-  expect glance(tab)[40..] == colors[40..] and tab.texts(css(".falls")) == falls
+  expect glance(tab)[40..] == colors[40..] and falls_shown(tab) == falls
   expect tab.is_enabled("Dry out") and tab.is_disabled("Undo")
 }
 
@@ -113,8 +114,7 @@ test "a banana in a forgotten tab doesn't wipe out what was drawn in another" {
   (forgotten, tab) = (open_studio(), open_studio())
   dab(tab, places[0], 300)
   tab.close()
-  forgotten.click("Banana")
-  dab(forgotten, 380, 100)
+  drop_banana(forgotten, 380, 100)
   wait(2s)
   expect dabs_kept(forgotten) == [0]
 }
@@ -143,8 +143,7 @@ test "two tabs keep each other's strokes, however their showers overlap" {
 
 test "a tab that slept through another's save keeps both pictures" {
   set_time_limit(120s)
-  (sleeper, other) = (open_studio(), open_tab("/", browser: "other"))
-  other.set_frame_rate(4)
+  (sleeper, other) = (open_studio(), load_page(open_blank_tab(browser: "other")))
   other.click("Undo")
   dab(other, places[0], 300)
   other.hide()
@@ -173,8 +172,7 @@ test "a stroke goes on while another tab's rain lands, and only its own part can
 
 test "a picture that couldn't be saved is kept once there's room" {
   set_time_limit(120s)
-  tab = open_tab("/")
-  tab.set_frame_rate(4)
+  tab = open_page()
   tab.click("Undo")
   tab.set_storage_full(true)
   dab(tab, places[0], 300)
@@ -186,11 +184,6 @@ test "a picture that couldn't be saved is kept once there's room" {
   tab.set_storage_full(false)
   tab.reload()
   expect dabs_kept(tab) == [0]
-}
-
-fn drop_banana(tab: BrowserTab) {
-  tab.click("Banana")
-  dab(tab, 100, 590)
 }
 
 // Puts one tab in front of the other, as a browser does.
@@ -206,16 +199,15 @@ test "Dry out can still be undone after a probe has tripped in another tab" {
   dab(first, 562, 298)
   wait(14s)
   puddles = kept_world(first).ground
-  if is_banana_first { drop_banana(first) }
+  if is_banana_first { drop_banana(first, 100, 590) }
   first.hide()
-  second = open_tab("/")
-  second.set_frame_rate(4)
+  second = open_page()
   second.click("Dry out")
   switch(second, first)
-  if not is_banana_first { drop_banana(first) }
+  if not is_banana_first { drop_banana(first, 100, 590) }
   wait(4s)
   switch(first, second)
-  expect kept_world(second).ground.is_dry() and second.texts(css(".falls"))[0] == "1 fall"
+  expect kept_world(second).ground.is_dry() and falls_shown(second)[0] == "1 fall"
   expect second.is_enabled("Undo")
 
   second.click("Undo")
@@ -256,9 +248,9 @@ test "whatever befalls the probes in another tab, each step here can be undone a
   both = kept_world(tab).ground
   tab.click("Undo")
   switch(tab, other)
-  drop_banana(other)
+  drop_banana(other, 100, 590)
   wait(3s)
-  expect tab.texts(css(".falls"))[0] == "1 fall"
+  expect falls_shown(tab)[0] == "1 fall"
   if pastime is :trip_and_undo | :trip_and_redo { other.click("Undo") }
   wait(1s)
   if pastime == :trip_and_redo { other.click("Redo") }
@@ -275,7 +267,7 @@ test "whatever befalls the probes in another tab, each step here can be undone a
 test "a stroke is still one step if a probe falls in another tab while it's being drawn" {
   set_time_limit(120s)
   (tab, other) = (open_studio(), open_studio())
-  drop_banana(other)
+  drop_banana(other, 100, 590)
   move_to(tab, places[2], 300)
   tab.pointer_down()
   wait(3s)

@@ -1,6 +1,8 @@
 // The Whistle, as the artist uses it.
 import test_tabs { BrowserTab, css, wait }
-import ./artist { dab, glance, kept_world, move_to, open_studio, sweep }
+import ./artist {
+  dab, drag, drop_banana, falls_shown, glance, kept_world, move_to, open_studio, sweep, take_up,
+}
 import ./rules/ground { center_of }
 import ./rules/vector { Vector, xy }
 
@@ -19,8 +21,7 @@ fn count_dry(tab: BrowserTab, from: Vector, to: Vector, reach: F64) -> Int {
 }
 
 fn dab_drizzle(tab: BrowserTab) {
-  tab.click("Drizzle")
-  tab.type("Cloud size", "60")
+  take_up(tab, "Drizzle", 60)
   dab(tab, 560, 300)
 }
 
@@ -71,16 +72,16 @@ test "Undo takes back a whistle over sprawled probes, and Redo sends them home a
   tab = open_studio()
   dab_drizzle(tab)
   wait(3s)
-  (falls, bulletin) = (tab.texts(css(".falls")), tab.texts(css("figcaption")))
+  (falls, bulletin) = (falls_shown(tab), tab.texts(css("figcaption")))
   tab.click("Whistle")
   wait(1s)
   tab.click("Undo")
   expect not is_blown(tab) and tab.texts(css("figcaption")) == bulletin
-  expect kept_world(tab).ground.is_dry() and tab.texts(css(".falls")) == falls
+  expect kept_world(tab).ground.is_dry() and falls_shown(tab) == falls
   tab.click("Redo")
   expect is_blown(tab)
   wait(6s)
-  expect count_dry_in_drizzle(tab) == 0 and tab.texts(css(".falls")) == falls
+  expect count_dry_in_drizzle(tab) == 0 and falls_shown(tab) == falls
 }
 
 test "W dismisses the probes, which leave silhouettes in what's hanging" {
@@ -106,7 +107,7 @@ test "the whistle outlasts Dry out, but not a reload" {
   wait(6500ms)
   landed = kept_world(tab).ground
   expect count_dry(tab, xy(100, 50), xy(1000, 50), 90) == 0
-  expect tab.texts(css(".falls")).all(falls => falls == "0 falls")
+  expect falls_shown(tab).all(falls => falls == "0 falls")
   tab.reload()
   tab.hide()
   expect not is_blown(tab) and kept_world(tab).ground == landed
@@ -158,32 +159,25 @@ test "under the whistle, a banana beyond a landing Shower puts the Major alone o
   tab.click("Whistle")
   sweep(tab, 100, 1020, 250)
   wait(3500ms)
-  tab.click("Banana")
-  dab(tab, 560, 520)
+  drop_banana(tab, 560, 520)
   wait(6s)
   expect tab.has_text(css("figcaption"), "The Major has begun an inverted calibration")
   expect count_dry(tab, xy(100, 250), xy(1020, 250), 90) == 0
-  expect tab.texts(css(".falls")) == ["0 falls", "0 falls", "1 fall", "0 falls", "0 falls"]
+  expect falls_shown(tab) == ["0 falls", "0 falls", "1 fall", "0 falls", "0 falls"]
 }
 
 test "a line that lands beside the tripped Major doesn't keep him out of the next dab" {
   set_time_limit(120s)
   tab = open_studio()
   tab.click("Whistle")
-  tab.click("Downpour")
-  tab.type("Cloud size", "20")
-  move_to(tab, 700, 150)
-  tab.pointer_down()
-  move_to(tab, 700, 450)
-  tab.pointer_up()
-  tab.click("Banana")
-  dab(tab, 560, 300)
+  take_up(tab, "Downpour", 20)
+  drag(tab, [(700.0, 150.0), (700.0, 450.0)])
+  drop_banana(tab, 560, 300)
   wait(7s)
-  tab.click("Downpour")
-  tab.type("Cloud size", "130")
+  take_up(tab, "Downpour", 130)
   dab(tab, 560, 300)
   wait(9s)
   expect count_dry(tab, xy(700, 150), xy(700, 450), 15) == 0
   expect count_dry(tab, xy(560, 300), xy(560, 300), 110) > 150
-  expect tab.texts(css(".falls"))[2] == "1 fall" and tab.has_text(css("figcaption"), "discipline")
+  expect falls_shown(tab)[2] == "1 fall" and tab.has_text(css("figcaption"), "discipline")
 }

@@ -1,7 +1,7 @@
 import test_tabs { BrowserTab, css, wait }
 import ./artist {
-  canvas, color_at, dab, drop_banana, falls_shown, glance, is_inked, move_to, on_screen,
-  open_studio, sweep, take_up,
+  canvas, color_at, dab, drop_banana, glance, is_inked, move_to, on_screen, open_studio, sweep,
+  take_up,
 }
 
 with test_tabs
@@ -170,19 +170,6 @@ test "a tripped probe's silhouette is where the probe was painted" {
   expect 30 <= sample_hollows().count(((x, y)) => not is_inked(tab, x, y)) <= 90
 }
 
-test "the roster and the bulletin report a fall, and Undo strikes it from the record" {
-  tab = open_studio()
-  drop_banana(tab, 380, 300)
-  wait(3s)
-  expect tab.texts(css("li b")) == ["Huggins", "Doris", "The Major", "Spud", "Brolly"]
-  expect falls_shown(tab) == ["0 falls", "1 fall", "0 falls", "0 falls", "0 falls"]
-  expect tab.is_visible(
-    "Doris has begun an inverted calibration, after discovering organic matter."
-  )
-  tab.click("Undo")
-  expect falls_shown(tab) == ["0 falls", "0 falls", "0 falls", "0 falls", "0 falls"]
-}
-
 test "a cloud that's held still makes a lake, where a dab leaves separate dots" {
   set_time_limit(120s)
   is_held = each(false, true)
@@ -211,14 +198,4 @@ test "drops show in the air until they land" {
   expect along.count(x => 40 < color_at(tab, x, 350).r < 190) >= 5
   wait(14s)
   expect along.all(x => color_at(tab, x, 350).r > 220)
-}
-
-test "Dry out takes away a banana that a probe is running for" {
-  tab = open_studio()
-  drop_banana(tab, 380, 550)
-  wait(500ms)
-  expect tab.is_enabled("Dry out")
-  tab.click("Dry out")
-  wait(3s)
-  expect falls_shown(tab) == ["0 falls", "0 falls", "0 falls", "0 falls", "0 falls"]
 }

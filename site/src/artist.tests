@@ -2,7 +2,9 @@
 import codec
 import json
 import test_tabs { BrowserTab, TestColor, becomes_true, css, open_blank_tab, wait }
+import ./rules/ground { center_of }
 import ./rules/keepsake { Keepsake }
+import ./rules/vector { Vector, xy }
 import ./rules/world { World }
 
 pub fn canvas() -> Text { css("#stage") }
@@ -28,6 +30,13 @@ pub fn even_levels(level: u8) -> List<u8> { List.filled(21_000, level) }
 
 // Opens the page on dry ground, without the opening stroke.
 pub fn open_studio() -> BrowserTab { open_picture(even_levels(0)) }
+
+// Opens it on a lake, with the Sunbeam in hand.
+pub fn open_lake(level: u8 = 255) -> BrowserTab {
+  tab = open_picture(even_levels(level))
+  tab.press("5")
+  tab
+}
 
 pub fn on_screen(tab: BrowserTab, x: F64, y: F64) -> (F64, F64) {
   scale = tab.bounding_box(canvas()).width / 1120.0
@@ -91,6 +100,8 @@ pub fn slide(tab: BrowserTab, hand: Hand, from_x: Int, to_x: Int) {
   }
 }
 
+pub fn is_blown(tab: BrowserTab) -> Bool { tab.attribute("Whistle", "aria-pressed") == "true" }
+
 // The roster's counts, from Huggins to Brolly.
 pub fn falls_shown(tab: BrowserTab) -> List<Text> { tab.texts(css(".falls")) }
 
@@ -142,4 +153,45 @@ pub fn kept_world(tab: BrowserTab) -> World {
   stored = tab.stored(:local, "picture") else panic("no picture is kept")
   keepsake = json.try_decode<Keepsake>(stored) else panic("it isn't a keepsake")
   keepsake.world(0) else panic("its levels are damaged")
+}
+
+// The hollows that the next visit would find dry, within `reach` of a line.
+pub fn count_dry(tab: BrowserTab, from: Vector, to: Vector, reach: F64) -> Int {
+  var dry = 0
+  for hollow, level in kept_world(tab).ground.levels {
+    if level == 0 and center_of(hollow).distance_to_segment(from, to) <= reach { dry += 1 }
+  }
+
+  dry
+}
+
+// Dabs at these places are too far apart to touch.
+pub const places = [140.0, 420.0, 700.0, 980.0]
+
+// The places at which the next visit would find a dab. The probes never keep all of one dry.
+pub fn dabs_kept(tab: BrowserTab) -> List<Int> {
+  var puddles = [0; 4]
+  for hollow, level in kept_world(tab).ground.levels {
+    if level > 0 { puddles[center_of(hollow).x.to_int_clamped() / 280] += 1 }
+  }
+
+  [0, 1, 2, 3].filter(place => puddles[place] > 0)
+}
+
+// The kept picture is a lake with a stripe along y = 300, whose only marks are probes' shadows.
+pub fn expect_stripe(tab: BrowserTab, from_x: F64, to_x: F64, tone: u8) {
+  var inside = List<u8>()
+  for hollow, level in kept_world(tab).ground.levels {
+    distance = center_of(hollow).distance_to_segment(xy(from_x, 300), xy(to_x, 300))
+    if distance <= 95.0 { inside.push(level) }
+    if distance > 105.0 { expect level == 255 }
+  }
+
+  expect inside.all(level => level == tone or level == 255)
+  expect inside.count(level => level == 255) < 5 * 300
+}
+
+// Some hollows along the top of a stripe from (200, 300) to (800, 300).
+pub fn count_dark(is_dark: fn(F64, F64) -> Bool) -> Int {
+  List.filled_by(16, step => F64(202 + 40 * step)).count(x => is_dark(x, 218))
 }

@@ -1,36 +1,15 @@
 // The Sunbeam, as the artist uses it.
-import json
 import test_tabs { BrowserTab, TestColor, css, wait }
 import ./artist {
-  Hand, canvas, color_at, dab, drop_banana, even_levels, in_photograph, is_inked, is_printed,
-  kept_world, move_to, open_picture, put_down, saved_picture, slide, sweep, take_up,
+  Hand, canvas, color_at, count_dark, dab, drop_banana, expect_stripe, in_photograph, is_inked,
+  is_printed, kept_world, move_to, open_lake, put_down, saved_picture, slide, sweep, take_up,
 }
 import ./photograph { Photograph }
 import ./rules/ground { center_of }
-import ./rules/keepsake { Keepsake }
-import ./rules/scenes { wet_ground, wet_world }
+import ./rules/scenes { wet_ground }
 import ./rules/vector { xy }
 
 with test_tabs
-
-fn open_lake(level: u8 = 255) -> BrowserTab {
-  tab = open_picture(even_levels(level))
-  tab.press("5")
-  tab
-}
-
-// The kept picture is a lake with a stripe along y = 300, whose only marks are probes' shadows.
-fn expect_stripe(tab: BrowserTab, from_x: F64, to_x: F64, tone: u8) {
-  var inside = List<u8>()
-  for hollow, level in kept_world(tab).ground.levels {
-    distance = center_of(hollow).distance_to_segment(xy(from_x, 300), xy(to_x, 300))
-    if distance <= 95.0 { inside.push(level) }
-    if distance > 105.0 { expect level == 255 }
-  }
-
-  expect inside.all(level => level == tone or level == 255)
-  expect inside.count(level => level == 255) < 5 * 300
-}
 
 fn is_golden(color: TestColor) -> Bool { color.r > 150 and color.b < 60 }
 
@@ -162,11 +141,6 @@ test "a shadow print is on the saved front page, and is one step for Undo and Re
   expect kept_world(tab).ground == print
 }
 
-// Some hollows along the top of a stripe from (200, 300) to (800, 300).
-fn count_dark(is_dark: fn(F64, F64) -> Bool) -> Int {
-  List.filled_by(16, step => F64(202 + 40 * step)).count(x => is_dark(x, 218))
-}
-
 test "light that's still hanging is on the front page, and outlasts a reload" {
   set_time_limit(120s)
   tab = open_lake()
@@ -210,28 +184,4 @@ test "Undo's film shows the puddles swelling back" {
   wait(1750ms)
   expect count_dark((x, y) => is_inked(tab, x, y + 160.0)) == 16
   expect tab.is_visible("◀◀ That never happened")
-}
-
-test "drying reaches another tab" {
-  set_time_limit(120s)
-  (other, tab) = (open_lake(), open_lake())
-  sweep(tab, 200, 800, 300)
-  tab.close()
-  wait(1s)
-  expect count_dark((x, y) => is_inked(other, x, y)) < 8 and is_inked(other, 202, 98)
-  expect_stripe(other, 200, 800, 0)
-}
-
-test "a tab that dries to Gray before it hears from another keeps both changes" {
-  set_time_limit(120s)
-  (theirs, merged) = each((75, 75), (20, 20), (230, 105))
-  tab = open_lake(level: 200)
-  tab.click("Gray")
-  sweep(tab, 200, 800, 300)
-  picture = json.encode(Keepsake.of(wet_world(1, level: u8(theirs))))
-  tab.store(:local, "picture", picture, is_heard: false)
-  tab.hide()
-  levels = kept_world(tab).ground.levels
-  expect levels.all(level => level == theirs or level == merged) and levels[0] == theirs
-  expect levels.count(level => level == merged) > 3000
 }

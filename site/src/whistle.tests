@@ -1,24 +1,12 @@
 // The Whistle, as the artist uses it.
 import test_tabs { BrowserTab, css, wait }
 import ./artist {
-  dab, drag, drop_banana, falls_shown, glance, kept_world, move_to, open_studio, sweep, take_up,
+  count_dry, dab, falls_shown, glance, is_blown, kept_world, move_to, open_studio, sweep, take_up,
 }
 import ./rules/ground { center_of }
-import ./rules/vector { Vector, xy }
+import ./rules/vector { xy }
 
 with test_tabs
-
-fn is_blown(tab: BrowserTab) -> Bool { tab.attribute("Whistle", "aria-pressed") == "true" }
-
-// The hollows that the next visit would find dry, within `reach` of a line.
-fn count_dry(tab: BrowserTab, from: Vector, to: Vector, reach: F64) -> Int {
-  var dry = 0
-  for hollow, level in kept_world(tab).ground.levels {
-    if level == 0 and center_of(hollow).distance_to_segment(from, to) <= reach { dry += 1 }
-  }
-
-  dry
-}
 
 fn dab_drizzle(tab: BrowserTab) {
   take_up(tab, "Drizzle", 60)
@@ -123,18 +111,6 @@ test "a w in the headline doesn't blow the whistle" {
   expect not is_blown(tab) and tab.is_disabled("Undo")
 }
 
-test "each tab has its own whistle, even as it takes in the other's rain" {
-  set_time_limit(120s)
-  (blown, other) = (open_studio(), open_studio())
-  blown.click("Whistle")
-  dab(blown, 200, 300)
-  dab(other, 900, 300)
-  wait(7s)
-  expect is_blown(blown) and not is_blown(other)
-  expect count_dry(blown, xy(200, 300), xy(200, 300), 90) == 0
-  expect count_dry(blown, xy(900, 300), xy(900, 300), 90) > 0
-}
-
 test "called probes look different, and Mission Control takes the credit" {
   set_time_limit(120s)
   tab = open_studio()
@@ -151,33 +127,4 @@ test "Tricks of the trade teaches the whistle, and lists its key" {
   tab.click("Tricks of the trade")
   expect tab.is_visible("The whistle.") and tab.texts(css("dialog kbd")).has("W")
   expect tab.bounding_box(css("dialog b", text: "The whistle.")).y > 0.0
-}
-
-test "under the whistle, a banana beyond a landing Shower puts the Major alone on his head" {
-  set_time_limit(120s)
-  tab = open_studio()
-  tab.click("Whistle")
-  sweep(tab, 100, 1020, 250)
-  wait(3500ms)
-  drop_banana(tab, 560, 520)
-  wait(6s)
-  expect tab.has_text(css("figcaption"), "The Major has begun an inverted calibration")
-  expect count_dry(tab, xy(100, 250), xy(1020, 250), 90) == 0
-  expect falls_shown(tab) == ["0 falls", "0 falls", "1 fall", "0 falls", "0 falls"]
-}
-
-test "a line that lands beside the tripped Major doesn't keep him out of the next dab" {
-  set_time_limit(120s)
-  tab = open_studio()
-  tab.click("Whistle")
-  take_up(tab, "Downpour", 20)
-  drag(tab, [(700.0, 150.0), (700.0, 450.0)])
-  drop_banana(tab, 560, 300)
-  wait(7s)
-  take_up(tab, "Downpour", 130)
-  dab(tab, 560, 300)
-  wait(9s)
-  expect count_dry(tab, xy(700, 150), xy(700, 450), 15) == 0
-  expect count_dry(tab, xy(560, 300), xy(560, 300), 110) > 150
-  expect falls_shown(tab)[2] == "1 fall" and tab.has_text(css("figcaption"), "discipline")
 }

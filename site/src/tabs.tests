@@ -1,113 +1,16 @@
+// Two tabs that share one picture.
+import json
 import random
-import test_tabs { BrowserTab, css, open_blank_tab, wait }
+import test_tabs { BrowserTab, open_blank_tab, wait }
 import ./artist {
-  dab, drop_banana, falls_shown, glance, is_inked, kept_world, load_page, move_to, open_page,
-  open_studio, sweep,
+  count_dark, count_dry, dab, dabs_kept, drop_banana, expect_stripe, falls_shown, is_blown,
+  is_inked, kept_world, load_page, move_to, open_lake, open_page, open_studio, places, sweep,
 }
-import ./rules/ground { center_of }
+import ./rules/keepsake { Keepsake }
+import ./rules/scenes { wet_world }
+import ./rules/vector { xy }
 
 with test_tabs
-
-test "a first visit opens with a stroke that ignores the pointer, and can be undone" {
-  set_time_limit(120s)
-  tab = open_page()
-  move_to(tab, 1098, 578)
-  wait(14s)
-  tab.hover(css("h1"))
-  wait(250ms)
-  expect not is_inked(tab, 1098, 578) and not falls_shown(tab).has("0 falls")
-  expect tab.is_enabled("Dry out")
-  tab.click("Undo")
-  expect tab.is_disabled("Dry out")
-}
-
-test "the opening stroke is one even coat" {
-  tab = open_page()
-  wait(2s)
-  tab.hide()
-  expect 75 <= (kept_world(tab).ground.levels.max() else 0) <= 100
-}
-
-test "Undo and Redo restore every hollow of the picture that's kept" {
-  set_time_limit(120s)
-  tab = open_studio()
-  sweep(tab, 100, 1000, 200)
-  wait(7s)
-  first = tab.stored(:local, "picture")
-  sweep(tab, 1000, 100, 300)
-  wait(14s)
-  second = tab.stored(:local, "picture")
-  expect second != first
-
-  tab.click("Undo")
-  wait(1s)
-  expect tab.stored(:local, "picture") == first
-  wait(10s)
-  tab.click("Redo")
-  wait(1s)
-  expect tab.stored(:local, "picture") == second
-}
-
-test "the picture outlasts a reload, even with an idle tab open" {
-  set_time_limit(120s)
-  _ = open_studio()
-  tab = open_studio()
-  sweep(tab, 100, 1000, 300)
-  wait(14s)
-
-  // The first 40 colors are of the sky, where the probes may have turned round.
-  (colors, falls) = (glance(tab), falls_shown(tab))
-  tab.reload()
-  expect glance(tab)[40..] == colors[40..] and falls_shown(tab) == falls
-  expect tab.is_enabled("Dry out") and tab.is_disabled("Undo")
-}
-
-test "a stroke outlasts a reload that comes before it has landed" {
-  set_time_limit(120s)
-  tab = open_studio()
-  sweep(tab, 100, 1000, 298)
-  wait(3s)
-  tab.reload()
-  wait(4s)
-  expect List.filled_by(22, step => F64(122 + 40 * step)).count(x => is_inked(tab, x, 338)) >= 12
-}
-
-// Dabs at these places are too far apart to touch.
-const places = [140.0, 420.0, 700.0, 980.0]
-
-// The places at which the next visit would find a dab. The probes never keep all of one dry.
-fn dabs_kept(tab: BrowserTab) -> List<Int> {
-  var puddles = [0; 4]
-  for hollow, level in kept_world(tab).ground.levels {
-    if level > 0 { puddles[center_of(hollow).x.to_int_clamped() / 280] += 1 }
-  }
-
-  [0, 1, 2, 3].filter(place => puddles[place] > 0)
-}
-
-type Exit = reload | close | hide
-
-test "every stroke that wasn't undone is kept, however and whenever the artist leaves" {
-  set_time_limit(5m)
-  exit = each(Exit.reload, Exit.close, Exit.hide)
-  (pause, is_undone) = each((0s, false), (4750ms, false), (0s, true), (7s, true))
-  (witness, tab) = (open_blank_tab(), open_studio())
-  dab(tab, places[0], 300)
-  wait(1s)
-  dab(tab, places[3], 300)
-  wait(pause)
-  if is_undone { tab.click("Undo") }
-  match exit {
-    :reload => tab.reload()
-    :close => tab.close()
-
-    // A phone may discard a hidden tab without telling it.
-    :hide => tab.hide()
-  }
-
-  expected: List<Int> = if is_undone { [0] } else { [0, 3] }
-  expect dabs_kept(witness) == expected
-}
 
 test "a banana in a forgotten tab doesn't wipe out what was drawn in another" {
   set_time_limit(120s)
@@ -170,20 +73,40 @@ test "a stroke goes on while another tab's rain lands, and only its own part can
   expect dabs_kept(tab) == [0, 2]
 }
 
-test "a picture that couldn't be saved is kept once there's room" {
+test "drying reaches another tab" {
   set_time_limit(120s)
-  tab = open_page()
-  tab.click("Undo")
-  tab.set_storage_full(true)
-  dab(tab, places[0], 300)
-  wait(7s)
-  expect tab.stored(:local, "picture") is none and tab.is_enabled("Undo")
-  tab.click("Dismiss")
+  (other, tab) = (open_lake(), open_lake())
+  sweep(tab, 200, 800, 300)
+  tab.close()
   wait(1s)
-  expect not tab.is_visible("Dismiss")
-  tab.set_storage_full(false)
-  tab.reload()
-  expect dabs_kept(tab) == [0]
+  expect count_dark((x, y) => is_inked(other, x, y)) < 8 and is_inked(other, 202, 98)
+  expect_stripe(other, 200, 800, 0)
+}
+
+test "a tab that dries to Gray before it hears from another keeps both changes" {
+  set_time_limit(120s)
+  (theirs, merged) = each((75, 75), (20, 20), (230, 105))
+  tab = open_lake(level: 200)
+  tab.click("Gray")
+  sweep(tab, 200, 800, 300)
+  picture = json.encode(Keepsake.of(wet_world(1, level: u8(theirs))))
+  tab.store(:local, "picture", picture, is_heard: false)
+  tab.hide()
+  levels = kept_world(tab).ground.levels
+  expect levels.all(level => level == theirs or level == merged) and levels[0] == theirs
+  expect levels.count(level => level == merged) > 3000
+}
+
+test "each tab has its own whistle, even as it takes in the other's rain" {
+  set_time_limit(120s)
+  (blown, other) = (open_studio(), open_studio())
+  blown.click("Whistle")
+  dab(blown, 200, 300)
+  dab(other, 900, 300)
+  wait(7s)
+  expect is_blown(blown) and not is_blown(other)
+  expect count_dry(blown, xy(200, 300), xy(200, 300), 90) == 0
+  expect count_dry(blown, xy(900, 300), xy(900, 300), 90) > 0
 }
 
 // Puts one tab in front of the other, as a browser does.

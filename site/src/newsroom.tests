@@ -149,3 +149,14 @@ test "a long caption with no spaces goes on to a second line" {
   wait(500ms)
   expect List.filled_by(60, step => F64(20 + step)).any(x => is_printed(tab, x, 668))
 }
+
+test "a line break in a caption is printed as a space" {
+  set_time_limit(120s)
+  tab = open_studio()
+  tab.click("Make the front page")
+  tab.type("Caption", "All went\nwell.")
+  expect tab.value("Caption") == "All went\nwell."
+  broken = saved_picture(tab)
+  tab.type("Caption", "All went well.")
+  expect saved_picture(tab) == broken
+}

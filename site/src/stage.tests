@@ -1,9 +1,10 @@
 import random
 import test_tabs { BrowserTab, TestColor, css, wait }
 import ./artist {
-  Hand, canvas, color_at, glance, is_inked, kept_world, move_to, open_studio, put_down, slide,
-  sweep,
+  Hand, canvas, color_at, drag, glance, is_inked, kept_world, move_to, open_studio, put_down, slide,
+  sweep, take_up,
 }
+import ./rules/ground { center_of }
 
 with test_tabs
 
@@ -117,4 +118,17 @@ test "a cloud drips only when it's held still, by a mouse, a finger or the keybo
   hand = each(Hand.mouse, Hand.finger, Hand.keyboard)
   expect 75 <= (draw_carefully(hand, 0s).max() else 0) <= 100
   expect draw_carefully(hand, 6s).has(255)
+}
+
+test "a stroke that leaves the ground runs along its edge" {
+  tab = open_studio()
+  tab.click("Whistle")
+  take_up(tab, "Downpour", 20)
+  drag(tab, [(300.0, 100.0), (300.0, -100.0), (800.0, -100.0), (800.0, 100.0)])
+  tab.hide()
+  for hollow, level in kept_world(tab).ground.levels {
+    center = center_of(hollow)
+    if 300.0 <= center.x <= 800.0 and center.y <= 10.0 { expect level > 0 }
+    if 340.0 <= center.x <= 760.0 and center.y > 40.0 { expect level == 0 }
+  }
 }

@@ -7,6 +7,7 @@ window.artist = (() => {
   window.requestAnimationFrame = callback => waiting.push(callback);
 
   const stage = () => document.querySelector("#stage");
+  const button = label => [...document.querySelectorAll("button")].find(it => it.textContent === label);
   const settle = () => scheduler.postTask(() => {}, { priority: "background" });
 
   // A quarter of a second is the most that the page catches up on, so these are its longest frames.
@@ -17,15 +18,21 @@ window.artist = (() => {
     if (isShown) await new Promise(realFrame);
   }
 
-  function pointer(type, x, y) {
+  function inWindow(x, y) {
     const box = stage().getBoundingClientRect();
     const scale = box.width / 1120;
-    const [clientX, clientY] = [box.x + x * scale, box.y + (184 + y) * scale];
+    return [box.x + x * scale, box.y + (184 + y) * scale];
+  }
+
+  function pointer(type, x, y) {
+    const [clientX, clientY] = inWindow(x, y);
     stage().dispatchEvent(new PointerEvent(type, { bubbles: true, pointerId: 1, clientX, clientY }));
   }
 
   return {
     frame,
+    inWindow,
+    isDisabled: label => button(label).disabled,
     isFilmPlaying: () => document.querySelector(".replay") !== null,
 
     async ready() {
@@ -37,7 +44,7 @@ window.artist = (() => {
     },
 
     async click(label) {
-      [...document.querySelectorAll("button")].find(button => button.textContent === label).click();
+      button(label).click();
       await settle();
     },
 

@@ -1,5 +1,5 @@
 // Opens the built site in Chromium, for what a page test can't see: how long things really take,
-// and what a reset of the browser's graphics does.
+// what a reset of the browser's graphics does, and a drag with the mouse's other button.
 import { spawn } from "node:child_process";
 import { once } from "node:events";
 import { mkdtemp, readFile, rm } from "node:fs/promises";
@@ -63,13 +63,15 @@ export async function withTab(prelude, use, flags = []) {
     await ask("Performance.enable", { timeDomain: "threadTicks" });
     await use({
       async run(expression) {
-        return (await ask("Runtime.evaluate", { expression, awaitPromise: true })).result.value;
+        const options = { expression, awaitPromise: true, returnByValue: true };
+        return (await ask("Runtime.evaluate", options)).result.value;
       },
 
       async screenshot() {
         return (await ask("Page.captureScreenshot")).data;
       },
 
+      mouse: event => ask("Input.dispatchMouseEvent", event),
       crashGraphics: () => send("Browser.crashGpuProcess"),
 
       // This is the processor's time, so it hardly matters what else the machine is doing.

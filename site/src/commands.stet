@@ -1,4 +1,4 @@
-// What the buttons and the keyboard's shortcuts do.
+// The keyboard's shortcuts, and what each does.
 import widgets/shortcuts { Command }
 import ./studio { Tool }
 

@@ -116,7 +116,7 @@ pub fn redo() {
 }
 
 fn release(take drops: List<Drop>) {
-  if not drops.is_empty() { @timeline.act(:rain(drops)) }
+  if not drops.is_empty() { @timeline.act(:release(drops)) }
 }
 
 fn tick() {

@@ -52,6 +52,6 @@ pub fn Painter.paint(edit self, world: World, aim: Vector?) {
   paint_crew(@pen, world.crew.probes, aim else ground.middle)
   sunlight.paint_wisps(@pen, @wisp_sprite, world.wisps, world.tick)
   weather.paint_drops(@pen, @drop_sprite, world.sky, world.tick)
-  weather.paint_glints(@pen, @glint_sprite, world.sky, world.tick)
+  sunlight.paint_glints(@pen, @glint_sprite, world.sky, world.tick)
   for probe in world.crew.probes { antics.paint_remark(@pen, probe) }
 }

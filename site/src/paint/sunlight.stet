@@ -1,10 +1,12 @@
 // Paints the sunbeam and its light, and the wisps that it raises.
 import browser
 import math
+import ../rules/drop { Drop }
 import ../rules/vector { Vector, xy }
 import ../rules/wisp { Wisp, wisp_ticks }
+import ./midair { cloud_height, height_of, is_shown, phase_of, size_of }
 import ./pen { Pen, blank_sheet, fill_circle, ink }
-import ./weather { cloud_height, paint_footprint }
+import ./weather { paint_footprint }
 
 const gold = "#ffc81e"
 
@@ -21,6 +23,17 @@ pub fn glint_sprite() -> HTMLCanvasElement {
   pen.fill_style = "#fffbe0"
   fill_circle(pen, xy(30, 30), 4)
   pen.canvas
+}
+
+// A glint twinkles where a drop would wobble, and comes straight down.
+pub fn paint_glints(pen: Pen, sprite: HTMLCanvasElement, sky: [Drop], tick: Int) {
+  for glint in sky {
+    if not glint.is_glint() or not is_shown(glint, sky.size) { continue }
+    phase = phase_of(glint)
+    center = glint.spot() - xy(0, height_of(glint, tick) * (1.0 + 0.25 * phase.cos()))
+    size = size_of(glint) * (0.75 + 0.35 * (F64(tick) * 0.1 + phase * 3.0).sin())
+    pen.draw_image(sprite, center.x - size, center.y - size, 2.0 * size, 2.0 * size)
+  }
 }
 
 // A small sun, whose beam widens to the ground that it lights. Until it shines it's see-through,

@@ -1,46 +1,11 @@
-// Paints the cloud, and the rain and light that are still in the air.
+// Paints the cloud, and the rain that's still in the air.
 import browser
 import math
 import ../rules/cloud { Brush, Rain }
 import ../rules/drop { Drop }
 import ../rules/vector { Vector, xy }
+import ./midair { cloud_height, height_of, is_shown, phase_of, progress, size_of, splat_ticks }
 import ./pen { Pen, blank_sheet, fill_ellipse, ink, stroke_circle }
-
-pub const cloud_height = 135.0
-
-// A drop spends its last few ticks flattening out, before it runs into the hollows.
-const splat_ticks = 8
-
-const most_drops_shown = 1000.0
-
-// How much of its time in the air a drop has had, from 0 to 1.
-fn progress(drop: Drop, tick: Int) -> F64 {
-  min(F64(tick - drop.born) / F64(drop.lands - splat_ticks - drop.born), 1.0)
-}
-
-// A drop pops out of the cloud, dawdles for most of its time, and then hurries at the end.
-fn height_of(drop: Drop, tick: Int) -> F64 {
-  done = progress(drop, tick)
-  cloud_height * (0.15 * (1.0 - done).powi(12) + 0.3 * (1.0 - done) + 0.55 * (1.0 - done.powi(5)))
-}
-
-fn size_of(drop: Drop) -> F64 {
-  match drop.load {
-    :rain(weight) => (1.0 + F64(drop.spread) * 0.1) * F64(weight).sqrt().sqrt()
-    :light(_) => 6.0 + F64(drop.spread) * 0.2
-  }
-}
-
-// A wild scribble can put many thousands of drops in the air. They all land, but only about
-// `most_drops_shown` are painted. Each has a rank that doesn't change, so none flickers.
-fn is_shown(drop: Drop, drop_count: Int) -> Bool {
-  phase_of(drop).floor_mod(1.0) * F64(drop_count) < most_drops_shown
-}
-
-// A number that's as good as random, and always the same for one drop.
-fn phase_of(drop: Drop) -> F64 {
-  F64(drop.x) * 1.7549 + F64(drop.y) * 2.5698 + F64(drop.lands)
-}
 
 // The shadows show where rain is going to land.
 pub fn paint_shadows(pen: Pen, sky: [Drop], tick: Int) {
@@ -81,17 +46,6 @@ pub fn paint_drops(pen: Pen, sprite: HTMLCanvasElement, sky: [Drop], tick: Int) 
     splat = F64(max(tick + splat_ticks - drop.lands, 0)) / F64(splat_ticks)
     (across, down) = (size * (1.0 + wobble + 1.4 * splat), size * (1.25 - wobble - 0.5 * splat))
     pen.draw_image(sprite, center.x - across, center.y - down, 2.0 * across, 2.0 * down)
-  }
-}
-
-// A glint twinkles where a drop would wobble, and comes straight down.
-pub fn paint_glints(pen: Pen, sprite: HTMLCanvasElement, sky: [Drop], tick: Int) {
-  for glint in sky {
-    if not glint.is_glint() or not is_shown(glint, sky.size) { continue }
-    phase = phase_of(glint)
-    center = glint.spot() - xy(0, height_of(glint, tick) * (1.0 + 0.25 * phase.cos()))
-    size = size_of(glint) * (0.75 + 0.35 * (F64(tick) * 0.1 + phase * 3.0).sin())
-    pen.draw_image(sprite, center.x - size, center.y - size, 2.0 * size, 2.0 * size)
   }
 }
 

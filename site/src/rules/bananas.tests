@@ -38,7 +38,7 @@ test "a banana waits for another probe if rain knocks down the one that was afte
   var world = dry_world(1)
   banana = xy(200, 560)
   world.apply(:banana(banana))
-  world.apply(:rain([drop_at(200, 300, spread: 20, lands: 60)]))
+  world.apply(:release([drop_at(200, 300, spread: 20, lands: 60)]))
   run_for(edit world, 60)
   expect probe_of(world, :huggins).last_mishap?.cause == :looking_up and world.bananas() == [banana]
 
@@ -90,7 +90,7 @@ fn step_with_only_the_major(edit world: World) {
 test "a banana beyond a Shower that's about to land brings out one probe, and it lands whole" {
   var world = called_world(1)
   (drops, banana) = (stroke(:shower, 100, xy(100, 250), xy(1020, 250), 0), xy(560, 520))
-  world.apply(:rain(drops))
+  world.apply(:release(drops))
   run_for(edit world, each(192, 210, 240))
   world.apply(:banana(banana))
   for _ in 0..360 { step_with_only_the_major(edit world) }
@@ -131,7 +131,7 @@ test "whatever hangs, a banana takes just one probe from its post, which only fa
 test "a probe that's running for a banana turns back from the rain when the whistle is blown" {
   var world = called_world(1)
   drops = stroke(:shower, 100, xy(100, 250), xy(1020, 250), 0)
-  world.apply(:rain(drops))
+  world.apply(:release(drops))
   run_for(edit world, 210)
   world.apply(:banana(xy(560, 520)))
   world.apply(:whistle)
@@ -150,7 +150,9 @@ test "a probe that's caught on its way to a banana falls, and then goes on to it
   run_for(edit world, 40)
 
   // These land all round him, sooner than any cloud's could.
-  world.apply(:rain(List.filled_by(5, row => drop_at(560, i16(100 * row), spread: 20, lands: 75))))
+  world.apply(
+    :release(List.filled_by(5, row => drop_at(560, i16(100 * row), spread: 20, lands: 75)))
+  )
 
   for _ in 0..40 { step_with_only_the_major(edit world) }
   expect major(world).last_mishap?.cause == :looking_up and world.bananas() == [banana]
@@ -175,7 +177,7 @@ test "a probe on its way home from a banana waits for rain that's landing across
   // It gets up at about tick 860, and one of these lands as it would be passing.
   run_for(edit world, each(560, 600, 640, 680))
   drops = stroke(:shower, 100, xy(0, 100), xy(1120, 100), world.tick)
-  world.apply(:rain(drops))
+  world.apply(:release(drops))
   run_for(edit world, 600)
   expect world.ground == unhindered(drops)
   expect are_home(world) and falls_in(world) == [0, 0, 1, 0, 0]
@@ -232,7 +234,7 @@ fn near_miss(is_light: Bool) -> List<Drop> {
 // Blows the whistle, releases these drops and drops a banana in the middle.
 fn tripping_world(drops: [Drop]) -> World {
   var world = called_world(1)
-  world.apply(:rain(drops))
+  world.apply(:release(drops))
   world.apply(:banana(middle))
   world
 }
@@ -305,7 +307,10 @@ test "only what lands on a tripped probe cuts its wait short, and only what's ne
     dab_ticks = List.filled_by(1 + seed % 2, _ => fell + rng.below(400))
     while world.crew.probes[index].is_down() {
       probe = copy world.crew.probes[index]
-      if dab_ticks.has(world.tick) { world.apply(:rain(dab_around(probe, world.tick, edit rng))) }
+      if dab_ticks.has(world.tick) {
+        world.apply(:release(dab_around(probe, world.tick, edit rng)))
+      }
+
       landing = world.sky.filter(drop => drop.lands == world.tick + 1)
       if is_splashed(probe, landing) { is_hit = true }
       if world.sky.any(drop => is_near(drop, probe.stance.hips, 160)) { last_near = world.tick }

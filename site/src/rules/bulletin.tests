@@ -16,7 +16,7 @@ test "the bulletin follows a banana from start to finish" {
 
 test "the bulletin follows a shower" {
   var world = dry_world(1)
-  world.apply(:rain(stroke(:shower, 100, xy(100, 300), xy(1000, 300), 0)))
+  world.apply(:release(stroke(:shower, 100, xy(100, 300), xy(1000, 300), 0)))
   expect bulletin(world).starts_with("Liquid sighted!")
   run_for(edit world, 480)
   expect bulletin(world).contains("is taking a reading")
@@ -26,13 +26,13 @@ test "the bulletin follows a shower" {
 
 test "the bulletin takes light for a liquid" {
   var world = dry_world(1)
-  world.apply(:rain(light_along(:dry, 100, [xy(500, 300)])))
+  world.apply(:release(light_along(:dry, 100, [xy(500, 300)])))
   expect bulletin(world).starts_with("Liquid sunshine sighted!")
 }
 
 test "the bulletin takes the credit for the probes' discipline, whatever is hanging" {
   var world = dry_world(1)
-  world.apply(:rain(stroke(:drizzle, 60, xy(560, 300), xy(560, 300), 0)))
+  world.apply(:release(stroke(:drizzle, 60, xy(560, 300), xy(560, 300), 0)))
   run_for(edit world, 180)
   world.apply(:whistle)
   run_for(edit world, 40)

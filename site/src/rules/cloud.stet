@@ -48,7 +48,7 @@ type Stop { spot: Vector, ticks: Int = 0 }
 // that it hasn't left since.
 pub type Cloud {
   pub readonly brush: Brush,
-  stroke: Int,
+  began: Int,
   rng: random.Rng,
   lattice_origin: Vector,
   pub readonly position: Vector? = none,
@@ -63,7 +63,7 @@ fn Cloud.is_held_still(self) -> Bool { @stops.any(stop => stop.ticks >= ticks_to
 pub fn Cloud.new(brush: Brush, tick: Int, seed: Int) -> Cloud {
   var rng = random.new(seed)
   lattice_origin = xy(rng.float(), rng.float()) * brush.spacing()
-  Cloud { brush, stroke: tick, rng, lattice_origin }
+  Cloud { brush, began: tick, rng, lattice_origin }
 }
 
 // Every drop hangs for several seconds, and its splash is no wider than the probes allow for.
@@ -154,6 +154,6 @@ fn Cloud.release(edit self, point: Vector, tick: Int) -> Drop {
     load: :rain(@brush.rain.weight),
     born: tick,
     lands: tick + @brush.rain.hang_seconds * ticks_per_second + @rng.below(ticks_per_second / 2),
-    stroke: @stroke,
+    stroke_began: @began,
   }
 }

@@ -12,15 +12,15 @@ pub type Load = rain(weight: u8) | light(tone: u8)
 
 // A drop never changes. It hangs over (x, y) from the tick `born` to the tick `lands`, and then
 // wets or dries the hollows within `spread` of there.
-// The drops of one stroke share a `stroke`, which is higher for a later one.
-pub data Drop { x: i16, y: i16, spread: u8, load: Load, born: Int, lands: Int, stroke: Int }
+// `stroke_began` is the tick at which its stroke began, which also tells one stroke from another.
+pub data Drop { x: i16, y: i16, spread: u8, load: Load, born: Int, lands: Int, stroke_began: Int }
 
 pub fn Drop.spot(self) -> Vector { xy(F64(@x), F64(@y)) }
 
 pub fn Drop.is_glint(self) -> Bool { @load is :light(_) }
 
-// When the start of its stroke lands, to within half a second.
-pub fn Drop.stroke_lands(self) -> Int { @stroke + (@lands - @born) }
+// The tick at which the start of its stroke lands, to within half a second.
+pub fn Drop.stroke_lands(self) -> Int { @stroke_began + (@lands - @born) }
 
 // The rain that this drop brings to a point, which thins out toward the rim of its splash.
 pub fn Drop.share_at(self, x: i16, y: i16) -> Int {

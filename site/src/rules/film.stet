@@ -66,7 +66,7 @@ pub spec fn runs_between(film: [Shot], first: World, last: World) -> Bool {
     and film[film.size - 1].end == last.tick
 }
 
-// One stroke, or any other step that can be undone.
+// The record of one step that can be undone, such as a stroke.
 pub type Take { shots: List<Shot> }
   claim @shots.size > 0 and are_in_order(@shots)
 

@@ -8,7 +8,7 @@ const big_shower = Brush { rain: :shower, radius: 130 }
 // Draws one stroke from side to side, at `speed` units a tick. Gives the deed of each tick.
 fn scribble(edit history: History, brush: Brush, speed: Int, ticks: Int) -> List<Deed> {
   path = List.filled_by(ticks, done => xy(F64(1060 - (done * speed % 2000 - 1000).abs()), 300))
-  deeds = rain_by_tick(brush, path, start: history.world.tick).map(drops => Deed.rain(drops))
+  deeds = rain_by_tick(brush, path, start: history.world.tick).map(drops => Deed.release(drops))
   history.begin()
   for deed in deeds {
     history.act(deed)

@@ -39,8 +39,8 @@ pub fn is_near(drop: Drop, point: Vector, reach: F64) -> Bool {
 // that it can reach in time, then one that's away from those that are `taken`, and then one that's
 // well inside the shower.
 pub fn best_spot(sky: [Drop], tick: Int, from: Vector, speed: F64, taken: [Vector]) -> Vector? {
-  oldest = try sky.min_by(drop => drop.stroke)
-  shower = sky.filter(drop => drop.stroke == oldest.stroke)
+  oldest = try sky.min_by(drop => drop.stroke_began)
+  shower = sky.filter(drop => drop.stroke_began == oldest.stroke_began)
   best = try sample(clear_of_edges(shower), 40).max_by(drop => {
     spot = spot_under(drop)
     is_in_time = from.distance_to(spot) / speed + head_start <= F64(drop.lands - tick)

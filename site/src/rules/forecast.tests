@@ -9,7 +9,11 @@ test "the next landing ignores rain that's elsewhere" {
 }
 
 test "an earlier stroke wins over a nearer and heavier one" {
-  sky = [drop_at(100, 100, stroke: 9), drop_at(105, 100, stroke: 9), drop_at(900, 500, stroke: 2)]
+  sky = [
+    drop_at(100, 100, stroke_began: 9),
+    drop_at(105, 100, stroke_began: 9),
+    drop_at(900, 500, stroke_began: 2),
+  ]
   expect best_spot(sky, 0, xy(100, 100), 6, []) == xy(900, 500)
   expect best_spot([], 0, xy(100, 100), 6, []) is none
 }

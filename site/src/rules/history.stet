@@ -1,9 +1,10 @@
-// The world, and the strokes that led to it.
+// The world, and the steps that led to it. A step is a stroke, a banana, a whistle or a Dry out.
 import ./film { Shot, Take, runs_between }
 import ./ground { only_light_dries }
 import ./world { Deed, World }
 
-type Undone { stroke: Take, after: World }
+// A step that Undo has taken back, and the world that it had led to.
+type Undone { step: Take, after: World }
 
 pub type History { pub readonly world: World, takes: List<Take> = [], undone: List<Undone> = [] }
 
@@ -13,7 +14,7 @@ pub fn History.can_undo(self) -> Bool { not @takes.is_empty() }
 
 pub fn History.can_redo(self) -> Bool { not @undone.is_empty() }
 
-// Whether each of the first `count` strokes began from the same world in both.
+// Whether each of the first `count` steps began from the same world in both.
 spec fn have_same_starts(a: [Take], b: [Take], count: Int) -> Bool {
   count <= a.size
     and count <= b.size
@@ -34,7 +35,7 @@ pub fn History.begin(edit self) {
 pub fn History.act(edit self, take deed: Deed) {
   require @can_undo()
   claim @takes.size == old @takes.size and have_same_starts(@takes, old @takes, @takes.size)
-  claim if old deed is :rain(drops) { @world.sky == old @world.sky + drops }
+  claim if old deed is :release(drops) { @world.sky == old @world.sky + drops }
 
   @world.apply(deed)
   @takes[@takes.size - 1].record_deed(@world.tick, deed)
@@ -109,22 +110,22 @@ pub fn History.undo(edit self) {
   claim @undone.size == old @undone.size + 1
     and identical(@undone[..old @undone.size], (old @undone)[..])
   claim identical(@undone[old @undone.size].after, old @world)
-  claim identical(@undone[old @undone.size].stroke, (old @takes)[@takes.size])
+  claim identical(@undone[old @undone.size].step, (old @takes)[@takes.size])
 
-  stroke = @takes.remove(@takes.size - 1)
-  after = replace(edit @world, stroke.before())
-  @undone.push(Undone { stroke, after })
+  step = @takes.remove(@takes.size - 1)
+  after = replace(edit @world, step.before())
+  @undone.push(Undone { step, after })
 }
 
 // Puts back what the latest Undo took, however much time has passed since.
 pub fn History.redo(edit self) {
   require @can_redo()
   spec latest = (old @undone)[old @undone.size - 1]
-  claim identical(@world, latest.after) and identical(@takes[..], old @takes + [latest.stroke])
+  claim identical(@world, latest.after) and identical(@takes[..], old @takes + [latest.step])
   claim identical(@undone[..], (old @undone)[..old @undone.size - 1])
 
-  Undone { stroke, after } = @undone.remove(@undone.size - 1)
-  @takes.push(stroke)
+  Undone { step, after } = @undone.remove(@undone.size - 1)
+  @takes.push(step)
   @world = after
 }
 
@@ -144,6 +145,6 @@ pub fn History.film(self) -> List<Shot> {
     runs_between(result, @takes[@takes.size - 1].before(), @world)
   }
 
-  stroke = @takes.last() else return []
-  stroke.film(@world)
+  step = @takes.last() else return []
+  step.film(@world)
 }

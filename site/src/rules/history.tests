@@ -4,7 +4,7 @@ import ./vector { xy }
 
 fn rain_on(edit history: History, x: u8, y: u8) {
   spot = xy(F64(x) * 4.4, F64(y) * 2.4)
-  history.act(:rain(stroke(:downpour, 60, spot, spot, history.world.tick)))
+  history.act(:release(stroke(:downpour, 60, spot, spot, history.world.tick)))
 }
 
 fn pass(edit history: History, ticks: Int) {
@@ -38,7 +38,7 @@ test "undo, redo and the film agree with plain lists of worlds" (moves: List<Mov
       }
       :shine(tone, x, y) => {
         spot = xy(F64(x) * 4.4, F64(y) * 2.4)
-        history.act(:rain(light_along(tone, 60, [spot], start: history.world.tick)))
+        history.act(:release(light_along(tone, 60, [spot], start: history.world.tick)))
       }
       :banana(x, y) => history.act(:banana(xy(F64(x) * 4.4, F64(y) * 2.4)))
       :whistle => history.act(:whistle)

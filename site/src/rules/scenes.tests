@@ -51,9 +51,9 @@ pub fn drop_at(
   spread: u8 = 10,
   load: Load = :rain(100),
   lands: Int = 300,
-  stroke: Int = 0,
+  stroke_began: Int = 0,
 ) -> Drop {
-  Drop { x, y, spread, load, born: 0, lands, stroke }
+  Drop { x, y, spread, load, born: 0, lands, stroke_began }
 }
 
 // The drops of a straight stroke that's drawn in an instant.
@@ -67,7 +67,7 @@ pub fn stroke(rain: Rain, radius: Radius, from: Vector, to: Vector, tick: Int) -
 // Releases a dab, and gives its drops.
 pub fn dab(edit world: World, rain: Rain, radius: Radius, spot: Vector = middle) -> List<Drop> {
   drops = stroke(rain, radius, spot, spot, world.tick)
-  world.apply(:rain(drops))
+  world.apply(:release(drops))
   drops
 }
 
@@ -129,7 +129,7 @@ pub fn run_for(edit world: World, ticks: Int) {
 pub fn draw(edit world: World, drops: [Drop]) {
   last = drops.last() else return
   for tick in world.tick..=last.born {
-    world.apply(:rain(drops.filter(drop => drop.born == tick)))
+    world.apply(:release(drops.filter(drop => drop.born == tick)))
     world.step()
   }
 }

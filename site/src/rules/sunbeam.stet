@@ -22,14 +22,14 @@ const longest_leg = 200.0
 pub type Sunbeam {
   tone: Tone,
   pub readonly radius: Radius,
-  stroke: Int,
+  began: Int,
   rng: random.Rng,
   pub readonly position: Vector? = none,
   lit: Set<Hollow> = Set(),
 }
 
 pub fn Sunbeam.new(tone: Tone, radius: Radius, tick: Int, seed: Int) -> Sunbeam {
-  Sunbeam { tone, radius, stroke: tick, rng: random.new(seed) }
+  Sunbeam { tone, radius, began: tick, rng: random.new(seed) }
 }
 
 // Every glint has the stroke's tone, hangs for five to five and a half seconds, and is no wider
@@ -91,7 +91,7 @@ fn Sunbeam.release(edit self, spot: Vector, tick: Int) -> Drop {
 
     // Some of this tick has gone already, so the five seconds count from the next.
     lands: tick + 1 + 5 * ticks_per_second + @rng.below(ticks_per_second / 2),
-    stroke: @stroke,
+    stroke_began: @began,
   }
 
   for hollow in hollows_around(x, y, glint.spread) {

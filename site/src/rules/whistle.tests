@@ -28,7 +28,7 @@ test "an H lands whole, and no probe leaves its post" {
     drops += stroke(:downpour, 20, from, to, 0)
   }
 
-  world.apply(:rain(drops))
+  world.apply(:release(drops))
   while not world.is_at_rest() {
     world.step()
     expect are_home(world)
@@ -74,7 +74,7 @@ test "a stroke that's drawn right after the whistle lands whole, wherever the pr
   world.apply(:dry_out)
   world.apply(:whistle)
   drops = stroke(:downpour, 130, xy(0, 50), xy(1120, 50), world.tick)
-  world.apply(:rain(drops))
+  world.apply(:release(drops))
   expect world.after_the_rain().ground == unhindered(drops)
 }
 
@@ -92,7 +92,7 @@ test "whenever the whistle comes after a few strokes, all are home within eight 
     ends = List.filled_by(2, _ => anywhere(edit rng))
     brush = Brush { rain: Rain.all[rng.below(3)], radius: 20 + rng.below(100) }
     for drops in rain_by_tick(brush, glide(ends[0], ends[1], 600), start: world.tick, seed: seed) {
-      world.apply(:rain(drops))
+      world.apply(:release(drops))
       world.step()
     }
   }
@@ -110,7 +110,7 @@ test "probes go round a word that's still being written, and are home within eig
     if tick == whistle_tick { world.apply(:whistle) }
     if tick % 50 == 0 {
       x = 150.0 + 60.0 * F64(tick / 50)
-      world.apply(:rain(stroke(:downpour, 20, xy(x, 150), xy(x, 450), tick)))
+      world.apply(:release(stroke(:downpour, 20, xy(x, 150), xy(x, 450), tick)))
     }
 
     world.step()

@@ -9,9 +9,9 @@ import ./vector { Vector, xy }
 import ./wisp { Wisp, wisp_ticks, wisps_from }
 import ./ground { Ground, hollow_count, is_dried, is_sheltered, level_after_all, only_light_dries }
 
-// Something that the artist does. A sunbeam rains glints. The whistle calls the probes home, or
-// dismisses them if they've been called.
-pub type Deed = rain(List<Drop>) | banana(Vector) | whistle | dry_out
+// Something that the artist does. A stroke releases drops, which may be of rain or of light. The
+// whistle calls the probes home, or dismisses them if they've been called.
+pub type Deed = release(List<Drop>) | banana(Vector) | whistle | dry_out
 
 // A banana is in `unclaimed_bananas` until a probe is sent after it, and then that probe has it.
 pub type World {
@@ -35,15 +35,15 @@ pub fn World.new(take picture: Ground, take crew: Crew) -> World {
 }
 
 pub fn World.apply(edit self, deed: Deed) {
-  // New rain has to hang for longer than a fall takes, and mustn't splash further than a probe
+  // A new drop has to hang for longer than a fall takes, and mustn't splash further than a probe
   // looks.
-  require if deed is :rain(drops) {
+  require if deed is :release(drops) {
     drops.all(drop => drop.lands > @tick + tumble_ticks and drop.spread <= widest_spread)
   }
 
   // A stroke's drops all go into the sky, and only drying out takes anything away.
   claim match deed {
-    :rain(drops) => @sky == old @sky + drops and @ground == old @ground
+    :release(drops) => @sky == old @sky + drops and @ground == old @ground
     :banana(_) | :whistle => @sky == old @sky and @ground == old @ground
     :dry_out => @is_blank()
   }
@@ -52,7 +52,7 @@ pub fn World.apply(edit self, deed: Deed) {
   claim (@crew.is_called != old @crew.is_called) == (deed is :whistle)
 
   match deed {
-    :rain(drops) => @sky.extend(drops)
+    :release(drops) => @sky.extend(drops)
     :banana(spot) => @unclaimed_bananas.push(within_reach(spot))
     :whistle => @crew.whistle()
     :dry_out => {

@@ -11,7 +11,7 @@ import ./vector { xy }
 test "a shower prints each fallen probe's outline, and is untouched everywhere else" {
   var world = dry_world(each(0..6))
   drops = stroke(:shower, 110, xy(150, 300), xy(970, 300), 0)
-  world.apply(:rain(drops))
+  world.apply(:release(drops))
   run_for(edit world, 299)
   expect world.ground.is_dry() and world.crew.probes.all(probe => probe.is_down())
   parts = world.crew.figures().flat_map(figure => figure.parts)
@@ -33,7 +33,7 @@ test "a decoy drizzle keeps the probes out of a later stroke" {
   _ = dab(edit world, :drizzle, 40, spot: xy(100, 100))
   run_for(edit world, 90)
   drops = stroke(:shower, 80, xy(600, 400), xy(1000, 400), world.tick)
-  world.apply(:rain(drops))
+  world.apply(:release(drops))
   run_for(edit world, 1500)
   for hollow, level in unhindered(drops).levels {
     if level > 0 { expect world.ground.levels[hollow] == level }
@@ -42,7 +42,7 @@ test "a decoy drizzle keeps the probes out of a later stroke" {
 
 test "drying out takes the hanging rain too, and the probes give up" {
   var world = dry_world(1)
-  world.apply(:rain(stroke(:shower, 80, xy(300, 300), xy(600, 300), 0)))
+  world.apply(:release(stroke(:shower, 80, xy(300, 300), xy(600, 300), 0)))
   run_for(edit world, each(5, 60, 200, 315))
   world.apply(:dry_out)
   run_for(edit world, 900)
@@ -54,7 +54,7 @@ test "drying out takes the hanging rain too, and the probes give up" {
 fn blurred_and_dry(rain: Rain, from: Vector, to: Vector, seed: Int) -> (Int, Int) {
   var world = dry_world(seed), blurred = 0, dry = 0
   drops = stroke(rain, 100, from, to, 0)
-  world.apply(:rain(drops))
+  world.apply(:release(drops))
   levels = world.after_the_rain().ground.levels
   for hollow, due in unhindered(drops).levels {
     if 0 < levels[hollow] < due { blurred += 1 }
@@ -116,17 +116,17 @@ test "whatever is drawn, only a probe that lies still blocks rain" (
     spots = List.filled_by(2, _ => anywhere(edit rng))
     match gesture {
       :flick(rain, radius) =>
-        world.apply(:rain(stroke(rain, radius, spots[0], spots[1], world.tick)))
+        world.apply(:release(stroke(rain, radius, spots[0], spots[1], world.tick)))
       :hold(rain, radius, ticks) => {
         var cloud = Cloud(Brush { rain, radius }, world.tick, seed)
-        world.apply(:rain(cloud.move_to(spots[0], world.tick)))
+        world.apply(:release(cloud.move_to(spots[0], world.tick)))
         for _ in 0..ticks {
-          world.apply(:rain(cloud.linger(world.tick)))
+          world.apply(:release(cloud.linger(world.tick)))
           step_crisply(edit world)
         }
       }
       :shine(tone, radius) =>
-        world.apply(:rain(light_along(tone, radius, spots, start: world.tick)))
+        world.apply(:release(light_along(tone, radius, spots, start: world.tick)))
       :banana => world.apply(:banana(spots[0]))
       :whistle => world.apply(:whistle)
       :pause(ticks) => for _ in 0..ticks { step_crisply(edit world) }
@@ -159,7 +159,7 @@ test "rain and light take effect as they arrive, and in a tie the rain is first"
   ]
   if each(false, true) { drops.reverse() }
   var world = wet_world(1, level: 200)
-  world.apply(:rain(drops))
+  world.apply(:release(drops))
   expect world.after_the_rain().ground.levels[0] == left
 }
 
@@ -167,11 +167,11 @@ test "rain and light take effect as they arrive, and in a tie the rain is first"
 test "the same rain, light, banana and luck always give the same puddles" {
   (seed, rain) = each((0, 427_387), (1, 424_189), (2, 424_227), (3, 413_190))
   var world = dry_world(seed)
-  world.apply(:rain(stroke(:shower, 100, xy(100, 40), xy(1000, 400), 0)))
+  world.apply(:release(stroke(:shower, 100, xy(100, 40), xy(1000, 400), 0)))
   run_for(edit world, 30)
   world.apply(:banana(xy(200, 560)))
   run_for(edit world, 270)
-  world.apply(:rain(light_along(:pale, 80, [xy(900, 100), xy(300, 300)], start: world.tick)))
+  world.apply(:release(light_along(:pale, 80, [xy(900, 100), xy(300, 300)], start: world.tick)))
   while not world.is_at_rest() { world.step() }
   expect world.tick == 1098 and world.ground.levels.sum(level => Int(level)) == rain
 }

@@ -1,0 +1,44 @@
+// A probe chases its banana, trips on it, and waits to be printed.
+part of probe
+
+// One that was tripped on purpose waits long enough for the artist to fetch a cloud.
+const tripped_ticks = 720
+
+pub fn Probe.can_be_tempted(self) -> Bool {
+  if @banana is not none { return false }
+  @is_free()
+    or @activity is :startled | :galloping(_) | :gawking | :measuring
+    or @activity is :hurrying_home | :at_attention
+}
+
+pub fn Probe.is_chasing_banana(self) -> Bool { @activity is :chasing_banana(_) }
+
+// It ends up on its head just over the banana, so that the artist can place a silhouette.
+fn Probe.chase_banana(edit self, banana: Vector, tick: Int) {
+  @run_toward(banana - xy(0, hip_height))
+  if not @treads_on(banana) { return }
+  @velocity = (banana - @feet()) / tumble_slide
+  @banana = none
+  @fall_over(Mishap { fall: :headstand, cause: :banana, tick })
+}
+
+fn Probe.treads_on(self, banana: Vector) -> Bool { @feet().distance_to(banana) <= 25.0 }
+
+// Whether its latest fall was on a banana.
+fn Probe.was_tripped(self) -> Bool { @last_mishap?.cause == :banana }
+
+fn Probe.is_posing(self, tick: Int) -> Bool {
+  mishap = @last_mishap else return false
+  @awaits_print and tick - mishap.tick < tumble_ticks + tripped_ticks
+}
+
+// Whether it blocks any rain or light that lands at this tick.
+fn Probe.is_splashed(self, sky: [Drop], tick: Int) -> Bool {
+  landing = sky.filter(drop => drop.lands == tick and is_near(drop, @stance.hips, splash_range))
+  if landing.is_empty() { return false }
+  figure = @figure()
+  landing.any(drop => {
+    hollows_around(drop.x, drop.y, drop.spread)
+      .any(hollow => reaches(drop, hollow) and figure.covers(center_of(hollow)))
+  })
+}

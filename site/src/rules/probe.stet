@@ -21,24 +21,28 @@ pub const splash_range = 160.0
 const post_y = -hip_height - 1.0
 
 pub type Activity =
+  // These are its errand.
   | watching
   | startled
   | galloping(goal: Vector)
-  | chasing_banana(banana: Vector)
   | skidding(goal: Vector)
   | gawking
+  | measuring
+  | going_home
+  // These are a fall, in order.
   | tumbling(fall: Fall, from: Stance)
   | kicking(fall: Fall)
   | playing_dead(fall: Fall)
   | rising
-  | measuring
-  | going_home
+  // This ends in a trip.
+  | chasing_banana(banana: Vector)
+  // These answer the whistle.
   | hurrying_home
   | at_attention
 
 // `age` is the number of ticks that it has spent on its activity. In a tumble, `velocity` is the
 // one that it began with. `banana` is the one that it has been sent after, even if it has to wait.
-// It `awaits_print` from when it's tripped until rain or light lands on it.
+// It `awaits_print` from when it's tripped until rain or light lands on it, or its time is up.
 pub data Probe {
   character: Character,
   stance: Stance,
@@ -117,28 +121,26 @@ pub fn Probe.step(
   }
 }
 
+// Goes on with its activity for one tick.
 fn Probe.carry_on(edit self, sky: [Drop], ground: Ground, tick: Int, edit rng: Rng) {
   @age += 1
-  if @is_down() and @is_posing(tick) and @is_splashed(sky, tick) { @awaits_print = false }
+  if @is_down() and @awaits_print { @wait_for_print(sky, tick) }
   match copy @activity {
-    :kicking(fall) => @kick(fall, sky, tick)
-    :playing_dead(fall) => @play_dead(fall, sky)
-    :tumbling(fall, from) => @tumble(fall, from)
     :watching => @ease_into(pose.standing())
-    :startled => {
-      @velocity = Vector {}
-      @ease_into(pose.startled().flailing(@age, 10))
-    }
+    :startled => @jump_with_fright()
     :galloping(goal) => @gallop(goal)
-    :chasing_banana(banana) => @chase_banana(banana, tick)
     :skidding(_) => @skid(ground, tick, edit rng)
     :gawking => @gawk(sky, tick)
-    :rising => @rise()
     :measuring => @measure()
     :going_home => @go_home()
+    :tumbling(fall, from) => @tumble(fall, from)
+    :kicking(fall) => @kick(fall, sky, tick)
+    :playing_dead(fall) => @play_dead(fall, sky)
+    :rising => @rise()
+    :chasing_banana(banana) => @chase_banana(banana, tick)
     :hurrying_home => @hurry_home(sky, tick)
     :at_attention => {}
   }
 
-  if @is_about_to_get_wet(sky, tick) { @topple(:looking_up, tick, edit rng) }
+  if @is_knocked_flat(sky, tick) { @topple(:looking_up, tick, edit rng) }
 }

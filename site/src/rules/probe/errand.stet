@@ -23,6 +23,11 @@ pub fn Probe.claimed_spot(self) -> Vector? {
   }
 }
 
+fn Probe.jump_with_fright(edit self) {
+  @velocity = Vector {}
+  @ease_into(pose.startled().flailing(@age, 10))
+}
+
 // There's no goal if what startled it has gone already.
 pub fn Probe.set_off(edit self, goal: Vector?) {
   @begin(if goal is some(spot) { :galloping(spot) } else { :going_home })

@@ -22,11 +22,15 @@ const tumble_slide = 9.6
 // It rises no further than this on the way.
 const highest_hop = 34.0
 
+// A probe that falls for the rain itself was `looking_up`.
 pub type Cause = skid | lake | looking_up | banana | collision(other: Character)
 
 pub data Mishap { fall: Fall, cause: Cause, tick: Int }
 
-fn Probe.is_about_to_get_wet(self, sky: [Drop], tick: Int) -> Bool {
+// Whether it falls over now, for rain that's about to land. One that has come to see the rain falls
+// for any that's near, and a passer-by only for what's overhead. The rest keep going for as long as
+// `Probe.step` lets them.
+fn Probe.is_knocked_flat(self, sky: [Drop], tick: Int) -> Bool {
   range = match @activity {
     :skidding(_) | :gawking => splash_range
     :startled | :galloping(_) | :rising | :measuring | :going_home => overhead_range
@@ -116,7 +120,7 @@ fn Probe.kick(edit self, fall: Fall, sky: [Drop], tick: Int) {
   if wait is some(ticks) and ticks <= 6 {
     @has_puddle_to_measure = true
     @begin(:playing_dead(fall))
-  } else if wait is none and @age >= sprawl_ticks and not @is_posing(tick) {
+  } else if wait is none and @age >= sprawl_ticks and not @awaits_print {
     @get_up()
   } else {
     @ease_into(pose.sprawl(fall).flailing(@age, 15))

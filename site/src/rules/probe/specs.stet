@@ -8,7 +8,7 @@ part of probe
 pub spec fn must_keep_still(probe: Probe, sky: [Drop], tick: Int, is_called: Bool) -> Bool {
   probe.is_down() and any drop in sky {
     is_excused =
-      is_called and not probe.was_tripped() and drop.stroke_lands() - tick > getaway_ticks
+      is_called and not probe.last_fell_on_banana() and drop.stroke_lands() - tick > getaway_ticks
     is_near(drop, probe.stance.hips, splash_range)
       and (drop.lands <= tick or (probe.activity is :playing_dead(_) and not is_excused))
   }

@@ -24,12 +24,14 @@ fn Probe.chase_banana(edit self, banana: Vector, tick: Int) {
 
 fn Probe.treads_on(self, banana: Vector) -> Bool { @feet().distance_to(banana) <= 25.0 }
 
-// Whether its latest fall was on a banana.
-fn Probe.was_tripped(self) -> Bool { @last_mishap?.cause == :banana }
+// Unlike `awaits_print`, this is still so once the wait is over, until its next fall.
+fn Probe.last_fell_on_banana(self) -> Bool { @last_mishap?.cause == :banana }
 
-fn Probe.is_posing(self, tick: Int) -> Bool {
-  mishap = @last_mishap else return false
-  @awaits_print and tick - mishap.tick < tumble_ticks + tripped_ticks
+// A tripped probe lies there until rain or light lands on it, or its time is up.
+fn Probe.wait_for_print(edit self, sky: [Drop], tick: Int) {
+  trip = @last_mishap else return
+  is_time_up = tick - trip.tick >= tumble_ticks + tripped_ticks
+  if is_time_up or @is_splashed(sky, tick) { @awaits_print = false }
 }
 
 // Whether it blocks any rain or light that lands at this tick.

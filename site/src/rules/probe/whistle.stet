@@ -16,7 +16,7 @@ fn Probe.obey_whistle(edit self, sky: [Drop], tick: Int) {
   match @activity {
     :tumbling(_, _) => {}
     :kicking(_) | :playing_dead(_) => {
-      if not @was_tripped() and not @is_rain_due(sky, tick) { @get_up() }
+      if not @last_fell_on_banana() and @is_safe_to_stand(sky, tick) { @get_up() }
     }
     :rising => @has_puddle_to_measure = false
     :chasing_banana(banana) => if not @is_chase_dry(banana, sky, tick)
@@ -47,7 +47,7 @@ fn Probe.hurry_home(edit self, sky: [Drop], tick: Int) {
 
   @face(post)
   goal = @dry_way_home(sky, tick)
-  if goal is none and not @is_rain_due(sky, tick) {
+  if goal is none and @is_safe_to_stand(sky, tick) {
     @velocity = Vector {}
     @ease_into(pose.trotting(@age))
     return

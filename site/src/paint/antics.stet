@@ -45,7 +45,7 @@ pub fn paint_underfoot(pen: Pen, probe: Probe) {
   if probe.is_down() or probe.activity is :tumbling(_, _) | :rising | :at_attention { return }
   pen.fill_style = "rgb(110 58 14 / 0.25)"
   fill_ellipse(pen, probe.feet(), 44, 7)
-  if probe.activity is not :galloping(_) | :chasing_banana(_) | :skidding(_) | :hurrying_home {
+  if probe.activity is not :galloping(_) | :chasing_banana | :skidding(_) | :hurrying_home {
     return
   }
 

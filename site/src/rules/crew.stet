@@ -4,17 +4,25 @@ import ./anatomy { figure_of }
 import ./cast { Character }
 import ./drop { Drop }
 import ./figure { Figure }
-import ./forecast { best_spot }
+import ./forecast { best_spot, in_view }
 import ./ground { Ground }
 import ./probe { Probe, has_held_post, has_kept_still, has_time_to_fall, is_crisp, must_keep_still }
-import ./vector { Vector }
+import ./vector { Vector, xy }
+
+part bananas
 
 const body_width = 70.0
 const bounce_speed = 3.5
 
 // The crew carries its own luck, so the same rain always brings the same accident.
 // It `is_called` from when the whistle is blown until it's dismissed.
-pub type Crew { pub readonly probes: List<Probe>, pub readonly is_called: Bool = false, seed: Int }
+pub type Crew {
+  pub readonly probes: List<Probe>,
+  pub readonly is_called: Bool = false,
+  pub readonly waiting_bananas: List<Vector> = [],
+  seed: Int,
+}
+
 pub Crew is Equal
 
 pub fn Crew.new(seed: Int) -> Crew {
@@ -150,46 +158,6 @@ fn Crew.collide(edit self, first: Int, second: Int, sky: [Drop], tick: Int, edit
     edit probe = @probes[index]
     bounce = shared + (probe.stance.hips - other.stance.hips).with_length(bounce_speed)
     probe.bump_into(other.character, bounce, sky, tick, edit rng)
-  }
-}
-
-// Sends the nearest probe that's on its feet. Returns false if they're all busy, or if that one
-// can't leave its post yet for the rain that's landing beside it.
-pub fn Crew.send_after_banana(edit self, banana: Vector, sky: [Drop], tick: Int) -> Bool {
-  claim @is_called == old @is_called and @probes.size == old @probes.size
-  claim every index, probe in old @probes {
-    if probe.is_down() { identical(@probes[index], probe) } else { not @probes[index].is_down() }
-  }
-
-  claim if have_time_to_fall(old @probes, sky, tick) { have_time_to_fall(@probes, sky, tick) }
-  claim count_called_out(old @probes, @probes) <= if result { 1 } else { 0 }
-
-  tempted =
-    List.filled_by(@probes.size, index => index).filter(index => @probes[index].can_be_tempted())
-  nearest = tempted.min_by(index => @probes[index].feet().distance_to(banana)) else return false
-  edit probe = @probes[nearest]
-  if probe.is_at_attention() and not probe.can_fall_in_time(sky, tick) { return false }
-  probe.banana = banana
-
-  // One that's called picks its own moment.
-  if not @is_called { probe.begin(:chasing_banana(banana)) }
-  true
-}
-
-// Takes back each banana that isn't being chased, so that it can wait for the next probe.
-pub fn Crew.take_missed_bananas(edit self) -> List<Vector> {
-  var missed = List<Vector>()
-  for edit probe in @probes {
-    if not probe.is_chasing_banana() and probe.banana.take() is some(banana) { missed.push(banana) }
-  }
-
-  missed
-}
-
-pub fn Crew.forget_bananas(edit self) {
-  for edit probe in @probes {
-    probe.banana = none
-    if probe.is_chasing_banana() { probe.begin(:going_home) }
   }
 }
 

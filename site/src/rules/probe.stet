@@ -35,26 +35,30 @@ pub type Activity =
   | playing_dead(fall: Fall)
   | rising
   // This ends in a trip.
-  | chasing_banana(banana: Vector)
+  | chasing_banana
   // These answer the whistle.
   | hurrying_home
   | at_attention
 
 // `age` is the number of ticks that it has spent on its activity. In a tumble, `velocity` is the
-// one that it began with. `banana` is the one that it has been sent after, even if it has to wait.
+// one that it began with. `banana` is where its own one lies, if it has one (see bananas.stet).
 // It `awaits_print` from when it's tripped until rain or light lands on it, or its time is up.
-pub data Probe {
-  character: Character,
-  stance: Stance,
-  velocity: Vector = Vector {},
-  activity: Activity = :watching,
-  age: Int = 0,
-  banana: Vector? = none,
+pub type Probe {
+  pub readonly character: Character,
+  pub stance: Stance,
+  pub readonly velocity: Vector = Vector {},
+  pub readonly activity: Activity = :watching,
+  pub readonly age: Int = 0,
+  pub readonly banana: Vector? = none,
   awaits_print: Bool = false,
   has_puddle_to_measure: Bool = false,
-  falls: Int = 0,
-  last_mishap: Mishap? = none,
+  pub falls: Int = 0,
+  pub readonly last_mishap: Mishap? = none,
 }
+  // It only ever chases a banana of its own.
+  claim if @activity == :chasing_banana { @banana is not none }
+
+pub Probe is Equal
 
 pub fn Probe.new(character: Character) -> Probe {
   Probe {
@@ -75,6 +79,8 @@ pub fn Probe.feet(self) -> Vector { @stance.hips + xy(0, hip_height) }
 pub fn Probe.is_down(self) -> Bool { @activity is :kicking(_) | :playing_dead(_) }
 
 pub fn Probe.begin(edit self, activity: Activity) {
+  proved require if activity == :chasing_banana { @banana is not none }
+
   @activity = activity
   @age = 0
 }
@@ -137,7 +143,7 @@ fn Probe.carry_on(edit self, sky: [Drop], ground: Ground, tick: Int, edit rng: R
     :kicking(fall) => @kick(fall, sky, tick)
     :playing_dead(fall) => @play_dead(fall, sky)
     :rising => @rise()
-    :chasing_banana(banana) => @chase_banana(banana, tick)
+    :chasing_banana => @chase_banana(tick)
     :hurrying_home => @hurry_home(sky, tick)
     :at_attention => {}
   }

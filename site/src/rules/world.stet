@@ -3,9 +3,8 @@ import ./crew {
   Crew, are_crisp, count_called_out, have_held_posts, have_time_to_fall, have_kept_still,
 }
 import ./drop { Drop, widest_spread }
-import ./forecast { in_view }
 import ./probe { tumble_ticks }
-import ./vector { Vector, xy }
+import ./vector { Vector }
 import ./wisp { Wisp, wisp_ticks, wisps_from }
 import ./ground { Ground, hollow_count, is_dried, is_sheltered, level_after_all, only_light_dries }
 
@@ -13,14 +12,12 @@ import ./ground { Ground, hollow_count, is_dried, is_sheltered, level_after_all,
 // whistle calls the probes home, or dismisses them if they've been called.
 pub type Deed = release(List<Drop>) | banana(Vector) | whistle | dry_out
 
-// A banana is in `unclaimed_bananas` until a probe is sent after it, and then that probe has it.
 pub type World {
   pub readonly tick: Int = 0,
   pub readonly ground: Ground,
   pub readonly sky: List<Drop> = [],
   pub readonly wisps: List<Wisp> = [],
   pub readonly crew: Crew,
-  unclaimed_bananas: List<Vector> = [],
 }
   claim every drop in @sky { drop.lands > @tick and drop.spread <= widest_spread }
   // It's never too late for a probe to be lying down when the rain reaches it.
@@ -33,6 +30,8 @@ pub fn World.new(take picture: Ground, take crew: Crew) -> World {
 
   World { ground: picture, crew }
 }
+
+pub fn World.bananas(self) -> List<Vector> { @crew.bananas() }
 
 pub fn World.apply(edit self, deed: Deed) {
   // A new drop has to hang for longer than a fall takes, and mustn't splash further than a probe
@@ -53,26 +52,16 @@ pub fn World.apply(edit self, deed: Deed) {
 
   match deed {
     :release(drops) => @sky.extend(drops)
-    :banana(spot) => @unclaimed_bananas.push(within_reach(spot))
+    :banana(spot) => @crew.drop_banana(spot)
     :whistle => @crew.whistle()
     :dry_out => {
       @ground = Ground()
       @sky.clear()
       @wisps.clear()
-      @unclaimed_bananas.clear()
-      @crew.forget_bananas()
+      @crew.clear_bananas()
       @crew.set_falls([])
     }
   }
-}
-
-// A probe would run for ever after a banana that it couldn't step on.
-fn within_reach(spot: Vector) -> Vector {
-  xy(in_view(spot).x, spot.y.clamp(0.0, F64(ground.height)))
-}
-
-pub fn World.bananas(self) -> List<Vector> {
-  @unclaimed_bananas + @crew.probes.filter_map(probe => probe.banana)
 }
 
 // Lets one tick pass. The probes move first, so the pose that blocks a drop is the one that's
@@ -111,20 +100,17 @@ pub fn World.step(edit self) {
 
   // The whistle stays as it is, and under it only a banana takes a probe from its post.
   claim @crew.is_called == old @crew.is_called
-  claim if @crew.is_called and old @unclaimed_bananas.is_empty() {
+  claim if @crew.is_called and old @crew.waiting_bananas.is_empty() {
     have_held_posts(old @crew.probes, @crew.probes)
   }
 
   // Each probe that a banana calls out uses one up, so no banana ever calls out a second.
   claim if @crew.is_called {
-    count_called_out(old @crew.probes, @crew.probes) + @unclaimed_bananas.size
-      <= old @unclaimed_bananas.size
+    count_called_out(old @crew.probes, @crew.probes) + @crew.waiting_bananas.size
+      <= old @crew.waiting_bananas.size
   }
 
-  if @unclaimed_bananas is [banana, ..] and @crew.send_after_banana(banana, @sky, @tick) {
-    _ = @unclaimed_bananas.remove(0)
-  }
-
+  @crew.hand_out_banana(@sky, @tick)
   @tick += 1
   @wisps.retain(wisp => @tick - wisp.born < wisp_ticks)
   spec sent = @crew.probes
@@ -135,7 +121,7 @@ pub fn World.step(edit self) {
 
   prove are_crisp(sent, @crew.probes, @sky, @tick)
   prove are_crisp(old @crew.probes, @crew.probes, @sky, @tick)
-  if not @crew.is_called { @unclaimed_bananas.append(@crew.take_missed_bananas()) }
+  @crew.take_back_bananas()
   landing = @sky.filter(drop => drop.lands <= @tick)
   if landing.is_empty() { return }
   @sky.retain(drop => drop.lands > @tick)

@@ -51,9 +51,9 @@ fn is_straight_run_dry(from: Vector, to: Vector, sky: [Drop], start: F64) -> Boo
   })
 }
 
-// Whether it would be lying at the banana without having had to fall flat on the way, if it ran
-// now.
-fn Probe.is_chase_dry(self, banana: Vector, sky: [Drop], tick: Int) -> Bool {
+// Whether it has a banana, and could run for it now without having to fall flat on the way.
+fn Probe.is_chase_dry(self, sky: [Drop], tick: Int) -> Bool {
+  banana = @banana else return false
   last_drop = sky.max_by(drop => drop.lands) else return true
   var runner = self, track = List<Vector>()
   for _ in tick..=last_drop.lands {

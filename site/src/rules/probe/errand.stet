@@ -17,7 +17,8 @@ pub fn Probe.is_at_ease(self) -> Bool { @activity == :watching and @age >= rise_
 // The spot that it has, or is making for.
 pub fn Probe.claimed_spot(self) -> Vector? {
   match @activity {
-    :galloping(goal) | :skidding(goal) | :chasing_banana(goal) => goal
+    :galloping(goal) | :skidding(goal) => goal
+    :chasing_banana => @banana
     :watching | :startled | :going_home | :hurrying_home | :at_attention => none
     else => @stance.hips
   }

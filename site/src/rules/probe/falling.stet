@@ -34,8 +34,7 @@ fn Probe.is_knocked_flat(self, sky: [Drop], tick: Int) -> Bool {
   range = match @activity {
     :skidding(_) | :gawking => splash_range
     :startled | :galloping(_) | :rising | :measuring | :going_home => overhead_range
-    :watching | :chasing_banana(_) | :tumbling(_, _) | :kicking(_) | :playing_dead(_) =>
-      return false
+    :watching | :chasing_banana | :tumbling(_, _) | :kicking(_) | :playing_dead(_) => return false
     :hurrying_home | :at_attention => return false
   }
 

@@ -11,15 +11,24 @@ pub fn Probe.can_be_tempted(self) -> Bool {
     or @activity is :hurrying_home | :at_attention
 }
 
-pub fn Probe.is_chasing_banana(self) -> Bool { @activity is :chasing_banana(_) }
+pub fn Probe.is_chasing_banana(self) -> Bool { @activity == :chasing_banana }
+
+pub fn Probe.accept_banana(edit self, spot: Vector) { @banana = spot }
+
+// One that was chasing it goes home.
+pub fn Probe.give_up_banana(edit self) -> Vector? {
+  if @is_chasing_banana() { @begin(:going_home) }
+  @banana.take()
+}
 
 // It ends up on its head just over the banana, so that the artist can place a silhouette.
-fn Probe.chase_banana(edit self, banana: Vector, tick: Int) {
+fn Probe.chase_banana(edit self, tick: Int) {
+  banana = @banana else panic("it only chases a banana of its own")
   @run_toward(banana - xy(0, hip_height))
   if not @treads_on(banana) { return }
   @velocity = (banana - @feet()) / tumble_slide
-  @banana = none
   @fall_over(Mishap { fall: :headstand, cause: :banana, tick })
+  @banana = none
 }
 
 fn Probe.treads_on(self, banana: Vector) -> Bool { @feet().distance_to(banana) <= 25.0 }

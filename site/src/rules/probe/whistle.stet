@@ -19,12 +19,11 @@ fn Probe.obey_whistle(edit self, sky: [Drop], tick: Int) {
       if not @last_fell_on_banana() and @is_safe_to_stand(sky, tick) { @get_up() }
     }
     :rising => @has_puddle_to_measure = false
-    :chasing_banana(banana) => if not @is_chase_dry(banana, sky, tick)
-        and @can_keep_dry(sky, tick) {
+    :chasing_banana => if not @is_chase_dry(sky, tick) and @can_keep_dry(sky, tick) {
       @begin(:hurrying_home)
     }
-    else => if @banana is some(banana) and @is_chase_dry(banana, sky, tick) {
-      @begin(:chasing_banana(banana))
+    else => if @is_chase_dry(sky, tick) {
+      @begin(:chasing_banana)
     } else if @activity is not :hurrying_home | :at_attention {
       @begin(:hurrying_home)
     }

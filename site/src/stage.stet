@@ -122,7 +122,7 @@ task keep_painted {
 }
 
 fn paint_cursor(pen: CanvasRenderingContext2D) {
-  if studio.stroke is some(:cloud(cloud)) and cloud.position is some(position) {
+  if studio.stroke is some(:cloud(cloud) | :opening(cloud)) and cloud.position is some(position) {
     return weather.paint_raining_cloud(pen, position, cloud.brush, studio.timeline.world.tick)
   }
 

@@ -27,9 +27,6 @@ pub var aim: Vector? = none
 // The stroke that's being drawn.
 pub var stroke: Stroke? = none
 
-// Whether that's the opening stroke, which pays no heed to the pointer.
-var is_opening = false
-
 live saved = storage.slot("picture", Keepsake {}, on.outside_change: catch_up())
 
 // The picture as this tab last read or saved it.
@@ -55,16 +52,12 @@ pub fn resize_cloud(wanted: Int) { @radius = wanted.clamp(smallest_radius, large
 pub fn aim_at(point: Vector) {
   spot = xy(point.x.clamp(0.0, F64(ground.width)), point.y.clamp(0.0, F64(ground.height)))
   @aim = spot
-  if not @is_opening { move_brush(spot) }
-}
-
-fn move_brush(spot: Vector) {
   if edit @stroke is some(stroke) { release(stroke.move_to(spot, @timeline.world.tick)) }
 }
 
 // A stroke from the keyboard needs its aim even if the mouse wanders off.
 pub fn stop_aiming() {
-  if @stroke is none or @is_opening { @aim = none }
+  if not is_drawing() { @aim = none }
 }
 
 // Starts to rain or shine, or drops a banana.
@@ -80,10 +73,9 @@ pub fn press(point: Vector) {
   aim_at(point)
 }
 
-pub fn lift() {
-  @stroke = none
-  @is_opening = false
-}
+pub fn is_drawing() -> Bool { @stroke is some(stroke) and stroke.is_by_hand() }
+
+pub fn lift() { @stroke = none }
 
 // Calls the probes home, or dismisses them.
 pub fn whistle() {
@@ -121,11 +113,10 @@ fn release(take drops: List<Drop>) {
 
 fn tick() {
   if @replay.is_playing() { return @replay.advance() }
-  if @is_opening {
-    if opening.position(@timeline.world.tick) is some(spot) { move_brush(spot) } else { lift() }
+  if edit @stroke is some(stroke) {
+    if stroke.pass_tick(@timeline.world.tick) is some(drops) { release(drops) } else { lift() }
   }
 
-  if edit @stroke is some(stroke) { release(stroke.linger(@timeline.world.tick)) }
   @timeline.step()
 }
 
@@ -134,8 +125,7 @@ task keep_picture {
     @timeline = History(world)
   } else if not Window.matches_media("(prefers-reduced-motion: reduce)") {
     begin_step()
-    @stroke = :cloud(Cloud(opening.brush, 0, new_seed()))
-    @is_opening = true
+    @stroke = :opening(Cloud(opening.brush, 0, new_seed()))
   }
 
   @kept = Keepsake.of(@timeline.world)
@@ -163,12 +153,11 @@ fn catch_up() {
   after = @saved.value.world(0) else return
   if after == before { return }
   @kept = Keepsake.of(after)
-  @timeline.take_in(before, after)
-  if @timeline.can_undo() { return }
+  has_ended_history = @timeline.take_in(before, after)
+  if not has_ended_history { return }
 
-  // A stroke that's being drawn has lost its step.
-  if @is_opening { lift() }
-  if @stroke is not none { @timeline.begin() }
+  // A stroke that's being drawn has lost its step. The artist's gets a new one.
+  if is_drawing() { @timeline.begin() } else { lift() }
 }
 
 // Only puddles are kept, and a page that's out of sight may never get another frame.

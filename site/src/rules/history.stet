@@ -82,8 +82,10 @@ pub fn History.finish_rain(edit self) {
 }
 
 // Takes in the change that was made elsewhere, from `before` to `after`. A change to the puddles
-// ends Undo and Redo, which would erase it.
-pub fn History.take_in(edit self, before: World, after: World) {
+// ends Undo and Redo, which would erase it. Returns whether it has ended them.
+pub fn History.take_in(edit self, before: World, after: World) -> Bool {
+  claim result == (before.ground != after.ground)
+
   // Nothing else costs the artist a step, or a puddle.
   claim if before.ground == after.ground {
     identical(@takes, old @takes)
@@ -94,10 +96,10 @@ pub fn History.take_in(edit self, before: World, after: World) {
   }
 
   @world.take_in(before, after)
-  if before.ground != after.ground {
-    @takes.clear()
-    @undone.clear()
-  }
+  if before.ground == after.ground { return false }
+  @takes.clear()
+  @undone.clear()
+  true
 }
 
 // Puts every puddle, drop and probe back as it was when the latest step began.

@@ -1,14 +1,24 @@
 // A drawing toy, laid out as the front page of a newspaper.
 import icons { Icon }
 import widgets/shortcuts
+import ./clock
 import ./commands { commands, run }
+import ./first_visit
 import ./help { Help }
 import ./newsroom { Newsroom }
 import ./roster { Roster }
 import ./rules/bulletin { bulletin }
+import ./saving
 import ./stage { Stage }
 import ./studio
 import ./toolbar { Toolbar }
+
+task open_studio {
+  if not saving.reopen_picture() { first_visit.begin_opening_stroke() }
+  await saving.keep_saving()
+}
+
+task run_clock { await clock.keep_time() }
 
 view Page() {
   var listener = shortcuts.Listener()

@@ -1,6 +1,7 @@
 // The keyboard's shortcuts, and what each does.
 import widgets/shortcuts { Command }
-import ./studio { Tool }
+import ./brush { Tool }
+import ./studio
 
 pub type Action = choose(Tool) | resize(change: Int) | whistle | undo | redo
 
@@ -20,9 +21,9 @@ pub const commands: List<Command<Action>> = [
 // A key that's held down repeats, which mustn't keep the whistle going on and off.
 pub fn run(chosen: Action, is_repeat: Bool) {
   match chosen {
-    :choose(tool) => studio.choose(tool)
-    :resize(change) => studio.resize_cloud(studio.radius + change)
-    :whistle => if not is_repeat { studio.whistle() }
+    :choose(tool) => brush.choose(tool)
+    :resize(change) => brush.resize(brush.radius + change)
+    :whistle => if not is_repeat { studio.act(:whistle) }
     :undo => studio.undo()
     :redo => studio.redo()
   }

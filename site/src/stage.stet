@@ -1,5 +1,6 @@
 // The canvas, which shows the world and takes the artist's strokes.
 import browser
+import ./brush
 import ./paint/painter { Painter }
 import ./paint/pen { pixel_width }
 import ./paint/scenery { paint_banana, sky_height }
@@ -26,15 +27,15 @@ pub view Stage() {
     tabindex="0"
     aria-label="The surface of Titan. The arrow keys move the cloud or the sunbeam, and Space makes it rain or shine."
     on.pointerdown={start_drawing(event)}
-    on.pointermove={if is_heard(event) { studio.aim_at(ground_point(event)) }}
+    on.pointermove={if is_heard(event) { brush.aim_at(ground_point(event)) }}
     on.pointerup={stop_drawing(event)}
     on.pointercancel={stop_drawing(event)}
-    on.pointerleave={if @drawing_pointer is none { studio.stop_aiming() }}
+    on.pointerleave={if @drawing_pointer is none { brush.stop_aiming() }}
     on.keydown={steer(event)}
     on.keyup={if event.key == " " { release_space() }}
     on.blur={
       release_space()
-      studio.stop_aiming()
+      brush.stop_aiming()
     }
   ></canvas>
   if studio.replay.is_playing() {
@@ -58,7 +59,7 @@ fn is_heard(event: PointerEvent) -> Bool {
 fn start_drawing(event: PointerEvent) {
   if event.button != 0 or not is_heard(event) { return }
   @drawing_pointer = event.id
-  studio.press(ground_point(event))
+  brush.press(ground_point(event))
 }
 
 fn stop_drawing(event: PointerEvent) {
@@ -77,13 +78,13 @@ table arrow_direction(key: Str) -> Vector? {
 
 fn steer(event: KeyEvent) {
   if event.ctrl or event.alt or event.meta or @drawing_pointer is not none { return }
-  aim = studio.aim else ground.middle
+  aim = brush.aim else ground.middle
   if arrow_direction(event.key) is some(direction) {
     event.prevent_default()
-    studio.aim_at(aim + direction * if event.shift { fine_step } else { arrow_step })
+    brush.aim_at(aim + direction * if event.shift { fine_step } else { arrow_step })
   } else if event.key == " " {
     event.prevent_default()
-    if not event.repeat { studio.press(aim) }
+    if not event.repeat { brush.press(aim) }
   }
 }
 
@@ -113,7 +114,7 @@ task keep_painted {
   var painter = Painter(pen)
   for sheet in painter.canvases() { sheet.on_contextrestored(_ => @painters_retired += 1) }
   while pixel_width(canvas) == width {
-    painter.paint(studio.replay.frame() else studio.timeline.world, studio.aim)
+    painter.paint(studio.replay.frame() else studio.timeline.world, brush.aim)
     paint_cursor(pen)
     _ = await Window.next_frame()
   }
@@ -130,10 +131,10 @@ fn paint_cursor(pen: CanvasRenderingContext2D) {
     return paint_sunbeam(pen, position, beam.radius, is_shining: true)
   }
 
-  aim = studio.aim else return
-  match studio.tool {
-    :cloud(rain) => weather.paint_idle_cloud(pen, aim, Brush { rain, radius: studio.radius })
+  aim = brush.aim else return
+  match brush.tool {
+    :cloud(rain) => weather.paint_idle_cloud(pen, aim, Brush { rain, radius: brush.radius })
     :banana => paint_banana(pen, aim)
-    :sunbeam => paint_sunbeam(pen, aim, studio.radius)
+    :sunbeam => paint_sunbeam(pen, aim, brush.radius)
   }
 }

@@ -1,11 +1,12 @@
 // The controls for the brush, the whistle and Undo.
 import browser
 import icons { Icon }
+import ./brush { Tool }
 import ./paint/dots { paint_swatch }
 import ./paint/pen { paint_for_good }
 import ./rules/cloud { largest_radius, smallest_radius }
 import ./rules/sunbeam { Tone }
-import ./studio { Tool }
+import ./studio
 
 table advice(tool: Tool) -> Str {
   :cloud(:drizzle)  => "Pale and slow. Probes chase the oldest rain, so dab a decoy first."
@@ -28,7 +29,7 @@ pub view Toolbar() {
       <ToolButton tool={:sunbeam}><Icon name={icons.sparkles}/>"Sunbeam"</ToolButton>
       <div
         class="tones"
-        class.shining={studio.tool == :sunbeam}
+        class.shining={brush.tool == :sunbeam}
         role="group"
         aria-label="The Sunbeam's tone"
       >
@@ -37,12 +38,12 @@ pub view Toolbar() {
       <button
         class="whistle"
         aria-pressed={studio.timeline.world.crew.is_called}
-        on.click={studio.whistle()}
+        on.click={studio.act(:whistle)}
       >
         <Icon name={icons.whistle}/>"Whistle"
       </button>
     </div>
-    <p class="advice">{advice(studio.tool)}</p>
+    <p class="advice">{advice(brush.tool)}</p>
     <label>
       "Cloud size"
       <input
@@ -50,8 +51,8 @@ pub view Toolbar() {
         min={smallest_radius}
         max={largest_radius}
         step="5"
-        value={Int(studio.radius)}
-        on.input={studio.resize_cloud(value)}
+        value={Int(brush.radius)}
+        on.input={brush.resize(value)}
       />
     </label>
     <div class="edits">
@@ -61,7 +62,7 @@ pub view Toolbar() {
       <button disabled={not studio.timeline.can_redo()} on.click={studio.redo()}>
         <Icon name={icons.fast_forward}/>"Redo"
       </button>
-      <button disabled={studio.is_blank} on.click={studio.dry_out()}>
+      <button disabled={studio.is_blank} on.click={studio.act(:dry_out)}>
         <Icon name={icons.sun}/>"Dry out"
       </button>
     </div>
@@ -69,11 +70,11 @@ pub view Toolbar() {
 }
 
 view ToolButton(tool: Tool, children: view()) {
-  <button aria-pressed={studio.tool == tool} on.click={studio.choose(tool)}>children()</button>
+  <button aria-pressed={brush.tool == tool} on.click={brush.choose(tool)}>children()</button>
 }
 
 view ToneButton(tone: Tone) {
-  <button aria-pressed={studio.tone == tone} on.click={studio.choose_tone(tone)}>
+  <button aria-pressed={brush.tone == tone} on.click={brush.choose_tone(tone)}>
     <canvas
       width="48"
       height="48"

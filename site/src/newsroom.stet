@@ -4,7 +4,7 @@ import icons { Icon }
 import storage
 import widgets/dialog
 import ./paint/front_page { page_width, paint_front_page, paint_story }
-import ./paint/pen { blank_sheet, pixel_width }
+import ./paint/pen { Pen, keep_painted, new_sheet, pixel_width }
 import ./rules/story { OwnWords, Story, stories }
 import ./studio
 
@@ -44,27 +44,21 @@ pub view Newsroom(on.close) {
     })
   }
 
-  fn keep_proof_painted(canvas: HTMLCanvasElement) {
-    pen = canvas.get_context("2d") else return
+  // The photograph is slow to paint, so only the story is painted again as it changes.
+  fn paint_proof(pen: Pen) {
     await next_draw()
-    paint_front_page(pen, pixel_width(canvas), @scene.ground)
-    canvas.on_contextrestored(_ => {
-      paint_front_page(pen, pixel_width(canvas), @scene.ground)
-      paint_story(pen, @story)
-    })
-
+    paint_front_page(pen, pixel_width(pen.canvas), @scene.ground, @story)
     loop {
       shown = copy @story
-      paint_story(pen, shown)
       await until @story != shown
       @notice = ""
+      paint_story(pen, @story)
     }
   }
 
   fn save() {
-    pen = blank_sheet(1, 1)
-    paint_front_page(pen, 2 * page_width, @scene.ground)
-    paint_story(pen, @story)
+    pen = new_sheet()
+    paint_front_page(pen, 2 * page_width, @scene.ground, @story)
     if await pen.canvas.blob("image/png") is some(picture) {
       Files.download(File([picture], "titan-tribune.png", type: "image/png"))
       @notice = "It's in your downloads, as titan-tribune.png."
@@ -78,7 +72,7 @@ pub view Newsroom(on.close) {
       id="proof"
       role="img"
       aria-label="The front page"
-      on.mount={await keep_proof_painted(element)}
+      on.mount={await keep_painted(element, pen => await paint_proof(pen))}
     ></canvas>
     <form on.submit={await save()}>
       <h2 id="newsroom">"Hold the front page"</h2>

@@ -1,6 +1,6 @@
 // The list of probes, with a portrait and a count of falls for each.
 import browser
-import ./paint/pen { Pen, paint_for_good }
+import ./paint/pen { Pen, keep_painted }
 import ./paint/probes { paint_probe }
 import ./rules/cast { Character }
 import ./rules/probe { Probe }
@@ -17,7 +17,7 @@ pub view Roster() {
             width="132"
             height="120"
             aria-hidden="true"
-            on.mount={await paint_for_good(element, pen => paint_portrait(pen, probe.character))}
+            on.mount={await keep_painted(element, pen => paint_portrait(pen, probe.character))}
           ></canvas>
           <div><b>{probe.character.title}</b><i>{probe.character.nature}</i></div>
           <span class="falls">{probe.falls.with_noun("fall", "falls")}</span>

@@ -1,8 +1,8 @@
 // The canvas, which shows the world and takes the artist's strokes.
 import browser
 import ./brush
-import ./paint/painter { Painter }
-import ./paint/pen { pixel_width }
+import ./paint/painter { Painter, Sheets }
+import ./paint/pen { Pen, keep_painted, pixel_width, start_afresh }
 import ./paint/scenery { paint_banana, sky_height }
 import ./paint/sunlight { paint_sunbeam }
 import ./paint/weather
@@ -17,15 +17,16 @@ const fine_step = 1.0
 // The pointer that's drawing. Any other finger is ignored until this one lifts.
 var drawing_pointer: Int? = none
 
-// The stage needs a new painter whenever it's resized, or the browser has reset its graphics.
-var painters_retired = 0
-
 pub view Stage() {
   <canvas
     id="stage"
     role="application"
     tabindex="0"
     aria-label="The surface of Titan. The arrow keys move the cloud or the sunbeam, and Space makes it rain or shine."
+    on.mount={
+      sheets = Sheets()
+      await keep_painted(element, sheets: sheets.all(), pen => await paint_frames(pen, sheets))
+    }
     on.pointerdown={start_drawing(event)}
     on.pointermove={if is_heard(event) { brush.aim_at(ground_point(event)) }}
     on.pointerup={stop_drawing(event)}
@@ -101,28 +102,22 @@ task stop_drawing_on_blur {
   }
 }
 
-// Restarting also lets go of the old painter's listeners, and so of its canvases.
-task keep_painted {
-  restart on @painters_retired
-
+// Paints every frame, with a new painter whenever the stage has been resized.
+fn paint_frames(pen: Pen, sheets: Sheets) {
   await next_draw()
-  canvas = document.element("canvas#stage")
-  pen = canvas.get_context("2d") else return
-  width = pixel_width(canvas)
-  canvas.width = width
-  canvas.height = width * (sky_height + ground.height) / ground.width
-  var painter = Painter(pen)
-  for sheet in painter.canvases() { sheet.on_contextrestored(_ => @painters_retired += 1) }
-  while pixel_width(canvas) == width {
-    painter.paint(studio.replay.frame() else studio.timeline.world, brush.aim)
-    paint_cursor(pen)
-    _ = await Window.next_frame()
+  loop {
+    width = pixel_width(pen.canvas)
+    start_afresh(pen, width, width * (sky_height + ground.height) / ground.width)
+    var painter = Painter(pen, sheets)
+    while pixel_width(pen.canvas) == width {
+      painter.paint(studio.replay.frame() else studio.timeline.world, brush.aim)
+      paint_cursor(pen)
+      _ = await Window.next_frame()
+    }
   }
-
-  @painters_retired += 1
 }
 
-fn paint_cursor(pen: CanvasRenderingContext2D) {
+fn paint_cursor(pen: Pen) {
   if studio.stroke is some(:cloud(cloud) | :opening(cloud)) and cloud.position is some(position) {
     return weather.paint_raining_cloud(pen, position, cloud.brush, studio.timeline.world.tick)
   }

@@ -3,7 +3,7 @@ import browser
 import icons { Icon }
 import ./brush { Tool }
 import ./paint/dots { paint_swatch }
-import ./paint/pen { paint_for_good }
+import ./paint/pen { keep_painted }
 import ./rules/cloud { largest_radius, smallest_radius }
 import ./rules/sunbeam { Tone }
 import ./studio
@@ -79,7 +79,7 @@ view ToneButton(tone: Tone) {
       width="48"
       height="48"
       aria-hidden="true"
-      on.mount={await paint_for_good(element, pen => paint_swatch(pen, tone.level, 24))}
+      on.mount={await keep_painted(element, pen => paint_swatch(pen, tone.level, 24))}
     ></canvas>
     {tone.title}
   </button>

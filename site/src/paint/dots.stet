@@ -2,7 +2,7 @@
 import browser
 import ../rules/dot
 import ../rules/ground { Ground, Hollow, center_of, hollows_around }
-import ./pen { Pen, blank_sheet, fill_circle, ink }
+import ./pen { Pen, fill_circle, ink, start_afresh }
 
 const sand = "#f3d9a4"
 const dry_hollow = "#e9c98c"
@@ -30,11 +30,11 @@ pub fn paint_swatch(pen: Pen, level: u8, size: u8) {
 
 // There are too many dots to paint in every frame. So they're kept on a sheet of their own, where
 // only the tiles that differ from `shown` are painted again.
-pub type DotSheet { pub readonly pen: Pen, scale: F64, shown: List<u8> }
+pub type DotSheet { pen: Pen, scale: F64, shown: List<u8> }
 
 // `scale` is the number of pixels to a unit.
-pub fn DotSheet.new(scale: F64) -> DotSheet {
-  pen = blank_sheet(pixel_at(ground.width, scale), pixel_at(ground.height, scale))
+pub fn DotSheet.new(pen: Pen, scale: F64) -> DotSheet {
+  start_afresh(pen, pixel_at(ground.width, scale), pixel_at(ground.height, scale))
   sheet = DotSheet { pen, scale, shown: Ground().levels }
   for top in 0..ground.height by tile_size {
     for left in 0..ground.width by tile_size { sheet.paint_tile(left, top) }

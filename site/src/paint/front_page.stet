@@ -7,7 +7,7 @@ import ../rules/story { Story }
 import ../rules/typesetting { wrap }
 import ../rules/vector { xy }
 import ./dots { paint_dot }
-import ./pen { Pen, fill_circle, ink, paper, serif }
+import ./pen { Pen, fill_circle, ink, paper, serif, start_afresh }
 import ./probes { paint_crew }
 import ./scenery { sky_height }
 
@@ -18,16 +18,16 @@ const photo_top = 232
 const horizon = photo_top + sky_height
 const photo_bottom = horizon + ground.height
 
-// Gives the pen's canvas this width in pixels, and paints all of the page but its story.
-pub fn paint_front_page(pen: Pen, pixel_width: Int, picture: Ground) {
-  pen.canvas.width = pixel_width
-  pen.canvas.height = pixel_width * page_height / page_width
+// Gives the pen's canvas this width in pixels, and paints the whole page.
+pub fn paint_front_page(pen: Pen, pixel_width: Int, picture: Ground, story: Story) {
+  start_afresh(pen, pixel_width, pixel_width * page_height / page_width)
   scale = F64(pixel_width) / F64(page_width)
   pen.scale(scale, scale)
   pen.fill_style = paper
   pen.fill_rect(0, 0, page_width, page_height)
   paint_masthead(pen)
   paint_photograph(pen, picture)
+  paint_story(pen, story)
 }
 
 fn paint_masthead(pen: Pen) {

@@ -11,19 +11,40 @@ pub const paper = "#f6efdf"
 pub const serif = "Georgia, 'Times New Roman', serif"
 
 // A pen for a new canvas that isn't on the page.
-pub fn blank_sheet(width: Int, height: Int) -> Pen {
+pub fn new_sheet() -> Pen {
   canvas = document.create_element("canvas")
-  canvas.width = width
-  canvas.height = height
   canvas.get_context("2d") else panic("a new canvas has a 2D context")
 }
 
-// Paints a canvas now, and again whenever the browser has wiped it by resetting its graphics.
-pub fn paint_for_good(canvas: HTMLCanvasElement, paint: fn(Pen)) {
+// Blanks the pen's canvas, gives it this size in pixels, and resets the pen.
+pub fn start_afresh(pen: Pen, width: Int, height: Int) {
+  pen.canvas.width = width
+  pen.canvas.height = height
+}
+
+// A browser wipes its canvases when it resets its graphics, so each one on the page is painted
+// through this. `paint` may paint once, or go on for ever. It's started again from the top whenever
+// the canvas has been wiped, or any of the `sheets` that it copies from.
+pub fn keep_painted(canvas: HTMLCanvasElement, sheets: [Pen] = [], paint: concurrent fn(Pen)) {
   pen = canvas.get_context("2d") else return
+  pens = [pen] + sheets
   loop {
-    paint(pen)
-    _ = await canvas.next_contextrestored()
+    await race(
+      () => await next_wipe(pens),
+      () => {
+        await paint(pen)
+        await until false
+      },
+    )
+  }
+}
+
+// Waits until the browser gives back any of these pens' canvases, blank.
+fn next_wipe(pens: [Pen]) {
+  if pens.size == 1 {
+    _ = await pens[0].canvas.next_contextrestored()
+  } else {
+    await race(() => await next_wipe(pens[..1]), () => await next_wipe(pens[1..]))
   }
 }
 

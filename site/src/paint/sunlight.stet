@@ -5,14 +5,14 @@ import ../rules/drop { Drop }
 import ../rules/vector { Vector, xy }
 import ../rules/wisp { Wisp, wisp_ticks }
 import ./midair { cloud_height, height_of, is_shown, phase_of, size_of }
-import ./pen { Pen, blank_sheet, fill_circle, ink }
+import ./pen { Pen, fill_circle, ink, start_afresh }
 import ./weather { paint_footprint }
 
 const gold = "#ffc81e"
 
 // It has a dark edge to show on sand, and a bright heart to show on a lake.
-pub fn glint_sprite() -> HTMLCanvasElement {
-  pen = blank_sheet(60, 60)
+pub fn paint_glint_sprite(pen: Pen) {
+  start_afresh(pen, 60, 60)
   outline = Path2D("M30 2 Q34 26 58 30 Q34 34 30 58 Q26 34 2 30 Q26 26 30 2 Z")
   pen.stroke_style = "#b86a00"
   pen.line_width = 4
@@ -22,7 +22,6 @@ pub fn glint_sprite() -> HTMLCanvasElement {
   pen.fill(outline)
   pen.fill_style = "#fffbe0"
   fill_circle(pen, xy(30, 30), 4)
-  pen.canvas
 }
 
 // A glint twinkles where a drop would wobble, and comes straight down.
@@ -71,8 +70,8 @@ fn paint_sun(pen: Pen, center: Vector) {
 }
 
 // It's white with a gray edge, to show on both a lake and sand.
-pub fn wisp_sprite() -> HTMLCanvasElement {
-  pen = blank_sheet(40, 80)
+pub fn paint_wisp_sprite(pen: Pen) {
+  start_afresh(pen, 40, 80)
   curl = Path2D("M20 73 C44 56 14 48 14 38 C14 26 34 22 18 7")
   pen.line_cap = :round
   pen.stroke_style = "#a8987c"
@@ -81,7 +80,6 @@ pub fn wisp_sprite() -> HTMLCanvasElement {
   pen.stroke_style = "white"
   pen.line_width = 7
   pen.stroke(curl)
-  pen.canvas
 }
 
 pub fn paint_wisps(pen: Pen, sprite: HTMLCanvasElement, wisps: [Wisp], tick: Int) {

@@ -5,7 +5,7 @@ import ../rules/cloud { Brush, Rain }
 import ../rules/drop { Drop }
 import ../rules/vector { Vector, xy }
 import ./midair { cloud_height, height_of, is_shown, phase_of, progress, size_of, splat_ticks }
-import ./pen { Pen, blank_sheet, fill_ellipse, ink, stroke_circle }
+import ./pen { Pen, fill_ellipse, ink, start_afresh, stroke_circle }
 
 // The shadows show where rain is going to land.
 pub fn paint_shadows(pen: Pen, sky: [Drop], tick: Int) {
@@ -18,8 +18,8 @@ pub fn paint_shadows(pen: Pen, sky: [Drop], tick: Int) {
 }
 
 // There may be thousands of drops in the air, so each is a copy of this one picture.
-pub fn drop_sprite() -> HTMLCanvasElement {
-  pen = blank_sheet(48, 60)
+pub fn paint_drop_sprite(pen: Pen) {
+  start_afresh(pen, 48, 60)
   glass = pen.create_linear_gradient(10, 10, 34, 58)
   glass.add_color_stop(0, "rgb(150 200 210 / 0.45)")
   glass.add_color_stop(1, "rgb(24 62 88 / 0.85)")
@@ -32,7 +32,6 @@ pub fn drop_sprite() -> HTMLCanvasElement {
   pen.stroke(outline)
   pen.fill_style = "white"
   fill_ellipse(pen, xy(15, 33), 4.5, 6.5)
-  pen.canvas
 }
 
 pub fn paint_drops(pen: Pen, sprite: HTMLCanvasElement, sky: [Drop], tick: Int) {

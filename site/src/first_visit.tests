@@ -1,6 +1,10 @@
-// The stroke that draws itself on a first visit.
+// A first visit: the stroke that draws itself, and the README's first picture.
 import test_tabs { css, wait }
-import ./artist { falls_shown, is_inked, kept_world, move_to, open_page }
+import ./artist {
+  dab, drop_banana, falls_shown, in_photograph, is_inked, kept_world, move_to, open_page,
+  saved_picture, take_up,
+}
+import ./photograph { Photograph }
 
 with test_tabs
 
@@ -22,4 +26,28 @@ test "the opening stroke is one even coat" {
   wait(2s)
   tab.hide()
   expect 75 <= (kept_world(tab).ground.levels.max() else 0) <= 100
+}
+
+test "the README's steps save a front page with the Major's silhouette in it" {
+  set_time_limit(120s)
+  tab = open_page()
+  wait(each(1s, 15s))
+  tab.click("Undo")
+  tab.click("Whistle")
+  drop_banana(tab, 560, 300)
+  wait(each(2s, 12s))
+  take_up(tab, "Downpour", 130)
+  dab(tab, 560, 270)
+  wait(10s)
+  expect tab.has_text(css("figcaption"), "Perfect discipline")
+  tab.click("Make the front page")
+  photograph = Photograph(saved_picture(tab))
+
+  // His body is under his hips, and the black disc is on both sides of him.
+  reds = [(562, 282), (474, 218), (650, 218)].map(((x, y)) => {
+    (across, down) = in_photograph(x, y)
+    photograph.red_at(across, down)
+  })
+
+  expect reds[0] > 240 and reds[1] < 40 and reds[2] < 40
 }

@@ -40,6 +40,13 @@ pub fn Crew.hand_out_banana(edit self, sky: [Drop], tick: Int) {
 
 // Without the whistle, a banana that isn't being chased goes back to wait for the next probe.
 pub fn Crew.take_back_bananas(edit self) {
+  claim @is_called == old @is_called and @probes.size == old @probes.size
+  claim every index, probe in old @probes {
+    @probes[index].character == probe.character
+      and identical(@probes[index].stance, probe.stance)
+      and identical(@probes[index].activity, probe.activity)
+  }
+
   if @is_called { return }
   for edit probe in @probes {
     if not probe.is_chasing_banana() and probe.give_up_banana() is some(banana) {
@@ -49,6 +56,8 @@ pub fn Crew.take_back_bananas(edit self) {
 }
 
 pub fn Crew.clear_bananas(edit self) {
+  claim @waiting_bananas.is_empty() and every probe in @probes { probe.banana is none }
+
   @waiting_bananas.clear()
   for edit probe in @probes { _ = probe.give_up_banana() }
 }
